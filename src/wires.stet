@@ -1,0 +1,112 @@
+// The shape of a hanging wire, and distances from it. This is the only module that uses floats.
+import ./points { Coordinate, Position }
+
+// 2,000 km, which is about as far as a span file's records can reach from their pole.
+pub const max_length = 2_000_000_000
+
+pub type Length = Int where 0 <= it <= max_length
+
+// A parabola from `start` to `end`, whose middle is `sag` below the straight line between them.
+pub type Wire {
+  pub readonly name: Text,
+  pub readonly start: Position,
+  pub readonly end: Position,
+  heading: Heading,
+  // After a distance d on the map, the wire is `start_slope * d + bend * d * d` above its start.
+  start_slope: F64,
+  bend: F64,
+}
+
+// The way from one place to another on the map, as a unit vector and a length.
+type Heading { east: F64, north: F64, length: F64 }
+
+// A position as it's seen from a wire's start, looking toward its end.
+type Relative { ahead: F64, right: F64, up: F64 }
+
+// Returns none if the two are at one place on the map, or more than `max_length` apart.
+fn heading(from: Position, to: Position) -> Heading? {
+  (east, north) = (F64(to.x - from.x), F64(to.y - from.y))
+  length = (east * east + north * north).sqrt()
+  if length == 0.0 or length > F64(max_length) { return none }
+  Heading { east: east / length, north: north / length, length }
+}
+
+fn Heading.step_right(self, position: Position, distance: Int) -> Position? {
+  x = (F64(position.x) + @north * F64(distance)).round()
+  y = (F64(position.y) - @east * F64(distance)).round()
+  Position {
+    x: try Coordinate.of(try x.to_int()),
+    y: try Coordinate.of(try y.to_int()),
+    z: position.z,
+  }
+}
+
+// Hangs a wire `offset` to the right of the line between two places. Returns none if they're at one
+// place on the map, or too far apart, or if the wire would be off the grid.
+pub fn hang(name: Str, from: Position, to: Position, offset: Int, sag: Length) -> Wire? {
+  way = try heading(from, to)
+  Wire {
+    name,
+    start: try way.step_right(from, offset),
+    end: try way.step_right(to, offset),
+    heading: way,
+    start_slope: F64(to.z - from.z - 4 * sag) / way.length,
+    bend: F64(4 * sag) / (way.length * way.length),
+  }
+}
+
+// The distance from the wire as seen from above, to the nearest millimeter.
+pub fn Wire.map_distance(self, position: Position) -> Int {
+  seen = @relative(position)
+  past_end = seen.ahead - seen.ahead.clamp(0.0, @heading.length)
+  rounded_root(past_end * past_end + seen.right * seen.right)
+}
+
+// The shortest distance in space to any part of the wire, to the nearest millimeter.
+pub fn Wire.clearance(self, position: Position) -> Int {
+  seen = @relative(position)
+
+  // Above a deep sag, each half of the wire has a nearest place of its own.
+  from_start = @least_squared_gap(seen, from: 0.0, inward: 1.0)
+  from_end = @least_squared_gap(seen, from: @heading.length, inward: -1.0)
+  rounded_root(min(from_start, from_end) + seen.right * seen.right)
+}
+
+// Walks in from one end of the wire to the first place that's nearest to `seen` in the wire's own
+// plane, and returns the square of that distance.
+//
+// It's Newton's method, on the derivative of the square. That's a cubic, which is concave before
+// the parabola's lowest place and convex after it, so no step passes a minimum in the half that
+// it's in.
+fn Wire.least_squared_gap(self, seen: Relative, from: F64, inward: F64) -> F64 {
+  var ahead = from, least = F64.infinity()
+  while 0.0 <= ahead <= @heading.length {
+    slope = @start_slope + 2.0 * @bend * ahead
+    gap_ahead = ahead - seen.ahead
+    gap_up = (@start_slope + @bend * ahead) * ahead - seen.up
+    least = min(least, gap_ahead * gap_ahead + gap_up * gap_up)
+
+    curvature = 1.0 + slope * slope + 2.0 * @bend * gap_up
+    if curvature <= 0.0 { break }
+    next = ahead - (gap_ahead + gap_up * slope) / curvature
+
+    // On a steep wire, a short step on the map is a long one along the wire.
+    if (next - ahead) * inward * (1.0 + slope.abs()) < 0.001 { break }
+    ahead = next
+  }
+
+  least
+}
+
+fn Wire.relative(self, position: Position) -> Relative {
+  (east, north) = (F64(position.x - @start.x), F64(position.y - @start.y))
+  Relative {
+    ahead: east * @heading.east + north * @heading.north,
+    right: east * @heading.north - north * @heading.east,
+    up: F64(position.z - @start.z),
+  }
+}
+
+fn rounded_root(square: F64) -> Int {
+  (square.sqrt() + 0.5).to_int() else panic("a distance on the grid fits in an Int")
+}

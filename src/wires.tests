@@ -1,0 +1,74 @@
+fn at(x: Int, y: Int, z: Int) -> Position { Position { x, y, z } }
+
+fn wire(from: Position, to: Position, offset: Int = 0, sag: Length = 0) -> Wire {
+  hang("a", from, to, offset, sag) else panic("the test's wire can be hung")
+}
+
+test "the middle of a wire hangs lower by its sag" {
+  sagging = wire(at(0, 0, 10_000), at(40_000, 0, 10_000), sag: 1500)
+  expect sagging.clearance(at(20_000, 0, 8500)) == 0
+  expect sagging.clearance(at(20_000, 0, 6000)) == 2500
+  expect sagging.clearance(at(20_000, -3000, 4500)) == 5000
+  expect sagging.clearance(at(20_000, 0, 10_500)) == 2000
+  expect sagging.map_distance(at(20_000, -3000, 4500)) == 3000
+}
+
+test "past a pole, the distance is to the wire's end" {
+  sagging = wire(at(0, 0, 10_000), at(40_000, 0, 10_000), sag: 1500)
+  expect sagging.clearance(at(each(-3000, 43_000), 0, 14_000)) == 5000
+  expect sagging.map_distance(at(each(-3000, 43_000), 4000, 0)) == 5000
+}
+
+test "an offset is to the right, looking from the first pole" {
+  beside = wire(at(0, 0, 9000), at(30_000, 40_000, 8000), offset: 1000)
+  expect (beside.start, beside.end) == (at(800, -600, 9000), at(30_800, 39_400, 8000))
+}
+
+test "a wire needs a length, and has to stay on the grid" {
+  edge = points.max_coordinate
+  expect hang("a", at(5, 5, 0), at(5, 5, 9000), 0, 0) is none
+  expect hang("a", at(0, 0, 0), at(max_length + 1, 0, 0), 0, 0) is none
+  expect hang("a", at(edge, 0, 0), at(edge, 9000, 0), 1, 0) is none
+}
+
+test "the far corner of the grid is as exact as its middle" {
+  edge = points.max_coordinate
+  far = wire(at(edge - 40_000, edge, edge), at(edge, edge, edge), sag: 1500)
+  expect far.clearance(at(edge - 20_000, edge, edge - 4001)) == 2501
+}
+
+test "any wire and any place have a clearance, which is no less than the map shows" (
+  from: Position,
+  step: (i32, i32),
+  height: Coordinate,
+  sag: Length,
+  place: Position,
+) {
+  x = Coordinate.of(from.x + step.0) else return
+  y = Coordinate.of(from.y + step.1) else return
+  odd = hang("a", from, at(x, y, height), 0, sag) else return
+  expect odd.clearance(place) >= odd.map_distance(place)
+}
+
+// The lengths are drawn in steps of 10 cm, so many of these wires are steep or sag deeply.
+test "the clearance matches a walk along the whole wire" (
+  end: (i8, i8, i8),
+  sag: u8,
+  place: (i8, i8, i8),
+) {
+  to = at(Int(end.0) * 100, Int(end.1) * 100, Int(end.2) * 100)
+  tree = at(Int(place.0) * 100, Int(place.1) * 100, Int(place.2) * 100)
+  hung = hang("a", at(0, 0, 0), to, 0, Int(sag) * 100) else return
+
+  // A step is at most 0.6 mm long, so the walk is off by at most 0.3 mm. Rounding adds 0.5 mm.
+  var least = F64.infinity()
+  for step in 0..=200_000 {
+    part = F64(step) / 200_000.0
+    x = part * F64(to.x) - F64(tree.x)
+    y = part * F64(to.y) - F64(tree.y)
+    z = part * F64(to.z) - 400.0 * F64(sag) * part * (1.0 - part) - F64(tree.z)
+    least = min(least, x * x + y * y + z * z)
+  }
+
+  expect (F64(hung.clearance(tree)) - least.sqrt()).abs() <= 0.8
+}
