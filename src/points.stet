@@ -30,3 +30,8 @@ pub fn Label.from_code(code: u8) -> Label? {
 }
 
 pub data Point { position: Position, label: Label }
+
+// How people read and write a length. Its `units` are millimeters.
+pub type Meters = Decimal(3)
+
+pub fn meters(millimeters: Int) -> Meters { Meters.units(millimeters) }

@@ -1,0 +1,84 @@
+// Reads the tables of poles and wires, and makes the line's spans from them.
+import csv
+import ./points { Coordinate, Meters, Position }
+import ./wires { Wire }
+
+// The stretch between two poles. `origin` is the foot of the first.
+pub data Span { name: Text, origin: Position, wires: List<Wire> } where wires.size > 0
+
+// The distance to the nearest wire, as seen from above.
+pub fn Span.map_distance(self, position: Position) -> Int {
+  var least = @wires[0].map_distance(position)
+  for wire in @wires[1..] { least = min(least, wire.map_distance(position)) }
+  least
+}
+
+pub type BadTable { pub readonly message: Text }
+
+type GridMeters = Meters where -1_000_000_000 <= it <= 1_000_000_000
+type SagMeters = Meters where 0 <= it <= 2_000_000
+type Name = Text where not it.is_empty(), "can't be blank"
+
+data PoleRow { pole: Name, x: GridMeters, y: GridMeters, z: GridMeters }
+
+data WireRow {
+  from: Name,
+  to: Name,
+  wire: Name,
+  from_height: GridMeters,
+  to_height: GridMeters,
+  offset: GridMeters,
+  sag: SagMeters,
+}
+
+PoleRow is csv.Csv
+WireRow is csv.Csv
+
+fn read_rows<T: csv.Csv + Owned>(text: Str) -> List<T> fails BadTable {
+  csv.decode<T>(text, ',', csv.RecordOptions { trim_cells: true }) catch e {
+    fail BadTable { message: "{e}" }
+  }
+}
+
+// Returns the foot of each pole, by its name.
+pub fn read_poles(text: Str) -> Map<Text, Position> fails BadTable {
+  var poles = Map<Text, Position>()
+  for row in read_rows<PoleRow>(text) {
+    if poles.has(row.pole) { fail BadTable { message: "pole {row.pole} is listed twice" } }
+    poles[row.pole] = Position { x: row.x.units, y: row.y.units, z: row.z.units }
+  }
+
+  poles
+}
+
+// Returns a span for each pair of poles that a wire joins, in the order that they first appear.
+pub fn read_spans(text: Str, poles: Map<Text, Position>) -> List<Span> fails BadTable {
+  var spans = Map<(Text, Text), Span>()
+  for row in read_rows<WireRow>(text) {
+    from = poles.get(row.from) else fail row.problem("there's no pole {row.from}")
+    to = poles.get(row.to) else fail row.problem("there's no pole {row.to}")
+    wire = row.hang(from, to)
+      else fail row.problem("its ends have to be on the grid, apart, and within 2,000 km")
+
+    pair: (Text, Text) = if row.from < row.to { (row.from, row.to) } else { (row.to, row.from) }
+    if edit spans.get(pair) is some(span) {
+      if span.wires.any(other => other.name == wire.name) { fail row.problem("it's listed twice") }
+      span.wires.push(wire)
+    } else {
+      spans[pair] = Span { name: "{row.from} to {row.to}", origin: from, wires: [wire] }
+    }
+  }
+
+  if spans.is_empty() { fail BadTable { message: "there are no wires" } }
+  spans.values()
+}
+
+fn WireRow.hang(self, from: Position, to: Position) -> Wire? {
+  start = Position { ..from, z: try Coordinate.of(from.z + @from_height.units) }
+  end = Position { ..to, z: try Coordinate.of(to.z + @to_height.units) }
+  wires.hang(@wire, start, end, @offset.units, @sag.units)
+}
+
+fn WireRow.problem(self, reason: Str) -> BadTable {
+  BadTable { message: "wire {@wire} from {@from} to {@to}: {reason}" }
+}

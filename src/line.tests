@@ -1,0 +1,47 @@
+const three_poles = "pole,x,y,z\nP1,100,200,5\nP2, 140, 200, 6.25\nP3,140,230,7\n"
+
+fn spans_of(rows: Str) -> List<Span> {
+  read_spans("from,to,wire,from_height,to_height,offset,sag\n{rows}", read_poles(three_poles))
+}
+
+fn wire_problem(rows: Str) -> Text {
+  _ = spans_of(rows) catch e { return e.message }
+  "accepted"
+}
+
+fn pole_problem(text: Str) -> Text {
+  _ = read_poles(text) catch e { return e.message }
+  "accepted"
+}
+
+test "wires between the same two poles share a span, whichever way they're listed" {
+  spans = spans_of("P1,P2,A,10,9,1,0.5\nP2,P3,A,9,9,0,0.5\nP2,P1,B,9,10,1,0.7\n")
+  expect spans.map(span => span.name) == ["P1 to P2", "P2 to P3"]
+  expect spans[0].origin == Position { x: 100_000, y: 200_000, z: 5000 }
+  expect spans[0].wires[0].end == Position { x: 140_000, y: 199_000, z: 15_250 }
+  expect spans[0].wires[1].start == Position { x: 140_000, y: 201_000, z: 15_250 }
+  expect spans[0].map_distance(Position { x: 120_000, y: each(196_000, 204_000), z: 0 }) == 3000
+}
+
+test "each wire has its own sag" {
+  spans = spans_of("P1,P2,A,10,8.75,0,0.5\nP1,P2,B,10,8.75,0,2\n")
+  below = Position { x: 120_000, y: 200_000, z: 10_000 }
+  expect spans[0].wires.map(wire => wire.clearance(below)) == [4500, 3000]
+}
+
+test "a mistake in the wires is named" {
+  expect wire_problem("") == "there are no wires"
+  expect wire_problem("P1,P9,A,9,9,0,1") == "wire A from P1 to P9: there's no pole P9"
+  expect wire_problem("P1,P2,A,9,9,0,1\nP2,P1,A,8,8,0,1")
+    == "wire A from P2 to P1: it's listed twice"
+  expect wire_problem("P1,P1,A,9,8,0,1")
+    == "wire A from P1 to P1: its ends have to be on the grid, apart, and within 2,000 km"
+  expect wire_problem("P1,P2,A,9,9,0,-1") == "sag: must be 0 to 2000000, on line 2"
+}
+
+test "a mistake in the poles is named" {
+  expect pole_problem("pole,x,y,z\nP1,0,0,0\nP1,5,5,0") == "pole P1 is listed twice"
+  expect pole_problem("pole,x,y\nP1,0,0") == "z: there's no column with this name, on line 1"
+  expect pole_problem("pole,x,y,z\nP1,0.0001,0,0")
+    == "x: must be a number with at most 3 decimal places, on line 2"
+}
