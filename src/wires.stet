@@ -1,8 +1,10 @@
-// The shape of a hanging wire, and distances from it. This is the only module that uses floats.
+// The shape of a hanging wire, and distances from it. It works in floats, and answers in Ints.
 import ./points { Coordinate, Position }
 
 // 2,000 km, which is about as far as a span file's records can reach from their pole.
 pub const max_length = 2_000_000_000
+
+const max_patch_length = 5000.0
 
 pub type Length = Int where 0 <= it <= max_length
 
@@ -15,7 +17,10 @@ pub type Wire {
   // After a distance d on the map, the wire is `start_slope * d + bend * d * d` above its start.
   start_slope: F64,
   bend: F64,
+  stretches: Stretches,
 }
+
+type Stretches = Int where 1 <= it <= max_length
 
 // The way from one place to another on the map, as a unit vector and a length.
 type Heading { east: F64, north: F64, length: F64 }
@@ -52,6 +57,8 @@ pub fn hang(name: Str, from: Position, to: Position, offset: Int, sag: Length) -
     heading: way,
     start_slope: F64(to.z - from.z - 4 * sag) / way.length,
     bend: F64(4 * sag) / (way.length * way.length),
+    stretches: (way.length / max_patch_length).ceil().to_int(1, max_length)
+      else panic("a heading's length is above zero, and at most max_length"),
   }
 }
 
@@ -96,6 +103,18 @@ fn Wire.least_squared_gap(self, seen: Relative, from: F64, inward: F64) -> F64 {
   }
 
   least
+}
+
+// The land under a wire is cut into equal stretches, and each has a left patch and a right one.
+pub fn Wire.patch_count(self) -> Size { 2 * @stretches }
+
+// Returns the patch that a position is in, if it's beside the wire and within `width` of it.
+pub fn Wire.patch(self, position: Position, width: Length) -> Size? {
+  seen = @relative(position)
+  if not (0.0 <= seen.ahead < @heading.length and seen.right.abs() <= F64(width)) { return none }
+
+  stretch = try (seen.ahead * F64(@stretches) / @heading.length).to_int(0, @stretches - 1)
+  2 * stretch + Int(seen.right >= 0.0)
 }
 
 fn Wire.relative(self, position: Position) -> Relative {

@@ -1,0 +1,44 @@
+import ./samples { ground, leaf }
+
+// The wire runs east from zero. Each patch is 3 m wide, and needs two points.
+fn thin_after(measured: [Point], length: Int = 10_000) -> Int {
+  (from, to) = (Position { x: 0, y: 0, z: 9000 }, Position { x: length, y: 0, z: 9000 })
+  wire = wires.hang("A", from, to, 0, 500) else panic("the test's wire can be hung")
+  var coverage = Coverage.new(wire, 3000, 2)
+  for point in measured { coverage.add(point) }
+  coverage.thin_patches()
+}
+
+test "a stretch is at most 5 m long, and has two sides" {
+  expect [1, 5000, 5001, 10_000].map(length => thin_after([], length)) == [2, 2, 4, 4]
+}
+
+test "every patch needs its own points" {
+  var measured = List<Point>()
+  for x in [0, 4999, 5000, 9999] { measured.extend([ground(x, 3000), leaf(x, -1, 2000)]) }
+  expect thin_after(measured) == 0
+
+  _ = measured.remove(each(0..8))
+  expect thin_after(measured) == 1
+}
+
+test "a crowd of points at one end, or on one side, doesn't cover the rest" {
+  expect thin_after(List.filled_by(500, i => ground(i * 9, i * 10 - 2500))) == 2
+  expect thin_after(List.filled_by(500, i => ground(i * 20, 1000))) == 2
+}
+
+test "a place that's measured again counts once" {
+  expect thin_after([ground(100, 100), ground(100, 100), leaf(199, 199, 4000)]) == 4
+  expect thin_after([ground(100, 100), ground(200, 100)]) == 3
+}
+
+test "wire returns, and points beyond the strip or the poles, don't count" {
+  useless = each(
+    Point { ..ground(2000, 10, 8600), label: :wire },
+    ground(2000, 3001),
+    ground(-1, 10),
+    ground(10_001, 10),
+  )
+
+  expect thin_after([ground(1000, 10), ground(9000, 10), useless]) == 4
+}
