@@ -4,6 +4,25 @@ import ./points { Position }
 // A rectangle on the map, including its edges.
 pub data Area { west: Int, east: Int, south: Int, north: Int }
 
+pub fn around(position: Position, margin: Int) -> Area {
+  Area {
+    west: position.x - margin,
+    east: position.x + margin,
+    south: position.y - margin,
+    north: position.y + margin,
+  }
+}
+
+// The smallest area that holds both.
+pub fn Area.joined(self, other: Area) -> Area {
+  Area {
+    west: min(@west, other.west),
+    east: max(@east, other.east),
+    south: min(@south, other.south),
+    north: max(@north, other.north),
+  }
+}
+
 pub fn Area.holds(self, position: Position) -> Bool {
   @west <= position.x <= @east and @south <= position.y <= @north
 }

@@ -11,6 +11,8 @@ pub type Coordinate = Int where -max_coordinate <= it <= max_coordinate
 // x points east, y north and z up.
 pub data Position { x: Coordinate, y: Coordinate, z: Coordinate }
 
+pub Position is Ordered
+
 // `code` is the label's byte, in a survey and in a span file.
 pub table Label | code: u8 {
   ground        | 1

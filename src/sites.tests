@@ -1,0 +1,48 @@
+fn twig(x: Int, y: Int, clearance: Int = 1000, span: Size = 0) -> Approach {
+  Approach { clearance, position: Position { x, y, z: 7000 }, span, wire: 0 }
+}
+
+fn sites_of(twigs: [Approach], plot_size: PlotSize = 2000) -> List<Site> {
+  var thickets = Thickets.new(plot_size)
+  for approach in twigs { thickets.add(approach, [approach.span]) }
+  thickets.ranked_sites()
+}
+
+test "separate trees are separate sites, with the closest first" {
+  sites = sites_of([twig(0, 0, 2500), twig(9000, 0, 400), twig(300, 200, 1800)])
+  expect sites.map(site => (site.closest.clearance, site.points)) == [(400, 1), (1800, 2)]
+  expect sites_of([]).is_empty()
+}
+
+test "a hedge is one site, even across a pole and when its middle comes last" {
+  sites = sites_of([twig(-1, -1, 900), twig(2000, 2000, 700, span: 1), twig(1000, 1000)])
+  area = Area { west: -1, east: 2000, south: -1, north: 2000 }
+  expect sites == [Site { closest: twig(2000, 2000, 700, span: 1), points: 3, spans: [0, 1], area }]
+}
+
+test "a tie is settled the same way in any order" {
+  twigs = [twig(9000, 0), twig(100, 0), twig(0, 0)]
+  expect sites_of(twigs) == sites_of(twigs.reversed())
+}
+
+type Near = Int where -12 <= it <= 12
+
+test "the sites match a flood from each closest point" (drawn: List<(Near, Near, u8)>) {
+  twigs = drawn.map(((x, y, clearance)) => twig(x, y, clearance))
+  var left = twigs.sorted(), expected = List<(Approach, Int)>()
+  while not left.is_empty() {
+    var members: List<Approach> = [left.remove(0)]
+    while left.find_where(other => members.any(member => touch(member, other))) is some(at) {
+      members.push(left.remove(at))
+    }
+
+    expected.push((members[0], members.size))
+  }
+
+  expect sites_of(twigs, 3).map(site => (site.closest, Int(site.points))) == expected
+}
+
+fn touch(a: Approach, b: Approach) -> Bool {
+  ((a.position.x + 12) / 3 - (b.position.x + 12) / 3).abs() <= 1
+    and ((a.position.y + 12) / 3 - (b.position.y + 12) / 3).abs() <= 1
+}
