@@ -1,4 +1,5 @@
 // Sample data that the tests of several modules share.
+import ./line { Span }
 import ./points { Point, Position }
 
 pub fn ground(x: Int, y: Int, z: Int = 0) -> Point {
@@ -34,4 +35,21 @@ pub fn Layout.record(self, numbers: [i32; 3], label: u8) -> List<u8> {
   bytes.push(label)
   bytes.grow_to(@record_size, 0xee)
   bytes
+}
+
+// A line that runs 20 m east and then 20 m north. The first span has a wire 1 m to each side, and
+// the second has one down its middle. All hang from a height of 10 m, and sag by 1 m.
+pub const poles_table = "pole,x,y,z\nP1,0,0,0\nP2,20,0,0\nP3,20,20,0\n"
+pub const wires_table = """
+  from,to,wire,from_height,to_height,offset,sag
+  P1,P2,north,10,10,-1,1
+  P1,P2,south,10,10,1,1
+  P2,P3,middle,10,10,0,1
+  """
+
+pub fn corner_spans() -> List<Span> { line.read_spans(wires_table, line.read_poles(poles_table)) }
+
+// A ground point in each square meter, to 3 m beyond the poles on every side.
+pub fn lawn() -> List<Point> {
+  List.filled_by(26 * 26, i => ground(i / 26 * 1000 - 2500, i % 26 * 1000 - 2500))
 }

@@ -1,0 +1,112 @@
+// What the points near one span have shown about it, and the status that follows.
+import ./coverage { Coverage, MinPoints }
+import ./line { Span }
+import ./points { Point, Position }
+import ./sites { Approach }
+import ./wires { Length }
+
+// `code` is the status's byte in a span file.
+pub table Status    | code: u8 | words: Str {
+  clear             | 1        | "clear"
+  trim              | 2        | "trim"
+  resurvey          | 3        | "resurvey"
+  trim_and_resurvey | 4        | "trim and resurvey"
+}
+
+// `closest` is the nearest vegetation so far, whether or not it's under `clearance`.
+pub type Findings {
+  pub readonly span: Span,
+  pub readonly span_index: Size,
+  pub readonly clearance: Length,
+  pub readonly min_points: MinPoints,
+  pub readonly closest: Approach?,
+  coverages: List<Coverage>,
+}
+  // Each wire's coverage is counted, as far to each side as a tree could be too close.
+  claim @coverages.size == @span.wires.size and every i, under in @coverages {
+    identical(under.wire, @span.wires[i])
+      and under.width == @clearance
+      and under.min_points == @min_points
+  }
+
+pub fn Findings.new(
+  span: Span,
+  span_index: Size,
+  clearance: Length,
+  min_points: MinPoints,
+) -> Findings {
+  coverages = span.wires.map(wire => Coverage.new(wire, clearance, min_points))
+  Findings { span, span_index, clearance, min_points, closest: none, coverages }
+}
+
+// Whether the closest vegetation on record is at least as close as this point is to any wire.
+pub spec fn Findings.accounts_for(self, point: Point) -> Bool {
+  point.label != :vegetation
+    or (@closest is some(known)
+      and every wire in @span.wires { known.clearance <= wire.clearance(point.position) })
+}
+
+// Returns how close the point comes, if it's vegetation that's too close.
+pub fn Findings.add(edit self, point: Point) -> Approach? {
+  claim @accounts_for(point)
+  claim if old @closest is some(before) {
+    @closest is some(after) and after.clearance <= before.clearance
+  }
+
+  claim (result is not none)
+    == (point.label == :vegetation
+      and any wire in @span.wires { wire.clearance(point.position) < @clearance })
+
+  for edit under in @coverages { under.add(point) }
+  if point.label is not :vegetation { return none }
+
+  approach = @approach(point.position)
+  @closest = if @closest is some(known) and known < approach { known } else { approach }
+  if approach.clearance < @clearance { approach } else { none }
+}
+
+fn Findings.approach(self, position: Position) -> Approach {
+  claim every wire in @span.wires { result.clearance <= wire.clearance(position) }
+  claim result.wire < @span.wires.size
+    and result.clearance == @span.wires[result.wire].clearance(position)
+
+  var nearest: Size = 0, least = @span.wires[0].clearance(position)
+  for i in 1..@span.wires.size {
+    clearance = @span.wires[i].clearance(position)
+    if clearance < least { (nearest, least) = (i, clearance) }
+  }
+
+  Approach { clearance: least, position, span: @span_index, wire: nearest }
+}
+
+pub fn Findings.thin_patches(self) -> Int { @coverages.sum(under => under.thin_patches()) }
+
+pub spec fn Findings.is_well_measured(self) -> Bool {
+  every under in @coverages {
+    every patch in 0..under.wire.patch_count() { under.measurements(patch) >= @min_points }
+  }
+}
+
+pub fn Findings.status(self) -> Status {
+  // A span with too few measurements is never clear, and no other is sent for a new survey.
+  claim (result is :clear | :trim) == @is_well_measured()
+  claim (result is :trim | :trim_and_resurvey)
+    == (@closest is some(known) and known.clearance < @clearance)
+
+  // No tree that was checked is too close to any wire of a clear span.
+  claim every tree: Point {
+    if result is :clear and tree.label is :vegetation and @accounts_for(tree) {
+      every wire in @span.wires { wire.clearance(tree.position) >= @clearance }
+    }
+  }
+
+  is_measured = @coverages.all(under => under.thin_patches() == 0)
+  status_for(is_measured, @closest is some(known) and known.clearance < @clearance)
+}
+
+table status_for(is_measured: Bool, has_close_tree: Bool) -> Status {
+  true  | false => :clear
+  true  | true  => :trim
+  false | false => :resurvey
+  false | true  => :trim_and_resurvey
+}
