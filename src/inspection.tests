@@ -1,0 +1,49 @@
+import ./samples { corner_spans, ground, lawn, leaf }
+
+const limits = Limits { corridor: 15_000, clearance: 3000, site_gap: 2000, min_points: 5 }
+
+fn home_of(point: Point) -> Size? {
+  var inspection = Inspection.new(corner_spans(), limits)
+  inspection.add(point)
+}
+
+fn inspected(measured: [Point]) -> Inspection {
+  var inspection = Inspection.new(corner_spans(), limits)
+  for point in measured { _ = inspection.add(point) }
+  inspection
+}
+
+test "the corridor is measured from the outer wire, and is round at a pole" {
+  expect home_of(ground(5000, -16_000)) == 0
+  expect home_of(ground(5000, -16_001)) is none
+  expect home_of(ground(29_000, 32_000)) == 1
+  expect home_of(ground(29_001, 32_001)) is none
+}
+
+test "a point goes to the nearer span, or in a tie to the first" {
+  expect home_of(ground(15_000, 6001)) == 1
+  expect home_of(ground(15_000, 6000)) == 0
+}
+
+test "a tree in the corner counts against both spans, in one site" {
+  inspection = inspected(lawn() + [leaf(18_000, 2000, 9640)])
+  expect inspection.findings.map(found => found.status()) == [:trim, :trim]
+  expect inspection.thickets.ranked_sites().map(site => (site.points, site.spans)) == [(1, [0, 1])]
+}
+
+test "a tree is caught by a low wire, though it's stored under a high one" {
+  table = "from,to,wire,from_height,to_height,offset,sag\nP1,P2,A,30,30,0,0\nP2,P3,A,8,8,0,0"
+  var inspection =
+    Inspection.new(line.read_spans(table, line.read_poles(samples.poles_table)), limits)
+  expect inspection.add(leaf(18_000, 0, 8000)) == 0
+  expect inspection.findings.map(found => found.closest?.clearance) == [22_000, 2000]
+}
+
+// The lengths are a few millimeters, where rounding matters most.
+test "a span's area holds all of its corridor" (end: (i8, i8), offset: i8, place: (i8, i8)) {
+  origin = Position { x: 0, y: 0, z: 0 }
+  wire = wires.hang("A", origin, Position { x: end.0, y: end.1, z: 0 }, offset, 0) else return
+  span = Span { name: "span", origin, wires: [wire] }
+  position = Position { x: place.0, y: place.1, z: 0 }
+  expect area_of(span, span.map_distance(position)).holds(position)
+}
