@@ -53,3 +53,27 @@ pub fn corner_spans() -> List<Span> { line.read_spans(wires_table, line.read_pol
 pub fn lawn() -> List<Point> {
   List.filled_by(26 * 26, i => ground(i / 26 * 1000 - 2500, i % 26 * 1000 - 2500))
 }
+
+// The layout has to be able to hold each of the points exactly.
+pub fn Layout.survey(self, measured: [Point]) -> List<u8> {
+  var bytes = @header(u64(measured.size))
+  for point in measured {
+    Position { x, y, z } = point.position
+    bytes.extend(@record([@number(0, x), @number(1, y), @number(2, z)], point.label.code))
+  }
+
+  bytes
+}
+
+fn Layout.number(self, axis: Int, millimeters: Int) -> i32 {
+  from_origin = millimeters * 1000 - @origins[axis]
+  expect from_origin % @scales[axis] == 0
+  i32(from_origin / @scales[axis])
+}
+
+// Centimeters across and half millimeters up, from a distant origin, in long records.
+pub const other_layout = Layout {
+  scales: [10_000, 10_000, 500],
+  origins: [-700_000_000_000, 4_000_000_000_000, 250_000],
+  record_size: 34,
+}

@@ -1,0 +1,48 @@
+// Reads a survey from a file or a pipe, with one batch of it in memory at a time.
+import io
+import ./points { Point }
+import ./survey { BadHeader, BadRecord }
+
+pub type Damaged =
+  | header(BadHeader)
+  | record(number: u64, BadRecord)
+  | too_short(promised: u64, found: u64)
+  | too_long(promised: u64)
+
+pub fn Damaged.message(self) -> Text {
+  match self {
+    :header(problem) => problem.message
+    :record(number, problem) => "point {number}: {problem.message}"
+    :too_short(promised, found) => "its header counts {promised} points, but it has {found}"
+    :too_long(promised) => "its header counts {promised} points, but there's more after them"
+  }
+}
+
+// Returns how many points there were. Damage may be found after `visit` has seen some of them.
+pub fn each_point<E>(path: Path, batch_bytes: Size = 1 << 20, visit: fn(Point) fails E) -> u64 {
+  var input = io.reader(path)
+  _ = input.fill(survey.header_size)
+  header = survey.read_header(input.buffered()) catch e { fail Damaged.header(e) }
+  input.skip(survey.header_size)
+
+  size = header.record_size
+  batch_points = u64(max(batch_bytes / size, 1))
+  var done = u64(0)
+  while done < header.point_count {
+    wanted = Int(min(batch_points, header.point_count - done)) * size
+    found = input.fill(wanted)
+    if found < wanted {
+      fail Damaged.too_short(header.point_count, done + u64(found / size))
+    }
+
+    for record in input.buffered()[..wanted].chunks(size) {
+      done += 1
+      visit(header.read_point(record) catch e { fail Damaged.record(done, e) })
+    }
+
+    input.skip(wanted)
+  }
+
+  if input.fill(1) > 0 { fail Damaged.too_long(header.point_count) }
+  done
+}

@@ -1,0 +1,49 @@
+import system { FakeDisk }
+import ./samples { Layout, ground }
+
+with Fs, Disk, FileInfo, FileControl = FakeDisk.new()
+
+fn read_back(bytes: [u8], batch_bytes: Size = 40) -> List<Point> {
+  io.save("survey", bytes)
+  var seen = List<Point>()
+  count = each_point("survey", batch_bytes, point => seen.push(point))
+  expect count == u64(seen.size)
+  seen
+}
+
+fn row_of(count: Size) -> List<Point> { List.filled_by(count, i => ground(i, -i, 7)) }
+
+test "every point is read once, wherever the batches end" {
+  measured = row_of(each(0..8))
+  layout = Layout { record_size: each(13, 20, 65_535) }
+  expect read_back(layout.survey(measured)) == measured
+}
+
+test "a survey that's cut short anywhere is refused" {
+  whole = Layout {}.survey(row_of(7))
+  for size in 0..54 { expect read_back(whole[..size]) fails Damaged.header(_) }
+  for size in 54..whole.size {
+    found = u64((size - 54) / 13)
+    _ = read_back(whole[..size]) catch Damaged(damage) {
+      expect damage == :too_short(7, found)
+      continue
+    }
+
+    expect false
+  }
+}
+
+test "anything after the counted points is refused" {
+  extra = List.filled(each(1, 13), u8(1))
+  expect read_back(Layout {}.survey(row_of(3)) + extra) fails Damaged.too_long(3)
+}
+
+test "a huge count in the header allocates nothing" {
+  expect read_back(Layout {}.header(u64.max_value())) fails Damaged.too_short(_, 0)
+}
+
+test "a bad record is named by its number" {
+  var bytes = Layout {}.survey(row_of(7))
+  bytes[54 + 4 * 13 + 12] = 9
+  expect read_back(bytes) fails Damaged.record(5, :unknown_label)
+}
