@@ -1,0 +1,32 @@
+import ./samples { leaf }
+
+const pole = Position { x: 1000, y: -2, z: 0 }
+
+test "a record, worked by hand" {
+  expect encode_record(leaf(1258, -3, 7), pole) == [2, 1, 0, 0, 255, 255, 255, 255, 7, 0, 0, 0, 3]
+}
+
+test "a point that's one millimeter out of reach is refused" {
+  expect encode_record(leaf(0, 0, each(2_147_483_647, -2_147_483_648)), pole) is not none
+  expect encode_record(leaf(0, 0, each(2_147_483_648, -2_147_483_649)), pole) is none
+}
+
+fn words(numbers: [Int]) -> List<u8> {
+  var bytes = List<u8>()
+  for number in numbers { bytes.put_le64(u64.wrap(number)) }
+  bytes
+}
+
+fn two_spans() -> Index {
+  var index = Index.new()
+  index.add("A to B", pole, :trim, 5)
+  index.add("B to C", pole, :resurvey, 2)
+  index
+}
+
+test "a header and an index, worked by hand" {
+  header = concat(["SPANPTS1", words([2, 7, 110])])
+  first = concat([words([1000, -2, 0, 0, 5]), [2], words([6]), "A to B"])
+  second = concat([words([1000, -2, 0, 5, 2]), [3], words([6]), "B to C"])
+  expect two_spans().encode() == header + first + second
+}
