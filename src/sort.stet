@@ -1,0 +1,145 @@
+// The `sort` command: surveys go in, and a span file and a work list come out.
+import cli
+import io
+import ./coverage { MinPoints }
+import ./failures { Failure, bad_file }
+import ./filing { Filing }
+import ./findings { Findings, Status }
+import ./inspection { Inspection, Limits }
+import ./line { Span }
+import ./points { Meters }
+import ./span_file
+import ./survey_reader
+import ./work_list
+
+type Distance = Meters where 0.001 <= it <= 2_000_000
+type Surveys = List<cli.File> where it.size > 0
+
+pub data Options {
+  surveys: Surveys,
+  poles: cli.File,            // a CSV table of the poles
+  wires: cli.File,            // a CSV table of the wires
+  out: cli.File,              // where to save the points, by span
+  clearance: Distance = 3,    // vegetation nearer than this to a wire needs trimming
+  corridor: Distance = 15,    // keep the points within this of a wire, as seen from above
+  site_gap: Distance = 2,     // close vegetation this near together is one site
+  min_points: MinPoints = 5,  // the points needed on each side of each 5 m of wire
+} where clearance <= corridor, "--corridor can't be less than --clearance"
+
+pub Options is cli.Cli {
+  surveys as "SURVEY",
+  clearance as "--clearance METERS",
+  corridor as "--corridor METERS",
+  site_gap as "--site-gap METERS"
+}
+
+fn Options.limits(self) -> Limits {
+  Limits {
+    corridor: @corridor.units,
+    clearance: @clearance.units,
+    site_gap: @site_gap.units,
+    min_points: @min_points,
+  }
+}
+
+pub fn run(options: Options) fails Failure {
+  // Nothing is saved if a survey was bad, and there's no list unless the points were saved.
+  claim before save(_, _, _) { check_files returned _ and read_survey never failed }
+  claim before io.write_stdout(_) { save returned _ }
+
+  check_files(options) catch io.Error(e) { fail :bad_input("{e.unquoted()}") }
+  spans = read_line(options) catch io.Error(e) { fail :bad_input("{e.unquoted()}") }
+
+  var checked = Inspection.new(spans, options.limits())
+  var filed = Filing.new(spans.size, io.temp_folder())
+  var points_read = u64(0)
+  for survey in options.surveys { points_read += read_survey(survey, edit checked, edit filed) }
+
+  index = index_of(checked.findings, filed)
+  save(options.out, index, filed) catch e { fail :lost_output("{e.unquoted()}") }
+
+  sites = checked.thickets.ranked_sites()
+  io.write_stdout(work_list.to_csv(checked.findings, sites)) catch e {
+    fail :lost_output("the points were saved, but the list is incomplete: {e.unquoted()}")
+  }
+
+  io.print_error("Points: {points_read} read, {index.point_count} kept. Work sites: {sites.size}.")
+  io.print_error("Spans: {status_counts(index)}.")
+}
+
+fn check_files(options: Options) {
+  for input in options.surveys + [options.poles, options.wires] {
+    if io.is_same_file(input.path(), options.out.path()) {
+      fail Failure.bad_usage("--out would replace {input.text()}, which is an input")
+    }
+  }
+
+  var seen = Set<(Int, Int)>()
+  for survey in options.surveys {
+    stat = io.stat(survey.path()) else fail io.error(survey.path(), :missing)
+    if seen.has((stat.device, stat.inode)) {
+      fail Failure.bad_usage("{survey.text()} is given twice")
+    }
+
+    seen.add((stat.device, stat.inode))
+  }
+}
+
+fn read_line(options: Options) -> List<Span> {
+  poles = line.read_poles(io.read_text(options.poles.path())) catch line.BadTable(e) {
+    fail bad_file(options.poles, e.message)
+  }
+
+  line.read_spans(io.read_text(options.wires.path()), poles) catch line.BadTable(e) {
+    fail bad_file(options.wires, e.message)
+  }
+}
+
+// Returns how many points the survey has.
+fn read_survey(survey: cli.File, edit checked: Inspection, edit filed: Filing) -> u64
+    fails Failure {
+  survey_reader.each_point(survey.path(), visit: point => {
+    home = checked.add(point) else return
+    span = checked.findings[home].span
+    record = span_file.encode_record(point, span.origin)
+      else fail bad_file(survey, "a point is over 2,147 km from the first pole of {span.name}")
+    filed.add(home, record) catch e {
+      fail Failure.lost_output("can't write a scratch file: {e.unquoted()}")
+    }
+  }) catch e {
+    fail match e {
+      survey_reader.Damaged(damage) => bad_file(survey, damage.message())
+      io.Error(problem) => Failure.bad_input("{problem.unquoted()}")
+      Failure(failure) => failure
+    }
+  }
+}
+
+fn index_of(spans: [Findings], filed: Filing) -> span_file.Index {
+  claim result.entries.size == spans.size
+  claim every i, entry in result.entries {
+    entry.point_count == filed.count(i)
+      and entry.origin == spans[i].span.origin
+      and (entry.status != :clear or spans[i].is_well_measured())
+  }
+
+  var index = span_file.Index.new()
+  for i, found in spans {
+    index.add(found.span.name, found.span.origin, found.status(), filed.count(i))
+  }
+
+  index
+}
+
+fn save(out: cli.File, index: span_file.Index, filed: Filing) {
+  io.save_with(out.path(), add => {
+    add(index.encode())
+    for span in 0..index.entries.size { filed.write(span, add) }
+  })
+}
+
+fn status_counts(index: span_file.Index) -> Text {
+  Status.all
+    .map(status => "{index.entries.count(entry => entry.status == status)} {status.words}")
+    .join(", ")
+}
