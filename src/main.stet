@@ -1,11 +1,13 @@
 import cli
 import io
 import system
+import ./show
 import ./sort
 
 // Files laser survey points by power line span, and ranks where trees come closest.
 type Command =
   | sort(sort.Options)  // save the points by span, and print the work list
+  | show(show.Options)  // print a span file's index, or one span's points
 
 Command is cli.Cli
 
@@ -17,6 +19,7 @@ fn report(exit_code: u8, message: Str) -> u8 {
 fn run(command: Command) {
   match command {
     :sort(options) => sort.run(options)
+    :show(options) => show.run(options)
   }
 }
 

@@ -1,8 +1,10 @@
 // The format of the file that holds the points by span, which FORMATS.md describes.
+import cursor
 import ./findings { Status }
 import ./points { Coordinate, Label, Point, Position }
 
 const magic = "SPANPTS1"
+pub const header_size = 32
 pub const record_size = 13
 
 pub type Record = [u8; record_size]
@@ -79,4 +81,67 @@ pub fn Index.encode(self) -> List<u8> {
   var header = copy magic.bytes
   for count in [@entries.size, @point_count, entries.size] { header.put_le64(u64(count)) }
   header + entries
+}
+
+pub table Damaged | message: Str {
+  not_a_span_file | "it isn't a span file"
+  wrong_size      | "its size doesn't match its header"
+  bad_index       | "its index is damaged"
+  bad_record      | "one of its points is damaged"
+}
+
+pub data Header { span_count: Size, point_count: Size, index_size: Size }
+
+pub fn decode_header(bytes: [u8], file_size: Size) -> Header fails Damaged {
+  require bytes.size == header_size
+
+  claim if succeeds {
+    file_size == 32 + result.index_size + 13 * result.point_count
+  }
+
+  if not bytes.starts_with(magic) { fail :not_a_span_file }
+  header = Header {
+    span_count: Size.of(bytes.load_le64(8)) else fail :wrong_size,
+    point_count: Size.of(bytes.load_le64(16)) else fail :wrong_size,
+    index_size: Size.of(bytes.load_le64(24)) else fail :wrong_size,
+  }
+
+  if header.offset_of(header.point_count) != file_size { fail :wrong_size }
+  header
+}
+
+// Where a record is in the file, given how many come before it.
+pub fn Header.offset_of(self, point: Size) -> Int {
+  header_size + @index_size + point * record_size
+}
+
+pub fn decode_index(bytes: [u8], header: Header) -> Index fails Damaged {
+  claim if succeeds {
+    result.entries.size == header.span_count and result.point_count == header.point_count
+  }
+
+  var input = cursor.new(bytes), index = Index.new()
+  for _ in 0..header.span_count {
+    entry = (decode_entry(edit input) catch _ { fail :bad_index }) else fail :bad_index
+    points_left = header.point_count - index.point_count
+    if entry.first_point != index.point_count or entry.point_count > points_left { fail :bad_index }
+    index.add(entry.name, entry.origin, entry.status, entry.point_count)
+  }
+
+  if not input.is_at_end() or index.point_count != header.point_count { fail :bad_index }
+  index
+}
+
+// Returns none if a field holds something impossible.
+fn decode_entry(edit input: cursor.Cursor) -> Entry? {
+  x = try Coordinate.of(Int.wrap(input.le64()))
+  y = try Coordinate.of(Int.wrap(input.le64()))
+  z = try Coordinate.of(Int.wrap(input.le64()))
+  first_point = try Size.of(input.le64())
+  point_count = try Size.of(input.le64())
+  code = input.u8()
+  status = try Status.all.first_where(known => known.code == code)
+  name_size = try Size.of(input.le64())
+  name = try input.bytes(name_size).utf8()
+  Entry { name, origin: Position { x, y, z }, status, first_point, point_count }
 }

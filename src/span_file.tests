@@ -30,3 +30,25 @@ test "a header and an index, worked by hand" {
   second = concat([words([1000, -2, 0, 5, 2]), [3], words([6]), "B to C"])
   expect two_spans().encode() == header + first + second
 }
+
+// Reads the start of a file that has seven records after it.
+fn decoded(start: [u8]) -> Index {
+  header = decode_header(start[..32], start.size + 7 * 13)
+  decode_index(start[32..], header)
+}
+
+test "an index reads back as it was written" {
+  expect decoded(two_spans().encode()).entries == two_spans().entries
+}
+
+test "no damaged byte changes a count unnoticed" {
+  whole = two_spans().encode()
+  for at in 0..whole.size {
+    for byte in 0..=255 {
+      var damaged = copy whole
+      damaged[at] = u8(byte)
+      index = decoded(damaged) catch _ { continue }
+      expect index.entries.map(entry => (entry.first_point, entry.point_count)) == [(0, 5), (5, 2)]
+    }
+  }
+}
