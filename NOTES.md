@@ -6,6 +6,12 @@
   of each stretch needs 5 ground or vegetation points. Someone who knows the scanners should confirm that.
 - **How near is "near the line", and how close is "close"?** They're taken as 15 m from a wire on the
   map, and under 3 m from a wire in space. The real clearance depends on the voltage, so both are options.
+- **Should a branch high above a wire count as too close?** Only its distance counts now. A scanner
+  sees mostly the top of a crown, so the underside of an overhang may be nearer than any point shows.
+- **Should wire returns be compared with the given sag?** They're stored, but the tables are trusted.
+  So heights from a different datum than the surveys' would give wrong clearances with no warning.
+- **Can ground and vegetation come in separate files?** Well-measured bare ground is clear, so leaving
+  out a file that has all the vegetation can't be told from a line with no trees.
 
 ## Rules that must always hold
 1. A span with too few measurements is never reported as clear.
@@ -15,3 +21,17 @@
 5. Header counts match the points exactly, in the files that are read and in the one that's written.
 6. Every piece of vegetation that's too close is in one work site, and the closest sites come first.
 7. A run that fails leaves my surveys and my earlier output as they were.
+
+## Other rules
+- One bad record, or a count that's off by one, refuses the whole run. Nothing is skipped.
+- Equal records from overlapping surveys are all stored, and all count in a site's points. Naming the
+  same file twice is refused.
+- The extra bytes of a longer record aren't kept.
+- Distances are rounded to the millimeter before they're compared. A point that's equally near two
+  spans is stored under the first, and sites with equal clearance go from west to east.
+- A coordinate has to be within a million kilometers of zero, a kept point within 2,147 km of its
+  span's first pole on each axis, and a span at most 2,000 km long.
+- A clear span's clearance is that of the vegetation in its corridor, and is blank if there's none.
+- A pole that no wire names is ignored. A pole, or a span's wire, that's listed twice is refused.
+- The CSV is safe to open in a spreadsheet: a name that looks like a formula gets a `'` before it, and
+  a row of the list that has a negative number is quoted.
