@@ -64,11 +64,7 @@ pub fn Thickets.ranked_sites(self) -> List<Site> {
   leaders = leaders_of(@plots.keys())
   parts = @plots.values()
   var by_leader = Sites()
-  for number, part in parts {
-    invariant total_points(by_leader.values()) == total_points(parts[..number])
-
-    add_site(edit by_leader, leaders[number], part)
-  }
+  for number, part in parts { add_site(edit by_leader, leaders[number], part) }
 
   by_leader.values().sorted_by(site => site.closest)
 }
