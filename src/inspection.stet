@@ -53,12 +53,22 @@ spec fn Inspection.is_near(self, span: Size, position: Position) -> Bool {
     and @distance(span, position) <= @corridor
 }
 
+spec fn forgets_no_tree(after: [Findings], before: [Findings]) -> Bool {
+  after.size == before.size and every span, earlier in before {
+    if earlier.closest is some(known) {
+      after[span].closest is some(kept) and kept.clearance <= known.clearance
+    }
+  }
+}
+
 // Returns the span that stores the point, or none if it isn't near the line.
 pub fn Inspection.add(edit self, point: Point) -> Size? {
   // A point near several spans is checked against each of them.
   claim every span in 0..@findings.size {
     if (old self).is_near(span, point.position) { @findings[span].accounts_for(point) }
   }
+
+  claim forgets_no_tree(@findings, old @findings)
 
   // It's kept just if it's near a span, and then under the nearest.
   claim if result is some(home) { (old self).is_near(home, point.position) }
@@ -107,7 +117,7 @@ fn Inspection.neighbors(self, position: Position) -> List<Neighbor> {
 }
 
 fn Inspection.check_against(edit self, neighbors: [Neighbor], point: Point) {
-  claim @findings.size == old @findings.size
+  claim forgets_no_tree(@findings, old @findings)
   claim every neighbor in neighbors { @findings[neighbor.span].accounts_for(point) }
 
   var too_close = List<Approach>()
