@@ -19,6 +19,7 @@ pub type Inspection {
   index: areas.Index,
 }
   claim @index.areas.size == @findings.size
+  claim every i, found in @findings { surrounds(@index.areas[i], found.span, @corridor) }
 
 pub fn Inspection.new(spans: [Span], limits: Limits) -> Inspection {
   Inspection {
@@ -32,8 +33,20 @@ pub fn Inspection.new(spans: [Span], limits: Limits) -> Inspection {
   }
 }
 
+// Whether the area reaches far enough beyond the ends of each wire to hold the whole corridor.
+spec fn surrounds(area: Area, span: Span, corridor: Int) -> Bool {
+  every wire in span.wires {
+    area.west <= min(wire.start.x, wire.end.x) - corridor - 2
+      and area.east >= max(wire.start.x, wire.end.x) + corridor + 2
+      and area.south <= min(wire.start.y, wire.end.y) - corridor - 2
+      and area.north >= max(wire.start.y, wire.end.y) + corridor + 2
+  }
+}
+
 // A rectangle that holds all of a span's corridor.
 fn area_of(span: Span, corridor: Length) -> Area {
+  claim surrounds(result, span, corridor)
+
   margin = corridor + 2  // A wire's ends and its distances are both rounded.
   var area = areas.around(span.wires[0].start, margin)
   for wire in span.wires {
@@ -48,9 +61,7 @@ fn Inspection.distance(self, span: Size, position: Position) -> Int {
 }
 
 spec fn Inspection.is_near(self, span: Size, position: Position) -> Bool {
-  span < @findings.size
-    and @index.areas[span].holds(position)
-    and @distance(span, position) <= @corridor
+  span < @findings.size and @distance(span, position) <= @corridor
 }
 
 spec fn forgets_no_tree(after: [Findings], before: [Findings]) -> Bool {
@@ -97,6 +108,10 @@ fn Inspection.neighbors(self, position: Position) -> List<Neighbor> {
     if @is_near(span, position) {
       any neighbor in result { neighbor.span == span }
     }
+  }
+
+  prove every span in 0..@findings.size {
+    if @is_near(span, position) { @index.areas[span].holds(position) }
   }
 
   candidates = @index.candidates(position)

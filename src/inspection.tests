@@ -47,3 +47,30 @@ test "a span's area holds all of its corridor" (end: (i8, i8), offset: i8, place
   position = Position { x: place.0, y: place.1, z: 0 }
   expect area_of(span, span.map_distance(position)).holds(position)
 }
+
+data DrawnWire { offset: i16, is_reversed: Bool }
+
+// `place` is measured from a wire's end, since that's where a corridor meets its rectangle.
+test "the area of a long span holds the corridor of each of its wires" (
+  first_pole: (i32, i32),
+  step: (i32, i32),
+  drawn: [DrawnWire; 3],
+  place: (i16, i16),
+) {
+  from = Position { x: Int(first_pole.0) * 400, y: Int(first_pole.1) * 400, z: 0 }
+  to = Position { x: from.x + step.0 / 2, y: from.y + step.1 / 2, z: 0 }
+  if from == to { return }
+
+  hung = drawn.map(wire => {
+    (start, end) = if wire.is_reversed { (to, from) } else { (from, to) }
+    wires.hang("A", start, end, wire.offset, 0) else panic("the test's wire can be hung")
+  })
+
+  span = Span { name: "span", origin: from, wires: hung }
+  for wire in hung {
+    for end in [wire.start, wire.end] {
+      position = Position { x: end.x + place.0, y: end.y + place.1, z: 0 }
+      expect area_of(span, wire.map_distance(position)).holds(position)
+    }
+  }
+}

@@ -8,6 +8,9 @@ pub data Span { name: Text, origin: Position, wires: List<Wire> } where wires.si
 
 // The distance to the nearest wire, as seen from above.
 pub fn Span.map_distance(self, position: Position) -> Int {
+  claim every wire in @wires { result <= wire.map_distance(position) }
+  claim any wire in @wires { result == wire.map_distance(position) }
+
   var least = @wires[0].map_distance(position)
   for wire in @wires[1..] { least = min(least, wire.map_distance(position)) }
   least

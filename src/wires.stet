@@ -1,4 +1,6 @@
 // The shape of a hanging wire, and distances from it. It works in floats, and answers in Ints.
+part proofs/wires
+
 import ./points { Coordinate, Position }
 
 // 2,000 km, which is about as far as a span file's records can reach from their pole.
@@ -19,24 +21,38 @@ pub type Wire {
   bend: F64,
   stretches: Stretches,
 }
+  // Its heading leads from its start to its end, which were each rounded to the grid.
+  claim @heading.leads(@start, @end, tolerance: 1.01)
+  claim @start_slope.abs() <= 3e12 and 0.0 <= @bend <= 1e10
 
 type Stretches = Int where 1 <= it <= max_length
 
 // The way from one place to another on the map, as a unit vector and a length.
 type Heading { east: F64, north: F64, length: F64 }
+  claim @east.abs() <= 1.001 and @north.abs() <= 1.001 and 0.9 <= @length <= F64(max_length)
+  claim (@east * @east + @north * @north - 1.0).abs() <= 1e-14
 
 // A position as it's seen from a wire's start, looking toward its end.
 type Relative { ahead: F64, right: F64, up: F64 }
 
 // Returns none if the two are at one place on the map, or more than `max_length` apart.
 fn heading(from: Position, to: Position) -> Heading? {
+  claim if result is some(way) { way.leads(from, to, tolerance: 0.001) }
+
   (east, north) = (F64(to.x - from.x), F64(to.y - from.y))
   length = (east * east + north * north).sqrt()
   if length == 0.0 or length > F64(max_length) { return none }
+
+  proof no_tiny_length(to.x - from.x, to.y - from.y)
   Heading { east: east / length, north: north / length, length }
 }
 
 fn Heading.step_right(self, position: Position, distance: Int) -> Position? {
+  claim if result is some(moved) {
+    (F64(moved.x - position.x) - @north * F64(distance)).abs() <= 0.502
+      and (F64(moved.y - position.y) - -(@east * F64(distance))).abs() <= 0.502
+  }
+
   x = (F64(position.x) + @north * F64(distance)).round()
   y = (F64(position.y) - @east * F64(distance)).round()
   Position {
@@ -50,10 +66,16 @@ fn Heading.step_right(self, position: Position, distance: Int) -> Position? {
 // place on the map, or too far apart, or if the wire would be off the grid.
 pub fn hang(name: Str, from: Position, to: Position, offset: Int, sag: Length) -> Wire? {
   way = try heading(from, to)
+  start = try way.step_right(from, offset)
+  end = try way.step_right(to, offset)
+
+  spec (step_east, step_north) = (way.north * F64(offset), -(way.east * F64(offset)))
+  proof ends_move_together((from.x, to.x), (start.x, end.x), step_east, way.east * way.length)
+  proof ends_move_together((from.y, to.y), (start.y, end.y), step_north, way.north * way.length)
   Wire {
     name,
-    start: try way.step_right(from, offset),
-    end: try way.step_right(to, offset),
+    start,
+    end,
     heading: way,
     start_slope: F64(to.z - from.z - 4 * sag) / way.length,
     bend: F64(4 * sag) / (way.length * way.length),
@@ -62,20 +84,37 @@ pub fn hang(name: Str, from: Position, to: Position, offset: Int, sag: Length) -
   }
 }
 
+pub spec fn is_between(place: Int, one: Int, other: Int, margin: Int) -> Bool {
+  min(one, other) - margin <= place <= max(one, other) + margin
+}
+
 // The distance from the wire as seen from above, to the nearest millimeter.
 pub fn Wire.map_distance(self, position: Position) -> Int {
+  // A rectangle around the ends needs 2 mm more than this, since they and it are both rounded.
+  claim is_between(position.x, @start.x, @end.x, result + 2)
+  claim is_between(position.y, @start.y, @end.y, result + 2)
+
   seen = @relative(position)
-  past_end = seen.ahead - seen.ahead.clamp(0.0, @heading.length)
+  past_end = @past_end(seen)
+  proof no_nearer_than_its_ends(self, position)
   rounded_root(past_end * past_end + seen.right * seen.right)
+}
+
+fn Wire.past_end(self, seen: Relative) -> F64 {
+  seen.ahead - seen.ahead.clamp(0.0, @heading.length)
 }
 
 // The shortest distance in space to any part of the wire, to the nearest millimeter.
 pub fn Wire.clearance(self, position: Position) -> Int {
+  // So nothing that's too close to a wire can be outside a corridor that's as wide.
+  claim result >= @map_distance(position) - 1
+
   seen = @relative(position)
 
   // Above a deep sag, each half of the wire has a nearest place of its own.
   from_start = @least_squared_gap(seen, from: 0.0, inward: 1.0)
   from_end = @least_squared_gap(seen, from: @heading.length, inward: -1.0)
+  proof roots_keep_order(@past_end(seen), min(from_start, from_end), seen.right)
   rounded_root(min(from_start, from_end) + seen.right * seen.right)
 }
 
@@ -86,11 +125,18 @@ pub fn Wire.clearance(self, position: Position) -> Int {
 // the parabola's lowest place and convex after it, so no step passes a minimum in the half that
 // it's in.
 fn Wire.least_squared_gap(self, seen: Relative, from: F64, inward: F64) -> F64 {
+  proved require seen.is_in_range() and 0.0 <= from <= @heading.length
+  claim is_at_least_square_of(result, @past_end(seen))
+
   var ahead = from, least = F64.infinity()
   while 0.0 <= ahead <= @heading.length {
+    invariant (least == F64.infinity() and ahead == from)
+      or is_at_least_square_of(least, @past_end(seen))
+
     slope = @start_slope + 2.0 * @bend * ahead
     gap_ahead = ahead - seen.ahead
     gap_up = (@start_slope + @bend * ahead) * ahead - seen.up
+    proof no_place_is_nearer(self, seen, ahead, gap_up)
     least = min(least, gap_ahead * gap_ahead + gap_up * gap_up)
 
     curvature = 1.0 + slope * slope + 2.0 * @bend * gap_up
@@ -118,6 +164,8 @@ pub fn Wire.patch(self, position: Position, width: Length) -> Size? {
 }
 
 fn Wire.relative(self, position: Position) -> Relative {
+  claim result.is_in_range()
+
   (east, north) = (F64(position.x - @start.x), F64(position.y - @start.y))
   Relative {
     ahead: east * @heading.east + north * @heading.north,
@@ -127,5 +175,8 @@ fn Wire.relative(self, position: Position) -> Relative {
 }
 
 fn rounded_root(square: F64) -> Int {
+  claim if 0.0 <= square <= 1e26 { (F64(result) - square.sqrt()).abs() <= 0.51 }
+  claim if 1e26 <= square <= 1e59 { result >= 9_000_000_000_000 }
+
   (square.sqrt() + 0.5).to_int() else panic("a distance on the grid fits in an Int")
 }
