@@ -21,13 +21,20 @@ pub type Findings {
   pub readonly min_points: MinPoints,
   pub readonly closest: Approach?,
   coverages: List<Coverage>,
+  pub readonly checked: ProofOnly<List<Point>>,
 }
   // Each wire's coverage is counted, as far to each side as a tree could be too close.
   claim @coverages.size == @span.wires.size and every i, under in @coverages {
     identical(under.wire, @span.wires[i])
       and under.width == @clearance
       and under.min_points == @min_points
+      and under.added == @checked
   }
+  // `closest` is a tree that was checked, with its true clearance, and no other was closer.
+  claim if @closest is some(known) {
+    @checked.has(Point { position: known.position, label: :vegetation }) and @is_true(known)
+  }
+  claim every point in @checked { @accounts_for(point) }
 
 pub fn Findings.new(
   span: Span,
@@ -36,7 +43,15 @@ pub fn Findings.new(
   min_points: MinPoints,
 ) -> Findings {
   coverages = span.wires.map(wire => Coverage.new(wire, clearance, min_points))
-  Findings { span, span_index, clearance, min_points, closest: none, coverages }
+  Findings {
+    span,
+    span_index,
+    clearance,
+    min_points,
+    closest: none,
+    coverages,
+    checked: proof_only([]),
+  }
 }
 
 // Whether the closest vegetation on record is at least as close as this point is to any wire.
@@ -46,29 +61,45 @@ pub spec fn Findings.accounts_for(self, point: Point) -> Bool {
       and every wire in @span.wires { known.clearance <= wire.clearance(point.position) })
 }
 
+// Whether the approach names one of this span's wires, and gives the distance to it.
+pub spec fn Findings.is_true(self, approach: Approach) -> Bool {
+  approach.span == @span_index
+    and approach.wire < @span.wires.size
+    and approach.clearance == @span.wires[approach.wire].clearance(approach.position)
+}
+
+pub spec fn Findings.is_too_close(self, point: Point) -> Bool {
+  point.label == :vegetation
+    and any wire in @span.wires { wire.clearance(point.position) < @clearance }
+}
+
 // Returns how close the point comes, if it's vegetation that's too close.
 pub fn Findings.add(edit self, point: Point) -> Approach? {
+  claim @checked == old @checked + [point]
   claim @accounts_for(point)
   claim if old @closest is some(before) {
     @closest is some(after) and after.clearance <= before.clearance
   }
 
-  claim (result is not none)
-    == (point.label == :vegetation
-      and any wire in @span.wires { wire.clearance(point.position) < @clearance })
+  claim (result is not none) == @is_too_close(point)
+  claim if result is some(nearest) {
+    nearest.position == point.position
+      and @is_true(nearest)
+      and every wire in @span.wires { nearest.clearance <= wire.clearance(point.position) }
+  }
 
+  tree: Approach? = if point.label is :vegetation { @approach(point.position) } else { none }
+  @checked = proof_only(@checked + [point])
   for edit under in @coverages { under.add(point) }
-  if point.label is not :vegetation { return none }
 
-  approach = @approach(point.position)
+  approach = try tree
   @closest = if @closest is some(known) and known < approach { known } else { approach }
   if approach.clearance < @clearance { approach } else { none }
 }
 
 fn Findings.approach(self, position: Position) -> Approach {
   claim every wire in @span.wires { result.clearance <= wire.clearance(position) }
-  claim result.wire < @span.wires.size
-    and result.clearance == @span.wires[result.wire].clearance(position)
+  claim result.position == position and @is_true(result)
 
   var nearest: Size = 0, least = @span.wires[0].clearance(position)
   for i in 1..@span.wires.size {
@@ -92,6 +123,8 @@ pub fn Findings.status(self) -> Status {
   claim (result is :clear | :trim) == @is_well_measured()
   claim (result is :trim | :trim_and_resurvey)
     == (@closest is some(known) and known.clearance < @clearance)
+
+  claim (result is :trim | :trim_and_resurvey) == any point in @checked { @is_too_close(point) }
 
   // No tree that was checked is too close to any wire of a clear span.
   claim every tree: Point {
