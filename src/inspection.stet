@@ -140,6 +140,5 @@ fn Inspection.check_against(edit self, neighbors: [Neighbor], point: Point) {
     if @findings[neighbor.span].add(point) is some(approach) { too_close.push(approach) }
   }
 
-  closest = too_close.min() else return
-  @thickets.add(closest, too_close.map(approach => approach.span))
+  @thickets.add(too_close)
 }

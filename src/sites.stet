@@ -13,7 +13,34 @@ pub Approach is Ordered
 // `spans` has each span that the site's points are too close to.
 pub data Site { closest: Approach, points: Size, spans: List<Size>, area: Area }
 
+// A crew that's sent to the site is told where this tree is and which span it threatens, and the
+// site ranks at least as high as the tree would.
+pub spec fn Site.covers(self, tree: Approach) -> Bool {
+  @area.holds(tree.position) and @spans.has(tree.span) and @closest.clearance <= tree.clearance
+}
+
+// Whether the site's closest point is one of these trees, and each span that it names has one.
+pub spec fn Site.comes_from(self, trees: [Approach]) -> Bool {
+  trees.has(@closest) and every span in @spans {
+    any tree in trees { tree.span == span }
+  }
+}
+
+spec fn Site.includes(self, part: Site) -> Bool {
+  @closest.clearance <= part.closest.clearance
+    and @area.west <= part.area.west
+    and @area.east >= part.area.east
+    and @area.south <= part.area.south
+    and @area.north >= part.area.north
+    and every span in part.spans { @spans.has(span) }
+}
+
 fn Site.absorb(edit self, other: Site) {
+  claim @includes(old self) and @includes(other)
+  claim @closest == old @closest or @closest == other.closest
+  claim every span in @spans { (old @spans).has(span) or other.spans.has(span) }
+  claim @points == old @points + other.points
+
   if other.closest < @closest { @closest = other.closest }
   @points += other.points
   @area = @area.joined(other.area)
@@ -26,8 +53,22 @@ type Sites = Map<Plot, Site>
 
 spec fn total_points(sites: [Site]) -> Int { sites.sum(site => site.points) }
 
+spec fn all_come_from(sites: Sites, trees: [Approach]) -> Bool {
+  every _, site in sites { site.comes_from(trees) }
+}
+
 fn add_site(edit sites: Sites, plot: Plot, take site: Site) {
   claim total_points(sites.values()) == total_points((old sites).values()) + (old site).points
+  claim sites.get(plot) is some(joined) and joined.includes(old site)
+  claim every key, earlier in old sites {
+    sites.get(key) is some(later) and later.includes(earlier)
+  }
+
+  claim every trees: List<Approach> {
+    if all_come_from(old sites, trees) and (old site).comes_from(trees) {
+      all_come_from(sites, trees)
+    }
+  }
 
   if edit sites.get(plot) is some(known) { known.absorb(site) } else { sites[plot] = site }
 }
@@ -35,28 +76,50 @@ fn add_site(edit sites: Sites, plot: Plot, take site: Site) {
 pub type PlotSize = Int where it > 0
 
 // The close vegetation so far. It keeps one summary for each plot, and not the points.
-pub type Thickets { plot_size: PlotSize, plots: Sites }
+pub type Thickets {
+  plot_size: PlotSize,
+  plots: Sites,
+  pub readonly trees: ProofOnly<List<Approach>>,
+}
+  claim every tree in @trees {
+    @plots.get(plot_of(tree.position, @plot_size)) is some(part) and part.covers(tree)
+  }
+  claim all_come_from(@plots, @trees)
+
+fn plot_of(position: Position, size: PlotSize) -> Plot {
+  (position.x.floor_div(size), position.y.floor_div(size))
+}
 
 pub spec fn Thickets.points(self) -> Int { total_points(@plots.values()) }
 
 pub fn Thickets.new(plot_size: PlotSize) -> Thickets {
   claim result.points() == 0
 
-  Thickets { plot_size, plots: Map() }
+  Thickets { plot_size, plots: Map(), trees: proof_only([]) }
 }
 
-// Adds one point, which is too close to each of `spans`.
-pub fn Thickets.add(edit self, closest: Approach, take spans: List<Size>) {
-  claim @points() == (old self).points() + 1
+// Adds one point, given how near it comes to each span that it's too close to, if there are any.
+pub fn Thickets.add(edit self, approaches: [Approach]) {
+  proved require every approach in approaches { approach.position == approaches[0].position }
 
-  position = closest.position
-  plot = (position.x.floor_div(@plot_size), position.y.floor_div(@plot_size))
-  add_site(edit @plots, plot, Site { closest, points: 1, spans, area: areas.around(position, 0) })
+  claim @trees == old @trees + approaches
+  claim @points() == (old self).points() + Int(not approaches.is_empty())
+
+  closest = approaches.min() else return
+  spans = approaches.map(approach => approach.span)
+  site = Site { closest, points: 1, spans, area: areas.around(closest.position, 0) }
+  add_site(edit @plots, plot_of(closest.position, @plot_size), site)
+  @trees = proof_only(@trees + approaches)
 }
 
 // Joins the plots that touch, even at a corner, into sites.
 pub fn Thickets.ranked_sites(self) -> List<Site> {
   claim total_points(result) == @points()
+  claim every tree in @trees {
+    any site in result { site.covers(tree) }
+  }
+
+  claim every site in result { site.comes_from(@trees) }
   claim every i in 1..result.size {
     result[i - 1].closest.clearance <= result[i].closest.clearance
   }
@@ -64,9 +127,25 @@ pub fn Thickets.ranked_sites(self) -> List<Site> {
   leaders = leaders_of(@plots.keys())
   parts = @plots.values()
   var by_leader = Sites()
-  for number, part in parts { add_site(edit by_leader, leaders[number], part) }
+  for number, part in parts {
+    invariant all_come_from(by_leader, @trees)
+    invariant every done in 0..number {
+      by_leader.get(leaders[done]) is some(site) and site.includes(parts[done])
+    }
 
-  by_leader.values().sorted_by(site => site.closest)
+    add_site(edit by_leader, leaders[number], part)
+  }
+
+  ranked = by_leader.values().sorted_by(site => site.closest)
+  prove every part in parts {
+    any site in ranked { site.includes(part) }
+  }
+
+  prove every tree in @trees {
+    any part in parts { part.covers(tree) }
+  }
+
+  ranked
 }
 
 // For each plot, returns one that stands for all the plots that it's connected to.

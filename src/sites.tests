@@ -4,7 +4,7 @@ fn twig(x: Int, y: Int, clearance: Int = 1000, span: Size = 0) -> Approach {
 
 fn sites_of(twigs: [Approach], plot_size: PlotSize = 2000) -> List<Site> {
   var thickets = Thickets.new(plot_size)
-  for approach in twigs { thickets.add(approach, [approach.span]) }
+  for approach in twigs { thickets.add([approach]) }
   thickets.ranked_sites()
 }
 
