@@ -68,6 +68,13 @@ pub spec fn Findings.is_true(self, approach: Approach) -> Bool {
     and approach.clearance == @span.wires[approach.wire].clearance(approach.position)
 }
 
+// Whether the approach is from this position to whichever of the wires is nearest.
+pub spec fn Findings.is_nearest(self, approach: Approach, position: Position) -> Bool {
+  approach.position == position
+    and @is_true(approach)
+    and every wire in @span.wires { approach.clearance <= wire.clearance(position) }
+}
+
 pub spec fn Findings.is_too_close(self, point: Point) -> Bool {
   point.label == :vegetation
     and any wire in @span.wires { wire.clearance(point.position) < @clearance }
@@ -82,11 +89,7 @@ pub fn Findings.add(edit self, point: Point) -> Approach? {
   }
 
   claim (result is not none) == @is_too_close(point)
-  claim if result is some(nearest) {
-    nearest.position == point.position
-      and @is_true(nearest)
-      and every wire in @span.wires { nearest.clearance <= wire.clearance(point.position) }
-  }
+  claim if result is some(approach) { @is_nearest(approach, point.position) }
 
   tree: Approach? = if point.label is :vegetation { @approach(point.position) } else { none }
   @checked = proof_only(@checked + [point])
@@ -98,8 +101,7 @@ pub fn Findings.add(edit self, point: Point) -> Approach? {
 }
 
 fn Findings.approach(self, position: Position) -> Approach {
-  claim every wire in @span.wires { result.clearance <= wire.clearance(position) }
-  claim result.position == position and @is_true(result)
+  claim @is_nearest(result, position)
 
   var nearest: Size = 0, least = @span.wires[0].clearance(position)
   for i in 1..@span.wires.size {

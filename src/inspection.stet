@@ -4,30 +4,73 @@ import ./coverage { MinPoints }
 import ./findings { Findings }
 import ./line { Span }
 import ./points { Point, Position }
-import ./sites { Approach, PlotSize, Thickets }
+import ./sites { Approach, PlotSize, Site, Thickets }
 import ./wires { Length }
 
 // A narrower corridor would drop trees that are too close before they were checked.
 pub data Limits { corridor: Length, clearance: Length, site_gap: PlotSize, min_points: MinPoints }
   where clearance <= corridor
 
-// `findings` has an item for each span, in order.
+// `findings` has an item for each span, in order. `seen` has every point that was added.
 pub type Inspection {
   pub readonly findings: List<Findings>,
   pub readonly thickets: Thickets,
+  pub readonly seen: ProofOnly<List<Point>>,
   corridor: Length,
   index: areas.Index,
 }
   claim @index.areas.size == @findings.size
-  claim every i, found in @findings { surrounds(@index.areas[i], found.span, @corridor) }
+  claim every i, found in @findings {
+    found.span_index == i
+      and found.clearance <= @corridor
+      and surrounds(@index.areas[i], found.span, @corridor)
+  }
+  // Each span was checked against all the points that are near it, and against none that's made up.
+  claim every found in @findings {
+    every point in @seen {
+      if found.span.map_distance(point.position) <= @corridor { found.checked.has(point) }
+    }
+  }
+  claim every found in @findings {
+    every point in found.checked { @seen.has(point) }
+  }
+  // The thickets have just the trees that are too close, under each span that they're too close to.
+  claim has_every_tree(@thickets.trees, @findings)
+  claim every tree in @thickets.trees { was_found(tree, @findings) }
+
+spec fn has_every_tree(trees: [Approach], findings: [Findings]) -> Bool {
+  every found in findings {
+    every point in found.checked {
+      if found.is_too_close(point) {
+        any tree in trees { found.is_nearest(tree, point.position) }
+      }
+    }
+  }
+}
+
+spec fn was_found(tree: Approach, findings: [Findings]) -> Bool {
+  findings.get(tree.span) is some(found)
+    and found.checked.has(Point { position: tree.position, label: :vegetation })
+    and found.is_true(tree)
+    and tree.clearance < found.clearance
+}
 
 pub fn Inspection.new(spans: [Span], limits: Limits) -> Inspection {
+  claim result.seen.is_empty() and result.thickets.points() == 0
+  claim result.corridor == limits.corridor
+  claim result.findings.size == spans.size and every i, found in result.findings {
+    identical(found.span, spans[i])
+      and found.clearance == limits.clearance
+      and found.min_points == limits.min_points
+  }
+
   Inspection {
     findings: List.filled_by(
       spans.size,
       i => Findings.new(spans[i], i, limits.clearance, limits.min_points),
     ),
     thickets: Thickets.new(limits.site_gap),
+    seen: proof_only([]),
     corridor: limits.corridor,
     index: areas.Index.new(spans.map(span => area_of(span, limits.corridor))),
   }
@@ -74,12 +117,18 @@ spec fn forgets_no_tree(after: [Findings], before: [Findings]) -> Bool {
 
 // Returns the span that stores the point, or none if it isn't near the line.
 pub fn Inspection.add(edit self, point: Point) -> Size? {
+  claim @seen == old @seen + [point]
+
   // A point near several spans is checked against each of them.
   claim every span in 0..@findings.size {
     if (old self).is_near(span, point.position) { @findings[span].accounts_for(point) }
   }
 
   claim forgets_no_tree(@findings, old @findings)
+
+  // A tree that's too close is counted once, however many spans it's too close to.
+  claim @thickets.points()
+    == (old @thickets).points() + Int(any found in old @findings { found.is_too_close(point) })
 
   // It's kept just if it's near a span, and then under the nearest.
   claim if result is some(home) { (old self).is_near(home, point.position) }
@@ -90,10 +139,52 @@ pub fn Inspection.add(edit self, point: Point) -> Size? {
     }
   }
 
+  prove every i, found in @findings {
+    if found.is_too_close(point) { @is_near(i, point.position) }
+  }
+
   neighbors = @neighbors(point.position)
-  nearest = try neighbors.min_by(neighbor => neighbor.distance)
-  @check_against(neighbors, point)
-  nearest.span
+  too_close = check_against(edit @findings, neighbors, point)
+  prove every found in @findings {
+    if found.is_too_close(point) {
+      any tree in too_close { found.is_nearest(tree, point.position) }
+    }
+  }
+
+  prove has_every_tree(@thickets.trees + too_close, @findings)
+
+  @thickets.add(too_close)
+  @seen = proof_only(@seen + [point])
+  neighbors.min_by(neighbor => neighbor.distance)?.span
+}
+
+// The closest come first.
+pub fn Inspection.work_sites(self) -> List<Site> {
+  // No tree that's too close to a wire is left out. A site's rectangle holds it, that site names
+  // the wire's span, and it ranks at least as high as the tree would.
+  claim every point in @seen {
+    every i, found in @findings {
+      every wire in found.span.wires {
+        if point.label == :vegetation and wire.clearance(point.position) < found.clearance {
+          any site in result {
+            site.area.holds(point.position)
+              and site.spans.has(i)
+              and site.closest.clearance <= wire.clearance(point.position)
+          }
+        }
+      }
+    }
+  }
+
+  // No crew is sent to a place where there's no such tree.
+  claim every site in result { was_found(site.closest, @findings) }
+
+  claim result.sum(site => site.points) == @thickets.points()
+  claim every i in 1..result.size {
+    result[i - 1].closest.clearance <= result[i].closest.clearance
+  }
+
+  @thickets.ranked_sites()
 }
 
 data Neighbor { span: Size, distance: Int }
@@ -131,14 +222,44 @@ fn Inspection.neighbors(self, position: Position) -> List<Neighbor> {
   neighbors
 }
 
-fn Inspection.check_against(edit self, neighbors: [Neighbor], point: Point) {
-  claim forgets_no_tree(@findings, old @findings)
-  claim every neighbor in neighbors { @findings[neighbor.span].accounts_for(point) }
+// Returns how near the point comes to each of the neighbors that it's too close to.
+fn check_against(
+  edit findings: List<Findings>,
+  neighbors: [Neighbor],
+  point: Point,
+) -> List<Approach> {
+  proved require every i, found in findings { found.span_index == i }
+
+  claim forgets_no_tree(findings, old findings)
+  claim every i, found in findings { follows(found, (old findings)[i], point) }
+  claim every neighbor in neighbors { findings[neighbor.span].checked.has(point) }
+  claim every neighbor in neighbors {
+    if (old findings)[neighbor.span].is_too_close(point) {
+      any approach in result {
+        (old findings)[neighbor.span].is_nearest(approach, point.position)
+      }
+    }
+  }
+
+  claim result.is_empty() or point.label == :vegetation
+  claim every approach in result {
+    approach.position == point.position and was_found(approach, findings)
+  }
 
   var too_close = List<Approach>()
   for neighbor in neighbors {
-    if @findings[neighbor.span].add(point) is some(approach) { too_close.push(approach) }
+    if findings[neighbor.span].add(point) is some(approach) { too_close.push(approach) }
   }
 
-  @thickets.add(too_close)
+  too_close
+}
+
+// Whether `after` is `before`, except that it may have been checked against the point.
+spec fn follows(after: Findings, before: Findings, point: Point) -> Bool {
+  identical(after.span, before.span)
+    and after.span_index == before.span_index
+    and after.clearance == before.clearance
+    and after.min_points == before.min_points
+    and (every earlier in before.checked { after.checked.has(earlier) })
+    and (every later in after.checked { later == point or before.checked.has(later) })
 }

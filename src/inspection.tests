@@ -28,7 +28,7 @@ test "a point goes to the nearer span, or in a tie to the first" {
 test "a tree in the corner counts against both spans, in one site" {
   inspection = inspected(lawn() + [leaf(18_000, 2000, 9640)])
   expect inspection.findings.map(found => found.status()) == [:trim, :trim]
-  expect inspection.thickets.ranked_sites().map(site => (site.points, site.spans)) == [(1, [0, 1])]
+  expect inspection.work_sites().map(site => (site.points, site.spans)) == [(1, [0, 1])]
 }
 
 test "a tree is caught by a low wire, though it's stored under a high one" {

@@ -58,7 +58,7 @@ pub fn run(options: Options) fails Failure {
   index = index_of(checked.findings, filed)
   save(options.out, index, filed) catch e { fail :lost_output("{e.unquoted()}") }
 
-  sites = checked.thickets.ranked_sites()
+  sites = checked.work_sites()
   io.write_stdout(work_list.to_csv(checked.findings, sites)) catch e {
     fail :lost_output("the points were saved, but the list is incomplete: {e.unquoted()}")
   }

@@ -90,6 +90,8 @@ pub spec fn is_between(place: Int, one: Int, other: Int, margin: Int) -> Bool {
 
 // The distance from the wire as seen from above, to the nearest millimeter.
 pub fn Wire.map_distance(self, position: Position) -> Int {
+  claim never panics
+
   // A rectangle around the ends needs 2 mm more than this, since they and it are both rounded.
   claim is_between(position.x, @start.x, @end.x, result + 2)
   claim is_between(position.y, @start.y, @end.y, result + 2)
@@ -106,6 +108,9 @@ fn Wire.past_end(self, seen: Relative) -> F64 {
 
 // The shortest distance in space to any part of the wire, to the nearest millimeter.
 pub fn Wire.clearance(self, position: Position) -> Int {
+  claim never panics
+  claim terminates
+
   // So nothing that's too close to a wire can be outside a corridor that's as wide.
   claim result >= @map_distance(position) - 1
 
@@ -126,12 +131,17 @@ pub fn Wire.clearance(self, position: Position) -> Int {
 // it's in.
 fn Wire.least_squared_gap(self, seen: Relative, from: F64, inward: F64) -> F64 {
   proved require seen.is_in_range() and 0.0 <= from <= @heading.length
+  proved require inward == 1.0 or inward == -1.0
+
   claim is_at_least_square_of(result, @past_end(seen))
+  claim if from == 0.0 { result <= 4e25 }
 
   var ahead = from, least = F64.infinity()
   while 0.0 <= ahead <= @heading.length {
+    decreases floats_left(ahead, inward)
     invariant (least == F64.infinity() and ahead == from)
       or is_at_least_square_of(least, @past_end(seen))
+    invariant from != 0.0 or least <= 4e25 or (least == F64.infinity() and ahead == from)
 
     slope = @start_slope + 2.0 * @bend * ahead
     gap_ahead = ahead - seen.ahead
@@ -145,6 +155,7 @@ fn Wire.least_squared_gap(self, seen: Relative, from: F64, inward: F64) -> F64 {
 
     // On a steep wire, a short step on the map is a long one along the wire.
     if (next - ahead) * inward * (1.0 + slope.abs()) < 0.001 { break }
+    proof steps_inward(ahead, next, inward, slope)
     ahead = next
   }
 

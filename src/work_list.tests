@@ -6,7 +6,7 @@ fn rows_for(measured: [Point]) -> List<Text> {
   limits = Limits { corridor: 5000, clearance: 3000, site_gap: 2000, min_points: 5 }
   var checked = Inspection.new(corner_spans(), limits)
   for point in measured { _ = checked.add(point) }
-  list = to_csv(checked.findings, checked.thickets.ranked_sites())
+  list = to_csv(checked.findings, checked.work_sites())
   expect list.starts_with("rank,status,clearance,span,poles,wire,x,y,z,points,other_spans,note\n")
   list.lines()[1..].map(row => "{row}")
 }

@@ -139,3 +139,21 @@ proof fn roots_keep_order(past_end: F64, square: F64, right: F64) {
 
   prove on_map.sqrt() <= in_space.sqrt() + 0.3
 }
+
+// A walk along a wire only goes one way, so it runs out of floats to stand on.
+spec fn floats_left(ahead: F64, inward: F64) -> Int {
+  if not (0.0 <= ahead <= 2e9) { return 0 }
+  below = Int(ahead.abs().bits())
+  if inward > 0.0 { (1 << 63) - below } else { 1 + below }
+}
+
+proof fn steps_inward(ahead: F64, next: F64, inward: F64, slope: F64) {
+  require 0.0 <= ahead <= 2e9, slope.abs() <= 1e20, inward == 1.0 or inward == -1.0
+  require not ((next - ahead) * inward * (1.0 + slope.abs()) < 0.001)
+
+  claim 0 <= floats_left(next, inward) < floats_left(ahead, inward)
+
+  if 0.0 <= next <= 2e9 {
+    prove if inward > 0.0 { ahead < next } else { next < ahead }
+  }
+}
