@@ -15,8 +15,8 @@ fn expect_filed_in_order(homes: [SmallSpan], max_held: Size) {
   }
 
   for span in 0..3 {
-    var written = List<u8>()
-    filing.write(span, bytes => written.extend(bytes))
+    var written = List<u8>(), sent: Sent = proof_only([])
+    filing.write(span, bytes => written.extend(bytes), edit sent)
     expect written == expected[span]
     expect filing.count(span) == homes.count(home => home == span)
   }

@@ -3,12 +3,12 @@ import cli
 import io
 import ./coverage { MinPoints }
 import ./failures { Failure, bad_file }
-import ./filing { Filing }
+import ./filing { Filing, Sent }
 import ./findings { Findings, Status }
 import ./inspection { Inspection, Limits }
 import ./line { Span }
 import ./points { Meters }
-import ./span_file
+import ./span_file { header_size, record_size }
 import ./survey_reader
 import ./work_list
 
@@ -131,11 +131,65 @@ fn index_of(spans: [Findings], filed: Filing) -> span_file.Index {
   index
 }
 
+spec fn counts_agree(index: span_file.Index, filed: Filing) -> Bool {
+  index.entries.size == filed.span_count() and every span, entry in index.entries {
+    entry.point_count * record_size == filed.contents(span).size
+  }
+}
+
 fn save(out: cli.File, index: span_file.Index, filed: Filing) {
-  io.save_with(out.path(), add => {
-    add(index.encode())
-    for span in 0..index.entries.size { filed.write(span, add) }
-  })
+  proved require counts_agree(index, filed)
+
+  claim if succeeds {
+    write_span_file.calls.size == 1 and write_span_file never failed
+  }
+
+  io.save_with(out.path(), add => { _ = write_span_file(index, filed, add) })
+}
+
+// Passes the whole file to `output`.
+fn write_span_file(index: span_file.Index, filed: Filing, output: fn([u8]) fails io.Error) -> Sent {
+  proved require counts_agree(index, filed)
+
+  // The index is followed by just as many records as the header counts.
+  claim if succeeds {
+    result.le64(16) == index.point_count
+      and result.le64(24) is some(index_size)
+      and result.size == header_size + index_size + index.point_count * record_size
+  }
+
+  // Each span's records are where its entry says.
+  claim if succeeds and filed.is_intact() {
+    every span, entry in index.entries {
+      appears_at(
+        result,
+        filed.contents(span),
+        result.size - (index.point_count - entry.first_point) * record_size,
+      )
+    }
+  }
+
+  start = index.encode()
+  var sent: Sent = proof_only([])
+  filing.send(start, output, edit sent)
+  for span in 0..index.entries.size {
+    invariant start.is_prefix_of(sent)
+    invariant sent.size
+      == start.size + record_size * index.entries[..span].sum(entry => entry.point_count)
+    invariant if filed.is_intact() {
+      every done in 0..span {
+        appears_at(
+          sent,
+          filed.contents(done),
+          start.size + record_size * index.entries[done].first_point,
+        )
+      }
+    }
+
+    filed.write(span, output, edit sent)
+  }
+
+  sent
 }
 
 fn status_counts(index: span_file.Index) -> Text {

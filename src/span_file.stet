@@ -65,6 +65,11 @@ pub fn Index.add(edit self, name: Str, origin: Position, status: Status, point_c
 
 // Returns the header and the index, which is all that comes before the records.
 pub fn Index.encode(self) -> List<u8> {
+  claim result.size >= header_size
+  claim result.le64(8) == @entries.size
+    and result.le64(16) == @point_count
+    and result.le64(24) == result.size - header_size
+
   var entries = List<u8>()
   for entry in @entries {
     for coordinate in [entry.origin.x, entry.origin.y, entry.origin.z] {
