@@ -11,11 +11,16 @@ import ./wires { Length }
 pub data Limits { corridor: Length, clearance: Length, site_gap: PlotSize, min_points: MinPoints }
   where clearance <= corridor
 
-// `findings` has an item for each span, in order. `seen` has every point that was added.
+// A point that's near the line, and the span that stores it.
+pub data Kept { point: Point, home: Size }
+
+// `findings` has an item for each span, in order. `seen` has every point that was added, and `kept`
+// has those that were given a span.
 pub type Inspection {
   pub readonly findings: List<Findings>,
   pub readonly thickets: Thickets,
   pub readonly seen: ProofOnly<List<Point>>,
+  pub readonly kept: ProofOnly<List<Kept>>,
   corridor: Length,
   index: areas.Index,
 }
@@ -56,7 +61,7 @@ spec fn was_found(tree: Approach, findings: [Findings]) -> Bool {
 }
 
 pub fn Inspection.new(spans: [Span], limits: Limits) -> Inspection {
-  claim result.seen.is_empty() and result.thickets.points() == 0
+  claim result.seen.is_empty() and result.kept.is_empty() and result.thickets.points() == 0
   claim result.corridor == limits.corridor
   claim result.findings.size == spans.size and every i, found in result.findings {
     identical(found.span, spans[i])
@@ -71,6 +76,7 @@ pub fn Inspection.new(spans: [Span], limits: Limits) -> Inspection {
     ),
     thickets: Thickets.new(limits.site_gap),
     seen: proof_only([]),
+    kept: proof_only([]),
     corridor: limits.corridor,
     index: areas.Index.new(spans.map(span => area_of(span, limits.corridor))),
   }
@@ -118,6 +124,9 @@ spec fn forgets_no_tree(after: [Findings], before: [Findings]) -> Bool {
 // Returns the span that stores the point, or none if it isn't near the line.
 pub fn Inspection.add(edit self, point: Point) -> Size? {
   claim @seen == old @seen + [point]
+  claim @kept == if result is some(home) { old @kept + [Kept { point, home }] } else { old @kept }
+  claim @findings.size == (old @findings).size
+    and every i, found in @findings { identical(found.span, (old @findings)[i].span) }
 
   // A point near several spans is checked against each of them.
   claim every span in 0..@findings.size {
@@ -155,7 +164,10 @@ pub fn Inspection.add(edit self, point: Point) -> Size? {
 
   @thickets.add(too_close)
   @seen = proof_only(@seen + [point])
-  neighbors.min_by(neighbor => neighbor.distance)?.span
+
+  nearest = try neighbors.min_by(neighbor => neighbor.distance)
+  @kept = proof_only(@kept + [Kept { point, home: nearest.span }])
+  nearest.span
 }
 
 // The closest come first.

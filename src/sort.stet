@@ -5,9 +5,9 @@ import ./coverage { MinPoints }
 import ./failures { Failure, bad_file }
 import ./filing { Filing, Sent }
 import ./findings { Findings, Status }
-import ./inspection { Inspection, Limits }
+import ./inspection { Inspection, Kept, Limits }
 import ./line { Span }
-import ./points { Meters }
+import ./points { Meters, Point, Position }
 import ./span_file { header_size, record_size }
 import ./survey_reader
 import ./work_list
@@ -55,7 +55,7 @@ pub fn run(options: Options) fails Failure {
   var points_read = u64(0)
   for survey in options.surveys { points_read += read_survey(survey, edit checked, edit filed) }
 
-  index = index_of(checked.findings, filed)
+  index = index_of(checked, filed)
   save(options.out, index, filed) catch e { fail :lost_output("{e.unquoted()}") }
 
   sites = checked.work_sites()
@@ -95,17 +95,54 @@ fn read_line(options: Options) -> List<Span> {
   }
 }
 
+// The records of the points whose home is this span, in the order that they were read.
+spec fn records_of(kept: [Kept], span: Int, origin: Position) -> [u8] {
+  kept.filter(each => each.home == span).flat_map(each => record_of(each.point, origin))
+}
+
+spec fn record_of(point: Point, origin: Position) -> [u8] {
+  if span_file.encode_record(point, origin) is some(record) { record[..] } else { [] }
+}
+
+// Each kept point is filed once, under the span that was chosen for it, and nothing else is.
+spec fn is_all_filed(checked: Inspection, filed: Filing) -> Bool {
+  filed.span_count() == checked.findings.size and every span, found in checked.findings {
+    filed.contents(span) == records_of(checked.kept, span, found.span.origin)
+      and filed.contents(span).size == record_size * checked.kept.count(each => each.home == span)
+  }
+}
+
+fn sort_point(point: Point, survey: cli.File, edit checked: Inspection, edit filed: Filing)
+    fails Failure {
+  proved require is_all_filed(checked, filed)
+
+  claim if succeeds {
+    is_all_filed(checked, filed) and checked.seen == old checked.seen + [point]
+  }
+
+  home = checked.add(point) else return
+  span = checked.findings[home].span
+  record = span_file.encode_record(point, span.origin)
+    else fail bad_file(survey, "a point is over 2,147 km from the first pole of {span.name}")
+  filed.add(home, record) catch e {
+    fail Failure.lost_output("can't write a scratch file: {e.unquoted()}")
+  }
+}
+
 // Returns how many points the survey has.
 fn read_survey(survey: cli.File, edit checked: Inspection, edit filed: Filing) -> u64
     fails Failure {
+  proved require is_all_filed(checked, filed)
+
+  claim if succeeds { is_all_filed(checked, filed) }
+
+  // As many points are inspected as the survey has.
+  claim if succeeds { checked.seen.size == (old checked.seen).size + result }
+
   survey_reader.each_point(survey.path(), visit: point => {
-    home = checked.add(point) else return
-    span = checked.findings[home].span
-    record = span_file.encode_record(point, span.origin)
-      else fail bad_file(survey, "a point is over 2,147 km from the first pole of {span.name}")
-    filed.add(home, record) catch e {
-      fail Failure.lost_output("can't write a scratch file: {e.unquoted()}")
-    }
+    invariant is_all_filed(checked, filed)
+
+    sort_point(point, survey, edit checked, edit filed)
   }) catch e {
     fail match e {
       survey_reader.Damaged(damage) => bad_file(survey, damage.message())
@@ -115,16 +152,28 @@ fn read_survey(survey: cli.File, edit checked: Inspection, edit filed: Filing) -
   }
 }
 
-fn index_of(spans: [Findings], filed: Filing) -> span_file.Index {
-  claim result.entries.size == spans.size
-  claim every i, entry in result.entries {
-    entry.point_count == filed.count(i)
-      and entry.origin == spans[i].span.origin
-      and (entry.status != :clear or spans[i].is_well_measured())
+fn index_of(checked: Inspection, filed: Filing) -> span_file.Index {
+  proved require is_all_filed(checked, filed)
+
+  claim result.entries.size == checked.findings.size
+  claim every i, found in checked.findings {
+    result.entries[i].name == found.span.name
+      and result.entries[i].origin == found.span.origin
+      and result.entries[i].status == found.status()
+      and result.entries[i].point_count == filed.count(i)
+      and result.entries[i].point_count == checked.kept.count(each => each.home == i)
+  }
+
+  // A span is marked clear only if it was measured well, and no point that was read, wherever it's
+  // stored, is a tree that's too close to it.
+  claim every i, found in checked.findings {
+    if result.entries[i].status is :clear {
+      found.is_well_measured() and every point in checked.seen { not found.is_too_close(point) }
+    }
   }
 
   var index = span_file.Index.new()
-  for i, found in spans {
+  for i, found in checked.findings {
     index.add(found.span.name, found.span.origin, found.status(), filed.count(i))
   }
 
