@@ -114,11 +114,8 @@ spec fn is_all_filed(checked: Inspection, filed: Filing) -> Bool {
 
 fn sort_point(point: Point, survey: cli.File, edit checked: Inspection, edit filed: Filing)
     fails Failure {
-  proved require is_all_filed(checked, filed)
-
-  claim if succeeds {
-    is_all_filed(checked, filed) and checked.seen == old checked.seen + [point]
-  }
+  claim if succeeds and is_all_filed(old checked, old filed) { is_all_filed(checked, filed) }
+  claim checked.seen == old checked.seen + [point]
 
   home = checked.add(point) else return
   span = checked.findings[home].span

@@ -33,7 +33,23 @@ pub table BadRecord | message: Str {
   off_the_grid      | "it's more than a million kilometers from the grid's zero"
 }
 
+// Whether each field is what FORMATS.md says that a survey with these bytes has.
+pub spec fn Header.is_read_from(self, bytes: [u8]) -> Bool {
+  bytes.size >= 54
+    and bytes.le64(8) == @point_count
+    and bytes.le16(16) == @record_size
+    and @x.is_read_from(bytes, 18)
+    and @y.is_read_from(bytes, 30)
+    and @z.is_read_from(bytes, 42)
+}
+
+spec fn Axis.is_read_from(self, bytes: [u8], at: Int) -> Bool {
+  bytes.le32(at) == @scale and bytes.le64(at + 4) is some(origin) and Int.wrap(origin) == @origin
+}
+
 pub fn read_header(bytes: [u8]) -> Header fails BadHeader {
+  claim if succeeds { result.is_read_from(bytes) }
+
   if not bytes.starts_with(magic) { fail :not_a_survey }
   if bytes.size < header_size { fail :cut_short }
 

@@ -1,5 +1,6 @@
 // Reads a survey from a file or a pipe, with one batch of it in memory at a time.
 import io
+import system
 import ./points { Point }
 import ./survey { BadHeader, BadRecord }
 
@@ -20,6 +21,28 @@ pub fn Damaged.message(self) -> Text {
 
 // Returns how many points there were. Damage may be found after `visit` has seen some of them.
 pub fn each_point<E>(path: Path, batch_bytes: Size = 1 << 20, visit: fn(Point) fails E) -> u64 {
+  claim never uses files except [files.read, visit]
+
+  // A survey is accepted only if it holds exactly as many records as its header counts.
+  claim every contents: List<u8> {
+    if succeeds and io.holds(path.display(), contents) {
+      contents.le64(8) == result
+        and contents.le16(16) is some(size)
+        and contents.size == 54 + result * size
+    }
+  }
+
+  // The records are decoded in order, each once, by the file's own header.
+  claim if succeeds { survey.Header.read_point.calls.size == result }
+  claim before survey.Header.read_point(header, record) {
+    every contents: List<u8> {
+      if io.holds(path.display(), contents) {
+        header.is_read_from(contents)
+          and appears_at(contents, record, 54 + survey.Header.read_point.calls.size * record.size)
+      }
+    }
+  }
+
   var input = io.reader(path)
   _ = input.fill(survey.header_size)
   header = survey.read_header(input.buffered()) catch e { fail Damaged.header(e) }
@@ -29,6 +52,15 @@ pub fn each_point<E>(path: Path, batch_bytes: Size = 1 << 20, visit: fn(Point) f
   batch_points = u64(max(batch_bytes / size, 1))
   var done = u64(0)
   while done < header.point_count {
+    invariant input.name == path.display() and input.end == system.no_limit
+    invariant done <= header.point_count and survey.Header.read_point.calls.size == done
+    invariant input.position() == 54 + done * size
+    invariant every contents: List<u8> {
+      if io.holds(path.display(), contents) {
+        header.is_read_from(contents) and appears_at(contents, input.buffered(), input.position())
+      }
+    }
+
     wanted = Int(min(batch_points, header.point_count - done)) * size
     found = input.fill(wanted)
     if found < wanted {
