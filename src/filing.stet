@@ -40,6 +40,7 @@ spec fn Scratch.is_intact(self) -> Bool {
 }
 
 fn Scratch.append(edit self, bytes: [u8]) -> Extent {
+  claim never uses files except [file_changes.create_unnamed, io.File.write_at]
   claim before io.File.write_at(_, at, data) { at == old @size and data == bytes }
   claim if succeeds { io.File.write_at returned _ }
   claim if succeeds { result.at == old @size and result.bytes == bytes }

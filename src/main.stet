@@ -1,8 +1,12 @@
 import cli
 import io
 import system
+import ./filing
 import ./show
 import ./sort
+
+// Nothing is written but the span file and the scratch file, which has no name.
+claim never uses files except [files.read, sort.save, filing.Scratch.append]
 
 // Files laser survey points by power line span, and ranks where trees come closest.
 type Command =

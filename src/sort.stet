@@ -47,6 +47,26 @@ pub fn run(options: Options) fails Failure {
   claim before save(_, _, _) { check_files returned _ and read_survey never failed }
   claim before io.write_stdout(_) { save returned _ }
 
+  // Each survey is read once, and the only file that's replaced is the one that was checked.
+  claim before read_survey(survey, _, _) {
+    options.surveys.get(read_survey.calls.size) is some(next) and identical(survey, next)
+  }
+
+  claim before save(out, _, _) {
+    read_survey.calls.size == options.surveys.size and identical(out, options.out)
+  }
+
+  // The list is of the spans and the sites that were inspected, and a finished run has printed it.
+  claim before work_list.to_csv(spans, sites) {
+    any Inspection.work_sites(inspected) returned ranked {
+      identical(spans, inspected.findings) and sites == ranked
+    }
+  }
+
+  claim if succeeds {
+    any work_list.to_csv(_, _) returned list { io.printed() == list.bytes }
+  }
+
   check_files(options) catch io.Error(e) { fail :bad_input("{e.unquoted()}") }
   spans = read_line(options) catch io.Error(e) { fail :bad_input("{e.unquoted()}") }
 
@@ -67,7 +87,20 @@ pub fn run(options: Options) fails Failure {
   io.print_error("Spans: {status_counts(index)}.")
 }
 
+spec fn is_apart(input: cli.File, out: cli.File) -> Bool {
+  any io.is_same_file(one, other) returned is_same {
+    one == input.path() and other == out.path() and not is_same
+  }
+}
+
 fn check_files(options: Options) {
+  // The output is none of the inputs.
+  claim if succeeds {
+    is_apart(options.poles, options.out)
+      and is_apart(options.wires, options.out)
+      and every survey in options.surveys { is_apart(survey, options.out) }
+  }
+
   for input in options.surveys + [options.poles, options.wires] {
     if io.is_same_file(input.path(), options.out.path()) {
       fail Failure.bad_usage("--out would replace {input.text()}, which is an input")
