@@ -59,6 +59,18 @@ test "the options change what's close, what's kept and what's enough" with scena
   })
 }
 
+test "a survey with no points leaves every span to be surveyed again" with scenarios {
+  with_tool(() => {
+    write_file("empty", Layout {}.header(0))
+    expect run_command("{sort_line} --out out empty").stdout.lines()[1..] == [
+      ",resurvey,,1,P1 to P2,,,,,,,too few points in 16 of 16 patches",
+      ",resurvey,,2,P2 to P3,,,,,,,too few points in 8 of 8 patches",
+    ]
+    expect run_command("show out").stdout
+      == "span,poles,status,points\n1,P1 to P2,resurvey,0\n2,P2 to P3,resurvey,0\n"
+  })
+}
+
 test "a second copy of a thin survey doesn't make a span clear" with scenarios {
   with_tool(() => {
     write_file("copy", other_layout.survey(lawn()))
@@ -74,6 +86,14 @@ test "a bad input is named, and nothing is written" with scenarios {
     expect_refused("{command} poles.csv", 1, "poles.csv: it isn't a survey file")
     write_file("bad", Layout {}.header(2))
     expect_refused("{command} bad", 1, "bad: its header counts 2 points, but it has 0")
+    write_file("bad", Layout {}.header(0) + Layout {}.record([0, 0, 0], 1))
+    expect_refused(
+      "{command} bad",
+      1,
+      "bad: its header counts 0 points, but there's more after them",
+    )
+    write_file("bad", Layout {}.header(1) + Layout {}.record([0, 0, 0], 4))
+    expect_refused("{command} bad", 1, "bad: point 1: its label isn't ground, wire or vegetation")
     write_file("bad", Layout { scales: [1000, 1000, 2000] }.survey([ground(0, 0, 1 << 31)]))
     expect_refused(
       "{command} bad",
@@ -103,11 +123,15 @@ test "a command line that would lose or repeat data is refused" with scenarios {
   })
 }
 
+// NOTES.md has an open question on this: it's a failed run that does replace the earlier output.
 test "a list that can't be printed is a failure" with scenarios {
   with_tool(() => {
     process = start_command("{sort_line} --out out trees")
     process.close_output()
     expect process.wait_for_exit(1m) == 3
+
+    expect run_command("{sort_line} --out whole trees").exit_code == 0
+    expect read_file_bytes("out") == read_file_bytes("whole")
   })
 }
 

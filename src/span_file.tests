@@ -41,6 +41,16 @@ test "an index reads back as it was written" {
   expect decoded(two_spans().encode()).entries == two_spans().entries
 }
 
+test "any index reads back, whatever its names and statuses" (
+  spans: List<(Text, Position, Status, u32)>,
+) {
+  var index = Index.new()
+  for (name, origin, status, count) in spans { index.add(name, origin, status, count) }
+  start = index.encode()
+  header = decode_header(start[..32], start.size + index.point_count * 13)
+  expect decode_index(start[32..], header).entries == index.entries
+}
+
 test "no damaged byte changes a count unnoticed" {
   whole = two_spans().encode()
   for at in 0..whole.size {

@@ -40,6 +40,21 @@ assert [row.split(",")[:4] for row in rows] == [
     [str(span), "trim", "2.000", str(span)] for span in range(1, SPANS + 1)
 ]
 
+
+def expect_refused(extra_surveys, env, exit_code, message):
+    run = subprocess.run(command + extra_surveys, input=survey(1), env=env, capture_output=True)
+    assert (run.returncode, run.stdout) == (exit_code, b"") and message in run.stderr, run.stderr
+
+
+# Runs that fail late, with records already in the scratch file or with nowhere to put them, have to
+# leave the output for the checks below. The first survey is moved, so that theirs would differ.
+with open("cut.survey", "wb") as file:
+    file.write(survey(1)[:-1])
+expect_refused(["cut.survey"], os.environ, 1, b"counts 62500 points, but it has 62499")
+if SPANS * POINTS_PER_SPAN > 1_000_000:
+    no_scratch = {**os.environ, "TMPDIR": os.path.abspath("poles.csv")}
+    expect_refused([], no_scratch, 3, b"can't write a scratch file")
+
 with open("out", "rb") as file:
     _, span_count, point_count, index_size = struct.unpack("<8s3Q", file.read(32))
     assert (span_count, point_count) == (SPANS, SPANS * POINTS_PER_SPAN)

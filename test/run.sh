@@ -23,3 +23,16 @@ expect_text err 'no such file or folder'
 
 expect_exit 0 "$PROGRAM" --help
 expect_text out usage
+
+# A link is another name for a survey, so it can't be the output, or a second survey.
+printf 'a survey' > survey
+touch poles.csv wires.csv
+ln survey hard
+ln -s survey soft
+for link in hard soft; do
+  expect_exit 2 "$PROGRAM" sort --poles poles.csv --wires wires.csv --out "$link" survey
+  expect_text err 'would replace survey'
+  expect_exit 2 "$PROGRAM" sort --poles poles.csv --wires wires.csv --out line.spans survey "$link"
+  expect_text err 'is given twice'
+done
+expect_text survey 'a survey'
