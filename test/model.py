@@ -1,15 +1,22 @@
 #!/usr/bin/env python3
 # Compares the built program with a slow model of README.md and FORMATS.md, on random branching
-# lines. The model measures every point against every wire. Lengths are in millimeters.
-import collections, csv, math, os, random, struct, subprocess
+# lines with random options. It compares all of the span file, the list and the summary. The model
+# measures every point against every wire. Lengths are in millimeters.
+import collections, csv, math, os, random, shutil, struct, subprocess
 
-CORRIDOR, CLEARANCE, SITE_GAP, MIN_POINTS = 8000, 3000, 2000, 2
 GROUND, WIRE, VEGETATION = 1, 2, 3
 CLEAR, TRIM, RESURVEY, TRIM_AND_RESURVEY = 1, 2, 3, 4
+COLUMNS = "rank status clearance span poles wire x y z points other_spans note".split()
+
+Options = collections.namedtuple("Options", "corridor clearance site_gap min_points")
+Span = collections.namedtuple("Span", "name origin wires")
+# How near a tree comes to a wire. `tree` is its place among all the points that were read.
+Approach = collections.namedtuple("Approach", "clearance position span wire tree")
 
 
 class Wire:
-    def __init__(self, a, b, from_height, to_height, offset, sag):
+    def __init__(self, name, a, b, from_height, to_height, offset, sag):
+        self.name = name
         self.length = math.dist(a[:2], b[:2])
         self.way = complex(b[0] - a[0], b[1] - a[1]) / self.length
         start = complex(*a[:2]) - 1j * self.way * offset
@@ -31,21 +38,27 @@ class Wire:
             z = self.from_z + (self.to_z - self.from_z) * part - 4 * self.sag * part * (1 - part)
             return math.hypot(part * self.length - ahead, left, z - point[2])
 
-        best = 0.5
-        for zoom in range(8):
-            parts = (best + step / 20 / 10**zoom for step in range(-10, 11))
-            best = min((min(max(part, 0), 1) for part in parts), key=distance)
-        return round(distance(best))
+        def least_near(best):
+            for zoom in range(10):
+                parts = (best + step / 200 / 5**zoom for step in range(-5, 6))
+                best = min((min(max(part, 0), 1) for part in parts), key=distance)
+            return distance(best)
 
-    def is_measured(self, points):
+        # Above a deep sag there are two dips, so each one along the wire is searched.
+        walk = [math.inf] + [distance(step / 40) for step in range(41)] + [math.inf]
+        dips = [step for step in range(41) if walk[step] >= walk[step + 1] <= walk[step + 2]]
+        return round(min(least_near(step / 40) for step in dips))
+
+    # Returns whether each patch has enough points.
+    def patches(self, points, options):
         stretches = math.ceil(self.length / 5000)
-        patches = collections.defaultdict(set)
+        squares = {(stretch, side): set() for stretch in range(stretches) for side in (False, True)}
         for point in points:
             ahead, left = self.ahead_and_left(point)
-            if point[3] != WIRE and 0 <= ahead < self.length and abs(left) <= CLEARANCE:
+            if point[3] != WIRE and 0 <= ahead < self.length and abs(left) <= options.clearance:
                 patch = int(ahead / self.length * stretches), left > 0
-                patches[patch].add((point[0] // 100, point[1] // 100))
-        return sum(len(squares) >= MIN_POINTS for squares in patches.values()) == 2 * stretches
+                squares[patch].add((point[0] // 100, point[1] // 100))
+        return [len(seen) >= options.min_points for seen in squares.values()]
 
 
 def in_meters(lengths):
@@ -57,22 +70,37 @@ def write_table(name, header, rows):
         csv.writer(file).writerows([header.split()] + rows)
 
 
+def make_options(rng):
+    if rng.random() < 0.3:
+        return Options(8000, 3000, 2000, 2)
+    clearance = rng.randint(1000, 6000)
+    corridor = clearance + rng.choice([0, rng.randint(1, 12000)])
+    return Options(corridor, clearance, rng.randint(300, 6000), rng.randint(1, 4))
+
+
+# The wires are listed in any order, and each from either of its poles.
 def make_line(rng):
     poles = [(rng.randint(-10**11, 10**11), rng.randint(-10**11, 10**11), 0)]
-    spans, rows = [], []
+    max_sag = rng.choice([2000, 2000, 25000])
+    listed = []
     for to in range(1, 5):
         start = rng.randrange(to)
         x, y, _ = poles[start]
         poles.append((x + rng.randint(-20000, 20000), y + rng.randint(-20000, 20000), to * 700))
-        spans.append([])
         for name in "ABC"[: rng.randint(1, 3)]:
             heights = [rng.randint(8000, 12000) for _ in range(2)]
-            shape = heights + [rng.randint(-1500, 1500), rng.randint(0, 2000)]
-            spans[-1].append(Wire(poles[start], poles[to], *shape))
-            rows.append([f"P{start}", f"P{to}", name] + in_meters(shape))
+            shape = heights + [rng.randint(-1500, 1500), rng.randint(0, max_sag)]
+            listed.append((*rng.sample([start, to], 2), name, shape))
+    rng.shuffle(listed)
+
+    spans = {}
+    for a, b, name, shape in listed:
+        span = spans.setdefault(frozenset([a, b]), Span(f"P{a} to P{b}", poles[a], []))
+        span.wires.append(Wire(name, poles[a], poles[b], *shape))
+    rows = [[f"P{a}", f"P{b}", name] + in_meters(shape) for a, b, name, shape in listed]
     write_table("poles.csv", "pole x y z", [[f"P{i}"] + in_meters(p) for i, p in enumerate(poles)])
     write_table("wires.csv", "from to wire from_height to_height offset sag", rows)
-    return poles, spans
+    return poles, list(spans.values())
 
 
 def make_survey(rng, name, poles, count):
@@ -93,7 +121,7 @@ def make_survey(rng, name, poles, count):
     return points
 
 
-# Returns each span's status and points.
+# Returns each span's name, origin, status and points.
 def read_span_file(name):
     with open(name, "rb") as file:
         data = file.read()
@@ -103,69 +131,142 @@ def read_span_file(name):
     for _ in range(span_count):
         x, y, z, first, count, status, name_size = struct.unpack_from("<3q2QBQ", data, at)
         assert first == total
-        own = records[first : first + count]
-        spans.append((status, [(x + r[0], y + r[1], z + r[2], r[3]) for r in own]))
+        own = [(x + r[0], y + r[1], z + r[2], r[3]) for r in records[first : first + count]]
+        spans.append((data[at + 49 : at + 49 + name_size].decode(), (x, y, z), status, own))
         at, total = at + 49 + name_size, total + count
     assert (magic, at, total, total) == (b"SPANPTS1", 32 + index_size, point_count, len(records))
     return spans
 
 
-# Returns each span's status and points, and the approaches that are too close.
-def inspect(spans, points):
-    stored, close = [[] for _ in spans], []
+def map_distance(span, point):
+    return min(wire.map_distance(point) for wire in span.wires)
+
+
+def points_by_span(spans, points, options):
+    stored = [[] for _ in spans]
     for point in points:
-        distances = [min(wire.map_distance(point) for wire in wires) for wires in spans]
-        if min(distances) <= CORRIDOR:
+        distances = [map_distance(span, point) for span in spans]
+        if min(distances) <= options.corridor:
             stored[distances.index(min(distances))].append(point)
-        for span, wires in enumerate(spans):
-            for name, wire in zip("ABC", wires):
-                if point[3] == VEGETATION and wire.clearance(point) < CLEARANCE:
-                    close.append((wire.clearance(point), point[:3], span + 1, name))
-    statuses = []
-    for span, wires in enumerate(spans):
-        has_tree = any(approach[2] == span + 1 for approach in close)
-        if all(wire.is_measured(points) for wire in wires):
-            statuses.append(TRIM if has_tree else CLEAR)
-        else:
-            statuses.append(TRIM_AND_RESURVEY if has_tree else RESURVEY)
-    return list(zip(statuses, stored)), close
+    return stored
 
 
-def site_rows(close):
+# Every tree is measured against every wire, however far from the corridor it is.
+def approaches_to(spans, points):
+    return sorted(
+        Approach(wire.clearance(point), point[:3], span, place, tree)
+        for tree, point in enumerate(points)
+        if point[3] == VEGETATION
+        for span in range(len(spans))
+        for place, wire in enumerate(spans[span].wires)
+    )
+
+
+def sites_of(close, gap):
     def touch(a, b):
-        return all(abs(a[1][axis] // SITE_GAP - b[1][axis] // SITE_GAP) <= 1 for axis in (0, 1))
+        return all(abs(a.position[axis] // gap - b.position[axis] // gap) <= 1 for axis in (0, 1))
 
-    left = sorted(close)
+    left = list(close)
     while left:
         site = [left.pop(0)]
         for member in site:
             site += [other for other in left if touch(member, other)]
             left = [other for other in left if not touch(member, other)]
-        clearance, position, span, wire = site[0]
-        count = len({approach[1] for approach in site})
-        others = " and ".join(map(str, sorted({approach[2] for approach in site} - {span})))
-        yield in_meters([clearance, *position]) + [str(span), wire, str(count), others]
+        yield site
 
 
+def row(spans, status, span, closest=None, **cells):
+    cells.update(status=status, span=span + 1, poles=spans[span].name)
+    if closest:
+        cells.update(zip(["clearance", *"xyz"], in_meters([closest.clearance, *closest.position])))
+        cells.update(wire=spans[span].wires[closest.wire].name)
+    return [str(cells.get(column, "")) for column in COLUMNS]
+
+
+def site_row(spans, site, rank):
+    closest = site[0]
+    others = sorted({approach.span + 1 for approach in site} - {closest.span + 1})
+    xs, ys, _ = zip(*(approach.position for approach in site))
+    east_west, north_south = in_meters([max(xs) - min(xs), max(ys) - min(ys)])
+    cells = {
+        "rank": rank,
+        "points": len({approach.tree for approach in site}),
+        "other_spans": " and ".join(map(str, others)),
+        "note": f"{east_west} m east-west by {north_south} m north-south",
+    }
+    return row(spans, "trim", closest.span, closest, **cells)
+
+
+# Returns each span's status, and the rows of the work list.
+def inspect(spans, points, options):
+    approaches = approaches_to(spans, points)
+    close = [approach for approach in approaches if approach.clearance < options.clearance]
+    sites = sites_of(close, options.site_gap)
+    rows = [site_row(spans, site, rank) for rank, site in enumerate(sites, 1)]
+
+    statuses, clear = [], []
+    for i, span in enumerate(spans):
+        has_tree = any(approach.span == i for approach in close)
+        patches = [is_full for wire in span.wires for is_full in wire.patches(points, options)]
+        if not all(patches):
+            statuses.append(TRIM_AND_RESURVEY if has_tree else RESURVEY)
+            note = f"too few points in {patches.count(False)} of {len(patches)} patches"
+            rows.append(row(spans, "resurvey", i, note=note))
+        elif has_tree:
+            statuses.append(TRIM)
+        else:
+            statuses.append(CLEAR)
+            own = (approach for approach in approaches if approach.span == i)
+            near = (tree for tree in own if map_distance(span, tree.position) <= options.corridor)
+            clear.append((i, next(near, None)))
+
+    clear.sort(key=lambda pair: pair[1].clearance if pair[1] else math.inf)
+    return statuses, rows + [row(spans, "clear", i, closest) for i, closest in clear]
+
+
+def summary(points, stored, statuses, rows):
+    kept, sites = sum(map(len, stored)), sum(cells[1] == "trim" for cells in rows)
+    words = ["clear", "trim", "resurvey", "trim and resurvey"]
+    counts = ", ".join(f"{statuses.count(code)} {word}" for code, word in enumerate(words, 1))
+    return f"Points: {len(points)} read, {kept} kept. Work sites: {sites}.\nSpans: {counts}.\n"
+
+
+# Returns the cases that this line reached.
 def check(seed):
     rng = random.Random(seed)
+    options = make_options(rng)
     poles, spans = make_line(rng)
     count = rng.choice([200, 400, 1200])
-    points = [point for name in "abc" for point in make_survey(rng, name, poles, count)]
-    command = "sort --poles poles.csv --wires wires.csv --out out --corridor 8 --min-points 2 a b c"
-    printed = subprocess.check_output([os.environ["PROGRAM"], *command.split()], text=True)
-    rows = list(csv.DictReader(printed.splitlines()))
+    surveys = {name: make_survey(rng, name, poles, count) for name in "abc"}
+    if rng.random() < 0.2:
+        shutil.copy("a", "again")
+        surveys["again"] = surveys["a"]
+    points = [point for survey in surveys.values() for point in survey]
 
-    expected, close = inspect(spans, points)
+    corridor, clearance, site_gap = in_meters(options[:3])
+    command = f"""sort --poles poles.csv --wires wires.csv --out out --corridor {corridor}
+        --clearance {clearance} --site-gap {site_gap} --min-points {options.min_points}"""
+    arguments = [os.environ["PROGRAM"], *command.split(), *surveys]
+    run = subprocess.run(arguments, capture_output=True, text=True)
+    assert run.returncode == 0, f"seed {seed}: {run.stderr}"
+
+    stored = points_by_span(spans, points, options)
+    statuses, rows = inspect(spans, points, options)
+    expected = [(span.name, span.origin, *rest) for span, *rest in zip(spans, statuses, stored)]
     assert read_span_file("out") == expected, f"seed {seed}: the span files differ"
-    columns = "clearance x y z span wire points other_spans".split()
-    sites = [[row[column] for column in columns] for row in rows if row["status"] == "trim"]
-    assert sites == list(site_rows(close)), f"seed {seed}: the sites differ"
-    for word, codes in [("clear", [CLEAR]), ("resurvey", [RESURVEY, TRIM_AND_RESURVEY])]:
-        listed = sorted(int(row["span"]) for row in rows if row["status"] == word)
-        assert listed == [i + 1 for i, span in enumerate(expected) if span[0] in codes], seed
-    return {status for status, _ in expected}
+    printed = list(csv.reader(run.stdout.splitlines()))
+    assert printed == [COLUMNS] + rows, f"seed {seed}: expected {rows}, but got {printed}"
+    assert run.stderr == summary(points, stored, statuses, rows), f"seed {seed}: {run.stderr}"
+
+    clear = [dict(zip(COLUMNS, cells)) for cells in rows if cells[1] == "clear"]
+    order = [cells["span"] for cells in clear]
+    cases = {
+        "a site that names another span": any(cells[-2] for cells in rows),
+        "clear rows that aren't in their spans' order": order != sorted(order),
+        "clear rows with and without a tree": len({not cells["clearance"] for cells in clear}) == 2,
+    }
+    return {*statuses, *(case for case, is_reached in cases.items() if is_reached)}
 
 
-statuses_seen = set().union(*(check(seed) for seed in range(80)))
-assert len(statuses_seen) == 4, "the random lines should reach every status"
+reached = set().union(*(check(seed) for seed in range(120)))
+assert len(reached) == 4 + 3, f"the lines should reach every status and case, but reach {reached}"
