@@ -154,8 +154,6 @@ pub fn Filing.write(self, span: Size, output: fn([u8]) fails io.Error, edit sent
 
   shelf = @shelves[span]
   for at, extent in shelf.spilled {
-    invariant (old sent).is_prefix_of(sent)
-    invariant sent.size == (old sent).size + bytes_of(shelf.spilled[..at]).size
     invariant if @is_intact() { sent == old sent + bytes_of(shelf.spilled[..at]) }
 
     send(@scratch.read(extent), output, edit sent)

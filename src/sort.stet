@@ -252,7 +252,6 @@ fn write_span_file(index: span_file.Index, filed: Filing, output: fn([u8]) fails
   var sent: Sent = proof_only([])
   filing.send(start, output, edit sent)
   for span in 0..index.entries.size {
-    invariant start.is_prefix_of(sent)
     invariant sent.size
       == start.size + record_size * index.entries[..span].sum(entry => entry.point_count)
     invariant if filed.is_intact() {

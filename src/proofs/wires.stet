@@ -20,9 +20,6 @@ proof fn no_tiny_length(columns: Int, rows: Int) {
   spec north = F64(rows)
   spec length = (east * east + north * north).sqrt()
   claim length == 0.0 or length >= 0.9
-
-  prove east == 0.0 or east.abs() >= 1.0
-  prove north == 0.0 or north.abs() >= 1.0
 }
 
 // On one axis, a wire's ends took the same step from their poles, so they're as far apart as those.
@@ -92,7 +89,7 @@ proof fn root_of_square(side: F64, square: F64) {
 proof fn stays_between_ends(rate: F64, along: F64, length: F64, run: F64) {
   require rate.abs() <= 1.001, 0.0 <= along <= length <= 2e9, (rate * length - run).abs() <= 1.01
 
-  claim min(0.0, run) - 1.02 <= along * rate <= max(0.0, run) + 1.02 by { cases rate >= 0.0 }
+  claim min(0.0, run) - 1.02 <= along * rate <= max(0.0, run) + 1.02
 }
 
 proof fn on_one_axis(
