@@ -1,6 +1,10 @@
 # Notes
 
 ## Open questions
+- **Should a run keep the earlier span file if its list can't be printed?** Rule 7 says so, but the
+  list is printed after the save, so such a run exits with 3 and has replaced the file with a whole new
+  one. Its message says that. Printing first would keep rule 7, but a list could then go out for a file
+  that's never saved, and `| head` could cancel the save.
 - **How few measurements are too few?** SPEC.md gives no number. A total for the span would pass one
   whose middle was never flown, so each wire is cut into equal stretches of at most 5 m, and each side
   of each stretch needs 5 ground or vegetation points. Someone who knows the scanners should confirm that.

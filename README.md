@@ -52,21 +52,47 @@ line and 3 if output couldn't be written.
 needs 13 bytes for each in `$TMPDIR`.
 
 ## What's proved
+All of these take a point's distance to a wire, and the patch that it's in, as the program works them
+out. That those match the real shapes is only tested.
+
 - **Coordinates never overflow.** A survey's point lands on the nearest millimeter for any scale and
-  origin, and a stored record decodes to the same point. Each step refuses just the points that don't
-  fit or have an unknown label. Reading the scales and origins from the header is only tested.
-- **A span with too few measurements is never clear,** in the index or the list's rows. A point counts
-  at most once for each wire, in its own patch, and wire returns never count.
-- **A point is checked against every span that it's near,** and is given to the nearest. No vegetation
-  that was checked against a clear span is too close to any of its wires.
-- **The counts agree.** A filed record is counted once, each span's count matches the bytes kept for
-  it, and the index's counts and offsets add up to its total.
-- **Work sites are in order of clearance,** and their counts add up to the close points that were added.
-- **Nothing is saved after a survey is refused,** and no list is printed unless the file was saved.
+  origin in its header, and a stored record decodes to the same point. Each step refuses just the points
+  that don't fit or have an unknown label.
+- **A span with too few measurements is never clear,** in the index or the list's rows, and it always
+  has a resurvey row. Each measurement of a patch is a different 10 cm square, in which a ground or
+  vegetation point was read.
+- **A span with a tree too close is never clear,** in the index or the list's rows, wherever the tree
+  is stored. A point is checked against every span that it's near. Neither the corridor nor the
+  rectangles that speed up the search can hide a tree that's too close, even after rounding.
+- **Every tree that's too close is in a work site.** The site's rectangle holds it, the site names each
+  span that it's too close to, and it ranks at least as high as the tree would. The sites' counts add up
+  to the number of such trees, and each site's closest point is one of them. Which trees share a site is
+  only tested.
+- **The list is complete.** It starts with a row for each site, in order of clearance, and each clear
+  span has a clear row. Each row is given to the CSV writer once, and a finished run has printed the
+  list. The text that a row becomes is only tested.
+- **A point near the line is filed once,** under the nearest span, and no other point is. That a tie
+  goes to the first span is only tested.
+- **The counts agree.** A survey is accepted only if it has just the records that its header counts,
+  provided that it doesn't change while it's read. They're decoded in order, and that many points are
+  inspected. The index counts each span's kept points, and is followed by as many records as its header
+  says. Each span's records are where its entry says, provided that the scratch file gives back what was
+  written to it. The proof stops where those bytes are handed over to be saved, and the bytes of the
+  index's entries are only tested.
+- **Nothing is saved after a survey is refused,** or before all have been read, and no list is printed
+  unless the file was saved. No file is written but the scratch file and `--out`, which was first
+  checked to be none of the inputs.
 
 ## What's only tested
-The proofs take the geometry as given: distances to a wire, which patch a point is in, and that the
-rectangle around a span holds its whole corridor. That's tested, as are which points form a site,
-reading the tables, and the bytes and text that finally come out. test/model.py compares whole runs
-with a separate, slow model. Simulated kills, power cuts and disk failures leave the span file either
-old or new. A survey's count is checked against its records on every run.
+Besides the parts named above, reading the tables and the options, passing them on to the inspection,
+accepting a good survey's header, and `show` are only tested.
+- test/model.py compares the whole span file, every cell of the list and the summary with a separate,
+  slow model. Its 120 random lines have random options, sags of up to 25 m, wires listed from either
+  end, and repeated surveys.
+- test/large.py checks every record of a run that needs the scratch file.
+- Simulated kills, power cuts and disk failures leave the span file either old or new, and never a part
+  of one. A run that's refused leaves the old one. But one that fails after the save, as when the list
+  can't be printed, has already replaced it. NOTES.md has that as an open question.
+
+A bad survey, table or option is found by checks on every run, which then stop it. So is a scratch file
+that's been cut short, though other damage to that file would go unnoticed.
