@@ -168,6 +168,11 @@ fn read_survey(survey: cli.File, edit checked: Inspection, edit filed: Filing) -
 
   // As many points are inspected as the survey has.
   claim if succeeds { checked.seen.size == (old checked.seen).size + result }
+  claim if succeeds {
+    any survey_reader.each_point(path, _, _) returned count {
+      path == survey.path() and count == result
+    }
+  }
 
   survey_reader.each_point(survey.path(), visit: point => {
     invariant is_all_filed(checked, filed)
