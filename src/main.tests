@@ -79,6 +79,20 @@ test "a second copy of a thin survey doesn't make a span clear" with scenarios {
   })
 }
 
+test "a copy at another scale doesn't make a thinly measured span clear" with scenarios {
+  with_tool(() => {
+    // Rounding these to the centimeter gives the lawn.
+    exact = lawn().map(point => ground(point.position.x - 2, point.position.y))
+    write_file("exact", Layout {}.survey(exact))
+    write_file("rounded", other_layout.survey(lawn()))
+    surveys = each("exact", "rounded", "exact rounded", "rounded exact")
+    expect run_command("{sort_line} --out out --min-points 16 {surveys}").stdout.lines()[1..] == [
+      ",resurvey,,1,P1 to P2,,,,,,,too few points in 16 of 16 patches",
+      ",resurvey,,2,P2 to P3,,,,,,,too few points in 8 of 8 patches",
+    ]
+  })
+}
+
 test "a bad input is named, and nothing is written" with scenarios {
   with_tool(() => {
     command = "{sort_line} --out out lawn"
