@@ -1,10 +1,14 @@
 import ./samples { ground, leaf }
 
-// The wire runs east from zero. Each patch is 3 m wide, and needs two points.
-fn thin_after(measured: [Point], length: Int = 10_000) -> Int {
+// A wire that runs east from zero.
+fn eastward(length: Int) -> Wire {
   (from, to) = (Position { x: 0, y: 0, z: 9000 }, Position { x: length, y: 0, z: 9000 })
-  wire = wires.hang("A", from, to, 0, 500) else panic("the test's wire can be hung")
-  var coverage = Coverage.new(wire, 3000, 2)
+  wires.hang("A", from, to, 0, 500) else panic("the test's wire can be hung")
+}
+
+// Each patch is 3 m wide, and needs two points.
+fn thin_after(measured: [Point], length: Int = 10_000) -> Int {
+  var coverage = Coverage.new(eastward(length), 3000, 2)
   for point in measured { coverage.add(point) }
   coverage.thin_patches()
 }
@@ -41,4 +45,21 @@ test "wire returns, and points beyond the strip or the poles, don't count" {
   )
 
   expect thin_after([ground(1000, 10), ground(9000, 10), useless]) == 4
+}
+
+// How far a survey's rounding has moved a point, with any scale under 10 cm.
+type Slip = Int where -50 < it < 50
+
+data Shot { east: u8, north: u8, copies: List<(Slip, Slip)> }
+
+// Every copy lands in patch 0.
+test "a laser shot counts at most once, however its copies were rounded" (shots: List<Shot>) {
+  var coverage = Coverage.new(eastward(5000), 3000, 1000)
+  for shot in shots {
+    for (east, north) in shot.copies {
+      coverage.add(ground(1000 + Int(shot.east) + east, 1000 + Int(shot.north) + north))
+    }
+  }
+
+  expect coverage.measurements(0) <= shots.count(shot => not shot.copies.is_empty())
 }
