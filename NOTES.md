@@ -30,6 +30,9 @@
 - One bad record, or a count that's off by one, refuses the whole run. Nothing is skipped.
 - Equal records from overlapping surveys are all stored, and all count in a site's points. Naming the
   same file twice is refused.
+- A point isn't counted in a patch if it's under 10 cm, both east-west and north-south, from one that
+  was counted earlier. So a copy at a scale under 10 cm doesn't count again in the same patch, and the
+  order of the surveys can decide a patch that has barely enough.
 - The extra bytes of a longer record aren't kept.
 - Distances are rounded to the millimeter before they're compared. A point that's equally near two
   spans is stored under the first, and sites with equal clearance go from west to east.

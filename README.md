@@ -41,8 +41,8 @@ Lengths are in meters, with at most three decimals, on the same grid as the surv
 | `--min-points` | 5 | The points that each patch needs. |
 
 Each wire is cut into equal stretches of at most 5 m. A *patch* is the land on one side of a stretch,
-as wide as the clearance. Only ground and vegetation count, and points in the same 10 cm square count
-once. One thin patch is enough to keep its span from being clear.
+as wide as the clearance. Only ground and vegetation count, and a point that's under 10 cm from one
+that was counted doesn't. One thin patch is enough to keep its span from being clear.
 
 The exit code is 0 for a finished run, whatever it found, 1 for a bad input, 2 for a wrong command
 line and 3 if output couldn't be written.
@@ -59,8 +59,8 @@ out. That those match the real shapes is only tested.
   origin in its header, and a stored record decodes to the same point. Each step refuses just the points
   that don't fit or have an unknown label.
 - **A span with too few measurements is never clear,** in the index or the list's rows, and it always
-  has a resurvey row. Each measurement of a patch is a different 10 cm square, in which a ground or
-  vegetation point was read.
+  has a resurvey row. A patch's measurements are ground or vegetation points that were read, and
+  are at least 10 cm apart.
 - **A span with a tree too close is never clear,** in the index or the list's rows, wherever the tree
   is stored. A point is checked against every span that it's near. Neither the corridor nor the
   rectangles that speed up the search can hide a tree that's too close, even after rounding.

@@ -1,3 +1,4 @@
+import ./points { Position }
 import ./samples { ground, leaf }
 
 // A wire that runs east from zero.
@@ -33,7 +34,8 @@ test "a crowd of points at one end, or on one side, doesn't cover the rest" {
 
 test "a place that's measured again counts once" {
   expect thin_after([ground(100, 100), ground(100, 100), leaf(199, 199, 4000)]) == 4
-  expect thin_after([ground(100, 100), ground(200, 100)]) == 3
+  expect thin_after([ground(199, 199), ground(200, 200)]) == 4
+  expect thin_after([ground(100, 100), each(ground(200, 100), ground(100, 200))]) == 3
 }
 
 test "wire returns, and points beyond the strip or the poles, don't count" {

@@ -52,13 +52,14 @@ class Wire:
     # Returns whether each patch has enough points.
     def patches(self, points, options):
         stretches = math.ceil(self.length / 5000)
-        squares = {(stretch, side): set() for stretch in range(stretches) for side in (False, True)}
+        counted = {(stretch, side): [] for stretch in range(stretches) for side in (False, True)}
         for point in points:
             ahead, left = self.ahead_and_left(point)
             if point[3] != WIRE and 0 <= ahead < self.length and abs(left) <= options.clearance:
-                patch = int(ahead / self.length * stretches), left > 0
-                squares[patch].add((point[0] // 100, point[1] // 100))
-        return [len(seen) >= options.min_points for seen in squares.values()]
+                seen = counted[int(ahead / self.length * stretches), left > 0]
+                if all(max(abs(point[0] - x), abs(point[1] - y)) >= 100 for x, y in seen):
+                    seen.append(point[:2])
+        return [len(seen) >= options.min_points for seen in counted.values()]
 
 
 def in_meters(lengths):
