@@ -47,3 +47,14 @@ test "a bad record is named by its number" {
   bytes[54 + 4 * 13 + 12] = 9
   expect read_back(bytes) fails Damaged.record(5, :unknown_label)
 }
+
+test "a survey that's written over while it's read is refused" {
+  layout = Layout { record_size: 65_535 }
+  io.save("survey", layout.survey(row_of(7)))
+  file = io.open_to_write("survey")
+  newer = layout.survey(row_of(7).reversed())
+  expect each_point("survey", 40, _ => file.write_at(0, newer)) fails io.Error {
+    reason: :changed,
+    ..,
+  }
+}
