@@ -58,3 +58,35 @@ test "a survey that's written over while it's read is refused" {
     ..,
   }
 }
+
+type Rewrite = write_over | empty_and_write | replace_by_rename
+
+fn rewrite(how: Rewrite, bytes: [u8]) {
+  if how is :replace_by_rename { return io.save("survey", bytes) }
+  file = io.open_to_write("survey")
+  if how is :empty_and_write { file.resize(0) }
+  file.write_at(0, bytes)
+}
+
+type Few = Int where 0 <= it <= 8
+
+test "whenever a survey is rewritten, it's refused or read as it was" (
+  how: Rewrite,
+  at_point: Few,
+  newer_count: Few,
+) {
+  layout = Layout { record_size: 5000 }
+  (older, newer) = (row_of(7), List.filled(newer_count, ground(1, 2, 3)))
+  io.save("survey", layout.survey(older))
+  var seen = List<Point>()
+  _ = each_point("survey", 40, point => {
+    if seen.size == at_point { rewrite(how, layout.survey(newer)) }
+    seen.push(point)
+  }) catch _ {
+    // Only a change to the very file that's being read is a reason to refuse it.
+    expect at_point < older.size and how != :replace_by_rename
+    return
+  }
+
+  expect seen == older
+}
