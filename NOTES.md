@@ -28,6 +28,8 @@
 
 ## Other rules
 - One bad record, or a count that's off by one, refuses the whole run. Nothing is skipped.
+- So does a survey file whose size or time changes while it's read, even by `touch`. One that's replaced
+  by a rename is read as it was.
 - Equal records from overlapping surveys are all stored, and all count in a site's points. Naming the
   same file twice is refused.
 - A point isn't counted in a patch if it's under 10 cm, both east-west and north-south, from one that

@@ -43,7 +43,9 @@ pub fn each_point<E>(path: Path, batch_bytes: Size = 1 << 20, visit: fn(Point) f
     }
   }
 
-  var input = io.reader(path)
+  file = io.open(path)
+  at_start = file.stat()
+  var input = file.reader()
   _ = input.fill(survey.header_size)
   header = survey.read_header(input.buffered()) catch e { fail Damaged.header(e) }
   input.skip(survey.header_size)
@@ -76,5 +78,8 @@ pub fn each_point<E>(path: Path, batch_bytes: Size = 1 << 20, visit: fn(Point) f
   }
 
   if input.fill(1) > 0 { fail Damaged.too_long(header.point_count) }
+
+  // A file that's written over gives part of each version. A pipe's time changes as it's filled.
+  if at_start.kind is :file and file.stat() != at_start { fail file.error(:changed) }
   done
 }
