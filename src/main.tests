@@ -137,6 +137,19 @@ test "a command line that would lose or repeat data is refused" with scenarios {
   })
 }
 
+// This is what the shell makes of `--out *.survey`, when the output's name is forgotten.
+test "a survey isn't replaced, even if it's not an input" with scenarios {
+  with_tool(() => {
+    survey = read_file_bytes("trees")
+    expect_refused(
+      "{sort_line} --out trees lawn",
+      2,
+      "--out would replace trees, which is a survey",
+    )
+    expect read_file_bytes("trees") == survey
+  })
+}
+
 // NOTES.md has an open question on this: it's a failed run that does replace the earlier output.
 test "a list that can't be printed is a failure" with scenarios {
   with_tool(() => {
