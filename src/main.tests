@@ -150,6 +150,22 @@ test "a survey isn't replaced, even if it's not an input" with scenarios {
   })
 }
 
+test "whatever --out names, the surveys stay, and other files are replaced" with scenarios {
+  with_tool(() => {
+    write_file("no_points", Layout {}.header(0))
+    write_file("cut_short", Layout {}.header(9)[..8])
+    write_file("blank", "")
+    expect run_command("{sort_line} --out spans trees").exit_code == 0
+    surveys = ["lawn", "trees", "no_points", "cut_short"]
+    before = surveys.map(name => read_file_bytes(name))
+
+    out = each("lawn", "trees", "no_points", "cut_short", "spans", "blank", "new", "/dev/null")
+    run = run_command("{sort_line} --out {out} {each("trees", "no_points")}")
+    expect surveys.map(name => read_file_bytes(name)) == before
+    expect run.exit_code == if surveys.has(out) { 2 } else { 0 }
+  })
+}
+
 // NOTES.md has an open question on this: it's a failed run that does replace the earlier output.
 test "a list that can't be printed is a failure" with scenarios {
   with_tool(() => {
