@@ -35,6 +35,8 @@
 - A point isn't counted in a patch if it's under 10 cm, both east-west and north-south, from one that
   was counted earlier. So a copy at a scale under 10 cm doesn't count again in the same patch, and the
   order of the surveys can decide a patch that has barely enough.
+- `--out` can't be an input, any other file that starts as a survey does, or a file that can't be read
+  to find that out. Any other file is replaced.
 - The extra bytes of a longer record aren't kept.
 - Distances are rounded to the millimeter before they're compared. A point that's equally near two
   spans is stored under the first, and sites with equal clearance go from west to east.

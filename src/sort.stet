@@ -107,6 +107,11 @@ fn check_files(options: Options) {
     }
   }
 
+  // `--out *.survey` names a survey that isn't an input.
+  if survey_reader.is_survey(options.out.path()) {
+    fail Failure.bad_usage("--out would replace {options.out.text()}, which is a survey")
+  }
+
   var seen = Set<(Int, Int)>()
   for survey in options.surveys {
     stat = io.stat(survey.path()) else fail io.error(survey.path(), :missing)

@@ -4,7 +4,7 @@ must not panic
 import ./points { Coordinate, Label, Point, Position }
 
 pub const header_size = 54
-const magic = "LASERSV1"
+pub const magic = "LASERSV1"
 
 // A record has three coordinates and a label, and then whatever else the scanner added.
 pub type RecordSize = Int where 13 <= it <= 0xffff

@@ -83,3 +83,11 @@ pub fn each_point<E>(path: Path, batch_bytes: Size = 1 << 20, visit: fn(Point) f
   if at_start.kind is :file and file.stat() != at_start { fail file.error(:changed) }
   done
 }
+
+// Whether a file starts as a survey does, even if the rest is damaged. A pipe or a device isn't
+// read.
+pub fn is_survey(path: Path) -> Bool {
+  io.stat(path)?.kind == :file
+    and io.open(path).read_exact(0, survey.magic.size) is some(start)
+    and start == survey.magic.bytes
+}
