@@ -137,6 +137,18 @@ test "a command line that would lose or repeat data is refused" with scenarios {
   })
 }
 
+test "an option that's given twice is refused, so that no table is ignored" with scenarios {
+  with_tool(() => {
+    write_file("high.csv", "from,to,wire,from_height,to_height,offset,sag\nP1,P2,top,20,20,0,1\n")
+    (option, value) = each(("--wires", "high.csv"), ("--poles", "poles.csv"), ("--out", "other"))
+    expect_refused(
+      "{sort_line} --out out {option} {value} lawn trees",
+      2,
+      "{option} was given twice (see --help)",
+    )
+  })
+}
+
 // This is what the shell makes of `--out *.survey`, when the output's name is forgotten.
 test "a survey isn't replaced, even if it's not an input" with scenarios {
   with_tool(() => {
