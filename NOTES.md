@@ -37,6 +37,7 @@
   order of the surveys can decide a patch that has barely enough.
 - `--out` can't be an input, any other file that starts as a survey does, or a file that can't be read
   to find that out. Any other file is replaced.
+- An option that's given twice is refused. A run has one table of poles and one of wires.
 - The extra bytes of a longer record aren't kept.
 - Distances are rounded to the millimeter before they're compared. A point that's equally near two
   spans is stored under the first, and sites with equal clearance go from west to east.

@@ -28,7 +28,7 @@ fn run(command: Command) {
 }
 
 fn main() -> u8 {
-  command = cli.read<Command>("spansort") catch e { return cli.report(e) }
+  command = cli.read<Command>("spansort", reject_repeats: true) catch e { return cli.report(e) }
   run(command) catch failure {
     return match failure {
       :bad_input(message) => report(1, message)
