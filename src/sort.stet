@@ -229,6 +229,10 @@ spec fn counts_agree(index: span_file.Index, filed: Filing) -> Bool {
 fn save(out: cli.File, index: span_file.Index, filed: Filing) {
   proved require counts_agree(index, filed)
 
+  // It writes no other file, and succeeds only if this one was saved.
+  claim never uses files except [files.read, io.save_with]
+  claim before io.save_with(path, _, _) { path == out.path() }
+  claim if succeeds { io.save_with returned _ }
   claim if succeeds {
     write_span_file.calls.size == 1 and write_span_file never failed
   }
