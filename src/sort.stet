@@ -56,6 +56,13 @@ pub fn run(options: Options) fails Failure {
     read_survey.calls.size == options.surveys.size and identical(out, options.out)
   }
 
+  // The index and the list both come from an inspection that has forgotten no survey.
+  claim before index_of(inspected, _) { has_every_survey(inspected) }
+  claim before Inspection.work_sites(inspected) { has_every_survey(inspected) }
+  claim before save(_, index, _) {
+    any index_of(_, _) returned made { index == made }
+  }
+
   // The list is of the spans and the sites that were inspected, and a finished run has printed it.
   claim before work_list.to_csv(spans, sites) {
     any Inspection.work_sites(inspected) returned ranked {
@@ -73,7 +80,11 @@ pub fn run(options: Options) fails Failure {
   var checked = Inspection.new(spans, options.limits())
   var filed = Filing.new(spans.size, io.temp_folder())
   var points_read = u64(0)
-  for survey in options.surveys { points_read += read_survey(survey, edit checked, edit filed) }
+  for survey in options.surveys {
+    invariant has_every_survey(checked)
+
+    points_read += read_survey(survey, edit checked, edit filed)
+  }
 
   index = index_of(checked, filed)
   save(options.out, index, filed) catch e { fail :lost_output("{e.unquoted()}") }
@@ -85,6 +96,10 @@ pub fn run(options: Options) fails Failure {
 
   io.print_error("Points: {points_read} read, {index.point_count} kept. Work sites: {sites.size}.")
   io.print_error("Spans: {status_counts(index)}.")
+}
+
+spec fn has_every_survey(inspected: Inspection) -> Bool {
+  every read_survey(_, then, _) returned _ { then.seen.is_prefix_of(inspected.seen) }
 }
 
 spec fn is_apart(input: cli.File, out: cli.File) -> Bool {
@@ -171,7 +186,8 @@ fn read_survey(survey: cli.File, edit checked: Inspection, edit filed: Filing) -
 
   claim if succeeds { is_all_filed(checked, filed) }
 
-  // As many points are inspected as the survey has.
+  // As many points are inspected as the survey has, and the earlier ones stay.
+  claim if succeeds { (old checked.seen).is_prefix_of(checked.seen) }
   claim if succeeds { checked.seen.size == (old checked.seen).size + result }
   claim if succeeds {
     any survey_reader.each_point(path, _, _) returned count {
