@@ -9,6 +9,7 @@ import ./inspection { Inspection, Kept, Limits }
 import ./line { Span }
 import ./points { Meters, Point, Position }
 import ./span_file { header_size, record_size }
+import ./survey { Header }
 import ./survey_reader
 import ./work_list
 
@@ -194,6 +195,9 @@ fn read_survey(survey: cli.File, edit checked: Inspection, edit filed: Filing) -
       path == survey.path() and count == result
     }
   }
+
+  // Each is the point that was just decoded.
+  claim before sort_point(point, _, _, _) { last Header.read_point returned point }
 
   survey_reader.each_point(survey.path(), visit: point => {
     invariant is_all_filed(checked, filed)
