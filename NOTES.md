@@ -1,6 +1,15 @@
 # Notes
 
 ## Open questions
+- **Should a span be clear when some of the land around it wasn't flown?** It can be now, in two ways.
+  A patch's points may be bunched: a survey with a 9 m gap across the line was clear, and so was a
+  strip 40 cm wide under the wire. And nothing is asked of the land beyond a wire's ends, as past the
+  last pole or outside a corner, though a tree there can be too close. Smaller patches, and patches
+  around the ends, would narrow both gaps, but would send more spans for a new survey.
+- **Should the tables be checked against the surveys?** They're trusted now, so a mistake in them can
+  make a span clear with no warning. A tree 1 m from a wire was clear when the sag was typed as 15, and
+  one at 0.5 m when the survey's heights were 30 m off the poles'. A span could be flagged if ground is
+  measured above its wire, or its wire returns are far from it. That needs a tolerance for stray points.
 - **Should a run keep the earlier span file if its list can't be printed?** Rule 7 says so, but the
   list is printed after the save, so such a run exits with 3 and has replaced the file with a whole new
   one. Its message says that. Printing first would keep rule 7, but a list could then go out for a file
@@ -12,10 +21,11 @@
   map, and under 3 m from a wire in space. The real clearance depends on the voltage, so both are options.
 - **Should a branch high above a wire count as too close?** Only its distance counts now. A scanner
   sees mostly the top of a crown, so the underside of an overhang may be nearer than any point shows.
-- **Should wire returns be compared with the given sag?** They're stored, but the tables are trusted.
-  So heights from a different datum than the surveys' would give wrong clearances with no warning.
 - **Can ground and vegetation come in separate files?** Well-measured bare ground is clear, so leaving
   out a file that has all the vegetation can't be told from a line with no trees.
+- **Should the files have checksums?** None has one. A damaged byte in the scratch file can move a point
+  in the span file with no warning, though the list and the statuses stay right. Checking that file alone
+  would leave the same gap in the surveys and the span file, whose formats would have to change.
 
 ## Rules that must always hold
 1. A span with too few measurements is never reported as clear.

@@ -42,7 +42,9 @@ Lengths are in meters, with at most three decimals, on the same grid as the surv
 
 Each wire is cut into equal stretches of at most 5 m. A *patch* is the land on one side of a stretch,
 as wide as the clearance. Only ground and vegetation count, and a point that's under 10 cm from one
-that was counted doesn't. One thin patch is enough to keep its span from being clear.
+that was counted doesn't. One thin patch is enough to keep its span from being clear. But a patch's
+points may be anywhere in it, and the land beyond a wire's ends is in no patch, so a clear span can
+still have land that wasn't flown. NOTES.md has that as an open question.
 
 The exit code is 0 for a finished run, whatever it found, 1 for a bad input, 2 for a wrong command
 line and 3 if output couldn't be written.
@@ -74,18 +76,19 @@ out. That those match the real shapes is only tested.
 - **A point near the line is filed once,** under the nearest span, and no other point is. That a tie
   goes to the first span is only tested.
 - **The counts agree.** A survey is accepted only if it has just the records that its header counts,
-  provided that it doesn't change while it's read. They're decoded in order, and that many points are
-  inspected. The index counts each span's kept points, and is followed by as many records as its header
-  says. Each span's records are where its entry says, provided that the scratch file gives back what was
-  written to it. The proof stops where those bytes are handed over to be saved, and the bytes of the
-  index's entries are only tested.
+  provided that it doesn't change while it's read. They're decoded in order, and those points are
+  inspected. The index and the list take in every survey. The index counts each span's kept points, and
+  is followed by as many records as its header says. Each span's records are where its entry says,
+  provided that the scratch file gives back what was written to it. The proof stops where those bytes
+  are handed over to be saved, and the bytes of the index's entries are only tested.
 - **Nothing is saved after a survey is refused,** or before all have been read, and no list is printed
   unless the file was saved. No file is written but the scratch file and `--out`, which was first
   checked to be none of the inputs.
 
 ## What's only tested
 Besides the parts named above, reading the tables and the options, passing them on to the inspection,
-accepting a good survey's header, and `show` are only tested.
+accepting a good survey's header, refusing an `--out` that's some other survey, and `show` are only
+tested.
 - test/model.py compares the whole span file, every cell of the list and the summary with a separate,
   slow model. Its 120 random lines have random options, sags of up to 25 m, wires listed from either
   end, and repeated surveys.
@@ -94,5 +97,6 @@ accepting a good survey's header, and `show` are only tested.
   of one. A run that's refused leaves the old one. But one that fails after the save, as when the list
   can't be printed, has already replaced it. NOTES.md has that as an open question.
 
-A bad survey, table or option is found by checks on every run, which then stop it. So is a scratch file
-that's been cut short, though other damage to that file would go unnoticed.
+A malformed survey, table or option is found by checks on every run, which then stop it. So is a survey
+whose size or time changes while it's read, and a scratch file that's been cut short. Other damage to
+the scratch file would go unnoticed, and so would a wrong height or sag in the tables.
