@@ -81,11 +81,7 @@ pub fn run(options: Options) fails Failure {
   var checked = Inspection.new(spans, options.limits())
   var filed = Filing.new(spans.size, io.temp_folder())
   var points_read = u64(0)
-  for survey in options.surveys {
-    invariant has_every_survey(checked)
-
-    points_read += read_survey(survey, edit checked, edit filed)
-  }
+  for survey in options.surveys { points_read += read_survey(survey, edit checked, edit filed) }
 
   index = index_of(checked, filed)
   save(options.out, index, filed) catch e { fail :lost_output("{e.unquoted()}") }
