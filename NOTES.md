@@ -10,22 +10,10 @@
   make a span clear with no warning. A tree 1 m from a wire was clear when the sag was typed as 15, and
   one at 0.5 m when the survey's heights were 30 m off the poles'. A span could be flagged if ground is
   measured above its wire, or its wire returns are far from it. That needs a tolerance for stray points.
-- **Should a run keep the earlier span file if its list can't be printed?** Rule 7 says so, but the
-  list is printed after the save, so such a run exits with 3 and has replaced the file with a whole new
-  one. Its message says that. Printing first would keep rule 7, but a list could then go out for a file
-  that's never saved, and `| head` could cancel the save.
-- **How few measurements are too few?** SPEC.md gives no number. A total for the span would pass one
-  whose middle was never flown, so each wire is cut into equal stretches of at most 5 m, and each side
-  of each stretch needs 5 ground or vegetation points. Someone who knows the scanners should confirm that.
-- **How near is "near the line", and how close is "close"?** They're taken as 15 m from a wire on the
-  map, and under 3 m from a wire in space. The real clearance depends on the voltage, so both are options.
-- **Should a branch high above a wire count as too close?** Only its distance counts now. A scanner
-  sees mostly the top of a crown, so the underside of an overhang may be nearer than any point shows.
-- **Can ground and vegetation come in separate files?** Well-measured bare ground is clear, so leaving
-  out a file that has all the vegetation can't be told from a line with no trees.
-- **Should the files have checksums?** None has one. A damaged byte in the scratch file can move a point
-  in the span file with no warning, though the list and the statuses stay right. Checking that file alone
-  would leave the same gap in the surveys and the span file, whose formats would have to change.
+- **Should rule 7 also excuse a disk that fails at the very end of the save?** The new span file is
+  renamed into place, and then its folder is synced. If that sync fails, the run exits with 3 and prints
+  no list, but the file is whole and new, and the message doesn't say so. A run that's killed after the
+  rename leaves the new file too.
 
 ## Rules that must always hold
 1. A span with too few measurements is never reported as clear.
@@ -34,7 +22,8 @@
 4. Coordinates never overflow when their origin changes. A point keeps its place, or the run is refused.
 5. Header counts match the points exactly, in the files that are read and in the one that's written.
 6. Every piece of vegetation that's too close is in one work site, and the closest sites come first.
-7. A run that fails leaves my surveys and my earlier output as they were.
+7. A failed run leaves my surveys as they were, and my earlier span file too, unless only printing the
+   list failed. Then the file is whole and new, and the message says so.
 
 ## Other rules
 - One bad record, or a count that's off by one, refuses the whole run. Nothing is skipped.
@@ -48,6 +37,7 @@
 - `--out` can't be an input, any other file that starts as a survey does, or a file that can't be read
   to find that out. Any other file is replaced.
 - An option that's given twice is refused. A run has one table of poles and one of wires.
+- No file has a checksum, so a damaged byte that still makes a valid record isn't noticed.
 - The extra bytes of a longer record aren't kept.
 - Distances are rounded to the millimeter before they're compared. A point that's equally near two
   spans is stored under the first, and sites with equal clearance go from west to east.

@@ -21,6 +21,8 @@ The list is CSV on standard output, and a summary goes to standard error.
 - **resurvey** is a span with too few measurements. It may have work sites as well.
 - **clear** is a span that was measured well and has no close tree, with its closest vegetation.
 
+Don't send the list to the span file's own name. `--out x > x` loses the list, and still exits with 0.
+
 To read the file's index, or one span's points:
 
     tmp/spansort show tmp/line.spans
@@ -52,6 +54,12 @@ line and 3 if output couldn't be written.
 25 million points over 400 spans took 4 s and 23 MB. Memory grows with the line and the land to trim:
 10 million shuffled points over 20,000 spans took 18 s and 490 MB. Past a million kept points, it
 needs 13 bytes for each in `$TMPDIR`.
+
+## What a clear span can still hide
+- **An overhang is judged only by its measured points.** A scanner sees mostly the top of a crown, so
+  its underside may be nearer than any point shows.
+- **A missing vegetation file can't be detected.** Well-measured bare ground is clear, so if the trees
+  come in a file of their own and it's left out, the line looks as if it had none.
 
 ## What's proved
 All of these take a point's distance to a wire, and the patch that it's in, as the program works them
@@ -94,8 +102,8 @@ tested.
   end, and repeated surveys.
 - test/large.py checks every record of a run that needs the scratch file.
 - Simulated kills, power cuts and disk failures leave the span file either old or new, and never a part
-  of one. A run that's refused leaves the old one. But one that fails after the save, as when the list
-  can't be printed, has already replaced it. NOTES.md has that as an open question.
+  of one. A run that's refused leaves the old one. One that only fails to print the list leaves the
+  whole new one, and says so. NOTES.md has an open question on a disk that fails at the end of the save.
 
 A malformed survey, table or option is found by checks on every run, which then stop it. So is a survey
 whose size or time changes while it's read, and a scratch file that's been cut short. Other damage to

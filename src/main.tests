@@ -178,12 +178,13 @@ test "whatever --out names, the surveys stay, and other files are replaced" with
   })
 }
 
-// NOTES.md has an open question on this: it's a failed run that does replace the earlier output.
-test "a list that can't be printed is a failure" with scenarios {
+test "a list that can't be printed is a failure, which says that the file was saved"
+    with scenarios {
   with_tool(() => {
     process = start_command("{sort_line} --out out trees")
     process.close_output()
     expect process.wait_for_exit(1m) == 3
+    expect process.stderr().starts_with("spansort: the points were saved, but the list is")
 
     expect run_command("{sort_line} --out whole trees").exit_code == 0
     expect read_file_bytes("out") == read_file_bytes("whole")
