@@ -3,6 +3,7 @@ import server/scenarios {
   CommandResult, check_all_or_nothing, check_concurrent, read_file, read_file_bytes, run_command,
   start_command, write_file,
 }
+import ./points { Point }
 import ./samples { Layout, ground, lawn, leaf, other_layout }
 
 const sort_line = "sort --poles poles.csv --wires wires.csv"
@@ -90,6 +91,63 @@ test "a copy at another scale doesn't make a thinly measured span clear" with sc
       ",resurvey,,1,P1 to P2,,,,,,,too few points in 16 of 16 patches",
       ",resurvey,,2,P2 to P3,,,,,,,too few points in 8 of 8 patches",
     ]
+  })
+}
+
+// A ground point at each whole meter from `west` to `east`, and from 6 m to 13 m north.
+fn field(west: Int, east: Int) -> List<Point> {
+  List.filled_by((east - west + 1) * 8, i => ground((west + i / 8) * 1000, (6 + i % 8) * 1000))
+}
+
+// One span of 15 m, whose land was flown in three parts. The surveys are in whole meters.
+fn with_one_span(scene: fn()) {
+  with_tool(() => {
+    write_file("poles.csv", "pole,x,y,z\nA,10.5,10.5,0\nB,25.5,10.5,0\n")
+    write_wire(height: 10, sag: 0)
+    write_survey("west", field(6, 9))
+    write_survey("main", field(10, 12) + field(19, 29))
+    write_survey("strip", field(13, 18))
+    scene()
+  })
+}
+
+fn write_wire(height: Int, sag: Int) {
+  row = "A,B,mid,{height},{height},0,{sag}"
+  write_file("wires.csv", "from,to,wire,from_height,to_height,offset,sag\n{row}\n")
+}
+
+fn write_survey(name: Str, measured: [Point]) {
+  write_file(name, Layout { scales: [1_000_000; 3] }.survey(measured))
+}
+
+fn rows_of(arguments: Str) -> List<Text> {
+  run = run_command("{sort_line} --out out {arguments}")
+  expect run.exit_code == 0
+  run.stdout.lines()[1..].map(row => "{row}")
+}
+
+const clear_row = ",clear,,1,A to B,,,,,,,"
+
+fn resurvey_row(note: Str) -> Text { ",resurvey,,1,A to B,,,,,,,{note}" }
+
+test "a span with a gap across the line isn't clear" with scenarios {
+  with_one_span(() => {
+    expect rows_of("west main")
+      == [resurvey_row("no points in the square at 14.000 east 6.000 north")]
+  })
+}
+
+test "a span with nothing beyond a pole isn't clear" with scenarios {
+  with_one_span(() => {
+    expect rows_of("main strip")
+      == [resurvey_row("no points in the square at 6.000 east 8.000 north")]
+  })
+}
+
+test "a point fills its square even if it's outside the corridor, and isn't stored" with scenarios {
+  with_one_span(() => {
+    expect rows_of("--corridor 3 west main strip") == [clear_row]
+    expect run_command("show out").stdout == "span,poles,status,points\n1,A to B,clear,122\n"
   })
 }
 
