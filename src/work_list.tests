@@ -1,10 +1,12 @@
 import ./inspection { Inspection, Limits }
-import ./points { Point }
-import ./samples { corner_spans, lawn, leaf }
+import ./line { Span }
+import ./points { Point, Position }
+import ./samples { corner_spans, ground, lawn, leaf }
+import ./wires
 
-fn rows_for(measured: [Point]) -> List<Text> {
+fn rows_for(measured: [Point], spans: [Span] = corner_spans()) -> List<Text> {
   limits = Limits { corridor: 5000, clearance: 3000, site_gap: 2000, min_points: 5 }
-  var checked = Inspection.new(corner_spans(), limits)
+  var checked = Inspection.new(spans, limits)
   for point in measured { _ = checked.add(point) }
   list = to_csv(checked.findings, checked.work_sites())
   expect list.starts_with("rank,status,clearance,span,poles,wire,x,y,z,points,other_spans,note\n")
@@ -30,4 +32,42 @@ test "a thinly measured span comes before the clear ones, even if it also has a 
   near_half = lawn().filter(point => point.position.y < 10_000)
   expect rows_for(near_half + [leaf(20_000, 10_000, 8000)])[1..]
     == [",resurvey,,2,P2 to P3,,,,,,,too few points in 4 of 8 patches", ",clear,,1,P1 to P2,,,,,,,"]
+}
+
+type Step = Int where -8000 <= it <= 8000
+type Reach = Int where -3000 <= it <= 3000
+
+// A span from zero, with a level wire 10 m up on each side.
+fn span_to(end: (Step, Step), offset: Reach) -> Span? {
+  (from, to) = (Position { x: 0, y: 0, z: 10_000 }, Position { x: end.0, y: end.1, z: 10_000 })
+  hung = [try wires.hang("A", from, to, offset, 0), try wires.hang("B", to, from, offset, 0)]
+  Span { name: "span", origin: from, wires: hung }
+}
+
+// A ground point every half meter, well beyond any such span.
+fn meadow() -> List<Point> {
+  List.filled_by(64 * 64, i => ground(i / 64 * 500 - 15_750, i % 64 * 500 - 15_750))
+}
+
+fn square_at(place: Position) -> (Int, Int) { (place.x.floor_div(2000), place.y.floor_div(2000)) }
+
+// Everything was flown but the 2 m square that the tree is in, where only a wire was seen.
+test "no tree can hide from a clear span in land that wasn't flown" (
+  end: (Step, Step),
+  offset: Reach,
+  along: u8,
+  aside: (Reach, Reach),
+) {
+  span = span_to(end, offset) else return
+  wire = span.wires[each(0, 1)]
+  tree = Position {
+    x: wire.start.x + (wire.end.x - wire.start.x) * along / 255 + aside.0,
+    y: wire.start.y + (wire.end.y - wire.start.y) * along / 255 + aside.1,
+    z: 10_000,
+  }
+
+  if wire.clearance(tree) >= 3000 { return }
+  flown = meadow().filter(point => square_at(point.position) != square_at(tree))
+  rows = rows_for(flown + [Point { position: tree, label: :wire }], [span])
+  expect rows.size == 1 and rows[0].contains("resurvey")
 }
