@@ -1,6 +1,7 @@
 // The shape of a hanging wire, and distances from it. It works in floats, and answers in Ints.
 part proofs/wires
 
+import ./areas { Area }
 import ./points { Coordinate, Position }
 
 // 2,000 km, which is about as far as a span file's records can reach from their pole.
@@ -104,6 +105,36 @@ pub fn Wire.map_distance(self, position: Position) -> Int {
 
 fn Wire.past_end(self, seen: Relative) -> F64 {
   seen.ahead - seen.ahead.clamp(0.0, @heading.length)
+}
+
+// The distance to the nearest part of an area as seen from above, to the nearest millimeter.
+pub fn Wire.area_distance(self, area: Area) -> Int {
+  east = Extent { low: F64(area.west - @start.x), high: F64(area.east - @start.x) }
+  north = Extent { low: F64(area.south - @start.y), high: F64(area.north - @start.y) }
+  rounded_root(@heading.squared_gap(east, north))
+}
+
+// How far an area reaches on one axis, measured from a wire's start.
+type Extent { low: F64, high: F64 }
+
+// The step from `place` to the nearest part of the extent.
+fn Extent.gap_from(self, place: F64) -> F64 { place.clamp(@low, @high) - place }
+
+fn Extent.times(self, factor: F64) -> Extent {
+  Extent { low: min(@low * factor, @high * factor), high: max(@low * factor, @high * factor) }
+}
+
+fn Heading.squared_gap(self, east: Extent, north: Extent) -> F64 {
+  // An end is the wire's nearest place if the shortest way from it leads away from the wire.
+  for (ahead, outward) in [(0.0, -1.0), (@length, 1.0)] {
+    (x, y) = (east.gap_from(ahead * @east), north.gap_from(ahead * @north))
+    if (x * @east + y * @north) * outward >= 0.0 { return x * x + y * y }
+  }
+
+  // Otherwise the wire passes the area, or crosses it.
+  (plus, minus) = (east.times(@north), north.times(@east))
+  right = Extent { low: plus.low - minus.high, high: plus.high - minus.low }.gap_from(0.0)
+  right * right
 }
 
 // The shortest distance in space to any part of the wire, to the nearest millimeter.

@@ -72,3 +72,34 @@ test "the clearance matches a walk along the whole wire" (
 
   expect (F64(hung.clearance(tree)) - least.sqrt()).abs() <= 0.8
 }
+
+test "an area is measured from its nearest edge or corner, and is at zero if it's crossed" {
+  slanted = wire(at(0, 0, 0), at(40_000, 30_000, 0))
+  areas = [
+    Area { west: -9000, east: -2000, south: -5000, north: 5000 },
+    Area { west: 43_000, east: 50_000, south: 34_000, north: 50_000 },
+    Area { west: 25_000, east: 90_000, south: -9000, north: 10_000 },
+    Area { west: 20_000, east: 20_001, south: -90_000, north: 90_000 },
+    Area { west: -1, east: 40_001, south: -1, north: 30_001 },
+  ]
+  expect areas.map(area => slanted.area_distance(area)) == [2000, 5000, 7000, 0, 0]
+}
+
+// The lengths are a few millimeters, where rounding matters most.
+test "an area is as near as the nearest place in it" (
+  end: (i8, i8),
+  offset: i8,
+  corner: (i8, i8),
+  size: (u8, u8),
+) {
+  hung = hang("a", at(0, 0, 0), at(end.0, end.1, 0), offset, 0) else return
+  (west, south) = (Int(corner.0), Int(corner.1))
+  area = Area { west, east: west + size.0, south, north: south + size.1 }
+
+  var least = Int.max_value()
+  for x in area.west..=area.east {
+    for y in area.south..=area.north { least = min(least, hung.map_distance(at(x, y, 0))) }
+  }
+
+  expect hung.area_distance(area) == least
+}
