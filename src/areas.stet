@@ -23,6 +23,25 @@ pub fn Area.joined(self, other: Area) -> Area {
   }
 }
 
+pub fn Area.widened(self, margin: Int) -> Area {
+  Area {
+    west: @west - margin,
+    east: @east + margin,
+    south: @south - margin,
+    north: @north + margin,
+  }
+}
+
+// The columns and rows that it touches, when the map is cut into squares of this size.
+pub fn Area.in_cells(self, size: CellSize) -> Area {
+  Area {
+    west: @west.floor_div(size),
+    east: @east.floor_div(size),
+    south: @south.floor_div(size),
+    north: @north.floor_div(size),
+  }
+}
+
 pub fn Area.holds(self, position: Position) -> Bool {
   @west <= position.x <= @east and @south <= position.y <= @north
 }
@@ -37,7 +56,7 @@ pub type Index { pub readonly areas: List<Area>, cell_size: CellSize, cells: Cel
     }
   }
 
-type CellSize = Int where it > 0
+pub type CellSize = Int where it > 0
 type Cells = Map<(Int, Int), List<Size>>
 
 spec fn is_listed(cells: Cells, column: Int, row: Int, number: Size) -> Bool {
@@ -67,14 +86,7 @@ fn cell_size_for(areas: [Area]) -> CellSize {
 fn Index.add(edit self, area: Area) {
   claim @areas == old @areas + [area]
 
-  block = Area {
-    west: area.west.floor_div(@cell_size),
-    east: area.east.floor_div(@cell_size),
-    south: area.south.floor_div(@cell_size),
-    north: area.north.floor_div(@cell_size),
-  }
-
-  list_in_block(edit @cells, block, @areas.size)
+  list_in_block(edit @cells, area.in_cells(@cell_size), @areas.size)
   @areas.push(area)
 }
 
@@ -116,4 +128,9 @@ pub fn Index.candidates(self, position: Position) -> [Size] {
   cell = (position.x.floor_div(@cell_size), position.y.floor_div(@cell_size))
   numbers = @cells.get(cell) else return []
   numbers
+}
+
+// Whether any of the areas holds a position.
+pub fn Index.covers(self, position: Position) -> Bool {
+  @candidates(position).any(number => @areas[number].holds(position))
 }

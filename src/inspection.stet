@@ -1,8 +1,8 @@
 // Checks each point against all the spans that it's near, and chooses the one that stores it.
-import ./areas { Area }
+import ./areas
 import ./coverage { MinPoints }
 import ./findings { Findings }
-import ./line { Span }
+import ./line { Span, surrounds }
 import ./points { Point, Position }
 import ./sites { Approach, PlotSize, Site, Thickets }
 import ./wires { Length }
@@ -78,31 +78,8 @@ pub fn Inspection.new(spans: [Span], limits: Limits) -> Inspection {
     seen: proof_only([]),
     kept: proof_only([]),
     corridor: limits.corridor,
-    index: areas.Index.new(spans.map(span => area_of(span, limits.corridor))),
+    index: areas.Index.new(spans.map(span => span.area(limits.corridor))),
   }
-}
-
-// Whether the area reaches far enough beyond the ends of each wire to hold the whole corridor.
-spec fn surrounds(area: Area, span: Span, corridor: Int) -> Bool {
-  every wire in span.wires {
-    area.west <= min(wire.start.x, wire.end.x) - corridor - 2
-      and area.east >= max(wire.start.x, wire.end.x) + corridor + 2
-      and area.south <= min(wire.start.y, wire.end.y) - corridor - 2
-      and area.north >= max(wire.start.y, wire.end.y) + corridor + 2
-  }
-}
-
-// A rectangle that holds all of a span's corridor.
-fn area_of(span: Span, corridor: Length) -> Area {
-  claim surrounds(result, span, corridor)
-
-  margin = corridor + 2  // A wire's ends and its distances are both rounded.
-  var area = areas.around(span.wires[0].start, margin)
-  for wire in span.wires {
-    area = area.joined(areas.around(wire.start, margin)).joined(areas.around(wire.end, margin))
-  }
-
-  area
 }
 
 fn Inspection.distance(self, span: Size, position: Position) -> Int {

@@ -45,7 +45,7 @@ test "a span's area holds all of its corridor" (end: (i8, i8), offset: i8, place
   wire = wires.hang("A", origin, Position { x: end.0, y: end.1, z: 0 }, offset, 0) else return
   span = Span { name: "span", origin, wires: [wire] }
   position = Position { x: place.0, y: place.1, z: 0 }
-  expect area_of(span, span.map_distance(position)).holds(position)
+  expect span.area(span.map_distance(position)).holds(position)
 }
 
 data DrawnWire { offset: i16, is_reversed: Bool }
@@ -70,7 +70,7 @@ test "the area of a long span holds the corridor of each of its wires" (
   for wire in hung {
     for end in [wire.start, wire.end] {
       position = Position { x: end.x + place.0, y: end.y + place.1, z: 0 }
-      expect area_of(span, wire.map_distance(position)).holds(position)
+      expect span.area(wire.map_distance(position)).holds(position)
     }
   }
 }

@@ -1,7 +1,8 @@
 // Reads the tables of poles and wires, and makes the line's spans from them.
 import csv
+import ./areas { Area }
 import ./points { Coordinate, Meters, Position }
-import ./wires { Wire }
+import ./wires { Length, Wire }
 
 // The stretch between two poles. `origin` is the foot of the first.
 pub data Span { name: Text, origin: Position, wires: List<Wire> } where wires.size > 0
@@ -14,6 +15,29 @@ pub fn Span.map_distance(self, position: Position) -> Int {
   var least = @wires[0].map_distance(position)
   for wire in @wires[1..] { least = min(least, wire.map_distance(position)) }
   least
+}
+
+// Whether the area reaches far enough beyond the ends of each wire to hold the whole corridor.
+pub spec fn surrounds(area: Area, span: Span, corridor: Int) -> Bool {
+  every wire in span.wires {
+    area.west <= min(wire.start.x, wire.end.x) - corridor - 2
+      and area.east >= max(wire.start.x, wire.end.x) + corridor + 2
+      and area.south <= min(wire.start.y, wire.end.y) - corridor - 2
+      and area.north >= max(wire.start.y, wire.end.y) + corridor + 2
+  }
+}
+
+// A rectangle that holds all the land within `corridor` of a wire.
+pub fn Span.area(self, corridor: Length) -> Area {
+  claim surrounds(result, self, corridor)
+
+  margin = corridor + 2  // A wire's ends and its distances are both rounded.
+  var area = areas.around(@wires[0].start, margin)
+  for wire in @wires {
+    area = area.joined(areas.around(wire.start, margin)).joined(areas.around(wire.end, margin))
+  }
+
+  area
 }
 
 pub type BadTable { pub readonly message: Text }

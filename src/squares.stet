@@ -1,0 +1,77 @@
+// Cuts the map into squares, and finds those near a span in which no land was measured.
+import ./areas { Area }
+import ./line { Span }
+import ./points { Point, Position }
+import ./wires { Length }
+
+pub type SquareSize = Length where it > 0
+
+// A square includes its west and south edges.
+pub data Square { column: Int, row: Int }
+
+// The squares that hold a ground or vegetation point. All the spans share them, so it doesn't
+// matter where a point is stored, or whether it is.
+pub type Flown {
+  pub readonly size: SquareSize,
+  // Squares that no span could need aren't kept, since a survey may cover far more than the line.
+  wanted: areas.Index,
+  squares: Set<Square>,
+}
+
+pub fn Flown.new(spans: [Span], clearance: Length, size: SquareSize) -> Flown {
+  wanted = areas.Index.new(spans.map(span => span.area(clearance).widened(size)))
+  Flown { size, wanted, squares: Set() }
+}
+
+pub fn Flown.square_of(self, position: Position) -> Square {
+  Square { column: position.x.floor_div(@size), row: position.y.floor_div(@size) }
+}
+
+pub fn Flown.add(edit self, point: Point) {
+  if point.label is :wire { return }
+  square = @square_of(point.position)
+  if not @squares.has(square) and @wanted.covers(point.position) { @squares.add(square) }
+}
+
+// Returns the westernmost empty square that has a part nearer than `clearance` to one of the span's
+// wires, and the southernmost of those.
+pub fn Flown.first_gap(self, span: Span, clearance: Length) -> Square? {
+  @first_gap_in(span.area(clearance).in_cells(@size), span, clearance)
+}
+
+// The edges of `block` are counted in squares. Halving it leaves out the land that's far from the
+// wires in a few steps, however small the squares are. So the time goes with the squares that are
+// full, and not with those that are needed, which may be trillions.
+fn Flown.first_gap_in(self, block: Area, span: Span, clearance: Length) -> Square? {
+  if block.west == block.east and block.south == block.north {
+    square = Square { column: block.west, row: block.south }
+    if @squares.has(square) or not @is_near(block, span, clearance) { return none }
+    return square
+  }
+
+  if not @is_near(block, span, clearance) { return none }
+  (first, second) = halves(block)
+  @first_gap_in(first, span, clearance) else @first_gap_in(second, span, clearance)
+}
+
+fn Flown.is_near(self, block: Area, span: Span, clearance: Length) -> Bool {
+  land = Area {
+    west: block.west * @size,
+    east: (block.east + 1) * @size,
+    south: block.south * @size,
+    north: (block.north + 1) * @size,
+  }
+
+  span.wires.any(wire => wire.area_distance(land) < clearance)
+}
+
+// West and east, or for a single column, south and north.
+fn halves(block: Area) -> (Area, Area) {
+  if block.west < block.east {
+    middle = (block.west + block.east).floor_div(2)
+    (Area { ..block, east: middle }, Area { ..block, west: middle + 1 })
+  } else {
+    middle = (block.south + block.north).floor_div(2)
+    (Area { ..block, north: middle }, Area { ..block, south: middle + 1 })
+  }
+}

@@ -1,0 +1,81 @@
+import ./samples { ground, leaf }
+
+fn span_between(from: (Int, Int), to: (Int, Int), offsets: [Int] = [0]) -> Span {
+  start = Position { x: from.0, y: from.1, z: 0 }
+  end = Position { x: to.0, y: to.1, z: 0 }
+  hung = offsets.map(offset => wires.hang("A", start, end, offset, 0) else panic("it can be hung"))
+  Span { name: "span", origin: start, wires: hung }
+}
+
+fn gap_after(measured: [Point], span: Span, clearance: Length, size: SquareSize) -> (Int, Int)? {
+  var flown = Flown.new([span], clearance, size)
+  for point in measured { flown.add(point) }
+  flown.first_gap(span, clearance).map(square => (square.column, square.row))
+}
+
+test "a square that's exactly at the clearance isn't needed" {
+  span = span_between((5000, 5000), (9000, 5000))
+  expect gap_after([], span, 3000, 2000) == (1, 1)
+  expect gap_after([], span, 3001, 2000) == (0, 2)
+}
+
+test "a square has its west and south edges, and a wire return doesn't fill it" {
+  span = span_between((-6000, -5000), (-4000, -5000))
+  inside = each(ground(-10_000, -10_000), leaf(-1, -1, 30_000))
+  expect gap_after([inside], span, 3000, 10_000) is none
+
+  useless = [ground(0, -1), ground(-1, 0), Point { ..inside, label: :wire }]
+  expect gap_after(useless, span, 3000, 10_000) == (-1, -1)
+}
+
+test "the smallest and the largest squares take no time, even on the longest span" {
+  span = span_between((0, 0), (1_200_000_000, 1_600_000_000))
+  expect gap_after([], span, 2_000_000_000, 1) == (-2_000_000_000, -44_722)
+  expect gap_after([], span, 2_000_000_000, 2_000_000_000) == (-1, -1)
+}
+
+test "a square that's off the grid can't have been flown" {
+  edge = points.max_coordinate
+  span = span_between((1000 - edge, 5000), (2000 - edge, 5000))
+  expect gap_after([ground(-edge, 0)], span, 3000, 10_000) == (-100_000_001, 0)
+}
+
+test "land that's far from the line takes no memory" {
+  var flown = Flown.new([span_between((0, 0), (9000, 0))], 3000, 2000)
+  flown.add(ground(0, 5003))
+  expect flown.squares.is_empty()
+}
+
+type Small = Int where -20 <= it <= 20
+type Side = Int where 1 <= it <= 30
+
+// Each square that's reported is then filled, at any place in it.
+test "the gaps come in order, and are just the squares that the span needs" (
+  from: (Small, Small),
+  to: (Small, Small),
+  offsets: [Small; 2],
+  clearance: Side,
+  size: Side,
+  place: (u8, u8),
+) {
+  if from == to { return }
+  span = span_between(from, to, offsets.map(offset => Int(offset)))
+  var flown = Flown.new([span], clearance, size)
+  reach = 80 / size + 1
+  for column in -reach..reach {
+    for row in -reach..reach {
+      (west, south) = (column * size, row * size)
+      land = Area { west, east: west + size, south, north: south + size }
+      if span.wires.all(wire => wire.area_distance(land) >= clearance) { continue }
+
+      // Asking at every square would be slow when there are thousands.
+      if size > 3 or flown.squares.size % 50 == 0 {
+        expect flown.first_gap(span, clearance) == Square { column, row }
+      }
+
+      flown.add(ground(west + place.0 % size, south + place.1 % size))
+    }
+  }
+
+  expect flown.first_gap(span, clearance) is none
+}
