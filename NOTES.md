@@ -1,11 +1,6 @@
 # Notes
 
 ## Open questions
-- **Should a span be clear when some of the land around it wasn't flown?** It can be now, in two ways.
-  A patch's points may be bunched: a survey with a 9 m gap across the line was clear, and so was a
-  strip 40 cm wide under the wire. And nothing is asked of the land beyond a wire's ends, as past the
-  last pole or outside a corner, though a tree there can be too close. Smaller patches, and patches
-  around the ends, would narrow both gaps, but would send more spans for a new survey.
 - **Should the tables be checked against the surveys?** They're trusted now, so a mistake in them can
   make a span clear with no warning. A tree 1 m from a wire was clear when the sag was typed as 15, and
   one at 0.5 m when the survey's heights were 30 m off the poles'. A span could be flagged if ground is
@@ -24,6 +19,8 @@
 6. Every piece of vegetation that's too close is in one work site, and the closest sites come first.
 7. A failed run leaves my surveys as they were, and my earlier span file too, unless only printing the
    list failed. Then the file is whole and new, and the message says so.
+8. On a clear span, every place where a tree could be too close shares its square with a ground or
+   vegetation point that was read.
 
 ## Other rules
 - One bad record, or a count that's off by one, refuses the whole run. Nothing is skipped.
@@ -34,6 +31,8 @@
 - A point isn't counted in a patch if it's under 10 cm, both east-west and north-south, from one that
   was counted earlier. So a copy at a scale under 10 cm doesn't count again in the same patch, and the
   order of the surveys can decide a patch that has barely enough.
+- A square's distance from a wire is measured to its nearest edge, even the east or north one. A square
+  that's exactly at the clearance isn't needed.
 - `--out` can't be an input, any other file that starts as a survey does, or a file that can't be read
   to find that out. Any other file is replaced.
 - An option that's given twice is refused. A run has one table of poles and one of wires.

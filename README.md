@@ -18,7 +18,7 @@ The list is CSV on standard output, and a summary goes to standard error.
     ,clear,5.492,3,P3 to P4,left,512090.697,4180035.388,108.207,,,
 
 - **trim** is a work site, with its closest point. `other_spans` are the other spans that it's too close to.
-- **resurvey** is a span with too few measurements. It may have work sites as well.
+- **resurvey** is a span that the surveys can't vouch for, and the note says why. It may have work sites as well.
 - **clear** is a span that was measured well and has no close tree, with its closest vegetation.
 
 Don't send the list to the span file's own name. `--out x > x` loses the list, and still exits with 0.
@@ -27,6 +27,9 @@ To read the file's index, or one span's points:
 
     tmp/spansort show tmp/line.spans
     tmp/spansort show tmp/line.spans --span 2
+
+The exit code is 0 for a finished run, whatever it found, 1 for a bad input, 2 for a wrong command
+line and 3 if output couldn't be written.
 
 ## The line
 Lengths are in meters, with at most three decimals, on the same grid as the surveys.
@@ -41,21 +44,35 @@ Lengths are in meters, with at most three decimals, on the same grid as the surv
 | `--corridor` | 15 | Points within this of a wire, as seen from above, are kept. It can't be under the clearance. |
 | `--site-gap` | 2 | The map is cut into squares of this size. Touching squares with close vegetation are one site. |
 | `--min-points` | 5 | The points that each patch needs. |
+| `--square` | 2 | The map is cut into squares of this size. Each one near a wire needs a point. |
 
-Each wire is cut into equal stretches of at most 5 m. A *patch* is the land on one side of a stretch,
-as wide as the clearance. Only ground and vegetation count, and a point that's under 10 cm from one
-that was counted doesn't. One thin patch is enough to keep its span from being clear. But a patch's
-points may be anywhere in it, and the land beyond a wire's ends is in no patch, so a clear span can
-still have land that wasn't flown. NOTES.md has that as an open question.
+## When a span needs a resurvey
+A span has at most one resurvey row, whose note is the first of these that applies.
 
-The exit code is 0 for a finished run, whatever it found, 1 for a bad input, 2 for a wrong command
-line and 3 if output couldn't be written.
+- `too few points in 16 of 36 patches`. Each wire is cut into equal stretches of at most 5 m. A *patch*
+  is the land on one side of a stretch, as wide as the clearance. Only ground and vegetation count, and
+  a point that's under 10 cm from one that was counted doesn't. One thin patch is enough.
+- `no points in the square at 14.000 east 6.000 north`. The squares start from the grid's zero, and
+  include their west and south edges. A span needs each one that has any part nearer than the clearance
+  to one of its wires, as seen from above, including around the wire's ends. Each must hold a ground or
+  vegetation point, which counts whichever span stores it, and even outside the corridor. The note gives
+  the south-west corner of the westernmost empty square, and the southernmost of those.
 
+**The default square needs about 3 ground or vegetation points per square meter,** if they fall at
+random. Chance alone then leaves a square empty on about one 50 m span in 1,000. At 2 points it's one
+span in 25, and at 1 point it's most of them. Points in even rows can be up to 1.4 m apart. For a thinner
+survey, raise `--square`. **Open water may return no points,** so a span over it can need a resurvey
+however often it's flown.
+
+## Speed
 25 million points over 400 spans took 4 s and 23 MB. Memory grows with the line and the land to trim:
 10 million shuffled points over 20,000 spans took 18 s and 490 MB. Past a million kept points, it
 needs 13 bytes for each in `$TMPDIR`.
 
 ## What a clear span can still hide
+- **A hole can pass if it empties no whole square.** With the default, that's a strip just under 4 m
+  wide along the grid, a little more at a slant, or a round hole up to 5.6 m across. Those grow in
+  proportion to `--square`.
 - **An overhang is judged only by its measured points.** A scanner sees mostly the top of a crown, so
   its underside may be nearer than any point shows.
 - **A missing vegetation file can't be detected.** Well-measured bare ground is clear, so if the trees

@@ -3,6 +3,7 @@ import ./coverage { Coverage, MinPoints }
 import ./line { Span }
 import ./points { Point, Position }
 import ./sites { Approach }
+import ./squares { Flown, Square }
 import ./wires { Length }
 
 // `code` is the status's byte in a span file.
@@ -12,6 +13,9 @@ pub table Status    | code: u8 | words: Str {
   resurvey          | 3        | "resurvey"
   trim_and_resurvey | 4        | "trim and resurvey"
 }
+
+// Why a span needs a new survey.
+pub type Doubt = thin_patches | empty_square(Square)
 
 // `closest` is the nearest vegetation so far, whether or not it's under `clearance`.
 pub type Findings {
@@ -120,9 +124,21 @@ pub spec fn Findings.is_well_measured(self) -> Bool {
   }
 }
 
-pub fn Findings.status(self) -> Status {
-  // A span with too few measurements is never clear, and no other is sent for a new survey.
-  claim (result is :clear | :trim) == @is_well_measured()
+pub spec fn Findings.is_beyond_doubt(self, flown: Flown) -> Bool {
+  @is_well_measured() and flown.first_gap(@span, @clearance) is none
+}
+
+// Returns the first that applies.
+pub fn Findings.doubt(self, flown: Flown) -> Doubt? {
+  claim (result is none) == @is_beyond_doubt(flown)
+
+  if not @coverages.all(under => under.thin_patches() == 0) { return :thin_patches }
+  :empty_square(try flown.first_gap(@span, @clearance))
+}
+
+pub fn Findings.status(self, flown: Flown) -> Status {
+  // A span that's in doubt is never clear, and no other is sent for a new survey.
+  claim (result is :clear | :trim) == @is_beyond_doubt(flown)
   claim (result is :trim | :trim_and_resurvey)
     == (@closest is some(known) and known.clearance < @clearance)
 
@@ -135,11 +151,10 @@ pub fn Findings.status(self) -> Status {
     }
   }
 
-  is_measured = @coverages.all(under => under.thin_patches() == 0)
-  status_for(is_measured, @closest is some(known) and known.clearance < @clearance)
+  status_for(@doubt(flown) is none, @closest is some(known) and known.clearance < @clearance)
 }
 
-table status_for(is_measured: Bool, has_close_tree: Bool) -> Status {
+table status_for(is_beyond_doubt: Bool, has_close_tree: Bool) -> Status {
   true  | false => :clear
   true  | true  => :trim
   false | false => :resurvey

@@ -5,11 +5,17 @@ import ./findings { Findings }
 import ./line { Span, surrounds }
 import ./points { Point, Position }
 import ./sites { Approach, PlotSize, Site, Thickets }
+import ./squares { Flown, SquareSize }
 import ./wires { Length }
 
 // A narrower corridor would drop trees that are too close before they were checked.
-pub data Limits { corridor: Length, clearance: Length, site_gap: PlotSize, min_points: MinPoints }
-  where clearance <= corridor
+pub data Limits {
+  corridor: Length,
+  clearance: Length,
+  site_gap: PlotSize,
+  min_points: MinPoints,
+  square: SquareSize,
+} where clearance <= corridor
 
 // A point that's near the line, and the span that stores it.
 pub data Kept { point: Point, home: Size }
@@ -19,6 +25,7 @@ pub data Kept { point: Point, home: Size }
 pub type Inspection {
   pub readonly findings: List<Findings>,
   pub readonly thickets: Thickets,
+  pub readonly flown: Flown,
   pub readonly seen: ProofOnly<List<Point>>,
   pub readonly kept: ProofOnly<List<Kept>>,
   corridor: Length,
@@ -75,6 +82,7 @@ pub fn Inspection.new(spans: [Span], limits: Limits) -> Inspection {
       i => Findings.new(spans[i], i, limits.clearance, limits.min_points),
     ),
     thickets: Thickets.new(limits.site_gap),
+    flown: Flown.new(spans, limits.clearance, limits.square),
     seen: proof_only([]),
     kept: proof_only([]),
     corridor: limits.corridor,
@@ -140,6 +148,7 @@ pub fn Inspection.add(edit self, point: Point) -> Size? {
   prove has_every_tree(@thickets.trees + too_close, @findings)
 
   @thickets.add(too_close)
+  @flown.add(point)
   @seen = proof_only(@seen + [point])
 
   nearest = try neighbors.min_by(neighbor => neighbor.distance)

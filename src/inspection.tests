@@ -1,6 +1,12 @@
 import ./samples { corner_spans, ground, lawn, leaf }
 
-const limits = Limits { corridor: 15_000, clearance: 3000, site_gap: 2000, min_points: 5 }
+const limits = Limits {
+  corridor: 15_000,
+  clearance: 3000,
+  site_gap: 2000,
+  min_points: 5,
+  square: 2000,
+}
 
 fn home_of(point: Point) -> Size? {
   var inspection = Inspection.new(corner_spans(), limits)
@@ -27,7 +33,7 @@ test "a point goes to the nearer span, or in a tie to the first" {
 
 test "a tree in the corner counts against both spans, in one site" {
   inspection = inspected(lawn() + [leaf(18_000, 2000, 9640)])
-  expect inspection.findings.map(found => found.status()) == [:trim, :trim]
+  expect inspection.findings.map(found => found.status(inspection.flown)) == [:trim, :trim]
   expect inspection.work_sites().map(site => (site.points, site.spans)) == [(1, [0, 1])]
 }
 

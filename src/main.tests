@@ -144,6 +144,10 @@ test "a span with nothing beyond a pole isn't clear" with scenarios {
   })
 }
 
+test "a gap that's narrower than the squares can pass" with scenarios {
+  with_one_span(() => { expect rows_of("--square 8 west main") == [clear_row] })
+}
+
 test "a point fills its square even if it's outside the corridor, and isn't stored" with scenarios {
   with_one_span(() => {
     expect rows_of("--corridor 3 west main strip") == [clear_row]

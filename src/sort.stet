@@ -24,6 +24,7 @@ pub data Options {
   clearance: Distance = 3,    // vegetation nearer than this to a wire needs trimming
   corridor: Distance = 15,    // keep the points within this of a wire, as seen from above
   site_gap: Distance = 2,     // close vegetation this near together is one site
+  square: Distance = 2,       // each square of this size near a wire needs a point
   min_points: MinPoints = 5,  // the points needed on each side of each 5 m of wire
 } where clearance <= corridor, "--corridor can't be less than --clearance"
 
@@ -31,7 +32,8 @@ pub Options is cli.Cli {
   surveys as "SURVEY",
   clearance as "--clearance METERS",
   corridor as "--corridor METERS",
-  site_gap as "--site-gap METERS"
+  site_gap as "--site-gap METERS",
+  square as "--square METERS"
 }
 
 fn Options.limits(self) -> Limits {
@@ -40,6 +42,7 @@ fn Options.limits(self) -> Limits {
     clearance: @clearance.units,
     site_gap: @site_gap.units,
     min_points: @min_points,
+    square: @square.units,
   }
 }
 
@@ -65,14 +68,14 @@ pub fn run(options: Options) fails Failure {
   }
 
   // The list is of the spans and the sites that were inspected, and a finished run has printed it.
-  claim before work_list.to_csv(spans, sites) {
+  claim before work_list.to_csv(spans, flown, sites) {
     any Inspection.work_sites(inspected) returned ranked {
-      identical(spans, inspected.findings) and sites == ranked
+      identical(spans, inspected.findings) and identical(flown, inspected.flown) and sites == ranked
     }
   }
 
   claim if succeeds {
-    any work_list.to_csv(_, _) returned list { io.printed() == list.bytes }
+    any work_list.to_csv(_, _, _) returned list { io.printed() == list.bytes }
   }
 
   check_files(options) catch io.Error(e) { fail :bad_input("{e.unquoted()}") }
@@ -87,7 +90,7 @@ pub fn run(options: Options) fails Failure {
   save(options.out, index, filed) catch e { fail :lost_output("{e.unquoted()}") }
 
   sites = checked.work_sites()
-  io.write_stdout(work_list.to_csv(checked.findings, sites)) catch e {
+  io.write_stdout(work_list.to_csv(checked.findings, checked.flown, sites)) catch e {
     fail :lost_output("the points were saved, but the list is incomplete: {e.unquoted()}")
   }
 
@@ -215,7 +218,7 @@ fn index_of(checked: Inspection, filed: Filing) -> span_file.Index {
   claim every i, found in checked.findings {
     result.entries[i].name == found.span.name
       and result.entries[i].origin == found.span.origin
-      and result.entries[i].status == found.status()
+      and result.entries[i].status == found.status(checked.flown)
       and result.entries[i].point_count == filed.count(i)
       and result.entries[i].point_count == checked.kept.count(each => each.home == i)
   }
@@ -230,7 +233,7 @@ fn index_of(checked: Inspection, filed: Filing) -> span_file.Index {
 
   var index = span_file.Index.new()
   for i, found in checked.findings {
-    index.add(found.span.name, found.span.origin, found.status(), filed.count(i))
+    index.add(found.span.name, found.span.origin, found.status(checked.flown), filed.count(i))
   }
 
   index

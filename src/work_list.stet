@@ -1,8 +1,9 @@
 // The list that the crews work from: the sites, the spans to survey again, and the clear spans.
 import csv
-import ./findings { Findings, Status }
+import ./findings { Doubt, Findings, Status }
 import ./points { Meters, meters }
 import ./sites { Approach, Site }
+import ./squares { Flown }
 
 data Row {
   rank: Int? = none,
@@ -21,10 +22,10 @@ data Row {
 
 Row is csv.Csv
 
-pub fn to_csv(spans: [Findings], ranked_sites: [Site]) -> Text {
+pub fn to_csv(spans: [Findings], flown: Flown, ranked_sites: [Site]) -> Text {
   proved require every i, found in spans { found.span_index == i }
 
-  csv_of(list_rows(spans, ranked_sites))
+  csv_of(list_rows(spans, flown, ranked_sites))
 }
 
 fn csv_of(rows: [Row]) -> Text {
@@ -48,7 +49,7 @@ spec fn has_row(rows: [Row], status: Status, found: Findings) -> Bool {
   any row in rows { row.status == status and row.span == found.span_index + 1 }
 }
 
-fn list_rows(spans: [Findings], ranked_sites: [Site]) -> List<Row> {
+fn list_rows(spans: [Findings], flown: Flown, ranked_sites: [Site]) -> List<Row> {
   proved require every i, found in spans { found.span_index == i }
 
   // The list starts with the sites, in their order, and has no other work.
@@ -56,15 +57,17 @@ fn list_rows(spans: [Findings], ranked_sites: [Site]) -> List<Row> {
   claim every i, site in ranked_sites { result[i].describes(site, i + 1) }
   claim every row in result[ranked_sites.size..] { row.status != :trim }
 
-  // Each thinly measured span is listed for a new survey, and just the clear spans are called so.
+  // Each span that's in doubt is listed for a new survey, and just the clear spans are called so.
   claim every found in spans {
-    has_row(result, :resurvey, found) == not found.is_well_measured()
+    has_row(result, :resurvey, found) == not found.is_beyond_doubt(flown)
   }
 
-  claim every found in spans { has_row(result, :clear, found) == (found.status() == :clear) }
+  claim every found in spans {
+    has_row(result, :clear, found) == (found.status(flown) == :clear)
+  }
 
   site_rows = List.filled_by(ranked_sites.size, i => site_row(spans, ranked_sites[i], i + 1))
-  site_rows + resurvey_rows(spans) + clear_rows(spans)
+  site_rows + resurvey_rows(spans, flown) + clear_rows(spans, flown)
 }
 
 spec fn Row.shows(self, approach: Approach) -> Bool {
@@ -110,41 +113,54 @@ fn other_spans(site: Site) -> List<Size> {
 fn span_numbers(spans: [Size]) -> Text { spans.map(span => "{span + 1}").join(" and ") }
 
 // These show no clearance, since the closest tree may be one that the survey missed.
-fn resurvey_rows(spans: [Findings]) -> List<Row> {
+fn resurvey_rows(spans: [Findings], flown: Flown) -> List<Row> {
   claim every row in result { row.status == :resurvey }
   claim every found in spans {
-    found.is_well_measured() or has_row(result, :resurvey, found)
+    found.is_beyond_doubt(flown) or has_row(result, :resurvey, found)
   }
 
   claim every row in result {
     any found in spans {
-      row.span == found.span_index + 1 and not found.is_well_measured()
+      row.span == found.span_index + 1 and not found.is_beyond_doubt(flown)
     }
   }
 
   var rows = List<Row>()
   for found in spans {
-    if found.status() is not :resurvey | :trim_and_resurvey { continue }
-    patches = found.span.wires.sum(wire => Int(wire.patch_count()))
-    note = "too few points in {found.thin_patches()} of {patches} patches"
-    rows.push(Row { ..span_row(:resurvey, found, none), note })
+    doubt = found.doubt(flown) else continue
+    rows.push(Row { ..span_row(:resurvey, found, none), note: note_for(doubt, found, flown) })
   }
 
   rows
 }
 
-fn clear_rows(spans: [Findings]) -> List<Row> {
+fn note_for(doubt: Doubt, found: Findings, flown: Flown) -> Text {
+  match doubt {
+    :thin_patches => {
+      patches = found.span.wires.sum(wire => Int(wire.patch_count()))
+      "too few points in {found.thin_patches()} of {patches} patches"
+    }
+    :empty_square(square) => {
+      (east, north) = (meters(square.column * flown.size), meters(square.row * flown.size))
+      "no points in the square at {east} east {north} north"
+    }
+  }
+}
+
+fn clear_rows(spans: [Findings], flown: Flown) -> List<Row> {
   claim every row in result {
     any found in spans {
       row.span == found.span_index + 1
-        and found.status() == :clear
-        and found.is_well_measured()
+        and found.status(flown) == :clear
+        and found.is_beyond_doubt(flown)
         and row.status == :clear
         and if found.closest is some(tree) { row.shows(tree) } else { row.clearance is none }
     }
   }
 
-  claim every found in spans { found.status() != :clear or has_row(result, :clear, found) }
+  claim every found in spans {
+    found.status(flown) != :clear or has_row(result, :clear, found)
+  }
 
   // The closest come first, and those with no vegetation last.
   claim every i in 1..result.size {
@@ -155,7 +171,7 @@ fn clear_rows(spans: [Findings]) -> List<Row> {
 
   var rows = List<Row>()
   for found in spans {
-    if found.status() is :clear { rows.push(span_row(:clear, found, found.closest)) }
+    if found.status(flown) is :clear { rows.push(span_row(:clear, found, found.closest)) }
   }
 
   rows.sorted_by(row => row.clearance?.units else Int.max_value())

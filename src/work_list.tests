@@ -5,10 +5,10 @@ import ./samples { corner_spans, ground, lawn, leaf }
 import ./wires
 
 fn rows_for(measured: [Point], spans: [Span] = corner_spans()) -> List<Text> {
-  limits = Limits { corridor: 5000, clearance: 3000, site_gap: 2000, min_points: 5 }
+  limits = Limits { corridor: 5000, clearance: 3000, site_gap: 2000, min_points: 5, square: 2000 }
   var checked = Inspection.new(spans, limits)
   for point in measured { _ = checked.add(point) }
-  list = to_csv(checked.findings, checked.work_sites())
+  list = to_csv(checked.findings, checked.flown, checked.work_sites())
   expect list.starts_with("rank,status,clearance,span,poles,wire,x,y,z,points,other_spans,note\n")
   list.lines()[1..].map(row => "{row}")
 }

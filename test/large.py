@@ -1,7 +1,7 @@
 #!/usr/bin/env python3
 # Runs five million points through the built program, which is enough to need its scratch file, and
 # checks every byte of the records that come out. Give a number of spans to try another size.
-import os, random, struct, subprocess, sys
+import csv, os, random, struct, subprocess, sys
 
 SPANS = int(sys.argv[1]) if len(sys.argv) > 1 else 80
 POINTS_PER_SPAN = 62_500
@@ -36,8 +36,14 @@ for span in range(1, SPANS):
 
 command = [PROGRAM, *"sort --poles poles.csv --wires wires.csv --out out".split(), *names]
 rows = subprocess.check_output(command, input=survey(0)).decode().splitlines()[1:]
-assert [row.split(",")[:4] for row in rows] == [
+assert [row.split(",")[:4] for row in rows[:SPANS]] == [
     [str(span), "trim", "2.000", str(span)] for span in range(1, SPANS + 1)
+]
+
+# Each span's ends are covered by its neighbors' points, but nothing was flown beyond the line's.
+assert [(cells[1], cells[3], cells[-1]) for cells in csv.reader(rows[SPANS:])] == [
+    ("resurvey", "1", "no points in the square at -4.000 east -4.000 north"),
+    ("resurvey", str(SPANS), f"no points in the square at {50 * SPANS}.000 east -4.000 north"),
 ]
 
 

@@ -2,16 +2,30 @@
 # Compares the built program with a slow model of README.md and FORMATS.md, on random branching
 # lines with random options. It compares all of the span file, the list and the summary. The model
 # measures every point against every wire. Lengths are in millimeters.
-import collections, csv, math, os, random, shutil, struct, subprocess
+import collections, csv, itertools, math, os, random, shutil, struct, subprocess
 
 GROUND, WIRE, VEGETATION = 1, 2, 3
 CLEAR, TRIM, RESURVEY, TRIM_AND_RESURVEY = 1, 2, 3, 4
 COLUMNS = "rank status clearance span poles wire x y z points other_spans note".split()
 
-Options = collections.namedtuple("Options", "corridor clearance site_gap min_points")
+Options = collections.namedtuple("Options", "corridor clearance site_gap min_points square")
 Span = collections.namedtuple("Span", "name origin wires")
 # How near a tree comes to a wire. `tree` is its place among all the points that were read.
 Approach = collections.namedtuple("Approach", "clearance position span wire tree")
+
+
+# Places on the map are complex numbers here.
+def is_left(place, a, b):
+    return ((place - a) / (b - a)).imag > 0
+
+
+def crosses(one, other):
+    pairs = [(one, other), (other, one)]
+    return all(is_left(a, *line) != is_left(b, *line) for (a, b), line in pairs)
+
+
+def segment_distance(place, a, b):
+    return abs(a + (b - a) * min(max(((place - a) / (b - a)).real, 0), 1) - place)
 
 
 class Wire:
@@ -49,6 +63,18 @@ class Wire:
         dips = [step for step in range(41) if walk[step] >= walk[step + 1] <= walk[step + 2]]
         return round(min(least_near(step / 40) for step in dips))
 
+    # The distance on the map to a square, by its south-west corner.
+    def square_distance(self, corner, side):
+        start, end = self.start, self.start + self.way * self.length
+        corners = [complex(*corner) + side * step for step in (0, 1, 1 + 1j, 1j)]
+        edges = list(zip(corners, corners[1:] + corners[:1]))
+        is_inside = all(is_left(start, *edge) for edge in edges)
+        if is_inside or any(crosses((start, end), edge) for edge in edges):
+            return 0
+        from_corners = [segment_distance(corner, start, end) for corner in corners]
+        from_ends = [segment_distance(place, *edge) for place in (start, end) for edge in edges]
+        return round(min(from_corners + from_ends))
+
     # Returns whether each patch has enough points.
     def patches(self, points, options):
         stretches = math.ceil(self.length / 5000)
@@ -73,10 +99,11 @@ def write_table(name, header, rows):
 
 def make_options(rng):
     if rng.random() < 0.3:
-        return Options(8000, 3000, 2000, 2)
+        return Options(8000, 3000, 2000, 2, 2000)
     clearance = rng.randint(1000, 6000)
     corridor = clearance + rng.choice([0, rng.randint(1, 12000)])
-    return Options(corridor, clearance, rng.randint(300, 6000), rng.randint(1, 4))
+    square = rng.choice([rng.randint(500, 4000), rng.randint(4000, 30000)])
+    return Options(corridor, clearance, rng.randint(300, 6000), rng.randint(1, 4), square)
 
 
 # The wires are listed in any order, and each from either of its poles.
@@ -198,6 +225,29 @@ def site_row(spans, site, rank):
     return row(spans, "trim", closest.span, closest, **cells)
 
 
+# The south-west corners of the squares that a span needs and that hold no point.
+def empty_squares(span, points, options):
+    side = options.square
+    flown = {(x // side * side, y // side * side) for x, y, _, label in points if label != WIRE}
+    for wire in span.wires:
+        reach = int(wire.length + options.clearance) // side + 2
+        x, y = int(wire.start.real) // side, int(wire.start.imag) // side
+        for column, row in itertools.product(range(-reach, reach + 1), repeat=2):
+            corner = ((x + column) * side, (y + row) * side)
+            is_unseen = corner not in flown and wire.map_distance(corner) < options.clearance + 2 * side
+            if is_unseen and wire.square_distance(corner, side) < options.clearance:
+                yield corner
+
+
+# Returns why a span needs a new survey, or None.
+def resurvey_note(span, points, options):
+    patches = [is_full for wire in span.wires for is_full in wire.patches(points, options)]
+    if not all(patches):
+        return f"too few points in {patches.count(False)} of {len(patches)} patches"
+    if corner := min(empty_squares(span, points, options), default=None):
+        return "no points in the square at {} east {} north".format(*in_meters(corner))
+
+
 # Returns each span's status, and the rows of the work list.
 def inspect(spans, points, options):
     approaches = approaches_to(spans, points)
@@ -208,10 +258,8 @@ def inspect(spans, points, options):
     statuses, clear = [], []
     for i, span in enumerate(spans):
         has_tree = any(approach.span == i for approach in close)
-        patches = [is_full for wire in span.wires for is_full in wire.patches(points, options)]
-        if not all(patches):
+        if note := resurvey_note(span, points, options):
             statuses.append(TRIM_AND_RESURVEY if has_tree else RESURVEY)
-            note = f"too few points in {patches.count(False)} of {len(patches)} patches"
             rows.append(row(spans, "resurvey", i, note=note))
         elif has_tree:
             statuses.append(TRIM)
@@ -244,11 +292,11 @@ def check(seed):
         surveys["again"] = surveys["a"]
     points = [point for survey in surveys.values() for point in survey]
 
-    corridor, clearance, site_gap = in_meters(options[:3])
-    command = f"""sort --poles poles.csv --wires wires.csv --out out --corridor {corridor}
-        --clearance {clearance} --site-gap {site_gap} --min-points {options.min_points}"""
-    arguments = [os.environ["PROGRAM"], *command.split(), *surveys]
-    run = subprocess.run(arguments, capture_output=True, text=True)
+    arguments = [os.environ["PROGRAM"], *"sort --poles poles.csv --wires wires.csv --out out".split()]
+    for name, value in options._asdict().items():
+        text = str(value) if name == "min_points" else in_meters([value])[0]
+        arguments += ["--" + name.replace("_", "-"), text]
+    run = subprocess.run([*arguments, *surveys], capture_output=True, text=True)
     assert run.returncode == 0, f"seed {seed}: {run.stderr}"
 
     stored = points_by_span(spans, points, options)
@@ -263,6 +311,8 @@ def check(seed):
     order = [cells["span"] for cells in clear]
     cases = {
         "a site that names another span": any(cells[-2] for cells in rows),
+        "a thin patch": any(cells[-1].startswith("too few") for cells in rows),
+        "an empty square": any(cells[-1].startswith("no points") for cells in rows),
         "clear rows that aren't in their spans' order": order != sorted(order),
         "clear rows with and without a tree": len({not cells["clearance"] for cells in clear}) == 2,
     }
@@ -270,4 +320,4 @@ def check(seed):
 
 
 reached = set().union(*(check(seed) for seed in range(120)))
-assert len(reached) == 4 + 3, f"the lines should reach every status and case, but reach {reached}"
+assert len(reached) == 4 + 5, f"the lines should reach every status and case, but reach {reached}"
