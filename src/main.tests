@@ -4,7 +4,7 @@ import server/scenarios {
   start_command, write_file,
 }
 import ./points { Point }
-import ./samples { Layout, ground, lawn, leaf, other_layout }
+import ./samples { Layout, ground, lawn, leaf, other_layout, wire_point }
 
 const sort_line = "sort --poles poles.csv --wires wires.csv"
 
@@ -107,6 +107,11 @@ fn with_one_span(scene: fn()) {
     write_survey("west", field(6, 9))
     write_survey("main", field(10, 12) + field(19, 29))
     write_survey("strip", field(13, 18))
+
+    // Four of these are in the wire's middle third.
+    write_survey("wire", [12, 16, 17, 18, 19, 24].map(x => wire_point(x * 1000, 10_000, 10_000)))
+    write_survey("fifth", [wire_point(20_000, 10_000, 10_000)])
+    write_survey("tree", [leaf(18_000, 10_000, 9000)])
     scene()
   })
 }
@@ -152,6 +157,40 @@ test "a point fills its square even if it's outside the corridor, and isn't stor
   with_one_span(() => {
     expect rows_of("--corridor 3 west main strip") == [clear_row]
     expect run_command("show out").stdout == "span,poles,status,points\n1,A to B,clear,122\n"
+  })
+}
+
+test "a span isn't clear if its sag was mistyped" with scenarios {
+  with_one_span(() => {
+    write_wire(height: 10, sag: 15)
+    expect rows_of("west main strip wire fifth tree")
+      == [resurvey_row("wire mid is 5.352 m from the nearest wire point")]
+  })
+}
+
+test "a span isn't clear if the survey's heights are 30 m off the poles'" with scenarios {
+  with_one_span(() => {
+    write_wire(height: 40, sag: 0)
+    expect rows_of("west main strip wire fifth tree")
+      == [resurvey_row("wire mid is 30.004 m from the nearest wire point")]
+  })
+}
+
+test "the table is trusted if only four wire points are in the middle third" with scenarios {
+  with_one_span(() => {
+    write_wire(height: 12, sag: 0)
+    expect rows_of("west main strip wire") == [clear_row]
+  })
+}
+
+test "a misplaced wire is noted before thin patches, and its span keeps its sites" with scenarios {
+  with_one_span(() => {
+    write_wire(height: 12, sag: 0)
+    expect rows_of("--clearance 4 wire fifth tree") == [
+      "1,trim,3.041,1,A to B,mid,18.000,10.000,9.000,1,,0.000 m east-west by 0.000 m north-south",
+      resurvey_row("wire mid is 2.062 m from the nearest wire point"),
+    ]
+    expect run_command("show out").stdout.contains("1,A to B,trim and resurvey,8")
   })
 }
 

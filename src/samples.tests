@@ -10,6 +10,10 @@ pub fn leaf(x: Int, y: Int, z: Int) -> Point {
   Point { position: Position { x, y, z }, label: :vegetation }
 }
 
+pub fn wire_point(x: Int, y: Int, z: Int) -> Point {
+  Point { position: Position { x, y, z }, label: :wire }
+}
+
 // How a survey is written. The scales and the origins are in micrometers.
 pub data Layout {
   scales: [u32; 3] = [1000, 1000, 1000],
