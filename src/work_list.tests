@@ -1,7 +1,7 @@
 import ./inspection { Inspection, Limits }
 import ./line { Span }
 import ./points { Point, Position }
-import ./samples { corner_spans, ground, lawn, leaf }
+import ./samples { corner_spans, ground, lawn, leaf, wire_point }
 import ./wires
 
 fn rows_for(measured: [Point], spans: [Span] = corner_spans()) -> List<Text> {
@@ -68,6 +68,30 @@ test "no tree can hide from a clear span in land that wasn't flown" (
 
   if wire.clearance(tree) >= 3000 { return }
   flown = meadow().filter(point => square_at(point.position) != square_at(tree))
-  rows = rows_for(flown + [Point { position: tree, label: :wire }], [span])
+  rows = rows_for(flown + [wire_point(tree.x, tree.y, tree.z)], [span])
   expect rows.size == 1 and rows[0].contains("resurvey")
+}
+
+type Height = Int where -40_000 <= it <= 40_000
+type Sag = Int where 0 <= it <= 20_000
+
+// A wire of 8 m, as a row of the table could describe it.
+data Hanging { from_z: Height, to_z: Height, offset: Reach, sag: Sag }
+
+// The scanner sees the real wire every 10 cm. Its offset is measured from the listed one.
+test "a span is clear just if its table puts the middle of the wire near where it was seen" (
+  listed: Hanging,
+  real: Hanging,
+) {
+  (from, to) =
+    (Position { x: 0, y: 0, z: listed.from_z }, Position { x: 8000, y: 0, z: listed.to_z })
+  wire = wires.hang("A", from, to, listed.offset, listed.sag) else panic("it can be hung")
+  seen = List.filled_by(81, i => {
+    z = real.from_z + (real.to_z - real.from_z) * i / 80 - real.sag * i * (80 - i) / 1600
+    wire_point(i * 100, -listed.offset + real.offset, z)
+  })
+
+  rows = rows_for(meadow() + seen, [Span { name: "span", origin: from, wires: [wire] }])
+  is_confirmed = seen[27..54].any(point => wire.clearance(point.position) <= 1000)
+  expect rows.size == 1 and rows[0].starts_with(if is_confirmed { ",clear," } else { ",resurvey," })
 }
