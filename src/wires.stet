@@ -205,6 +205,14 @@ pub fn Wire.patch(self, position: Position, width: Length) -> Size? {
   2 * stretch + Int(seen.right >= 0.0)
 }
 
+// Whether a position is along the wire's middle third and within `width` to either side, as seen
+// from above. The edges are included, after each distance is rounded to the millimeter.
+pub fn Wire.is_by_middle_third(self, position: Position, width: Length) -> Bool {
+  third = @heading.length / 3.0
+  third.round() <= @relative(position).ahead.round() <= (2.0 * third).round()
+    and @map_distance(position) <= width
+}
+
 fn Wire.relative(self, position: Position) -> Relative {
   claim result.is_in_range()
 
