@@ -1,10 +1,6 @@
 # Notes
 
 ## Open questions
-- **Should the tables be checked against the surveys?** They're trusted now, so a mistake in them can
-  make a span clear with no warning. A tree 1 m from a wire was clear when the sag was typed as 15, and
-  one at 0.5 m when the survey's heights were 30 m off the poles'. A span could be flagged if ground is
-  measured above its wire, or its wire returns are far from it. That needs a tolerance for stray points.
 - **Should rule 7 also excuse a disk that fails at the very end of the save?** The new span file is
   renamed into place, and then its folder is synced. If that sync fails, the run exits with 3 and prints
   no list, but the file is whole and new, and the message doesn't say so. A run that's killed after the
@@ -21,6 +17,7 @@
    list failed. Then the file is whole and new, and the message says so.
 8. On a clear span, every place where a tree could be too close shares its square with a ground or
    vegetation point that was read.
+9. A span is never clear if one of its wires fails the check against the wire points.
 
 ## Other rules
 - One bad record, or a count that's off by one, refuses the whole run. Nothing is skipped.
@@ -33,6 +30,8 @@
   order of the surveys can decide a patch that has barely enough.
 - A square's distance from a wire is measured to its nearest edge, even the east or north one. A square
   that's exactly at the clearance isn't needed.
+- The ends of a wire's middle third are rounded to the millimeter too, so on a 10 m wire it runs from
+  3.333 m to 6.667 m. Equal wire points all count toward the five.
 - `--out` can't be an input, any other file that starts as a survey does, or a file that can't be read
   to find that out. Any other file is replaced.
 - An option that's given twice is refused. A run has one table of poles and one of wires.

@@ -45,10 +45,16 @@ Lengths are in meters, with at most three decimals, on the same grid as the surv
 | `--site-gap` | 2 | The map is cut into squares of this size. Touching squares with close vegetation are one site. |
 | `--min-points` | 5 | The points that each patch needs. |
 | `--square` | 2 | The map is cut into squares of this size. Each one near a wire needs a point. |
+| `--wire-tolerance` | 1 | How far a wire may be from the nearest of its wire points. |
 
 ## When a span needs a resurvey
 A span has at most one resurvey row, whose note is the first of these that applies.
 
+- `wire mid is 5.352 m from the nearest wire point`. Each wire is checked against the points labeled
+  wire that lie along its middle third and within the clearance to either side, as seen from above,
+  edges included. It fails if there are at least five, and the nearest is more than `--wire-tolerance`
+  from it in space. The note names the span's first such wire in the table. Look for a mistake in the
+  tables, or in the survey's heights. Trees are still measured against the table's wires.
 - `too few points in 16 of 36 patches`. Each wire is cut into equal stretches of at most 5 m. A *patch*
   is the land on one side of a stretch, as wide as the clearance. Only ground and vegetation count, and
   a point that's under 10 cm from one that was counted doesn't. One thin patch is enough.
@@ -73,6 +79,9 @@ needs 13 bytes for each in `$TMPDIR`.
 - **A hole can pass if it empties no whole square.** With the default, that's a strip just under 4 m
   wide along the grid, a little more at a slant, or a round hole up to 5.6 m across. Those grow in
   proportion to `--square`.
+- **A wire is confirmed by any one nearby wire point, even a neighbor's.** So a wrong row can pass if it
+  puts its wire near another. With fewer than five wire points the table is trusted, as it is when the
+  real wire is more than the clearance to one side. Only the middle third is checked.
 - **An overhang is judged only by its measured points.** A scanner sees mostly the top of a crown, so
   its underside may be nearer than any point shows.
 - **A missing vegetation file can't be detected.** Well-measured bare ground is clear, so if the trees
@@ -124,4 +133,4 @@ tested.
 
 A malformed survey, table or option is found by checks on every run, which then stop it. So is a survey
 whose size or time changes while it's read, and a scratch file that's been cut short. Other damage to
-the scratch file would go unnoticed, and so would a wrong height or sag in the tables.
+the scratch file would go unnoticed.

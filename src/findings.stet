@@ -4,6 +4,7 @@ import ./line { Span }
 import ./points { Point, Position }
 import ./sites { Approach }
 import ./squares { Flown, Square }
+import ./wire_check { WireCheck }
 import ./wires { Length }
 
 // `code` is the status's byte in a span file.
@@ -15,7 +16,7 @@ pub table Status    | code: u8 | words: Str {
 }
 
 // Why a span needs a new survey.
-pub type Doubt = thin_patches | empty_square(Square)
+pub type Doubt = misplaced_wire(name: Text, distance: Int) | thin_patches | empty_square(Square)
 
 // `closest` is the nearest vegetation so far, whether or not it's under `clearance`.
 pub type Findings {
@@ -23,8 +24,10 @@ pub type Findings {
   pub readonly span_index: Size,
   pub readonly clearance: Length,
   pub readonly min_points: MinPoints,
+  pub readonly wire_tolerance: Length,
   pub readonly closest: Approach?,
   coverages: List<Coverage>,
+  wire_checks: List<WireCheck>,
   pub readonly checked: ProofOnly<List<Point>>,
 }
   // Each wire's coverage is counted, as far to each side as a tree could be too close.
@@ -45,15 +48,19 @@ pub fn Findings.new(
   span_index: Size,
   clearance: Length,
   min_points: MinPoints,
+  wire_tolerance: Length,
 ) -> Findings {
   coverages = span.wires.map(wire => Coverage.new(wire, clearance, min_points))
+  wire_checks = span.wires.map(wire => WireCheck.new(wire, clearance, wire_tolerance))
   Findings {
     span,
     span_index,
     clearance,
     min_points,
+    wire_tolerance,
     closest: none,
     coverages,
+    wire_checks,
     checked: proof_only([]),
   }
 }
@@ -98,6 +105,7 @@ pub fn Findings.add(edit self, point: Point) -> Approach? {
   tree: Approach? = if point.label is :vegetation { @approach(point.position) } else { none }
   @checked = proof_only(@checked + [point])
   for edit under in @coverages { under.add(point) }
+  for edit check in @wire_checks { check.add(point) }
 
   approach = try tree
   @closest = if @closest is some(known) and known < approach { known } else { approach }
@@ -125,12 +133,18 @@ pub spec fn Findings.is_well_measured(self) -> Bool {
 }
 
 pub spec fn Findings.is_beyond_doubt(self, flown: Flown) -> Bool {
-  @is_well_measured() and flown.first_gap(@span, @clearance) is none
+  (every check in @wire_checks { check.miss() is none })
+    and @is_well_measured()
+    and flown.first_gap(@span, @clearance) is none
 }
 
 // Returns the first that applies.
 pub fn Findings.doubt(self, flown: Flown) -> Doubt? {
   claim (result is none) == @is_beyond_doubt(flown)
+
+  for check in @wire_checks {
+    if check.miss() is some(distance) { return :misplaced_wire(check.wire.name, distance) }
+  }
 
   if not @coverages.all(under => under.thin_patches() == 0) { return :thin_patches }
   :empty_square(try flown.first_gap(@span, @clearance))

@@ -1,7 +1,8 @@
 import ./samples { corner_spans, ground, lawn, leaf }
 
 fn findings_of(measured: [Point]) -> Findings {
-  var findings = Findings.new(corner_spans()[0], 0, clearance: 3000, min_points: 5)
+  var findings =
+    Findings.new(corner_spans()[0], 0, clearance: 3000, min_points: 5, wire_tolerance: 1000)
   for point in measured { _ = findings.add(point) }
   findings
 }

@@ -15,6 +15,7 @@ pub data Limits {
   site_gap: PlotSize,
   min_points: MinPoints,
   square: SquareSize,
+  wire_tolerance: Length,
 } where clearance <= corridor
 
 // A point that's near the line, and the span that stores it.
@@ -79,7 +80,7 @@ pub fn Inspection.new(spans: [Span], limits: Limits) -> Inspection {
   Inspection {
     findings: List.filled_by(
       spans.size,
-      i => Findings.new(spans[i], i, limits.clearance, limits.min_points),
+      i => Findings.new(spans[i], i, limits.clearance, limits.min_points, limits.wire_tolerance),
     ),
     thickets: Thickets.new(limits.site_gap),
     flown: Flown.new(spans, limits.clearance, limits.square),

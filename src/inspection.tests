@@ -6,6 +6,7 @@ const limits = Limits {
   site_gap: 2000,
   min_points: 5,
   square: 2000,
+  wire_tolerance: 1000,
 }
 
 fn home_of(point: Point) -> Size? {

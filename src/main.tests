@@ -176,6 +176,25 @@ test "a span isn't clear if the survey's heights are 30 m off the poles'" with s
   })
 }
 
+test "a wire that's exactly at the tolerance is confirmed" with scenarios {
+  with_one_span(() => {
+    write_wire(height: 12, sag: 0)
+    expect rows_of("--wire-tolerance 2.062 west main strip wire fifth") == [clear_row]
+    expect rows_of("--wire-tolerance 2.061 west main strip wire fifth")
+      == [resurvey_row("wire mid is 2.062 m from the nearest wire point")]
+  })
+}
+
+test "the square and the wire tolerance have the range of the site gap" with scenarios {
+  with_one_span(() => {
+    command = "{sort_line} --out out main wire {each("--site-gap", "--square", "--wire-tolerance")}"
+    codes = ["0", "0.0005", "0.001", "2000000", "2000000.001"].map(
+      value => run_command("{command} {value}").exit_code
+    )
+    expect codes == [2, 2, 0, 0, 2]
+  })
+}
+
 test "the table is trusted if only four wire points are in the middle third" with scenarios {
   with_one_span(() => {
     write_wire(height: 12, sag: 0)

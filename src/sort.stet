@@ -18,14 +18,15 @@ type Surveys = List<cli.File> where it.size > 0
 
 pub data Options {
   surveys: Surveys,
-  poles: cli.File,            // a CSV table of the poles
-  wires: cli.File,            // a CSV table of the wires
-  out: cli.File,              // where to save the points, by span
-  clearance: Distance = 3,    // vegetation nearer than this to a wire needs trimming
-  corridor: Distance = 15,    // keep the points within this of a wire, as seen from above
-  site_gap: Distance = 2,     // close vegetation this near together is one site
-  square: Distance = 2,       // each square of this size near a wire needs a point
-  min_points: MinPoints = 5,  // the points needed on each side of each 5 m of wire
+  poles: cli.File,               // a CSV table of the poles
+  wires: cli.File,               // a CSV table of the wires
+  out: cli.File,                 // where to save the points, by span
+  clearance: Distance = 3,       // vegetation nearer than this to a wire needs trimming
+  corridor: Distance = 15,       // keep the points within this of a wire, as seen from above
+  site_gap: Distance = 2,        // close vegetation this near together is one site
+  square: Distance = 2,          // each square of this size near a wire needs a point
+  wire_tolerance: Distance = 1,  // how far a wire may be from its nearest wire point
+  min_points: MinPoints = 5,     // the points needed on each side of each 5 m of wire
 } where clearance <= corridor, "--corridor can't be less than --clearance"
 
 pub Options is cli.Cli {
@@ -33,7 +34,8 @@ pub Options is cli.Cli {
   clearance as "--clearance METERS",
   corridor as "--corridor METERS",
   site_gap as "--site-gap METERS",
-  square as "--square METERS"
+  square as "--square METERS",
+  wire_tolerance as "--wire-tolerance METERS"
 }
 
 fn Options.limits(self) -> Limits {
@@ -43,6 +45,7 @@ fn Options.limits(self) -> Limits {
     site_gap: @site_gap.units,
     min_points: @min_points,
     square: @square.units,
+    wire_tolerance: @wire_tolerance.units,
   }
 }
 

@@ -136,6 +136,8 @@ fn resurvey_rows(spans: [Findings], flown: Flown) -> List<Row> {
 
 fn note_for(doubt: Doubt, found: Findings, flown: Flown) -> Text {
   match doubt {
+    :misplaced_wire(name, distance) =>
+      "wire {name} is {meters(distance)} m from the nearest wire point"
     :thin_patches => {
       patches = found.span.wires.sum(wire => Int(wire.patch_count()))
       "too few points in {found.thin_patches()} of {patches} patches"

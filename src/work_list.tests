@@ -5,7 +5,15 @@ import ./samples { corner_spans, ground, lawn, leaf, wire_point }
 import ./wires
 
 fn rows_for(measured: [Point], spans: [Span] = corner_spans()) -> List<Text> {
-  limits = Limits { corridor: 5000, clearance: 3000, site_gap: 2000, min_points: 5, square: 2000 }
+  limits = Limits {
+    corridor: 5000,
+    clearance: 3000,
+    site_gap: 2000,
+    min_points: 5,
+    square: 2000,
+    wire_tolerance: 1000,
+  }
+
   var checked = Inspection.new(spans, limits)
   for point in measured { _ = checked.add(point) }
   list = to_csv(checked.findings, checked.flown, checked.work_sites())
@@ -32,6 +40,14 @@ test "a thinly measured span comes before the clear ones, even if it also has a 
   near_half = lawn().filter(point => point.position.y < 10_000)
   expect rows_for(near_half + [leaf(20_000, 10_000, 8000)])[1..]
     == [",resurvey,,2,P2 to P3,,,,,,,too few points in 4 of 8 patches", ",clear,,1,P1 to P2,,,,,,,"]
+}
+
+test "the note names the span's first misplaced wire in the table" {
+  strays = List.filled(5, wire_point(10_000, -1000, 7000))
+  expect rows_for(lawn() + strays)[0]
+    == ",resurvey,,1,P1 to P2,,,,,,,wire north is 2.828 m from the nearest wire point"
+  expect rows_for(lawn() + strays + [wire_point(10_000, 1000, 9000)])[0]
+    == ",resurvey,,1,P1 to P2,,,,,,,wire south is 2.000 m from the nearest wire point"
 }
 
 type Step = Int where -8000 <= it <= 8000

@@ -7,8 +7,9 @@ import collections, csv, itertools, math, os, random, shutil, struct, subprocess
 GROUND, WIRE, VEGETATION = 1, 2, 3
 CLEAR, TRIM, RESURVEY, TRIM_AND_RESURVEY = 1, 2, 3, 4
 COLUMNS = "rank status clearance span poles wire x y z points other_spans note".split()
+OPTIONS = "corridor clearance site_gap min_points square wire_tolerance".split()
 
-Options = collections.namedtuple("Options", "corridor clearance site_gap min_points square")
+Options = collections.namedtuple("Options", OPTIONS)
 Span = collections.namedtuple("Span", "name origin wires")
 # How near a tree comes to a wire. `tree` is its place among all the points that were read.
 Approach = collections.namedtuple("Approach", "clearance position span wire tree")
@@ -45,12 +46,18 @@ class Wire:
         ahead, left = self.ahead_and_left(point)
         return round(math.hypot(max(-ahead, 0, ahead - self.length), left))
 
+    def height(self, part):
+        return self.from_z + (self.to_z - self.from_z) * part - 4 * self.sag * part * (1 - part)
+
+    def place(self, part):
+        on_map = self.start + self.way * self.length * part
+        return on_map.real, on_map.imag, self.height(part)
+
     def clearance(self, point):
         ahead, left = self.ahead_and_left(point)
 
         def distance(part):
-            z = self.from_z + (self.to_z - self.from_z) * part - 4 * self.sag * part * (1 - part)
-            return math.hypot(part * self.length - ahead, left, z - point[2])
+            return math.hypot(part * self.length - ahead, left, self.height(part) - point[2])
 
         def least_near(best):
             for zoom in range(10):
@@ -62,6 +69,14 @@ class Wire:
         walk = [math.inf] + [distance(step / 40) for step in range(41)] + [math.inf]
         dips = [step for step in range(41) if walk[step] >= walk[step + 1] <= walk[step + 2]]
         return round(min(least_near(step / 40) for step in dips))
+
+    # The distances in space to the wire points along the middle third.
+    def wire_point_distances(self, points, options):
+        for point in points:
+            ahead, left = self.ahead_and_left(point)
+            is_in_middle = round(self.length / 3) <= round(ahead) <= round(self.length * 2 / 3)
+            if point[3] == WIRE and is_in_middle and round(abs(left)) <= options.clearance:
+                yield self.clearance(point)
 
     # The distance on the map to a square, by its south-west corner.
     def square_distance(self, corner, side):
@@ -99,11 +114,12 @@ def write_table(name, header, rows):
 
 def make_options(rng):
     if rng.random() < 0.3:
-        return Options(8000, 3000, 2000, 2, 2000)
+        return Options(8000, 3000, 2000, 2, 2000, 1000)
     clearance = rng.randint(1000, 6000)
     corridor = clearance + rng.choice([0, rng.randint(1, 12000)])
     square = rng.choice([rng.randint(500, 4000), rng.randint(4000, 30000)])
-    return Options(corridor, clearance, rng.randint(300, 6000), rng.randint(1, 4), square)
+    site_gap, min_points = rng.randint(300, 6000), rng.randint(1, 4)
+    return Options(corridor, clearance, site_gap, min_points, square, rng.randint(1, 3000))
 
 
 # The wires are listed in any order, and each from either of its poles.
@@ -131,15 +147,21 @@ def make_line(rng):
     return poles, list(spans.values())
 
 
-def make_survey(rng, name, poles, count):
+# Points are scattered around the poles, and a few more are near each wire.
+def make_survey(rng, name, poles, spans, count):
+    labels = rng.choices([GROUND, WIRE, VEGETATION], [80, 10, rng.choice([0, 1, 9])], k=count)
+    shots = [(rng.choice(poles), 15000, label) for label in labels]
+    for wire in (wire for span in spans for wire in span.wires):
+        shots += [(wire.place(rng.random()), 700, WIRE) for _ in range(rng.randint(0, 6))]
+
     scales = [rng.choice([100, 250, 1000, 3048, 10000]) for _ in range(3)]
     origins = [1000 * c + rng.randint(-10**11, 10**11) for c in poles[0]]
     extra = rng.randint(0, 20)
-    data = struct.pack("<8sQH", b"LASERSV1", count, 13 + extra)
+    data = struct.pack("<8sQH", b"LASERSV1", len(shots), 13 + extra)
     data += b"".join(struct.pack("<Iq", *axis) for axis in zip(scales, origins))
     points = []
-    for label in rng.choices([GROUND, WIRE, VEGETATION], [80, 10, rng.choice([0, 1, 9])], k=count):
-        place = [c + rng.uniform(-15000, 15000) for c in rng.choice(poles)]
+    for middle, spread, label in shots:
+        place = [c + rng.uniform(-spread, spread) for c in middle]
         numbers = [int((1000 * c - o) / s) for c, o, s in zip(place, origins, scales)]
         data += struct.pack("<3iB", *numbers, label) + b"\xff" * extra
         exact = (o + s * n for o, s, n in zip(origins, scales, numbers))
@@ -234,13 +256,18 @@ def empty_squares(span, points, options):
         x, y = int(wire.start.real) // side, int(wire.start.imag) // side
         for column, row in itertools.product(range(-reach, reach + 1), repeat=2):
             corner = ((x + column) * side, (y + row) * side)
-            is_unseen = corner not in flown and wire.map_distance(corner) < options.clearance + 2 * side
-            if is_unseen and wire.square_distance(corner, side) < options.clearance:
+            if corner in flown or wire.map_distance(corner) > options.clearance + 2 * side:
+                continue
+            if wire.square_distance(corner, side) < options.clearance:
                 yield corner
 
 
 # Returns why a span needs a new survey, or None.
 def resurvey_note(span, points, options):
+    for wire in span.wires:
+        distances = list(wire.wire_point_distances(points, options))
+        if len(distances) >= 5 and min(distances) > options.wire_tolerance:
+            return f"wire {wire.name} is {min(distances) / 1000:.3f} m from the nearest wire point"
     patches = [is_full for wire in span.wires for is_full in wire.patches(points, options)]
     if not all(patches):
         return f"too few points in {patches.count(False)} of {len(patches)} patches"
@@ -286,17 +313,18 @@ def check(seed):
     options = make_options(rng)
     poles, spans = make_line(rng)
     count = rng.choice([200, 400, 1200])
-    surveys = {name: make_survey(rng, name, poles, count) for name in "abc"}
+    surveys = {name: make_survey(rng, name, poles, spans, count) for name in "abc"}
     if rng.random() < 0.2:
         shutil.copy("a", "again")
         surveys["again"] = surveys["a"]
     points = [point for survey in surveys.values() for point in survey]
 
-    arguments = [os.environ["PROGRAM"], *"sort --poles poles.csv --wires wires.csv --out out".split()]
+    arguments = "sort --poles poles.csv --wires wires.csv --out out".split()
     for name, value in options._asdict().items():
         text = str(value) if name == "min_points" else in_meters([value])[0]
         arguments += ["--" + name.replace("_", "-"), text]
-    run = subprocess.run([*arguments, *surveys], capture_output=True, text=True)
+    command = [os.environ["PROGRAM"], *arguments, *surveys]
+    run = subprocess.run(command, capture_output=True, text=True)
     assert run.returncode == 0, f"seed {seed}: {run.stderr}"
 
     stored = points_by_span(spans, points, options)
@@ -311,6 +339,7 @@ def check(seed):
     order = [cells["span"] for cells in clear]
     cases = {
         "a site that names another span": any(cells[-2] for cells in rows),
+        "a misplaced wire": any(cells[-1].startswith("wire") for cells in rows),
         "a thin patch": any(cells[-1].startswith("too few") for cells in rows),
         "an empty square": any(cells[-1].startswith("no points") for cells in rows),
         "clear rows that aren't in their spans' order": order != sorted(order),
@@ -320,4 +349,4 @@ def check(seed):
 
 
 reached = set().union(*(check(seed) for seed in range(120)))
-assert len(reached) == 4 + 5, f"the lines should reach every status and case, but reach {reached}"
+assert len(reached) == 4 + 6, f"the lines should reach every status and case, but reach {reached}"
