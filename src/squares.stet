@@ -9,28 +9,41 @@ pub type SquareSize = Length where it > 0
 // A square includes its west and south edges.
 pub data Square { column: Int, row: Int }
 
+fn Square.tile(self) -> (Int, Int) { (@column.floor_div(8), @row.floor_div(8)) }
+fn Square.bit(self) -> u64 { u64(1) << (8 * @column.floor_mod(8) + @row.floor_mod(8)) }
+
 // The squares that hold a ground or vegetation point. All the spans share them, so it doesn't
 // matter where a point is stored, or whether it is.
 pub type Flown {
   pub readonly size: SquareSize,
-  // Squares that no span could need aren't kept, since a survey may cover far more than the line.
+  // Land that no span could need isn't kept, since a survey may cover far more than the line.
   wanted: areas.Index,
-  squares: Set<Square>,
+  // A bit for each square, in tiles of 8 by 8. Every point is looked up here, and with an entry for
+  // each square a long line's wouldn't stay in the cache.
+  tiles: Map<(Int, Int), u64>,
 }
 
 pub fn Flown.new(spans: [Span], clearance: Length, size: SquareSize) -> Flown {
   wanted = areas.Index.new(spans.map(span => span.area(clearance).widened(size)))
-  Flown { size, wanted, squares: Set() }
+  Flown { size, wanted, tiles: Map() }
 }
 
 pub fn Flown.square_of(self, position: Position) -> Square {
   Square { column: position.x.floor_div(@size), row: position.y.floor_div(@size) }
 }
 
+pub fn Flown.has(self, square: Square) -> Bool {
+  @tiles.get(square.tile()) is some(bits) and (bits & square.bit()) != 0
+}
+
 pub fn Flown.add(edit self, point: Point) {
   if point.label is :wire { return }
   square = @square_of(point.position)
-  if not @squares.has(square) and @wanted.covers(point.position) { @squares.add(square) }
+  if edit @tiles.get(square.tile()) is some(bits) {
+    bits |= square.bit()
+  } else if @wanted.covers(point.position) {
+    @tiles[square.tile()] = square.bit()
+  }
 }
 
 // Returns the westernmost empty square that has a part nearer than `clearance` to one of the span's
@@ -45,7 +58,7 @@ pub fn Flown.first_gap(self, span: Span, clearance: Length) -> Square? {
 fn Flown.first_gap_in(self, block: Area, span: Span, clearance: Length) -> Square? {
   if block.west == block.east and block.south == block.north {
     square = Square { column: block.west, row: block.south }
-    if @squares.has(square) or not @is_near(block, span, clearance) { return none }
+    if @has(square) or not @is_near(block, span, clearance) { return none }
     return square
   }
 

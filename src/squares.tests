@@ -43,7 +43,7 @@ test "a square that's off the grid can't have been flown" {
 test "land that's far from the line takes no memory" {
   var flown = Flown.new([span_between((0, 0), (9000, 0))], 3000, 2000)
   flown.add(ground(0, 5003))
-  expect flown.squares.is_empty()
+  expect flown.tiles.is_empty()
 }
 
 type Small = Int where -20 <= it <= 20
@@ -61,6 +61,7 @@ test "the gaps come in order, and are just the squares that the span needs" (
   if from == to { return }
   span = span_between(from, to, offsets.map(offset => Int(offset)))
   var flown = Flown.new([span], clearance, size)
+  var filled = 0
   reach = 80 / size + 1
   for column in -reach..reach {
     for row in -reach..reach {
@@ -69,11 +70,12 @@ test "the gaps come in order, and are just the squares that the span needs" (
       if span.wires.all(wire => wire.area_distance(land) >= clearance) { continue }
 
       // Asking at every square would be slow when there are thousands.
-      if size > 3 or flown.squares.size % 50 == 0 {
+      if size > 3 or filled % 50 == 0 {
         expect flown.first_gap(span, clearance) == Square { column, row }
       }
 
       flown.add(ground(west + place.0 % size, south + place.1 % size))
+      filled += 1
     }
   }
 
