@@ -88,8 +88,8 @@ needs 13 bytes for each in `$TMPDIR`.
   come in a file of their own and it's left out, the line looks as if it had none.
 
 ## What's proved
-All of these take a point's distance to a wire, and the patch that it's in, as the program works them
-out. That those match the real shapes is only tested.
+All of these take a point's distance to a wire, the patch that it's in, and whether it's along the middle
+third, as the program works them out. That those match the real shapes is only tested.
 
 - **Coordinates never overflow.** A survey's point lands on the nearest millimeter for any scale and
   origin in its header, and a stored record decodes to the same point. Each step refuses just the points
@@ -97,6 +97,13 @@ out. That those match the real shapes is only tested.
 - **A span with too few measurements is never clear,** in the index or the list's rows, and it always
   has a resurvey row. A patch's measurements are ground or vegetation points that were read, and
   are at least 10 cm apart.
+- **A span with unflown land is never clear,** in the index or the list's rows. On a clear span, every
+  place where a tree would be too close by more than 2 mm shares its square with a ground or vegetation
+  point that was read. Those last 2 mm are only tested. So is which square the note names, and that no
+  span is sent back for a square that it doesn't need or that has a point.
+- **A span is never clear if one of its wires fails the check** against all the wire points that were
+  read, and it always has a resurvey row. Which wire the note names, and that no other wire is taken to
+  fail, are only tested.
 - **A span with a tree too close is never clear,** in the index or the list's rows, wherever the tree
   is stored. A point is checked against every span that it's near. Neither the corridor nor the
   rectangles that speed up the search can hide a tree that's too close, even after rounding.

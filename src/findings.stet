@@ -4,7 +4,7 @@ import ./line { Span }
 import ./points { Point, Position }
 import ./sites { Approach }
 import ./squares { Flown, Square }
-import ./wire_check { WireCheck }
+import ./wire_check { WireCheck, is_misplaced }
 import ./wires { Length }
 
 // `code` is the status's byte in a span file.
@@ -36,6 +36,13 @@ pub type Findings {
       and under.width == @clearance
       and under.min_points == @min_points
       and under.added == @checked
+  }
+  // Each wire is checked against the wire points, as far to each side.
+  claim @wire_checks.size == @span.wires.size and every i, check in @wire_checks {
+    identical(check.wire, @span.wires[i])
+      and check.width == @clearance
+      and check.tolerance == @wire_tolerance
+      and check.added == @checked
   }
   // `closest` is a tree that was checked, with its true clearance, and no other was closer.
   claim if @closest is some(known) {
@@ -132,8 +139,12 @@ pub spec fn Findings.is_well_measured(self) -> Bool {
   }
 }
 
+pub spec fn Findings.has_misplaced_wire(self, points: [Point]) -> Bool {
+  any wire in @span.wires { is_misplaced(wire, points, @clearance, @wire_tolerance) }
+}
+
 pub spec fn Findings.is_beyond_doubt(self, flown: Flown) -> Bool {
-  (every check in @wire_checks { check.miss() is none })
+  not @has_misplaced_wire(@checked)
     and @is_well_measured()
     and flown.first_gap(@span, @clearance) is none
 }

@@ -6,6 +6,7 @@ import ./line { Span, surrounds }
 import ./points { Point, Position }
 import ./sites { Approach, PlotSize, Site, Thickets }
 import ./squares { Flown, SquareSize }
+import ./wire_check { witness_count }
 import ./wires { Length }
 
 // A narrower corridor would drop trees that are too close before they were checked.
@@ -47,6 +48,14 @@ pub type Inspection {
   claim every found in @findings {
     every point in found.checked { @seen.has(point) }
   }
+  // None of a wire's points is left out of its count.
+  claim every found in @findings {
+    every wire in found.span.wires {
+      witness_count(found.checked, wire, found.clearance)
+        >= witness_count(@seen, wire, found.clearance)
+    }
+  }
+  claim @flown.added == @seen
   // The thickets have just the trees that are too close, under each span that they're too close to.
   claim has_every_tree(@thickets.trees, @findings)
   claim every tree in @thickets.trees { was_found(tree, @findings) }
@@ -70,11 +79,12 @@ spec fn was_found(tree: Approach, findings: [Findings]) -> Bool {
 
 pub fn Inspection.new(spans: [Span], limits: Limits) -> Inspection {
   claim result.seen.is_empty() and result.kept.is_empty() and result.thickets.points() == 0
-  claim result.corridor == limits.corridor
+  claim result.corridor == limits.corridor and result.flown.size == limits.square
   claim result.findings.size == spans.size and every i, found in result.findings {
     identical(found.span, spans[i])
       and found.clearance == limits.clearance
       and found.min_points == limits.min_points
+      and found.wire_tolerance == limits.wire_tolerance
   }
 
   Inspection {
@@ -240,6 +250,10 @@ fn check_against(
     }
   }
 
+  claim every neighbor in neighbors {
+    counts(findings[neighbor.span], (old findings)[neighbor.span], point)
+  }
+
   claim result.is_empty() or point.label == :vegetation
   claim every approach in result {
     approach.position == point.position and was_found(approach, findings)
@@ -259,6 +273,19 @@ spec fn follows(after: Findings, before: Findings, point: Point) -> Bool {
     and after.span_index == before.span_index
     and after.clearance == before.clearance
     and after.min_points == before.min_points
+    and after.wire_tolerance == before.wire_tolerance
+    and (every wire in before.span.wires {
+      witness_count(after.checked, wire, before.clearance)
+        >= witness_count(before.checked, wire, before.clearance)
+    })
     and (every earlier in before.checked { after.checked.has(earlier) })
     and (every later in after.checked { later == point or before.checked.has(later) })
+}
+
+// Whether the point has been counted for each wire that it has a say on.
+spec fn counts(after: Findings, before: Findings, point: Point) -> Bool {
+  every wire in before.span.wires {
+    witness_count(after.checked, wire, before.clearance)
+      >= witness_count(before.checked + [point], wire, before.clearance)
+  }
 }

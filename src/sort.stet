@@ -9,6 +9,7 @@ import ./inspection { Inspection, Kept, Limits }
 import ./line { Span }
 import ./points { Meters, Point, Position }
 import ./span_file { header_size, record_size }
+import ./squares { could_be_too_close, is_seen_in }
 import ./survey { Header }
 import ./survey_reader
 import ./work_list
@@ -231,6 +232,21 @@ fn index_of(checked: Inspection, filed: Filing) -> span_file.Index {
   claim every i, found in checked.findings {
     if result.entries[i].status is :clear {
       found.is_well_measured() and every point in checked.seen { not found.is_too_close(point) }
+    }
+  }
+
+  // Nor is it if the points that were read show that one of its wires isn't where the table says.
+  claim every i, found in checked.findings {
+    if result.entries[i].status is :clear { not found.has_misplaced_wire(checked.seen) }
+  }
+
+  // Wherever a tree could be too close to a clear span, land was measured in the same square.
+  claim every i, found in checked.findings {
+    every place: Position {
+      if result.entries[i].status is :clear
+          and could_be_too_close(place, found.span, found.clearance) {
+        is_seen_in(checked.seen, checked.flown.square_of(place), checked.flown.size)
+      }
     }
   }
 

@@ -21,11 +21,26 @@ pub type Flown {
   // A bit for each square, in tiles of 8 by 8. Every point is looked up here, and with an entry for
   // each square a long line's wouldn't stay in the cache.
   tiles: Map<(Int, Int), u64>,
+  pub readonly added: ProofOnly<List<Point>>,
+}
+  // A square is full only if ground or vegetation was really seen in it.
+  claim every square: Square {
+    if @has(square) { is_seen_in(@added, square, @size) }
+  }
+
+pub spec fn is_seen_in(points: [Point], square: Square, size: Int) -> Bool {
+  any point in points {
+    point.label != :wire
+      and square.column * size <= point.position.x < (square.column + 1) * size
+      and square.row * size <= point.position.y < (square.row + 1) * size
+  }
 }
 
 pub fn Flown.new(spans: [Span], clearance: Length, size: SquareSize) -> Flown {
+  claim result.size == size and result.added.is_empty()
+
   wanted = areas.Index.new(spans.map(span => span.area(clearance).widened(size)))
-  Flown { size, wanted, tiles: Map() }
+  Flown { size, wanted, tiles: Map(), added: proof_only([]) }
 }
 
 pub fn Flown.square_of(self, position: Position) -> Square {
@@ -37,6 +52,9 @@ pub fn Flown.has(self, square: Square) -> Bool {
 }
 
 pub fn Flown.add(edit self, point: Point) {
+  claim @added == old @added + [point]
+
+  @added = proof_only(@added + [point])
   if point.label is :wire { return }
   square = @square_of(point.position)
   if edit @tiles.get(square.tile()) is some(bits) {
@@ -46,9 +64,20 @@ pub fn Flown.add(edit self, point: Point) {
   }
 }
 
+// Whether a tree here would be too close to a wire, by more than the 2 mm that the proofs allow for
+// rounding.
+pub spec fn could_be_too_close(place: Position, span: Span, clearance: Int) -> Bool {
+  any wire in span.wires { wire.clearance(place) < clearance - 2 }
+}
+
 // Returns the westernmost empty square that has a part nearer than `clearance` to one of the span's
 // wires, and the southernmost of those.
 pub fn Flown.first_gap(self, span: Span, clearance: Length) -> Square? {
+  claim if result is some(square) { not @has(square) }
+  claim every place: Position {
+    if result is none and could_be_too_close(place, span, clearance) { @has(@square_of(place)) }
+  }
+
   @first_gap_in(span.area(clearance).in_cells(@size), span, clearance)
 }
 
@@ -56,6 +85,18 @@ pub fn Flown.first_gap(self, span: Span, clearance: Length) -> Square? {
 // wires in a few steps, however small the squares are. So the time goes with the squares that are
 // full, and not with those that are needed, which may be trillions.
 fn Flown.first_gap_in(self, block: Area, span: Span, clearance: Length) -> Square? {
+  proved require block.west <= block.east and block.south <= block.north
+  proved require wires.is_near_grid(@land_of(block))
+
+  claim if result is some(square) { not @has(square) }
+  claim every place: Position {
+    if result is none
+        and could_be_too_close(place, span, clearance)
+        and @square_of(place).is_in(block) {
+      @has(@square_of(place))
+    }
+  }
+
   if block.west == block.east and block.south == block.north {
     square = Square { column: block.west, row: block.south }
     if @has(square) or not @is_near(block, span, clearance) { return none }
@@ -68,14 +109,27 @@ fn Flown.first_gap_in(self, block: Area, span: Span, clearance: Length) -> Squar
 }
 
 fn Flown.is_near(self, block: Area, span: Span, clearance: Length) -> Bool {
-  land = Area {
+  proved require wires.is_near_grid(@land_of(block))
+
+  claim every place: Position {
+    if could_be_too_close(place, span, clearance) and @square_of(place).is_in(block) { result }
+  }
+
+  land = @land_of(block)
+  span.wires.any(wire => wire.area_distance(land) < clearance)
+}
+
+fn Flown.land_of(self, block: Area) -> Area {
+  Area {
     west: block.west * @size,
     east: (block.east + 1) * @size,
     south: block.south * @size,
     north: (block.north + 1) * @size,
   }
+}
 
-  span.wires.any(wire => wire.area_distance(land) < clearance)
+spec fn Square.is_in(self, block: Area) -> Bool {
+  block.west <= @column <= block.east and block.south <= @row <= block.north
 }
 
 // West and east, or for a single column, south and north.

@@ -107,11 +107,29 @@ fn Wire.past_end(self, seen: Relative) -> F64 {
   seen.ahead - seen.ahead.clamp(0.0, @heading.length)
 }
 
+pub spec fn is_near_grid(area: Area) -> Bool {
+  -1_100_000_000_000 <= min(area.west, area.south)
+    and max(area.east, area.north) <= 1_100_000_000_000
+}
+
 // The distance to the nearest part of an area as seen from above, to the nearest millimeter.
 pub fn Wire.area_distance(self, area: Area) -> Int {
+  // No place in the area is nearer, except that the two may be rounded different ways.
+  claim every position: Position {
+    if is_near_grid(area) and area.holds(position) { result <= @map_distance(position) + 1 }
+  } by {
+    no_place_in_area_is_nearer(self, area, position)
+  }
+
+  rounded_root(@squared_gap_to(area))
+}
+
+fn Wire.squared_gap_to(self, area: Area) -> F64 {
   east = Extent { low: F64(area.west - @start.x), high: F64(area.east - @start.x) }
   north = Extent { low: F64(area.south - @start.y), high: F64(area.north - @start.y) }
-  rounded_root(@heading.squared_gap(east, north))
+  @heading.squared_gap_beyond(0.0, outward: -1.0, east, north)
+    else @heading.squared_gap_beyond(@heading.length, outward: 1.0, east, north)
+    else @heading.squared_gap_beside(east, north)
 }
 
 // How far an area reaches on one axis, measured from a wire's start.
@@ -124,14 +142,15 @@ fn Extent.times(self, factor: F64) -> Extent {
   Extent { low: min(@low * factor, @high * factor), high: max(@low * factor, @high * factor) }
 }
 
-fn Heading.squared_gap(self, east: Extent, north: Extent) -> F64 {
-  // An end is the wire's nearest place if the shortest way from it leads away from the wire.
-  for (ahead, outward) in [(0.0, -1.0), (@length, 1.0)] {
-    (x, y) = (east.gap_from(ahead * @east), north.gap_from(ahead * @north))
-    if (x * @east + y * @north) * outward >= 0.0 { return x * x + y * y }
-  }
+// Returns none unless the end at `ahead` is the wire's nearest place to the area, which it is if
+// the shortest way from there leads away from the wire.
+fn Heading.squared_gap_beyond(self, ahead: F64, outward: F64, east: Extent, north: Extent) -> F64? {
+  (x, y) = (east.gap_from(ahead * @east), north.gap_from(ahead * @north))
+  if (x * @east + y * @north) * outward >= 0.0 { x * x + y * y } else { none }
+}
 
-  // Otherwise the wire passes the area, or crosses it.
+// This is for a wire that passes the area, or crosses it.
+fn Heading.squared_gap_beside(self, east: Extent, north: Extent) -> F64 {
   (plus, minus) = (east.times(@north), north.times(@east))
   right = Extent { low: plus.low - minus.high, high: plus.high - minus.low }.gap_from(0.0)
   right * right

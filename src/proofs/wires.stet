@@ -154,3 +154,206 @@ proof fn steps_inward(ahead: F64, next: F64, inward: F64, slope: F64) {
     prove if inward > 0.0 { ahead < next } else { next < ahead }
   }
 }
+
+spec fn Extent.holds(self, place: F64) -> Bool {
+  -2.2e12 <= @low <= place <= @high <= 2.2e12 and place.abs() <= 2e12
+}
+
+// The square of the distance on the map to a place that's measured from the wire's start.
+spec fn Heading.squared_distance(self, x: F64, y: F64) -> F64 {
+  ahead = x * @east + y * @north
+  past_end = ahead - ahead.clamp(0.0, @length)
+  right = x * @north - y * @east
+  past_end * past_end + right * right
+}
+
+spec fn is_no_farther(square: F64, other: F64) -> Bool {
+  0.0 <= square <= 1e26 and 0.0 <= other <= 1e26 and square.sqrt() <= other.sqrt() + 0.96
+}
+
+// Each way of measuring to an area gives a lower bound, so it doesn't matter which one is used.
+proof fn no_place_in_area_is_nearer(wire: Wire, area: Area, position: Position) {
+  require is_near_grid(area), area.holds(position)
+
+  claim rounded_root(wire.squared_gap_to(area)) <= wire.map_distance(position) + 1
+
+  spec way = wire.heading
+  spec (x, y) = (F64(position.x - wire.start.x), F64(position.y - wire.start.y))
+  spec east = Extent { low: F64(area.west - wire.start.x), high: F64(area.east - wire.start.x) }
+  spec north = Extent { low: F64(area.south - wire.start.y), high: F64(area.north - wire.start.y) }
+  none_beyond_is_nearer(way, 0.0, -1.0, east, north, x, y)
+  none_beyond_is_nearer(way, way.length, 1.0, east, north, x, y)
+  none_beside_is_nearer(way, east, north, x, y)
+  prove is_no_farther(wire.squared_gap_to(area), way.squared_distance(x, y))
+  rounds_no_farther(wire.squared_gap_to(area), way.squared_distance(x, y))
+}
+
+proof fn rounds_no_farther(square: F64, other: F64) {
+  require is_no_farther(square, other)
+
+  claim rounded_root(square) <= rounded_root(other) + 1
+}
+
+proof fn none_beside_is_nearer(way: Heading, east: Extent, north: Extent, x: F64, y: F64) {
+  require east.holds(x), north.holds(y)
+
+  claim is_no_farther(way.squared_gap_beside(east, north), way.squared_distance(x, y))
+
+  spec (plus, minus) = (east.times(way.north), north.times(way.east))
+  spec gap = Extent { low: plus.low - minus.high, high: plus.high - minus.low }.gap_from(0.0)
+  spec ahead = x * way.east + y * way.north
+  products_stay_between(east, x, way.north)
+  products_stay_between(north, y, way.east)
+  one_side_is_no_longer(gap, ahead - ahead.clamp(0.0, way.length), x * way.north - y * way.east)
+}
+
+proof fn products_stay_between(extent: Extent, place: F64, factor: F64) {
+  require extent.holds(place), factor.abs() <= 1.001
+
+  spec scaled = extent.times(factor)
+  claim -2.3e12 <= scaled.low <= scaled.high <= 2.3e12
+  claim scaled.low - 0.01 <= place * factor <= scaled.high + 0.01
+}
+
+proof fn one_side_is_no_longer(gap: F64, ahead: F64, right: F64) {
+  require ahead.abs() <= 5e12, right.abs() <= 5e12, gap.abs() <= right.abs() + 0.1
+
+  claim is_no_farther(gap * gap, ahead * ahead + right * right)
+
+  root_of_square(right, ahead * ahead + right * right)
+  prove (gap * gap).sqrt() <= gap.abs() + 0.1
+}
+
+// Seen along the shortest way from an end to the area, the whole area is at least that far ahead,
+// and no part of the wire is ahead at all.
+proof fn none_beyond_is_nearer(
+  way: Heading,
+  end: F64,
+  outward: F64,
+  east: Extent,
+  north: Extent,
+  x: F64,
+  y: F64,
+) {
+  require east.holds(x), north.holds(y)
+  require (end == 0.0 and outward == -1.0) or (end == way.length and outward == 1.0)
+
+  claim if way.squared_gap_beyond(end, outward, east, north) is some(square) {
+    is_no_farther(square, way.squared_distance(x, y))
+  }
+
+  spec (gap_x, gap_y) = (east.gap_from(end * way.east), north.gap_from(end * way.north))
+  spec shortest = (gap_x * gap_x + gap_y * gap_y).sqrt()
+  spec ahead = x * way.east + y * way.north
+  spec along = ahead.clamp(0.0, way.length)
+  prove gap_x.abs() <= 2.3e12 and gap_y.abs() <= 2.3e12
+  prove 0.0 <= gap_x * gap_x + gap_y * gap_y <= 1e26
+  prove 0.0 <= way.squared_distance(x, y) <= 1e26
+  if shortest >= 0.9 and (gap_x * way.east + gap_y * way.north) * outward >= 0.0 {
+    points_outward(way, gap_x, gap_y, outward)
+    spec toward = Heading { east: gap_x / shortest, north: gap_y / shortest, length: 1.0 }
+    lies_further_on(east, x, end * way.east, toward.east)
+    lies_further_on(north, y, end * way.north, toward.north)
+    lies_behind(way, toward, along, end, outward)
+    no_shadow_is_longer(way, toward, x, y, along)
+    shadows_add_up(way, toward, (x, y), (gap_x, gap_y), along, end)
+    spec to_area = toward.east * gap_x + toward.north * gap_y
+    spec to_place = toward.east * (x - along * way.east) + toward.north * (y - along * way.north)
+    in_a_row(shortest, to_area, to_place, way.squared_distance(x, y).sqrt())
+  }
+}
+
+proof fn in_a_row(shortest: F64, to_area: F64, to_place: F64, distance: F64) {
+  require 0.0 <= shortest <= 1e13, 0.0 <= distance <= 1e13
+  require to_area >= shortest - 0.02, to_place >= to_area - 0.07, to_place <= distance + 0.85
+
+  claim shortest <= distance + 0.96
+}
+
+proof fn points_outward(way: Heading, x: F64, y: F64, outward: F64) {
+  require x.abs() <= 2.3e12, y.abs() <= 2.3e12, outward == 1.0 or outward == -1.0
+  require (x * x + y * y).sqrt() >= 0.9, (x * way.east + y * way.north) * outward >= 0.0
+
+  spec length = (x * x + y * y).sqrt()
+  spec (east, north) = (x / length, y / length)
+  claim east.abs() <= 1.001 and north.abs() <= 1.001
+  claim (east * east + north * north - 1.0).abs() <= 1e-14
+  claim (x <= 0.0 or east >= 0.0) and (x >= 0.0 or east <= 0.0) and (x != 0.0 or east == 0.0)
+  claim (y <= 0.0 or north >= 0.0) and (y >= 0.0 or north <= 0.0) and (y != 0.0 or north == 0.0)
+  claim east * x + north * y >= length - 0.02
+  claim (east * way.east + north * way.north) * outward >= -1e-12
+}
+
+proof fn lies_further_on(extent: Extent, place: F64, from: F64, rate: F64) {
+  spec gap = extent.gap_from(from)
+
+  require extent.holds(place), from.abs() <= 3e9, rate.abs() <= 1.001
+  require (gap <= 0.0 or rate >= 0.0)
+    and (gap >= 0.0 or rate <= 0.0)
+    and (gap != 0.0 or rate == 0.0)
+
+  claim rate * (place - from) >= rate * gap - 0.02
+}
+
+proof fn lies_behind(way: Heading, toward: Heading, along: F64, end: F64, outward: F64) {
+  require 0.0 <= along <= way.length
+  require (end == 0.0 and outward == -1.0) or (end == way.length and outward == 1.0)
+  require (toward.east * way.east + toward.north * way.north) * outward >= -1e-12
+
+  claim (end - along) * (toward.east * way.east + toward.north * way.north) >= -0.01
+}
+
+// The gap from a place on the wire to (x, y) looks no longer from any direction than it is.
+proof fn no_shadow_is_longer(way: Heading, toward: Heading, x: F64, y: F64, along: F64) {
+  require x.abs() <= 2e12, y.abs() <= 2e12, 0.0 <= along <= 2e9
+
+  spec (past_end, right) = (x * way.east + y * way.north - along, x * way.north - y * way.east)
+  spec square = past_end * past_end + right * right
+  claim toward.east * (x - along * way.east) + toward.north * (y - along * way.north)
+    <= square.sqrt() + 0.85
+
+  spec east = past_end * way.east + right * way.north
+  spec north = past_end * way.north - right * way.east
+  parts_add_up(way, x, y, along)
+  turning_keeps_length(way, past_end, right)
+  no_side_is_longer(toward, east, north)
+  close_shadows(toward.east, x - along * way.east, east)
+  close_shadows(toward.north, y - along * way.north, north)
+}
+
+proof fn close_shadows(rate: F64, one: F64, other: F64) {
+  require rate.abs() <= 1.001, one.abs() <= 3e12, (one - other).abs() <= 0.11
+
+  claim rate * one <= other * rate + 0.115
+}
+
+proof fn turning_keeps_length(way: Heading, ahead: F64, right: F64) {
+  require ahead.abs() <= 5e12, right.abs() <= 5e12
+
+  spec square = ahead * ahead + right * right
+  spec east = ahead * way.east + right * way.north
+  spec north = ahead * way.north - right * way.east
+  claim (east * east + north * north).sqrt() <= square.sqrt() + 0.3
+
+  prove (east * east + north * north - square).abs() <= square * 3e-14 + 1e-6
+}
+
+proof fn shadows_add_up(
+  way: Heading,
+  toward: Heading,
+  place: (F64, F64),
+  gap: (F64, F64),
+  along: F64,
+  end: F64,
+) {
+  spec (x, y) = (place.0, place.1)
+
+  require x.abs() <= 2e12, y.abs() <= 2e12, gap.0.abs() <= 2.3e12, gap.1.abs() <= 2.3e12
+  require 0.0 <= along <= 2e9, 0.0 <= end <= 2e9
+  require toward.east * (x - end * way.east) >= toward.east * gap.0 - 0.02
+  require toward.north * (y - end * way.north) >= toward.north * gap.1 - 0.02
+  require (end - along) * (toward.east * way.east + toward.north * way.north) >= -0.01
+
+  claim toward.east * (x - along * way.east) + toward.north * (y - along * way.north)
+    >= toward.east * gap.0 + toward.north * gap.1 - 0.07
+}
