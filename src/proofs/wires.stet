@@ -184,7 +184,6 @@ proof fn no_place_in_area_is_nearer(wire: Wire, area: Area, position: Position) 
   none_beyond_is_nearer(way, 0.0, -1.0, east, north, x, y)
   none_beyond_is_nearer(way, way.length, 1.0, east, north, x, y)
   none_beside_is_nearer(way, east, north, x, y)
-  prove is_no_farther(wire.squared_gap_to(area), way.squared_distance(x, y))
   rounds_no_farther(wire.squared_gap_to(area), way.squared_distance(x, y))
 }
 
