@@ -66,14 +66,15 @@ A span has at most one resurvey row, whose note is the first of these that appli
 
 **The default square needs about 3 ground or vegetation points per square meter,** if they fall at
 random. Chance alone then leaves a square empty on about one 50 m span in 1,000. At 2 points it's one
-span in 25, and at 1 point it's most of them. Points in even rows can be up to 1.4 m apart. For a thinner
+span in 20, and at 1 point it's most of them. Points in even rows can be up to 1.4 m apart. For a thinner
 survey, raise `--square`. **Open water may return no points,** so a span over it can need a resurvey
 however often it's flown.
 
 ## Speed
-25 million points over 400 spans took 4 s and 23 MB. Memory grows with the line and the land to trim:
-10 million shuffled points over 20,000 spans took 18 s and 490 MB. Past a million kept points, it
-needs 13 bytes for each in `$TMPDIR`.
+25 million points over 400 spans took 4 s and 25 MB. Memory grows with the line and the land to trim:
+10 million shuffled points over 20,000 spans took 12 s and 345 MB. It also grows with a very small
+`--square`: at 1 mm, the 25 million took 8 s and 300 MB. Past a million kept points, it needs 13 bytes
+for each in `$TMPDIR`.
 
 ## What a clear span can still hide
 - **A hole can pass if it empties no whole square.** With the default, that's a strip just under 4 m
@@ -132,11 +133,11 @@ accepting a good survey's header, refusing an `--out` that's some other survey, 
 tested.
 - test/model.py compares the whole span file, every cell of the list and the summary with a separate,
   slow model. Its 120 random lines have random options, sags of up to 25 m, wires listed from either
-  end, and repeated surveys.
+  end, and repeated surveys. They reach each of the three reasons for a resurvey.
 - test/large.py checks every record of a run that needs the scratch file.
 - Simulated kills, power cuts and disk failures leave the span file either old or new, and never a part
   of one. A run that's refused leaves the old one. One that only fails to print the list leaves the
-  whole new one, and says so. NOTES.md has an open question on a disk that fails at the end of the save.
+  whole new one, and says so. NOTES.md asks about a disk that fails at the end of the save.
 
 A malformed survey, table or option is found by checks on every run, which then stop it. So is a survey
 whose size or time changes while it's read, and a scratch file that's been cut short. Other damage to
