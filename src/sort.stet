@@ -235,9 +235,11 @@ fn index_of(checked: Inspection, filed: Filing) -> span_file.Index {
     }
   }
 
-  // Nor is it if the points that were read show that one of its wires isn't where the table says.
+  // It's sent for a new survey if the points that were read show that a wire is misplaced.
   claim every i, found in checked.findings {
-    if result.entries[i].status is :clear { not found.has_misplaced_wire(checked.seen) }
+    if found.has_misplaced_wire(checked.seen) {
+      result.entries[i].status is :resurvey | :trim_and_resurvey
+    }
   }
 
   // Wherever a tree could be too close to a clear span, land was measured in the same square.
