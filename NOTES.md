@@ -1,10 +1,8 @@
 # Notes
 
 ## Open questions
-- **Should rule 7 also excuse a disk that fails at the very end of the save?** The new span file is
-  renamed into place, and then its folder is synced. If that sync fails, the run exits with 3 and prints
-  no list, but the file is whole and new, and the message doesn't say so. A run that's killed after the
-  rename leaves the new file too.
+- **Is a point that's under half a millimeter to the left of the line on the line?** I read "rounded to
+  the millimeter" as covering the side too, so on the sheet such a point is `right`.
 
 ## Rules that must always hold
 1. A span with too few measurements is never reported as clear.
@@ -14,10 +12,15 @@
 5. Header counts match the points exactly, in the files that are read and in the one that's written.
 6. Every piece of vegetation that's too close is in one work site, and the closest sites come first.
 7. A failed run leaves my surveys as they were, and my earlier span file too, unless only printing the
-   list failed. Then the file is whole and new, and the message says so.
+   list failed. Then the file is whole and new, and the message says so. It's also whole and new after
+   a run that's killed, or whose disk fails, at the very end of the save.
 8. On a clear span, every place where a tree could be too close shares its square with a ground or
    vegetation point that was read.
 9. A span is never clear if one of its wires fails the check against the wire points.
+10. Every point that's too close to a span is in exactly one of that span's cuts: on its side, between
+    `from` and `to`, and no closer than its `clearance`.
+11. Every span is on the sheet, with the same statuses as in the span file.
+12. The order of the surveys never changes a cut.
 
 ## Other rules
 - One bad record, or a count that's off by one, refuses the whole run. Nothing is skipped.
@@ -44,4 +47,5 @@
 - A clear span's clearance is that of the vegetation in its corridor, and is blank if there's none.
 - A pole that no wire names is ignored. A pole, or a span's wire, that's listed twice is refused.
 - The CSV is safe to open in a spreadsheet: a name that looks like a formula gets a `'` before it, and
-  a row of the list that has a negative number is quoted.
+  a row of the list or the sheet that has a negative number is quoted.
+- A cut's `height` is negative if its closest point is below all the ground in its square.

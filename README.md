@@ -137,7 +137,7 @@ tested.
 - test/large.py checks every record of a run that needs the scratch file.
 - Simulated kills, power cuts and disk failures leave the span file either old or new, and never a part
   of one. A run that's refused leaves the old one. One that only fails to print the list leaves the
-  whole new one, and says so. NOTES.md asks about a disk that fails at the end of the save.
+  whole new one, and says so. A kill or a disk failure at the very end of the save leaves it too.
 
 A malformed survey, table or option is found by checks on every run, which then stop it. So is a survey
 whose size or time changes while it's read, and a scratch file that's been cut short. Other damage to
