@@ -2,9 +2,10 @@
 import csv
 import ./areas { Area }
 import ./points { Coordinate, Meters, Position }
-import ./wires { Length, Wire }
+import ./wires { Length, Place, Wire }
 
-// The stretch between two poles. `origin` is the foot of the first.
+// The stretch between two poles. `origin` is the foot of the first, and the first wire runs from
+// that pole to the second.
 pub data Span { name: Text, origin: Position, wires: List<Wire> } where wires.size > 0
 
 // The distance to the nearest wire, as seen from above.
@@ -16,6 +17,9 @@ pub fn Span.map_distance(self, position: Position) -> Int {
   for wire in @wires[1..] { least = min(least, wire.map_distance(position)) }
   least
 }
+
+// Places a position against the straight line from the first pole to the second.
+pub fn Span.place(self, position: Position) -> Place { @wires[0].place_from(@origin, position) }
 
 // Whether the area reaches far enough beyond the ends of each wire to hold the whole corridor.
 pub spec fn surrounds(area: Area, span: Span, corridor: Int) -> Bool {

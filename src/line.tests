@@ -29,6 +29,33 @@ test "each wire has its own sag" {
   expect spans[0].wires.map(wire => wire.clearance(below)) == [4500, 3000]
 }
 
+fn place_in(span: Span, x: Int, y: Int) -> (wires.Side, Int) {
+  place = span.place(Position { x, y, z: 0 })
+  (place.side, place.distance)
+}
+
+test "a point is placed against the poles as the span names them, wherever its wires hang" {
+  span = spans_of("P2,P1,A,9,9,2,1\nP1,P2,B,9,9,1,1\n")[0]
+  expect place_in(span, 130_000, 199_999) == (:left, 10_000)
+  expect place_in(span, 130_000, each(200_000, 200_001)) == (:right, 10_000)
+}
+
+test "a point beyond a pole has that pole's distance, and keeps its side" {
+  span = spans_of("P1,P2,A,9,9,0,1")[0]
+  expect place_in(span, 99_000, 201_000) == (:left, 0)
+  expect place_in(span, 141_000, 199_000) == (:right, 40_000)
+}
+
+test "a place on a slanted line is rounded to the millimeter" {
+  span = spans_of("P1,P3,A,9,9,1.234,1")[0]
+  expect place_in(span, 100_001, 200_001) == (:right, 1)  // 0.2 mm to the left
+  expect place_in(span, 100_002, 200_002) == (:right, 3)  // 0.4 mm
+  expect place_in(span, 100_003, 200_003) == (:left, 4)   // 0.6 mm
+
+  steps = each(1..200)
+  expect place_in(span, 100_000 + 196 * steps, 200_000 + 147 * steps) == (:right, 245 * steps)
+}
+
 test "a mistake in the wires is named" {
   expect wire_problem("") == "there are no wires"
   expect wire_problem("P1,P9,A,9,9,0,1") == "wire A from P1 to P9: there's no pole P9"

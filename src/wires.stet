@@ -232,14 +232,32 @@ pub fn Wire.is_by_middle_third(self, position: Position, width: Length) -> Bool 
     and @map_distance(position) <= width
 }
 
+pub type Side = left | right
+
+// Where a position is against a line, as seen from above. `distance` is along the line.
+pub data Place { side: Side, distance: Length }
+
+// Places a position against the line from `pole` that has this wire's direction and length. It's
+// rounded to the millimeter first, and a position that's then on the line is to its right.
+pub fn Wire.place_from(self, pole: Position, position: Position) -> Place {
+  seen = @heading.relative(pole, position)
+  distance = seen.ahead.clamp(0.0, @heading.length).round().to_int(0, max_length)
+    else panic("a heading's length is at most max_length")
+  Place { side: if seen.right.round() < 0.0 { :left } else { :right }, distance }
+}
+
 fn Wire.relative(self, position: Position) -> Relative {
   claim result.is_in_range()
 
-  (east, north) = (F64(position.x - @start.x), F64(position.y - @start.y))
+  @heading.relative(@start, position)
+}
+
+fn Heading.relative(self, start: Position, position: Position) -> Relative {
+  (east, north) = (F64(position.x - start.x), F64(position.y - start.y))
   Relative {
-    ahead: east * @heading.east + north * @heading.north,
-    right: east * @heading.north - north * @heading.east,
-    up: F64(position.z - @start.z),
+    ahead: east * @east + north * @north,
+    right: east * @north - north * @east,
+    up: F64(position.z - start.z),
   }
 }
 
