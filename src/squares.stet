@@ -9,6 +9,10 @@ pub type SquareSize = Length where it > 0
 // A square includes its west and south edges.
 pub data Square { column: Int, row: Int }
 
+pub fn square_holding(position: Position, size: SquareSize) -> Square {
+  Square { column: position.x.floor_div(size), row: position.y.floor_div(size) }
+}
+
 fn Square.tile(self) -> (Int, Int) { (@column.floor_div(8), @row.floor_div(8)) }
 fn Square.bit(self) -> u64 { u64(1) << (8 * @column.floor_mod(8) + @row.floor_mod(8)) }
 
@@ -43,9 +47,7 @@ pub fn Flown.new(spans: [Span], clearance: Length, size: SquareSize) -> Flown {
   Flown { size, wanted, tiles: Map(), added: proof_only([]) }
 }
 
-pub fn Flown.square_of(self, position: Position) -> Square {
-  Square { column: position.x.floor_div(@size), row: position.y.floor_div(@size) }
-}
+pub fn Flown.square_of(self, position: Position) -> Square { square_holding(position, @size) }
 
 pub fn Flown.has(self, square: Square) -> Bool {
   @tiles.get(square.tile()) is some(bits) and (bits & square.bit()) != 0

@@ -1,0 +1,47 @@
+// The lowest ground in each square near the line, which a tree's height is measured from.
+import ./areas { Area }
+import ./line { Span }
+import ./points { Coordinate, Point, Position }
+import ./squares { Square, SquareSize, square_holding }
+import ./wires { Length }
+
+// It keeps only the squares where a tree could be too close. A slanted span's rectangle holds far
+// more than those, so `wanted` just says which spans to measure from.
+pub type Terrain {
+  spans: List<Span>,
+  clearance: Length,
+  size: SquareSize,
+  wanted: areas.Index,
+  lowest: Map<Square, Coordinate>,
+}
+
+pub fn Terrain.new(spans: [Span], clearance: Length, size: SquareSize) -> Terrain {
+  wanted = areas.Index.new(spans.map(span => span.area(clearance).widened(size)))
+  Terrain { spans, clearance, size, wanted, lowest: Map() }
+}
+
+pub fn Terrain.add(edit self, point: Point) {
+  if point.label is not :ground { return }
+  square = square_holding(point.position, @size)
+  if edit @lowest.get(square) is some(z) {
+    z = min(z, point.position.z)
+  } else if @needs_square_of(point.position) {
+    @lowest[square] = point.position.z
+  }
+}
+
+fn Terrain.needs_square_of(self, position: Position) -> Bool {
+  square = square_holding(position, @size)
+  (west, south) = (square.column * @size, square.row * @size)
+  land = Area { west, east: west + @size, south, north: south + @size }
+  reach = @clearance + 2  // The distances on the map and in space are all rounded.
+  @wanted.candidates(position).any(span => {
+    @wanted.areas[span].holds(position)
+      and @spans[span].wires.any(wire => wire.area_distance(land) < reach)
+  })
+}
+
+// The height of a tree that's too close, or none if its square has no ground.
+pub fn Terrain.height(self, tree: Position) -> Int? {
+  tree.z - try @lowest.get(square_holding(tree, @size))
+}
