@@ -148,6 +148,26 @@ pub fn Thickets.ranked_sites(self) -> List<Site> {
   ranked
 }
 
+// Finds the site that holds a tree. A site's rectangle can't, since it may hold other sites too.
+pub type SiteRanks { plot_size: PlotSize, by_plot: Map<Plot, Int> }
+
+pub fn Thickets.site_ranks(self) -> SiteRanks {
+  plots = @plots.keys()
+  var leaders = Map<Plot, Plot>(), by_leader = Map<Plot, Int>()
+  for number, leader in leaders_of(plots) { leaders[plots[number]] = leader }
+  for i, site in @ranked_sites() {
+    by_leader[leaders[plot_of(site.closest.position, @plot_size)]] = i + 1
+  }
+
+  by_plot = Map.of(plots, plot => (plot, by_leader[leaders[plot]]))
+  SiteRanks { plot_size: @plot_size, by_plot }
+}
+
+// The first site's rank is 1.
+pub fn SiteRanks.of(self, tree: Position) -> Int {
+  @by_plot.get(plot_of(tree, @plot_size)) else panic("each tree that's too close is in a site")
+}
+
 // For each plot, returns one that stands for all the plots that it's connected to.
 fn leaders_of(plots: [Plot]) -> List<Plot> {
   var numbers = Map<Plot, Size>(), groups = graph.UnionFind.new()

@@ -2,10 +2,14 @@ fn twig(x: Int, y: Int, clearance: Int = 1000, span: Size = 0) -> Approach {
   Approach { clearance, position: Position { x, y, z: 7000 }, span, wire: 0 }
 }
 
-fn sites_of(twigs: [Approach], plot_size: PlotSize = 2000) -> List<Site> {
+fn thickets_of(twigs: [Approach], plot_size: PlotSize) -> Thickets {
   var thickets = Thickets.new(plot_size)
   for approach in twigs { thickets.add([approach]) }
-  thickets.ranked_sites()
+  thickets
+}
+
+fn sites_of(twigs: [Approach], plot_size: PlotSize = 2000) -> List<Site> {
+  thickets_of(twigs, plot_size).ranked_sites()
 }
 
 test "separate trees are separate sites, with the closest first" {
@@ -25,10 +29,18 @@ test "a tie is settled the same way in any order" {
   expect sites_of(twigs) == sites_of(twigs.reversed())
 }
 
+test "a tree has its own site's rank, even inside another's rectangle" {
+  hedge = List.filled_by(5, i => twig(2000 * i, 2000 * i, 500))
+  lone = twig(8000, 0, 900)
+  ranks = thickets_of([lone] + hedge, 2000).site_ranks()
+  expect ranks.of(lone.position) == 2 and hedge.all(tree => ranks.of(tree.position) == 1)
+}
+
 type Near = Int where -12 <= it <= 12
 
 test "the sites match a flood from each closest point" (drawn: List<(Near, Near, u8)>) {
   twigs = drawn.map(((x, y, clearance)) => twig(x, y, clearance))
+  ranks = thickets_of(twigs, 3).site_ranks()
   var left = twigs.sorted(), expected = List<(Approach, Int)>()
   while not left.is_empty() {
     var members: List<Approach> = [left.remove(0)]
@@ -37,6 +49,7 @@ test "the sites match a flood from each closest point" (drawn: List<(Near, Near,
     }
 
     expected.push((members[0], members.size))
+    expect members.all(member => ranks.of(member.position) == expected.size)
   }
 
   expect sites_of(twigs, 3).map(site => (site.closest, Int(site.points))) == expected
