@@ -1,6 +1,7 @@
 // Checks each point against all the spans that it's near, and chooses the one that stores it.
 import ./areas
 import ./coverage { MinPoints }
+import ./details { Details }
 import ./findings { Findings }
 import ./line { Span, surrounds }
 import ./points { Point, Position }
@@ -23,11 +24,12 @@ pub data Limits {
 pub data Kept { point: Point, home: Size }
 
 // `findings` has an item for each span, in order. `seen` has every point that was added, and `kept`
-// has those that were given a span.
+// has those that were given a span. `details` are only gathered for a crew's sheet.
 pub type Inspection {
   pub readonly findings: List<Findings>,
   pub readonly thickets: Thickets,
   pub readonly flown: Flown,
+  pub readonly details: Details?,
   pub readonly seen: ProofOnly<List<Point>>,
   pub readonly kept: ProofOnly<List<Kept>>,
   corridor: Length,
@@ -77,7 +79,7 @@ spec fn was_found(tree: Approach, findings: [Findings]) -> Bool {
     and tree.clearance < found.clearance
 }
 
-pub fn Inspection.new(spans: [Span], limits: Limits) -> Inspection {
+pub fn Inspection.new(spans: [Span], limits: Limits, for_sheet: Bool = false) -> Inspection {
   claim result.seen.is_empty() and result.kept.is_empty() and result.thickets.points() == 0
   claim result.corridor == limits.corridor and result.flown.size == limits.square
   claim result.findings.size == spans.size and every i, found in result.findings {
@@ -94,6 +96,11 @@ pub fn Inspection.new(spans: [Span], limits: Limits) -> Inspection {
     ),
     thickets: Thickets.new(limits.site_gap),
     flown: Flown.new(spans, limits.clearance, limits.square),
+    details: if for_sheet {
+      Details.new(spans, limits.clearance, limits.site_gap, limits.square)
+    } else {
+      none
+    },
     seen: proof_only([]),
     kept: proof_only([]),
     corridor: limits.corridor,
@@ -160,6 +167,7 @@ pub fn Inspection.add(edit self, point: Point) -> Size? {
 
   @thickets.add(too_close)
   @flown.add(point)
+  if edit @details is some(details) { details.add(point, too_close) }
   @seen = proof_only(@seen + [point])
 
   nearest = try neighbors.min_by(neighbor => neighbor.distance)

@@ -44,6 +44,22 @@ test "two surveys with different layouts are merged" with scenarios {
   })
 }
 
+test "--sheet changes what's printed, and neither the span file nor the rest of the summary"
+    with scenarios {
+  with_tool(() => {
+    stdout = """
+      rank,status,span,poles,side,from,to,clearance,wire,x,y,z,height,points,site,other_spans,note
+      1,trim,1,P1 to P2,left,10.000,10.000,2.000,north,10.000,1.000,7.000,7.000,1,1,,
+      ,clear,2,P2 to P3,,,,10.376,middle,10.000,1.000,7.000,,,,,
+
+      """
+    stderr = run_command("{sort_line} --out plain lawn trees").stderr + "Cuts: 1, 0.000 m in all.\n"
+    expect run_command("{sort_line} --sheet --out out lawn trees")
+      == CommandResult { stdout, stderr }
+    expect read_file_bytes("out") == read_file_bytes("plain")
+  })
+}
+
 test "the options change what's close, what's kept and what's enough" with scenarios {
   with_tool(() => {
     command = "{sort_line} --out out lawn trees"
@@ -215,7 +231,7 @@ test "a misplaced wire is noted before thin patches, and its span keeps its site
 
 test "a bad input is named, and nothing is written" with scenarios {
   with_tool(() => {
-    command = "{sort_line} --out out lawn"
+    command = "{sort_line} --out out {each("lawn", "--sheet lawn")}"
     expect_refused("{command} bad", 1, "bad: no such file or folder")
     expect_refused("{command} poles.csv", 1, "poles.csv: it isn't a survey file")
     write_file("bad", Layout {}.header(2))
@@ -301,7 +317,7 @@ test "whatever --out names, the surveys stay, and other files are replaced" with
 test "a list that can't be printed is a failure, which says that the file was saved"
     with scenarios {
   with_tool(() => {
-    process = start_command("{sort_line} --out out trees")
+    process = start_command("{sort_line} --out out {each("trees", "--sheet trees")}")
     process.close_output()
     expect process.wait_for_exit(1m) == 3
     expect process.stderr().starts_with("spansort: the points were saved, but the list is")

@@ -8,6 +8,7 @@ import ./findings { Findings, Status }
 import ./inspection { Inspection, Kept, Limits }
 import ./line { Span }
 import ./points { Meters, Point, Position }
+import ./sheet { Sheet }
 import ./span_file { header_size, record_size }
 import ./squares { could_be_too_close, is_seen_in }
 import ./survey { Header }
@@ -28,6 +29,7 @@ pub data Options {
   square: Distance = 2,          // each square of this size near a wire needs a point
   wire_tolerance: Distance = 1,  // how far a wire may be from its nearest wire point
   min_points: MinPoints = 5,     // the points needed on each side of each 5 m of wire
+  sheet: Bool,                   // print a crew's sheet, span by span, in place of the list
 } where clearance <= corridor, "--corridor can't be less than --clearance"
 
 pub Options is cli.Cli {
@@ -78,14 +80,24 @@ pub fn run(options: Options) fails Failure {
     }
   }
 
-  claim if succeeds {
+  claim if succeeds and not options.sheet {
     any work_list.to_csv(_, _, _) returned list { io.printed() == list.bytes }
+  }
+
+  // With --sheet, it has printed the sheet of that inspection instead.
+  claim before Sheet.of(inspected) { has_every_survey(inspected) }
+  claim before Sheet.to_csv(printed) {
+    any Sheet.of(_) returned made { made == printed }
+  }
+
+  claim if succeeds and options.sheet {
+    any Sheet.to_csv(_) returned text { io.printed() == text.bytes }
   }
 
   check_files(options) catch io.Error(e) { fail :bad_input("{e.unquoted()}") }
   spans = read_line(options) catch io.Error(e) { fail :bad_input("{e.unquoted()}") }
 
-  var checked = Inspection.new(spans, options.limits())
+  var checked = Inspection.new(spans, options.limits(), for_sheet: options.sheet)
   var filed = Filing.new(spans.size, io.temp_folder())
   var points_read = u64(0)
   for survey in options.surveys { points_read += read_survey(survey, edit checked, edit filed) }
@@ -94,12 +106,15 @@ pub fn run(options: Options) fails Failure {
   save(options.out, index, filed) catch e { fail :lost_output("{e.unquoted()}") }
 
   sites = checked.work_sites()
-  io.write_stdout(work_list.to_csv(checked.findings, checked.flown, sites)) catch e {
+  crew_sheet = Sheet.of(checked)
+  list = crew_sheet?.to_csv() else work_list.to_csv(checked.findings, checked.flown, sites)
+  io.write_stdout(list) catch e {
     fail :lost_output("the points were saved, but the list is incomplete: {e.unquoted()}")
   }
 
   io.print_error("Points: {points_read} read, {index.point_count} kept. Work sites: {sites.size}.")
   io.print_error("Spans: {status_counts(index)}.")
+  if crew_sheet is some(printed) { io.print_error(printed.summary()) }
 }
 
 spec fn has_every_survey(inspected: Inspection) -> Bool {

@@ -5,7 +5,7 @@ import ./points { Meters, meters }
 import ./sites { Approach, Site }
 import ./squares { Flown }
 
-data Row {
+pub data Row {
   rank: Int? = none,
   status: Status,
   clearance: Meters? = none,
@@ -28,18 +28,18 @@ pub fn to_csv(spans: [Findings], flown: Flown, ranked_sites: [Site]) -> Text {
   csv_of(list_rows(spans, flown, ranked_sites))
 }
 
-fn csv_of(rows: [Row]) -> Text {
+pub fn csv_of<T: csv.Csv + Equal>(rows: [T]) -> Text {
   // Each row is written once, in order.
-  claim before csv.Writer.write_record<Row>(_, row) {
+  claim before csv.Writer.write_record<T>(_, row) {
     rows.get(csv.Writer.write_record.calls.size) == row
   }
 
   claim csv.Writer.write_record.calls.size == rows.size
 
   var writer = csv.Writer.for_people(',', line_ending: :lf)
-  writer.write_header<Row>()
+  writer.write_header<T>()
   for row in rows {
-    writer.write_record(row) catch _ { panic("each field of a Row fits in a cell") }
+    writer.write_record(row) catch _ { panic("each field of a row fits in a cell") }
   }
 
   writer.take_text()
@@ -89,7 +89,7 @@ fn site_row(spans: [Findings], site: Site, rank: Int) -> Row {
   proved require every i, found in spans { found.span_index == i }
 
   claim result.describes(site, rank)
-  claim result.other_spans == span_numbers(other_spans(site))
+  claim result.other_spans == span_numbers(other_spans(site.spans, site.closest))
 
   east_west = meters(site.area.east - site.area.west)
   north_south = meters(site.area.north - site.area.south)
@@ -97,23 +97,23 @@ fn site_row(spans: [Findings], site: Site, rank: Int) -> Row {
     ..span_row(:trim, spans[site.closest.span], site.closest),
     rank,
     points: site.points,
-    other_spans: span_numbers(other_spans(site)),
+    other_spans: span_numbers(other_spans(site.spans, site.closest)),
     note: "{east_west} m east-west by {north_south} m north-south",
   }
 }
 
-fn other_spans(site: Site) -> List<Size> {
+pub fn other_spans(spans: [Size], closest: Approach) -> List<Size> {
   claim every span: Size {
-    result.has(span) == (site.spans.has(span) and span != site.closest.span)
+    result.has(span) == (spans.has(span) and span != closest.span)
   }
 
-  site.spans.filter(span => span != site.closest.span).sorted()
+  spans.filter(span => span != closest.span).sorted()
 }
 
-fn span_numbers(spans: [Size]) -> Text { spans.map(span => "{span + 1}").join(" and ") }
+pub fn span_numbers(spans: [Size]) -> Text { spans.map(span => "{span + 1}").join(" and ") }
 
 // These show no clearance, since the closest tree may be one that the survey missed.
-fn resurvey_rows(spans: [Findings], flown: Flown) -> List<Row> {
+pub fn resurvey_rows(spans: [Findings], flown: Flown) -> List<Row> {
   claim every row in result { row.status == :resurvey }
   claim every found in spans {
     found.is_beyond_doubt(flown) or has_row(result, :resurvey, found)
@@ -149,7 +149,7 @@ fn note_for(doubt: Doubt, found: Findings, flown: Flown) -> Text {
   }
 }
 
-fn clear_rows(spans: [Findings], flown: Flown) -> List<Row> {
+pub fn clear_rows(spans: [Findings], flown: Flown) -> List<Row> {
   claim every row in result {
     any found in spans {
       row.span == found.span_index + 1
@@ -179,7 +179,7 @@ fn clear_rows(spans: [Findings], flown: Flown) -> List<Row> {
   rows.sorted_by(row => row.clearance?.units else Int.max_value())
 }
 
-fn span_row(status: Status, found: Findings, closest: Approach?) -> Row {
+pub fn span_row(status: Status, found: Findings, closest: Approach?) -> Row {
   row = Row { status, span: found.span_index + 1, poles: found.span.name }
   approach = closest else return row
   Row {
