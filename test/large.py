@@ -46,6 +46,15 @@ assert [(cells[1], cells[3], cells[-1]) for cells in csv.reader(rows[SPANS:])] =
     ("resurvey", str(SPANS), f"no points in the square at {50 * SPANS}.000 east -4.000 north"),
 ]
 
+# The sheet has the same trees, with a resurvey row after the first span's cut and the last's.
+sheet = subprocess.check_output(command + ["--sheet"], input=survey(0)).decode().splitlines()[1:]
+assert [cells[1] for cells in csv.reader([sheet.pop(1), sheet.pop()])] == ["resurvey"] * 2
+assert sheet == [
+    f"{span},trim,{span},P{span - 1} to P{span},right,25.000,25.000,2.000,B,"
+    f"{50 * span - 25}.000,0.000,7.000,7.000,1,{span},,"
+    for span in range(1, SPANS + 1)
+]
+
 
 def expect_refused(extra_surveys, env, exit_code, message):
     run = subprocess.run(command + extra_surveys, input=survey(1), env=env, capture_output=True)

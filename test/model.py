@@ -1,18 +1,23 @@
 #!/usr/bin/env python3
 # Compares the built program with a slow model of README.md and FORMATS.md, on random branching
-# lines with random options. It compares all of the span file, the list and the summary. The model
-# measures every point against every wire. Lengths are in millimeters.
+# lines with random options. It compares all of the span file, the list, the sheet and the summary.
+# The model measures every point against every wire. Lengths are in millimeters.
 import collections, csv, itertools, math, os, random, shutil, struct, subprocess
 
 GROUND, WIRE, VEGETATION = 1, 2, 3
 CLEAR, TRIM, RESURVEY, TRIM_AND_RESURVEY = 1, 2, 3, 4
 COLUMNS = "rank status clearance span poles wire x y z points other_spans note".split()
+SHEET_COLUMNS = (
+    "rank status span poles side from to clearance wire x y z height points site other_spans note"
+).split()
 OPTIONS = "corridor clearance site_gap min_points square wire_tolerance".split()
 
 Options = collections.namedtuple("Options", OPTIONS)
-Span = collections.namedtuple("Span", "name origin wires")
+Span = collections.namedtuple("Span", "name origin end wires")
 # How near a tree comes to a wire. `tree` is its place among all the points that were read.
 Approach = collections.namedtuple("Approach", "clearance position span wire tree")
+# `trees` has the nearest approach of each of its points.
+Cut = collections.namedtuple("Cut", "start side stop trees")
 
 
 # Places on the map are complex numbers here.
@@ -139,7 +144,7 @@ def make_line(rng):
 
     spans = {}
     for a, b, name, shape in listed:
-        span = spans.setdefault(frozenset([a, b]), Span(f"P{a} to P{b}", poles[a], []))
+        span = spans.setdefault(frozenset([a, b]), Span(f"P{a} to P{b}", poles[a], poles[b], []))
         span.wires.append(Wire(name, poles[a], poles[b], *shape))
     rows = [[f"P{a}", f"P{b}", name] + in_meters(shape) for a, b, name, shape in listed]
     write_table("poles.csv", "pole x y z", [[f"P{i}"] + in_meters(p) for i, p in enumerate(poles)])
@@ -275,11 +280,69 @@ def resurvey_note(span, points, options):
         return "no points in the square at {} east {} north".format(*in_meters(corner))
 
 
-# Returns each span's status, and the rows of the work list.
+def side_and_distance(span, position):
+    first, second = complex(*span.origin[:2]), complex(*span.end[:2])
+    length = abs(second - first)
+    seen = (complex(*position[:2]) - first) / (second - first) * length
+    return "left" if round(seen.imag) > 0 else "right", round(min(max(seen.real, 0), length))
+
+
+def cuts_of(span, approaches, gap):
+    nearest = {approach.tree: approach for approach in sorted(approaches, reverse=True)}
+    placed = sorted((*side_and_distance(span, tree.position), tree) for tree in nearest.values())
+    cuts = []
+    for side, distance, tree in placed:
+        if cuts and cuts[-1].side == side and distance - cuts[-1].stop <= gap:
+            cuts[-1] = cuts[-1]._replace(stop=distance, trees=cuts[-1].trees + [tree])
+        else:
+            cuts.append(Cut(distance, side, distance, [tree]))
+    return sorted(cuts)
+
+
+def height(tree, points, side):
+    square = (tree[0] // side, tree[1] // side)
+    land = [z for x, y, z, label in points if label == GROUND and (x // side, y // side) == square]
+    return in_meters([tree[2] - min(land)])[0] if land else ""
+
+
+# Returns the rows of the sheet, and the summary's last line.
+def crew_sheet(spans, points, options, close, sites, list_rows):
+    def sheet_row(list_row, cells={}):
+        cells = {**dict(zip(COLUMNS, list_row)), **cells}
+        return [str(cells.get(column, "")) for column in SHEET_COLUMNS]
+
+    def cut_row(cut, rank):
+        closest, trees = min(cut.trees), {approach.tree for approach in cut.trees}
+        others = {approach.span + 1 for approach in close if approach.tree in trees}
+        cells = {
+            **dict(zip(["from", "to"], in_meters([cut.start, cut.stop]))),
+            "rank": rank,
+            "side": cut.side,
+            "height": height(closest.position, points, options.square),
+            "points": len(trees),
+            "site": next(number for number, site in enumerate(sites, 1) if closest in site),
+            "other_spans": " and ".join(map(str, sorted(others - {closest.span + 1}))),
+        }
+        return sheet_row(row(spans, "trim", closest.span, closest), cells)
+
+    own = [[approach for approach in close if approach.span == i] for i in range(len(spans))]
+    ranked = sorted((min(trees).clearance, i) for i, trees in enumerate(own) if trees)
+    rest = [sheet_row(cells) for cells in list_rows if cells[1] != "trim"]
+    rows, lengths = [], []
+    for rank, (_, i) in enumerate(ranked, 1):
+        for cut in cuts_of(spans[i], own[i], options.site_gap):
+            rows.append(cut_row(cut, rank))
+            lengths.append(cut.stop - cut.start)
+        rows += [cells for cells in rest if cells[1:3] == ["resurvey", str(i + 1)]]
+    rows += [cells for cells in rest if cells not in rows]
+    return rows, f"Cuts: {len(lengths)}, {sum(lengths) / 1000:.3f} m in all.\n"
+
+
+# Returns each span's status, the rows of the work list, and the sheet.
 def inspect(spans, points, options):
     approaches = approaches_to(spans, points)
     close = [approach for approach in approaches if approach.clearance < options.clearance]
-    sites = sites_of(close, options.site_gap)
+    sites = list(sites_of(close, options.site_gap))
     rows = [site_row(spans, site, rank) for rank, site in enumerate(sites, 1)]
 
     statuses, clear = [], []
@@ -297,7 +360,8 @@ def inspect(spans, points, options):
             clear.append((i, next(near, None)))
 
     clear.sort(key=lambda pair: pair[1].clearance if pair[1] else math.inf)
-    return statuses, rows + [row(spans, "clear", i, closest) for i, closest in clear]
+    rows += [row(spans, "clear", i, closest) for i, closest in clear]
+    return statuses, rows, crew_sheet(spans, points, options, close, sites, rows)
 
 
 def summary(points, stored, statuses, rows):
@@ -305,6 +369,13 @@ def summary(points, stored, statuses, rows):
     words = ["clear", "trim", "resurvey", "trim and resurvey"]
     counts = ", ".join(f"{statuses.count(code)} {word}" for code, word in enumerate(words, 1))
     return f"Points: {len(points)} read, {kept} kept. Work sites: {sites}.\nSpans: {counts}.\n"
+
+
+# Returns the rows and the summary that a run printed.
+def run(seed, arguments):
+    done = subprocess.run([os.environ["PROGRAM"], *arguments], capture_output=True, text=True)
+    assert done.returncode == 0, f"seed {seed}: {done.stderr}"
+    return list(csv.reader(done.stdout.splitlines())), done.stderr
 
 
 # Returns the cases that this line reached.
@@ -323,18 +394,26 @@ def check(seed):
     for name, value in options._asdict().items():
         text = str(value) if name == "min_points" else in_meters([value])[0]
         arguments += ["--" + name.replace("_", "-"), text]
-    command = [os.environ["PROGRAM"], *arguments, *surveys]
-    run = subprocess.run(command, capture_output=True, text=True)
-    assert run.returncode == 0, f"seed {seed}: {run.stderr}"
 
     stored = points_by_span(spans, points, options)
-    statuses, rows = inspect(spans, points, options)
+    statuses, rows, (sheet, last_line) = inspect(spans, points, options)
     expected = [(span.name, span.origin, *rest) for span, *rest in zip(spans, statuses, stored)]
-    assert read_span_file("out") == expected, f"seed {seed}: the span files differ"
-    printed = list(csv.reader(run.stdout.splitlines()))
-    assert printed == [COLUMNS] + rows, f"seed {seed}: expected {rows}, but got {printed}"
-    assert run.stderr == summary(points, stored, statuses, rows), f"seed {seed}: {run.stderr}"
+    totals = summary(points, stored, statuses, rows)
+    for flags, output in [
+        ([], ([COLUMNS] + rows, totals)),
+        (["--sheet"], ([SHEET_COLUMNS] + sheet, totals + last_line)),
+    ]:
+        printed = run(seed, [*arguments, *flags, *surveys])
+        assert printed == output, f"seed {seed}: expected {output}, but got {printed}"
+        assert read_span_file("out") == expected, f"seed {seed}: the span files differ"
+        os.remove("out")
 
+    reordered, _ = run(seed, [*arguments, "--sheet", *reversed(surveys)])
+    trim_rows = [cells for cells in sheet if cells[1] == "trim"]
+    assert [cells for cells in reordered if cells[1] == "trim"] == trim_rows, f"seed {seed}"
+
+    cuts = [dict(zip(SHEET_COLUMNS, cells)) for cells in trim_rows]
+    sides = [(cut["span"], cut["side"]) for cut in cuts]
     clear = [dict(zip(COLUMNS, cells)) for cells in rows if cells[1] == "clear"]
     order = [cells["span"] for cells in clear]
     cases = {
@@ -344,9 +423,13 @@ def check(seed):
         "an empty square": any(cells[-1].startswith("no points") for cells in rows),
         "clear rows that aren't in their spans' order": order != sorted(order),
         "clear rows with and without a tree": len({not cells["clearance"] for cells in clear}) == 2,
+        "a cut with a length": any(cut["from"] != cut["to"] for cut in cuts),
+        "two cuts on one side": len(set(sides)) < len(sides),
+        "a cut that names another span": any(cut["other_spans"] for cut in cuts),
+        "cuts with and without a height": len({not cut["height"] for cut in cuts}) == 2,
     }
     return {*statuses, *(case for case, is_reached in cases.items() if is_reached)}
 
 
 reached = set().union(*(check(seed) for seed in range(120)))
-assert len(reached) == 4 + 6, f"the lines should reach every status and case, but reach {reached}"
+assert len(reached) == 4 + 10, f"the lines should reach every status and case, but reach {reached}"
