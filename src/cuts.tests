@@ -14,7 +14,7 @@ fn cuts_of(twigs: [Approach], gap: Gap = 2000) -> List<Cut> {
 }
 
 fn outlines(twigs: [Approach]) -> List<(Side, Int, Int)> {
-  cuts_of(twigs).map(cut => (cut.side, Int(cut.from), Int(cut.to)))
+  cuts_of(twigs).map(cut => (cut.side, cut.from, cut.to))
 }
 
 test "a step of the gap stays in the cut, and a longer one starts another" {

@@ -8,18 +8,44 @@ import ./terrain { Terrain }
 import ./wires { Length }
 
 // `hedges` has an item for each span, in order.
-pub type Details { pub readonly hedges: List<Hedge>, pub readonly terrain: Terrain }
+pub type Details {
+  pub readonly hedges: List<Hedge>,
+  pub readonly terrain: Terrain,
+  pub readonly trees: ProofOnly<List<Approach>>,
+}
+  claim are_shared_out(@trees, @hedges)
+
+// Whether each span's hedge has just the trees that are too close to that span.
+spec fn are_shared_out(trees: [Approach], hedges: [Hedge]) -> Bool {
+  (every tree in trees {
+    hedges.get(tree.span) is some(hedge) and hedge.trees.has(tree)
+  })
+    and every span, hedge in hedges {
+      every tree in hedge.trees { tree.span == span and trees.has(tree) }
+    }
+}
 
 pub fn Details.new(spans: [Span], clearance: Length, gap: Gap, square: SquareSize) -> Details {
   Details {
     hedges: spans.map(span => Hedge.new(span, gap)),
     terrain: Terrain.new(spans, clearance, square),
+    trees: proof_only([]),
   }
 }
 
 // Adds one point, given how near it comes to each span that it's too close to, if there are any.
 pub fn Details.add(edit self, point: Point, too_close: [Approach]) {
+  claim @trees == old @trees + too_close
+  claim @hedges.size == (old @hedges).size
+    and every i, hedge in @hedges { identical(hedge.span, (old @hedges)[i].span) }
+
   @terrain.add(point)
   spans = too_close.map(tree => tree.span)
-  for tree in too_close { @hedges[tree.span].add(tree, spans) }
+  for at, tree in too_close {
+    invariant are_shared_out(@trees + too_close[..at], @hedges)
+
+    @hedges[tree.span].add(tree, spans)
+  }
+
+  @trees = proof_only(@trees + too_close)
 }

@@ -1,6 +1,7 @@
 // Checks each point against all the spans that it's near, and chooses the one that stores it.
 import ./areas
 import ./coverage { MinPoints }
+import ./cuts { Cut }
 import ./details { Details }
 import ./findings { Findings }
 import ./line { Span, surrounds }
@@ -8,7 +9,7 @@ import ./points { Point, Position }
 import ./sites { Approach, PlotSize, Site, Thickets }
 import ./squares { Flown, SquareSize }
 import ./wire_check { witness_count }
-import ./wires { Length }
+import ./wires { Length, Place }
 
 // A narrower corridor would drop trees that are too close before they were checked.
 pub data Limits {
@@ -61,6 +62,12 @@ pub type Inspection {
   // The thickets have just the trees that are too close, under each span that they're too close to.
   claim has_every_tree(@thickets.trees, @findings)
   claim every tree in @thickets.trees { was_found(tree, @findings) }
+  // The sheet has the same trees and spans as the list.
+  claim if @details is some(details) {
+    details.trees == @thickets.trees
+      and details.hedges.size == @findings.size
+      and every i, hedge in details.hedges { identical(hedge.span, @findings[i].span) }
+  }
 
 spec fn has_every_tree(trees: [Approach], findings: [Findings]) -> Bool {
   every found in findings {
@@ -202,6 +209,49 @@ pub fn Inspection.work_sites(self) -> List<Site> {
   }
 
   @thickets.ranked_sites()
+}
+
+// One span's cuts, in order. The inspection has to have been made for a sheet.
+pub fn Inspection.cuts(self, span: Size) -> List<Cut> {
+  proved require span < @findings.size
+
+  spec found = @findings[span]
+
+  // A tree that's too close to a wire is in a cut, and is no closer than that cut says.
+  claim every point in @seen {
+    every wire in found.span.wires {
+      if point.label == :vegetation and wire.clearance(point.position) < found.clearance {
+        any cut in result {
+          cut.holds(found.span.place(point.position))
+            and cut.closest.clearance <= wire.clearance(point.position)
+        }
+      }
+    }
+  }
+
+  claim every place: Place { result.count(cut => cut.holds(place)) <= 1 }
+
+  // No crew is sent to a place where there's no such tree.
+  claim every cut in result {
+    cut.closest.span == span
+      and was_found(cut.closest, @findings)
+      and cut.holds(found.span.place(cut.closest.position))
+  }
+
+  details = @details else panic("the inspection was made for a sheet")
+  hedge = details.hedges[span]
+  prove every tree in hedge.trees { tree.span == span and was_found(tree, @findings) }
+  prove every point in @seen {
+    if found.is_too_close(point) { found.checked.has(point) }
+  }
+
+  prove every point in @seen {
+    if found.is_too_close(point) {
+      any tree in hedge.trees { found.is_nearest(tree, point.position) }
+    }
+  }
+
+  hedge.cuts()
 }
 
 data Neighbor { span: Size, distance: Int }

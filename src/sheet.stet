@@ -33,14 +33,13 @@ Row is csv.Csv
 
 pub type Sheet { rows: List<Row> }
 
-// Returns none unless the inspection was made for a sheet.
-pub fn Sheet.of(checked: Inspection) -> Sheet? {
-  details = try checked.details
+pub fn Sheet.of(checked: Inspection) -> Sheet {
+  details = checked.details else panic("the inspection was made for a sheet")
   sites = checked.thickets.site_ranks()
   var rows = List<Row>()
   for at, span in by_urgency(checked.findings) {
     found = checked.findings[span]
-    rows.append(details.hedges[span].cuts().map(cut => cut_row(cut, at + 1, found, details, sites)))
+    rows.append(checked.cuts(span).map(cut => cut_row(cut, at + 1, found, details, sites)))
     rows.append(from_list(work_list.resurvey_rows(checked.findings[span..span + 1], checked.flown)))
   }
 

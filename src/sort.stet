@@ -106,7 +106,7 @@ pub fn run(options: Options) fails Failure {
   save(options.out, index, filed) catch e { fail :lost_output("{e.unquoted()}") }
 
   sites = checked.work_sites()
-  crew_sheet = Sheet.of(checked)
+  crew_sheet: Sheet? = if options.sheet { Sheet.of(checked) } else { none }
   list = crew_sheet?.to_csv() else work_list.to_csv(checked.findings, checked.flown, sites)
   io.write_stdout(list) catch e {
     fail :lost_output("the points were saved, but the list is incomplete: {e.unquoted()}")

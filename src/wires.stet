@@ -235,24 +235,24 @@ pub fn Wire.is_by_middle_third(self, position: Position, width: Length) -> Bool 
 pub type Side = left | right
 
 // Where a position is against a line, as seen from above. `distance` is along the line.
-pub data Place { side: Side, distance: Length }
+pub data Place { side: Side, distance: Int }
 
 // Places a position against the line from `pole` that has this wire's direction and length. It's
 // rounded to the millimeter first, and a position that's then on the line is to its right.
 pub fn Wire.place_from(self, pole: Position, position: Position) -> Place {
+  claim never panics
+
   seen = @heading.relative(pole, position)
-  distance = seen.ahead.clamp(0.0, @heading.length).round().to_int(0, max_length)
-    else panic("a heading's length is at most max_length")
+  distance = seen.ahead.clamp(0.0, @heading.length).round().to_int()
+    else panic("a heading's length fits in an Int")
   Place { side: if seen.right.round() < 0.0 { :left } else { :right }, distance }
 }
 
-fn Wire.relative(self, position: Position) -> Relative {
-  claim result.is_in_range()
-
-  @heading.relative(@start, position)
-}
+fn Wire.relative(self, position: Position) -> Relative { @heading.relative(@start, position) }
 
 fn Heading.relative(self, start: Position, position: Position) -> Relative {
+  claim result.is_in_range()
+
   (east, north) = (F64(position.x - start.x), F64(position.y - start.y))
   Relative {
     ahead: east * @east + north * @north,
