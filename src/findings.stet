@@ -98,6 +98,10 @@ pub spec fn Findings.is_too_close(self, point: Point) -> Bool {
     and any wire in @span.wires { wire.clearance(point.position) < @clearance }
 }
 
+pub spec fn Findings.has_close_tree(self) -> Bool {
+  @closest is some(known) and known.clearance < @clearance
+}
+
 // Returns how close the point comes, if it's vegetation that's too close.
 pub fn Findings.add(edit self, point: Point) -> Approach? {
   claim @checked == old @checked + [point]
@@ -164,8 +168,7 @@ pub fn Findings.doubt(self, flown: Flown) -> Doubt? {
 pub fn Findings.status(self, flown: Flown) -> Status {
   // A span that's in doubt is never clear, and no other is sent for a new survey.
   claim (result is :clear | :trim) == @is_beyond_doubt(flown)
-  claim (result is :trim | :trim_and_resurvey)
-    == (@closest is some(known) and known.clearance < @clearance)
+  claim (result is :trim | :trim_and_resurvey) == @has_close_tree()
 
   claim (result is :trim | :trim_and_resurvey) == any point in @checked { @is_too_close(point) }
 

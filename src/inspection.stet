@@ -238,6 +238,8 @@ pub fn Inspection.cuts(self, span: Size) -> List<Cut> {
       and cut.holds(found.span.place(cut.closest.position))
   }
 
+  claim result.is_empty() == not found.has_close_tree()
+
   details = @details else panic("the inspection was made for a sheet")
   hedge = details.hedges[span]
   prove every tree in hedge.trees { tree.span == span and was_found(tree, @findings) }
@@ -251,7 +253,13 @@ pub fn Inspection.cuts(self, span: Size) -> List<Cut> {
     }
   }
 
-  hedge.cuts()
+  in_order = hedge.cuts()
+  prove if in_order.first() is some(cut) {
+    found.is_too_close(Point { position: cut.closest.position, label: :vegetation })
+      and found.checked.has(Point { position: cut.closest.position, label: :vegetation })
+  }
+
+  in_order
 }
 
 data Neighbor { span: Size, distance: Int }

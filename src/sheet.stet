@@ -4,9 +4,9 @@ import ./cuts { Cut }
 import ./details { Details }
 import ./findings { Findings, Status }
 import ./inspection { Inspection }
-import ./points { Meters, meters }
+import ./points { Meters, Point, meters }
 import ./sites { SiteRanks }
-import ./wires { Side }
+import ./wires { Place, Side }
 import ./work_list
 
 data Row {
@@ -33,17 +33,112 @@ Row is csv.Csv
 
 pub type Sheet { rows: List<Row> }
 
+// Whether the row is a cut of this span that takes in the place.
+spec fn Row.holds(self, span: Int, place: Place) -> Bool {
+  @status == :trim
+    and @span == span + 1
+    and @side == place.side
+    and (@from is some(from) and from.units <= place.distance)
+    and (@to is some(to) and place.distance <= to.units)
+}
+
+// Whether each tree that's too close to the span is in a cut, and is no closer than that cut says.
+spec fn has_every_tree(rows: [Row], found: Findings, seen: [Point]) -> Bool {
+  every point in seen {
+    every wire in found.span.wires {
+      if point.label == :vegetation and wire.clearance(point.position) < found.clearance {
+        any row in rows {
+          row.holds(found.span_index, found.span.place(point.position))
+            and row.clearance is some(least)
+            and least.units <= wire.clearance(point.position)
+        }
+      }
+    }
+  }
+}
+
+spec fn has_row(rows: [Row], status: Status, span: Int) -> Bool {
+  any row in rows { row.status == status and row.span == span + 1 }
+}
+
+// Whether the span has trim and resurvey rows just if its status calls for them.
+spec fn shows_work(rows: [Row], span: Int, status: Status) -> Bool {
+  has_row(rows, :trim, span) == (status is :trim | :trim_and_resurvey)
+    and has_row(rows, :resurvey, span) == (status is :resurvey | :trim_and_resurvey)
+}
+
+// The inspection has to have been made for a sheet.
 pub fn Sheet.of(checked: Inspection) -> Sheet {
-  details = checked.details else panic("the inspection was made for a sheet")
-  sites = checked.thickets.site_ranks()
-  var rows = List<Row>()
-  for at, span in by_urgency(checked.findings) {
-    found = checked.findings[span]
-    rows.append(checked.cuts(span).map(cut => cut_row(cut, at + 1, found, details, sites)))
-    rows.append(from_list(work_list.resurvey_rows(checked.findings[span..span + 1], checked.flown)))
+  // Every tree that's too close to a span is in exactly one of that span's cuts.
+  claim every found in checked.findings { has_every_tree(result.rows, found, checked.seen) }
+  claim every span: Int, place: Place { result.rows.count(row => row.holds(span, place)) <= 1 }
+
+  // Every span is on the sheet, with the status that the span file gives it.
+  claim every span, found in checked.findings {
+    shows_work(result.rows, span, found.status(checked.flown))
+      and has_row(result.rows, :clear, span) == (found.status(checked.flown) == :clear)
   }
 
-  Sheet { rows: rows + from_list(work_list.clear_rows(checked.findings, checked.flown)) }
+  clear_rows = from_list(work_list.clear_rows(checked.findings, checked.flown))
+  Sheet { rows: work_rows(checked) + clear_rows }
+}
+
+fn work_rows(checked: Inspection) -> List<Row> {
+  claim every found in checked.findings { has_every_tree(result, found, checked.seen) }
+  claim every span: Int, place: Place { result.count(row => row.holds(span, place)) <= 1 }
+  claim every row in result { row.status != :clear }
+  claim every span, found in checked.findings {
+    shows_work(result, span, found.status(checked.flown))
+  }
+
+  sites = checked.thickets.site_ranks()
+  order = by_urgency(checked.findings)
+  var rows = List<Row>()
+  for at, span in order {
+    invariant every row in rows { row.status != :clear and order[..at].has(row.span - 1) }
+    invariant every done in order[..at] {
+      has_every_tree(rows, checked.findings[done], checked.seen)
+        and shows_work(rows, done, checked.findings[done].status(checked.flown))
+    }
+
+    invariant every any_span: Int, place: Place {
+      rows.count(row => row.holds(any_span, place)) <= order[..at].count(done => done == any_span)
+    }
+
+    rows.append(span_rows(checked, span, rank: at + 1, sites))
+  }
+
+  rows
+}
+
+// The span's cuts, and then its resurvey row, if it has those.
+fn span_rows(checked: Inspection, span: Size, rank: Int, sites: SiteRanks) -> List<Row> {
+  proved require span < checked.findings.size
+
+  claim every row in result { row.span == span + 1 and row.status != :clear }
+  claim has_every_tree(result, checked.findings[span], checked.seen)
+  claim every any_span: Int, place: Place {
+    result.count(row => row.holds(any_span, place)) <= Int(any_span == span)
+  }
+
+  claim shows_work(result, span, checked.findings[span].status(checked.flown))
+
+  resurvey = from_list(work_list.resurvey_rows(checked.findings[span..span + 1], checked.flown))
+  prove every row in resurvey { row.status == :resurvey and row.span == span + 1 }
+  prove resurvey.is_empty() == checked.findings[span].is_beyond_doubt(checked.flown)
+  cut_rows(checked, span, rank, sites) + resurvey
+}
+
+fn cut_rows(checked: Inspection, span: Size, rank: Int, sites: SiteRanks) -> List<Row> {
+  proved require span < checked.findings.size
+
+  claim every row in result { row.span == span + 1 and row.status == :trim }
+  claim has_every_tree(result, checked.findings[span], checked.seen)
+  claim every place: Place { result.count(row => row.holds(span, place)) <= 1 }
+  claim result.is_empty() == not checked.findings[span].has_close_tree()
+
+  details = checked.details else panic("the inspection was made for a sheet")
+  checked.cuts(span).map(cut => cut_row(cut, rank, checked.findings[span], details, sites))
 }
 
 pub fn Sheet.to_csv(self) -> Text { work_list.csv_of(@rows) }
@@ -62,6 +157,10 @@ pub fn Sheet.summary(self) -> Text {
 
 // The spans with cuts come first, by their least clearance. Ties, and all the rest, go by number.
 fn by_urgency(spans: [Findings]) -> List<Int> {
+  claim every span: Int {
+    result.count(each => each == span) == Int(0 <= span < spans.size)
+  }
+
   List.filled_by(spans.size, span => span).sorted_by(span => urgency(spans[span]))
 }
 
@@ -74,6 +173,10 @@ fn urgency(found: Findings) -> Int {
 }
 
 fn cut_row(cut: Cut, rank: Int, found: Findings, details: Details, sites: SiteRanks) -> Row {
+  claim result.status == :trim and result.span == found.span_index + 1
+  claim result.side == cut.side and result.from?.units == cut.from and result.to?.units == cut.to
+  claim result.clearance?.units == cut.closest.clearance
+
   Row {
     ..with_cells_of(work_list.span_row(:trim, found, cut.closest)),
     rank,
