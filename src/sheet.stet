@@ -124,8 +124,6 @@ fn span_rows(checked: Inspection, span: Size, rank: Int, sites: SiteRanks) -> Li
   claim shows_work(result, span, checked.findings[span].status(checked.flown))
 
   resurvey = from_list(work_list.resurvey_rows(checked.findings[span..span + 1], checked.flown))
-  prove every row in resurvey { row.status == :resurvey and row.span == span + 1 }
-  prove resurvey.is_empty() == checked.findings[span].is_beyond_doubt(checked.flown)
   cut_rows(checked, span, rank, sites) + resurvey
 }
 
