@@ -37,7 +37,8 @@
   3.333 m to 6.667 m. Equal wire points all count toward the five.
 - `--out` can't be an input, any other file that starts as a survey does, or a file that can't be read
   to find that out. Any other file is replaced.
-- An option that's given twice is refused. A run has one table of poles and one of wires.
+- An option that's given twice is refused, except for `--sheet`, which has no value to lose. A run has
+  one table of poles and one of wires.
 - No file has a checksum, so a damaged byte that still makes a valid record isn't noticed.
 - The extra bytes of a longer record aren't kept.
 - Distances are rounded to the millimeter before they're compared. A point that's equally near two

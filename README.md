@@ -31,6 +31,35 @@ To read the file's index, or one span's points:
 The exit code is 0 for a finished run, whatever it found, 1 for a bad input, 2 for a wrong command
 line and 3 if output couldn't be written.
 
+## A crew's sheet
+With `--sheet`, `sort` prints the work span by span, in place of the list. The span file is the same.
+For the example above:
+
+    rank,status,span,poles,side,from,to,clearance,wire,x,y,z,height,points,site,other_spans,note
+    1,trim,1,P1 to P2,right,15.470,20.720,0.946,right,512018.410,4179998.340,108.490,8.040,269,1,,
+    1,trim,1,P1 to P2,left,37.090,40.000,2.002,left,512039.340,4180002.900,110.270,9.310,111,2,2,
+    2,trim,2,P2 to P3,left,0.792,5.002,1.288,left,512040.520,4180003.280,109.924,8.923,271,2,1,
+    ,resurvey,4,P4 to P5,,,,,,,,,,,,,too few points in 16 of 36 patches
+    ,clear,3,P3 to P4,,,,5.492,left,512090.697,4180035.388,108.207,,,,,
+
+The summary gains a last line, with the sum of `to` less `from`: `Cuts: 3, 12.370 m in all.`
+
+Each **trim** row is a *cut*: vegetation that's too close to that span's wires, on one side, with no step
+along the line of more than `--site-gap`. A point that's too close to two spans counts in both, and a
+tree under the line may make a cut on each side.
+- `side` is as seen from the first of the `poles`, looking toward the second. A point on the straight
+  line between them is `right`.
+- `from` and `to` are measured along that line from the first pole, and stop at the poles.
+- `clearance`, `wire`, `x`, `y` and `z` give the cut's closest point. `site` is the rank, in the list, of
+  the work site that holds that point.
+- `height` is how far that point is above the lowest ground point in its square (`--square`), even one
+  that's outside the corridor. It's blank if the square has no ground.
+- `other_spans` are the other spans that any of the cut's `points` are too close to.
+
+Spans with cuts come first, by their least clearance and then by number, and `rank` numbers them. A
+span's cuts go by `from`, with left before right. If a **resurvey** row follows them for the same span,
+there may be more to cut. Then come the list's other resurvey rows, and its clear rows.
+
 ## The line
 Lengths are in meters, with at most three decimals, on the same grid as the surveys.
 - [poles.csv](example/poles.csv) gives each pole's name and the position of its foot.
@@ -42,7 +71,7 @@ Lengths are in meters, with at most three decimals, on the same grid as the surv
 |-|-|-|
 | `--clearance` | 3 | Vegetation nearer than this to a wire, in any direction, needs trimming. |
 | `--corridor` | 15 | Points within this of a wire, as seen from above, are kept. It can't be under the clearance. |
-| `--site-gap` | 2 | The map is cut into squares of this size. Touching squares with close vegetation are one site. |
+| `--site-gap` | 2 | The map is cut into squares of this size. Touching squares with close vegetation are one site. On the sheet, a longer step starts a new cut. |
 | `--min-points` | 5 | The points that each patch needs. |
 | `--square` | 2 | The map is cut into squares of this size. Each one near a wire needs a point. |
 | `--wire-tolerance` | 1 | How far a wire may be from the nearest of its wire points. |
@@ -76,6 +105,10 @@ however often it's flown.
 `--square`: at 1 mm, the 25 million took 8 s and 300 MB. Past a million kept points, it needs 13 bytes
 for each in `$TMPDIR`.
 
+`--sheet` keeps a little more for each square near a wire and each `--site-gap` of close vegetation, and
+nothing for each point. With a hedge all along 400 spans, 25 million points took about 10% longer, and
+46 MB in place of 37 MB. On 20,000 such spans it added 40% to both.
+
 ## What a clear span can still hide
 - **A hole can pass if it empties no whole square.** With the default, that's a strip just under 4 m
   wide along the grid, a little more at a slant, or a round hole up to 5.6 m across. Those grow in
@@ -89,8 +122,9 @@ for each in `$TMPDIR`.
   come in a file of their own and it's left out, the line looks as if it had none.
 
 ## What's proved
-All of these take a point's distance to a wire, the patch that it's in, and whether it's along the middle
-third, as the program works them out. That those match the real shapes is only tested.
+All of these take a point's distance to a wire, the patch that it's in, whether it's along the middle
+third, and its side and distance along a span, as the program works them out. That those match the real
+shapes is only tested.
 
 - **Coordinates never overflow.** A survey's point lands on the nearest millimeter for any scale and
   origin in its header, and a stored record decodes to the same point. Each step refuses just the points
@@ -114,7 +148,13 @@ third, as the program works them out. That those match the real shapes is only t
   only tested.
 - **The list is complete.** It starts with a row for each site, in order of clearance, and each clear
   span has a clear row. Each row is given to the CSV writer once, and a finished run has printed the
-  list. The text that a row becomes is only tested.
+  list, or with `--sheet`, the sheet. The text that a row becomes is only tested.
+- **Every tree that's too close to a span is in exactly one of that span's cuts,** in the sheet's rows:
+  on its side, between `from` and `to`, and no closer than its `clearance`. Where one cut ends and the
+  next starts, a cut's other cells and the order of the rows are only tested. So is that the order of the
+  surveys never changes a cut.
+- **Every span is on the sheet, with the same statuses as in the index.** It has a trim, resurvey or
+  clear row just if its status says so.
 - **A point near the line is filed once,** under the nearest span, and no other point is. That a tie
   goes to the first span is only tested.
 - **The counts agree.** A survey is accepted only if it has just the records that its header counts,
@@ -131,10 +171,11 @@ third, as the program works them out. That those match the real shapes is only t
 Besides the parts named above, reading the tables and the options, passing them on to the inspection,
 accepting a good survey's header, refusing an `--out` that's some other survey, and `show` are only
 tested.
-- test/model.py compares the whole span file, every cell of the list and the summary with a separate,
-  slow model. Its 120 random lines have random options, sags of up to 25 m, wires listed from either
-  end, and repeated surveys. They reach each of the three reasons for a resurvey.
-- test/large.py checks every record of a run that needs the scratch file.
+- test/model.py compares the whole span file, every cell of the list and the sheet, and the summary with
+  a separate, slow model. Its 120 random lines have random options, sags of up to 25 m, wires listed
+  from either end, and repeated surveys. They reach each of the three reasons for a resurvey. Each
+  line's cuts are also checked with its surveys in reverse order.
+- test/large.py checks every record of a run that needs the scratch file, and that run's sheet.
 - Simulated kills, power cuts and disk failures leave the span file either old or new, and never a part
   of one. A run that's refused leaves the old one. One that only fails to print the list leaves the
   whole new one, and says so. A kill or a disk failure at the very end of the save leaves it too.
