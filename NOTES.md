@@ -1,8 +1,9 @@
 # Notes
 
 ## Open questions
-- **Is a point that's under half a millimeter to the left of the line on the line?** I read "rounded to
-  the millimeter" as covering the side too, so on the sheet such a point is `right`.
+- **Should a span whose clearance is above `--corridor` be refused, as such a `--clearance` is?** The
+  ticket allows any figure above zero, so I accept it and check the span as far out as its figure. The
+  corridor still decides what's kept, so a tree can be on the list and not in the span file.
 
 ## Rules that must always hold
 1. A span with too few measurements is never reported as clear.
@@ -21,6 +22,9 @@
     `from` and `to`, and no closer than its `clearance`.
 11. Every span is on the sheet, with the same statuses as in the span file.
 12. The order of the surveys never changes a cut.
+13. A wires table with no `clearance` column, or with all of its cells blank, gives the same answers as
+    one with `--clearance` in every cell.
+14. Changing one span's clearance never changes another span's status.
 
 ## Other rules
 - One bad record, or a count that's off by one, refuses the whole run. Nothing is skipped.
@@ -31,6 +35,12 @@
 - A point isn't counted in a patch if it's under 10 cm, both east-west and north-south, from one that
   was counted earlier. So a copy at a scale under 10 cm doesn't count again in the same patch, and the
   order of the surveys can decide a patch that has barely enough.
+- A span's own clearance also sets how wide its patches are, which squares it needs and how far to each
+  side its wire points are taken. So its status is the one that a run with that `--clearance` gives.
+- A site's or a cut's row names only spans that it's too close to, even if another span's wire is nearer.
+- A `clearance` cell is at most 2,000 km, as `--clearance` is. The heading has to be spelled just so,
+  since any other column is ignored.
+- `--corridor` can't be under `--clearance`, even if every wire has a figure of its own.
 - A square's distance from a wire is measured to its nearest edge, even the east or north one. A square
   that's exactly at the clearance isn't needed.
 - The ends of a wire's middle third are rounded to the millimeter too, so on a 10 m wire it runs from
@@ -45,7 +55,9 @@
   spans is stored under the first, and sites with equal clearance go from west to east.
 - A coordinate has to be within a million kilometers of zero, a kept point within 2,147 km of its
   span's first pole on each axis, and a span at most 2,000 km long.
-- A clear span's clearance is that of the vegetation in its corridor, and is blank if there's none.
+- On the sheet, a point that's under half a millimeter to the left of the line is `right`.
+- The `clearance` in a clear row is that of the vegetation in the span's corridor, or within its own
+  figure as seen from above if that's wider. It's blank if there's none.
 - A pole that no wire names is ignored. A pole, or a span's wire, that's listed twice is refused.
 - The CSV is safe to open in a spreadsheet: a name that looks like a formula gets a `'` before it, and
   a row of the list or the sheet that has a negative number is quoted.
