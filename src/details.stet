@@ -5,7 +5,6 @@ import ./points { Point }
 import ./sites { Approach }
 import ./squares { SquareSize }
 import ./terrain { Terrain }
-import ./wires { Length }
 
 // `hedges` has an item for each span, in order.
 pub type Details {
@@ -25,10 +24,10 @@ spec fn are_shared_out(trees: [Approach], hedges: [Hedge]) -> Bool {
     }
 }
 
-pub fn Details.new(spans: [Span], clearance: Length, gap: Gap, square: SquareSize) -> Details {
+pub fn Details.new(spans: [Span], gap: Gap, square: SquareSize) -> Details {
   Details {
     hedges: spans.map(span => Hedge.new(span, gap)),
-    terrain: Terrain.new(spans, clearance, square),
+    terrain: Terrain.new(spans, square),
     trees: proof_only([]),
   }
 }

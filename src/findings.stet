@@ -18,11 +18,10 @@ pub table Status    | code: u8 | words: Str {
 // Why a span needs a new survey.
 pub type Doubt = misplaced_wire(name: Text, distance: Int) | thin_patches | empty_square(Square)
 
-// `closest` is the nearest vegetation so far, whether or not it's under `clearance`.
+// `closest` is the nearest vegetation so far, whether or not it's too close.
 pub type Findings {
   pub readonly span: Span,
   pub readonly span_index: Size,
-  pub readonly clearance: Length,
   pub readonly min_points: MinPoints,
   pub readonly wire_tolerance: Length,
   pub readonly closest: Approach?,
@@ -33,14 +32,14 @@ pub type Findings {
   // Each wire's coverage is counted, as far to each side as a tree could be too close.
   claim @coverages.size == @span.wires.size and every i, under in @coverages {
     identical(under.wire, @span.wires[i])
-      and under.width == @clearance
+      and under.width == @span.clearance
       and under.min_points == @min_points
       and under.added == @checked
   }
   // Each wire is checked against the wire points, as far to each side.
   claim @wire_checks.size == @span.wires.size and every i, check in @wire_checks {
     identical(check.wire, @span.wires[i])
-      and check.width == @clearance
+      and check.width == @span.clearance
       and check.tolerance == @wire_tolerance
       and check.added == @checked
   }
@@ -53,16 +52,14 @@ pub type Findings {
 pub fn Findings.new(
   span: Span,
   span_index: Size,
-  clearance: Length,
   min_points: MinPoints,
   wire_tolerance: Length,
 ) -> Findings {
-  coverages = span.wires.map(wire => Coverage.new(wire, clearance, min_points))
-  wire_checks = span.wires.map(wire => WireCheck.new(wire, clearance, wire_tolerance))
+  coverages = span.wires.map(wire => Coverage.new(wire, span.clearance, min_points))
+  wire_checks = span.wires.map(wire => WireCheck.new(wire, span.clearance, wire_tolerance))
   Findings {
     span,
     span_index,
-    clearance,
     min_points,
     wire_tolerance,
     closest: none,
@@ -95,11 +92,11 @@ pub spec fn Findings.is_nearest(self, approach: Approach, position: Position) ->
 
 pub spec fn Findings.is_too_close(self, point: Point) -> Bool {
   point.label == :vegetation
-    and any wire in @span.wires { wire.clearance(point.position) < @clearance }
+    and any wire in @span.wires { wire.clearance(point.position) < @span.clearance }
 }
 
 pub spec fn Findings.has_close_tree(self) -> Bool {
-  @closest is some(known) and known.clearance < @clearance
+  @closest is some(known) and known.clearance < @span.clearance
 }
 
 // Returns how close the point comes, if it's vegetation that's too close.
@@ -120,7 +117,7 @@ pub fn Findings.add(edit self, point: Point) -> Approach? {
 
   approach = try tree
   @closest = if @closest is some(known) and known < approach { known } else { approach }
-  if approach.clearance < @clearance { approach } else { none }
+  if approach.clearance < @span.clearance { approach } else { none }
 }
 
 fn Findings.approach(self, position: Position) -> Approach {
@@ -144,13 +141,11 @@ pub spec fn Findings.is_well_measured(self) -> Bool {
 }
 
 pub spec fn Findings.has_misplaced_wire(self, points: [Point]) -> Bool {
-  any wire in @span.wires { is_misplaced(wire, points, @clearance, @wire_tolerance) }
+  any wire in @span.wires { is_misplaced(wire, points, @span.clearance, @wire_tolerance) }
 }
 
 pub spec fn Findings.is_beyond_doubt(self, flown: Flown) -> Bool {
-  not @has_misplaced_wire(@checked)
-    and @is_well_measured()
-    and flown.first_gap(@span, @clearance) is none
+  not @has_misplaced_wire(@checked) and @is_well_measured() and flown.first_gap(@span) is none
 }
 
 // Returns the first that applies.
@@ -162,7 +157,7 @@ pub fn Findings.doubt(self, flown: Flown) -> Doubt? {
   }
 
   if not @coverages.all(under => under.thin_patches() == 0) { return :thin_patches }
-  :empty_square(try flown.first_gap(@span, @clearance))
+  :empty_square(try flown.first_gap(@span))
 }
 
 pub fn Findings.status(self, flown: Flown) -> Status {
@@ -175,11 +170,11 @@ pub fn Findings.status(self, flown: Flown) -> Status {
   // No tree that was checked is too close to any wire of a clear span.
   claim every tree: Point {
     if result is :clear and tree.label is :vegetation and @accounts_for(tree) {
-      every wire in @span.wires { wire.clearance(tree.position) >= @clearance }
+      every wire in @span.wires { wire.clearance(tree.position) >= @span.clearance }
     }
   }
 
-  status_for(@doubt(flown) is none, @closest is some(known) and known.clearance < @clearance)
+  status_for(@doubt(flown) is none, @closest is some(known) and known.clearance < @span.clearance)
 }
 
 table status_for(is_beyond_doubt: Bool, has_close_tree: Bool) -> Status {

@@ -1,14 +1,13 @@
 import ./samples { corner_spans, ground, lawn, leaf }
 
 fn findings_of(measured: [Point]) -> Findings {
-  var findings =
-    Findings.new(corner_spans()[0], 0, clearance: 3000, min_points: 5, wire_tolerance: 1000)
+  var findings = Findings.new(corner_spans()[0], 0, min_points: 5, wire_tolerance: 1000)
   for point in measured { _ = findings.add(point) }
   findings
 }
 
 fn status_of(measured: [Point]) -> Status {
-  var flown = Flown.new(corner_spans(), clearance: 3000, size: 2000)
+  var flown = Flown.new(corner_spans(), size: 2000)
   for point in measured { flown.add(point) }
   findings_of(measured).status(flown)
 }

@@ -11,15 +11,13 @@ import ./squares { Flown, SquareSize }
 import ./wire_check { witness_count }
 import ./wires { Length, Place }
 
-// A narrower corridor would drop trees that are too close before they were checked.
 pub data Limits {
   corridor: Length,
-  clearance: Length,
   site_gap: PlotSize,
   min_points: MinPoints,
   square: SquareSize,
   wire_tolerance: Length,
-} where clearance <= corridor
+}
 
 // A point that's near the line, and the span that stores it.
 pub data Kept { point: Point, home: Size }
@@ -39,7 +37,7 @@ pub type Inspection {
   claim @index.areas.size == @findings.size
   claim every i, found in @findings {
     found.span_index == i
-      and found.clearance <= @corridor
+      and found.span.clearance <= @corridor
       and surrounds(@index.areas[i], found.span, @corridor)
   }
   // Each span was checked against all the points that are near it, and against none that's made up.
@@ -54,8 +52,8 @@ pub type Inspection {
   // None of a wire's points is left out of its count.
   claim every found in @findings {
     every wire in found.span.wires {
-      witness_count(found.checked, wire, found.clearance)
-        >= witness_count(@seen, wire, found.clearance)
+      witness_count(found.checked, wire, found.span.clearance)
+        >= witness_count(@seen, wire, found.span.clearance)
     }
   }
   claim @flown.added == @seen
@@ -83,15 +81,17 @@ spec fn was_found(tree: Approach, findings: [Findings]) -> Bool {
   findings.get(tree.span) is some(found)
     and found.checked.has(Point { position: tree.position, label: :vegetation })
     and found.is_true(tree)
-    and tree.clearance < found.clearance
+    and tree.clearance < found.span.clearance
 }
 
 pub fn Inspection.new(spans: [Span], limits: Limits, for_sheet: Bool = false) -> Inspection {
+  // A narrower corridor would drop trees that are too close before they were checked.
+  require spans.all(span => span.clearance <= limits.corridor)
+
   claim result.seen.is_empty() and result.kept.is_empty() and result.thickets.points() == 0
   claim result.corridor == limits.corridor and result.flown.size == limits.square
   claim result.findings.size == spans.size and every i, found in result.findings {
     identical(found.span, spans[i])
-      and found.clearance == limits.clearance
       and found.min_points == limits.min_points
       and found.wire_tolerance == limits.wire_tolerance
   }
@@ -99,15 +99,11 @@ pub fn Inspection.new(spans: [Span], limits: Limits, for_sheet: Bool = false) ->
   Inspection {
     findings: List.filled_by(
       spans.size,
-      i => Findings.new(spans[i], i, limits.clearance, limits.min_points, limits.wire_tolerance),
+      i => Findings.new(spans[i], i, limits.min_points, limits.wire_tolerance),
     ),
     thickets: Thickets.new(limits.site_gap),
-    flown: Flown.new(spans, limits.clearance, limits.square),
-    details: if for_sheet {
-      Details.new(spans, limits.clearance, limits.site_gap, limits.square)
-    } else {
-      none
-    },
+    flown: Flown.new(spans, limits.square),
+    details: if for_sheet { Details.new(spans, limits.site_gap, limits.square) } else { none },
     seen: proof_only([]),
     kept: proof_only([]),
     corridor: limits.corridor,
@@ -189,7 +185,7 @@ pub fn Inspection.work_sites(self) -> List<Site> {
   claim every point in @seen {
     every i, found in @findings {
       every wire in found.span.wires {
-        if point.label == :vegetation and wire.clearance(point.position) < found.clearance {
+        if point.label == :vegetation and wire.clearance(point.position) < found.span.clearance {
           any site in result {
             site.area.holds(point.position)
               and site.spans.has(i)
@@ -220,7 +216,7 @@ pub fn Inspection.cuts(self, span: Size) -> List<Cut> {
   // A tree that's too close to a wire is in a cut, and is no closer than that cut says.
   claim every point in @seen {
     every wire in found.span.wires {
-      if point.label == :vegetation and wire.clearance(point.position) < found.clearance {
+      if point.label == :vegetation and wire.clearance(point.position) < found.span.clearance {
         any cut in result {
           cut.holds(found.span.place(point.position))
             and cut.closest.clearance <= wire.clearance(point.position)
@@ -337,12 +333,11 @@ fn check_against(
 spec fn follows(after: Findings, before: Findings, point: Point) -> Bool {
   identical(after.span, before.span)
     and after.span_index == before.span_index
-    and after.clearance == before.clearance
     and after.min_points == before.min_points
     and after.wire_tolerance == before.wire_tolerance
     and (every wire in before.span.wires {
-      witness_count(after.checked, wire, before.clearance)
-        >= witness_count(before.checked, wire, before.clearance)
+      witness_count(after.checked, wire, before.span.clearance)
+        >= witness_count(before.checked, wire, before.span.clearance)
     })
     and (every earlier in before.checked { after.checked.has(earlier) })
     and (every later in after.checked { later == point or before.checked.has(later) })
@@ -351,7 +346,7 @@ spec fn follows(after: Findings, before: Findings, point: Point) -> Bool {
 // Whether the point has been counted for each wire that it has a say on.
 spec fn counts(after: Findings, before: Findings, point: Point) -> Bool {
   every wire in before.span.wires {
-    witness_count(after.checked, wire, before.clearance)
-      >= witness_count(before.checked + [point], wire, before.clearance)
+    witness_count(after.checked, wire, before.span.clearance)
+      >= witness_count(before.checked + [point], wire, before.span.clearance)
   }
 }

@@ -2,7 +2,6 @@ import ./samples { corner_spans, ground, lawn, leaf }
 
 const limits = Limits {
   corridor: 15_000,
-  clearance: 3000,
   site_gap: 2000,
   min_points: 5,
   square: 2000,
@@ -41,7 +40,7 @@ test "a tree in the corner counts against both spans, in one site" {
 test "a tree is caught by a low wire, though it's stored under a high one" {
   table = "from,to,wire,from_height,to_height,offset,sag\nP1,P2,A,30,30,0,0\nP2,P3,A,8,8,0,0"
   var inspection =
-    Inspection.new(line.read_spans(table, line.read_poles(samples.poles_table)), limits)
+    Inspection.new(line.read_spans(table, line.read_poles(samples.poles_table), 3000), limits)
   expect inspection.add(leaf(18_000, 0, 8000)) == 0
   expect inspection.findings.map(found => found.closest?.clearance) == [22_000, 2000]
 }
@@ -50,7 +49,7 @@ test "a tree is caught by a low wire, though it's stored under a high one" {
 test "a span's area holds all of its corridor" (end: (i8, i8), offset: i8, place: (i8, i8)) {
   origin = Position { x: 0, y: 0, z: 0 }
   wire = wires.hang("A", origin, Position { x: end.0, y: end.1, z: 0 }, offset, 0) else return
-  span = Span { name: "span", origin, wires: [wire] }
+  span = Span { name: "span", origin, wires: [wire], clearance: 1 }
   position = Position { x: place.0, y: place.1, z: 0 }
   expect span.area(span.map_distance(position)).holds(position)
 }
@@ -73,7 +72,7 @@ test "the area of a long span holds the corridor of each of its wires" (
     wires.hang("A", start, end, wire.offset, 0) else panic("the test's wire can be hung")
   })
 
-  span = Span { name: "span", origin: from, wires: hung }
+  span = Span { name: "span", origin: from, wires: hung, clearance: 1 }
   for wire in hung {
     for end in [wire.start, wire.end] {
       position = Position { x: end.x + place.0, y: end.y + place.1, z: 0 }

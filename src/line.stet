@@ -5,8 +5,9 @@ import ./points { Coordinate, Meters, Position }
 import ./wires { Length, Place, Wire }
 
 // The stretch between two poles. `origin` is the foot of the first, and the first wire runs from
-// that pole to the second.
-pub data Span { name: Text, origin: Position, wires: List<Wire> } where wires.size > 0
+// that pole to the second. Vegetation nearer than `clearance` to any of the wires is too close.
+pub data Span { name: Text, origin: Position, wires: List<Wire>, clearance: Length }
+  where wires.size > 0
 
 // The distance to the nearest wire, as seen from above.
 pub fn Span.map_distance(self, position: Position) -> Int {
@@ -83,7 +84,8 @@ pub fn read_poles(text: Str) -> Map<Text, Position> fails BadTable {
 }
 
 // Returns a span for each pair of poles that a wire joins, in the order that they first appear.
-pub fn read_spans(text: Str, poles: Map<Text, Position>) -> List<Span> fails BadTable {
+pub fn read_spans(text: Str, poles: Map<Text, Position>, clearance: Length) -> List<Span>
+    fails BadTable {
   var spans = Map<(Text, Text), Span>()
   for row in read_rows<WireRow>(text) {
     from = poles.get(row.from) else fail row.problem("there's no pole {row.from}")
@@ -96,7 +98,7 @@ pub fn read_spans(text: Str, poles: Map<Text, Position>) -> List<Span> fails Bad
       if span.wires.any(other => other.name == wire.name) { fail row.problem("it's listed twice") }
       span.wires.push(wire)
     } else {
-      spans[pair] = Span { name: "{row.from} to {row.to}", origin: from, wires: [wire] }
+      spans[pair] = Span { name: "{row.from} to {row.to}", origin: from, wires: [wire], clearance }
     }
   }
 

@@ -1,7 +1,7 @@
 const three_poles = "pole,x,y,z\nP1,100,200,5\nP2, 140, 200, 6.25\nP3,140,230,7\n"
 
 fn spans_of(rows: Str) -> List<Span> {
-  read_spans("from,to,wire,from_height,to_height,offset,sag\n{rows}", read_poles(three_poles))
+  read_spans("from,to,wire,from_height,to_height,offset,sag\n{rows}", read_poles(three_poles), 3000)
 }
 
 fn wire_problem(rows: Str) -> Text {

@@ -51,7 +51,9 @@ pub const wires_table = """
   P2,P3,middle,10,10,0,1
   """
 
-pub fn corner_spans() -> List<Span> { line.read_spans(wires_table, line.read_poles(poles_table)) }
+pub fn corner_spans() -> List<Span> {
+  line.read_spans(wires_table, line.read_poles(poles_table), 3000)
+}
 
 // A ground point in each square meter, to 3 m beyond the poles on every side.
 pub fn lawn() -> List<Point> {

@@ -46,7 +46,7 @@ spec fn Row.holds(self, span: Int, place: Place) -> Bool {
 spec fn has_every_tree(rows: [Row], found: Findings, seen: [Point]) -> Bool {
   every point in seen {
     every wire in found.span.wires {
-      if point.label == :vegetation and wire.clearance(point.position) < found.clearance {
+      if point.label == :vegetation and wire.clearance(point.position) < found.span.clearance {
         any row in rows {
           row.holds(found.span_index, found.span.place(point.position))
             and row.clearance is some(least)
@@ -163,7 +163,7 @@ fn by_urgency(spans: [Findings]) -> List<Int> {
 }
 
 fn urgency(found: Findings) -> Int {
-  if found.closest is some(tree) and tree.clearance < found.clearance {
+  if found.closest is some(tree) and tree.clearance < found.span.clearance {
     tree.clearance
   } else {
     Int.max_value()

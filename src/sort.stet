@@ -44,7 +44,6 @@ pub Options is cli.Cli {
 fn Options.limits(self) -> Limits {
   Limits {
     corridor: @corridor.units,
-    clearance: @clearance.units,
     site_gap: @site_gap.units,
     min_points: @min_points,
     square: @square.units,
@@ -162,7 +161,8 @@ fn read_line(options: Options) -> List<Span> {
     fail bad_file(options.poles, e.message)
   }
 
-  line.read_spans(io.read_text(options.wires.path()), poles) catch line.BadTable(e) {
+  table = io.read_text(options.wires.path())
+  line.read_spans(table, poles, options.clearance.units) catch line.BadTable(e) {
     fail bad_file(options.wires, e.message)
   }
 }
@@ -260,8 +260,7 @@ fn index_of(checked: Inspection, filed: Filing) -> span_file.Index {
   // Wherever a tree could be too close to a clear span, land was measured in the same square.
   claim every i, found in checked.findings {
     every place: Position {
-      if result.entries[i].status is :clear
-          and could_be_too_close(place, found.span, found.clearance) {
+      if result.entries[i].status is :clear and could_be_too_close(place, found.span) {
         is_seen_in(checked.seen, checked.flown.square_of(place), checked.flown.size)
       }
     }

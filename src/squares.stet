@@ -40,10 +40,10 @@ pub spec fn is_seen_in(points: [Point], square: Square, size: Int) -> Bool {
   }
 }
 
-pub fn Flown.new(spans: [Span], clearance: Length, size: SquareSize) -> Flown {
+pub fn Flown.new(spans: [Span], size: SquareSize) -> Flown {
   claim result.size == size and result.added.is_empty()
 
-  wanted = areas.Index.new(spans.map(span => span.area(clearance).widened(size)))
+  wanted = areas.Index.new(spans.map(span => span.area(span.clearance).widened(size)))
   Flown { size, wanted, tiles: Map(), added: proof_only([]) }
 }
 
@@ -68,57 +68,55 @@ pub fn Flown.add(edit self, point: Point) {
 
 // Whether a tree here would be too close to a wire, by more than the 2 mm that the proofs allow for
 // rounding.
-pub spec fn could_be_too_close(place: Position, span: Span, clearance: Int) -> Bool {
-  any wire in span.wires { wire.clearance(place) < clearance - 2 }
+pub spec fn could_be_too_close(place: Position, span: Span) -> Bool {
+  any wire in span.wires { wire.clearance(place) < span.clearance - 2 }
 }
 
-// Returns the westernmost empty square that has a part nearer than `clearance` to one of the span's
-// wires, and the southernmost of those.
-pub fn Flown.first_gap(self, span: Span, clearance: Length) -> Square? {
+// Returns the westernmost empty square that has a part nearer than the span's clearance to one of
+// its wires, and the southernmost of those.
+pub fn Flown.first_gap(self, span: Span) -> Square? {
   claim if result is some(square) { not @has(square) }
   claim every place: Position {
-    if result is none and could_be_too_close(place, span, clearance) { @has(@square_of(place)) }
+    if result is none and could_be_too_close(place, span) { @has(@square_of(place)) }
   }
 
-  @first_gap_in(span.area(clearance).in_cells(@size), span, clearance)
+  @first_gap_in(span.area(span.clearance).in_cells(@size), span)
 }
 
 // The edges of `block` are counted in squares. Halving it leaves out the land that's far from the
 // wires in a few steps, however small the squares are. So the time goes with the squares that are
 // full, and not with those that are needed, which may be trillions.
-fn Flown.first_gap_in(self, block: Area, span: Span, clearance: Length) -> Square? {
+fn Flown.first_gap_in(self, block: Area, span: Span) -> Square? {
   proved require block.west <= block.east and block.south <= block.north
   proved require wires.is_near_grid(@land_of(block))
 
   claim if result is some(square) { not @has(square) }
   claim every place: Position {
-    if result is none
-        and could_be_too_close(place, span, clearance)
-        and @square_of(place).is_in(block) {
+    if result is none and could_be_too_close(place, span) and @square_of(place).is_in(block) {
       @has(@square_of(place))
     }
   }
 
   if block.west == block.east and block.south == block.north {
     square = Square { column: block.west, row: block.south }
-    if @has(square) or not @is_near(block, span, clearance) { return none }
+    if @has(square) or not @is_near(block, span) { return none }
     return square
   }
 
-  if not @is_near(block, span, clearance) { return none }
+  if not @is_near(block, span) { return none }
   (first, second) = halves(block)
-  @first_gap_in(first, span, clearance) else @first_gap_in(second, span, clearance)
+  @first_gap_in(first, span) else @first_gap_in(second, span)
 }
 
-fn Flown.is_near(self, block: Area, span: Span, clearance: Length) -> Bool {
+fn Flown.is_near(self, block: Area, span: Span) -> Bool {
   proved require wires.is_near_grid(@land_of(block))
 
   claim every place: Position {
-    if could_be_too_close(place, span, clearance) and @square_of(place).is_in(block) { result }
+    if could_be_too_close(place, span) and @square_of(place).is_in(block) { result }
   }
 
   land = @land_of(block)
-  span.wires.any(wire => wire.area_distance(land) < clearance)
+  span.wires.any(wire => wire.area_distance(land) < span.clearance)
 }
 
 fn Flown.land_of(self, block: Area) -> Area {

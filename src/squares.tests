@@ -4,13 +4,14 @@ fn span_between(from: (Int, Int), to: (Int, Int), offsets: [Int] = [0]) -> Span 
   start = Position { x: from.0, y: from.1, z: 0 }
   end = Position { x: to.0, y: to.1, z: 0 }
   hung = offsets.map(offset => wires.hang("A", start, end, offset, 0) else panic("it can be hung"))
-  Span { name: "span", origin: start, wires: hung }
+  Span { name: "span", origin: start, wires: hung, clearance: 3000 }
 }
 
 fn gap_after(measured: [Point], span: Span, clearance: Length, size: SquareSize) -> (Int, Int)? {
-  var flown = Flown.new([span], clearance, size)
+  judged = Span { ..span, clearance }
+  var flown = Flown.new([judged], size)
   for point in measured { flown.add(point) }
-  flown.first_gap(span, clearance).map(square => (square.column, square.row))
+  flown.first_gap(judged).map(square => (square.column, square.row))
 }
 
 test "a square that's exactly at the clearance isn't needed" {
@@ -41,7 +42,7 @@ test "a square that's off the grid can't have been flown" {
 }
 
 test "land that's far from the line takes no memory" {
-  var flown = Flown.new([span_between((0, 0), (9000, 0))], 3000, 2000)
+  var flown = Flown.new([span_between((0, 0), (9000, 0))], 2000)
   flown.add(ground(0, 5003))
   expect flown.tiles.is_empty()
 }
@@ -59,8 +60,8 @@ test "the gaps come in order, and are just the squares that the span needs" (
   place: (u8, u8),
 ) {
   if from == to { return }
-  span = span_between(from, to, offsets.map(offset => Int(offset)))
-  var flown = Flown.new([span], clearance, size)
+  span = Span { ..span_between(from, to, offsets.map(offset => Int(offset))), clearance }
+  var flown = Flown.new([span], size)
   var filled = 0
   reach = 80 / size + 1
   for column in -reach..reach {
@@ -70,14 +71,12 @@ test "the gaps come in order, and are just the squares that the span needs" (
       if span.wires.all(wire => wire.area_distance(land) >= clearance) { continue }
 
       // Asking at every square would be slow when there are thousands.
-      if size > 3 or filled % 50 == 0 {
-        expect flown.first_gap(span, clearance) == Square { column, row }
-      }
+      if size > 3 or filled % 50 == 0 { expect flown.first_gap(span) == Square { column, row } }
 
       flown.add(ground(west + place.0 % size, south + place.1 % size))
       filled += 1
     }
   }
 
-  expect flown.first_gap(span, clearance) is none
+  expect flown.first_gap(span) is none
 }

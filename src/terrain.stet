@@ -3,21 +3,19 @@ import ./areas { Area }
 import ./line { Span }
 import ./points { Coordinate, Point, Position }
 import ./squares { Square, SquareSize, square_holding }
-import ./wires { Length }
 
 // It keeps only the squares where a tree could be too close. A slanted span's rectangle holds far
 // more than those, so `wanted` just says which spans to measure from.
 pub type Terrain {
   spans: List<Span>,
-  clearance: Length,
   size: SquareSize,
   wanted: areas.Index,
   lowest: Map<Square, Coordinate>,
 }
 
-pub fn Terrain.new(spans: [Span], clearance: Length, size: SquareSize) -> Terrain {
-  wanted = areas.Index.new(spans.map(span => span.area(clearance).widened(size)))
-  Terrain { spans, clearance, size, wanted, lowest: Map() }
+pub fn Terrain.new(spans: [Span], size: SquareSize) -> Terrain {
+  wanted = areas.Index.new(spans.map(span => span.area(span.clearance).widened(size)))
+  Terrain { spans, size, wanted, lowest: Map() }
 }
 
 pub fn Terrain.add(edit self, point: Point) {
@@ -34,8 +32,8 @@ fn Terrain.needs_square_of(self, position: Position) -> Bool {
   square = square_holding(position, @size)
   (west, south) = (square.column * @size, square.row * @size)
   land = Area { west, east: west + @size, south, north: south + @size }
-  reach = @clearance + 2  // The distances on the map and in space are all rounded.
   @wanted.candidates(position).any(span => {
+    reach = @spans[span].clearance + 2  // The distances on the map and in space are all rounded.
     @wanted.areas[span].holds(position)
       and @spans[span].wires.any(wire => wire.area_distance(land) < reach)
   })

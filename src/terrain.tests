@@ -1,7 +1,8 @@
 import ./samples { corner_spans, ground, leaf, wire_point }
+import ./wires
 
 fn height_after(measured: [Point], tree: Point, size: SquareSize = 2000) -> Int? {
-  var terrain = Terrain.new(corner_spans(), 3000, size)
+  var terrain = Terrain.new(corner_spans(), size)
   for point in measured { terrain.add(point) }
   terrain.height(tree.position)
 }
@@ -25,8 +26,9 @@ test "ground counts in a large square, however far it is from the line" {
 
 test "land beside a slanted span takes no memory, unless a tree there could be too close" {
   poles = line.read_poles("pole,x,y,z\nA,0,0,0\nB,900,900,0")
-  spans = line.read_spans("from,to,wire,from_height,to_height,offset,sag\nA,B,mid,9,9,0,1", poles)
-  var terrain = Terrain.new(spans, 3000, 2000)
+  spans =
+    line.read_spans("from,to,wire,from_height,to_height,offset,sag\nA,B,mid,9,9,0,1", poles, 3000)
+  var terrain = Terrain.new(spans, 2000)
   terrain.add(ground(400_000, 410_000))
   expect terrain.lowest.is_empty()
 }
@@ -45,8 +47,8 @@ test "any tree that's too close has a height, wherever in its square the ground 
   origin = Position { x: 0, y: 0, z: 0 }
   wire = wires.hang("A", origin, Position { x: end.0, y: end.1, z: 0 }, offset, 0) else return
   tree = Position { x: place.0, y: place.1, z: 0 }
-  var terrain =
-    Terrain.new([Span { name: "span", origin, wires: [wire] }], wire.clearance(tree) + 1, size)
+  span = Span { name: "span", origin, wires: [wire], clearance: wire.clearance(tree) + 1 }
+  var terrain = Terrain.new([span], size)
   (west, south) = (tree.x.floor_div(size) * size, tree.y.floor_div(size) * size)
   terrain.add(ground(west + corner.0 % size, south + corner.1 % size, -7))
   expect terrain.height(tree) == 7

@@ -7,7 +7,6 @@ import ./wires
 fn rows_for(measured: [Point], spans: [Span] = corner_spans()) -> List<Text> {
   limits = Limits {
     corridor: 5000,
-    clearance: 3000,
     site_gap: 2000,
     min_points: 5,
     square: 2000,
@@ -57,7 +56,7 @@ type Reach = Int where -3000 <= it <= 3000
 fn span_to(end: (Step, Step), offset: Reach) -> Span? {
   (from, to) = (Position { x: 0, y: 0, z: 10_000 }, Position { x: end.0, y: end.1, z: 10_000 })
   hung = [try wires.hang("A", from, to, offset, 0), try wires.hang("B", to, from, offset, 0)]
-  Span { name: "span", origin: from, wires: hung }
+  Span { name: "span", origin: from, wires: hung, clearance: 3000 }
 }
 
 // A ground point every half meter, well beyond any such span.
@@ -107,7 +106,8 @@ test "a span is clear just if its table puts the middle of the wire near where i
     wire_point(i * 100, -listed.offset + real.offset, z)
   })
 
-  rows = rows_for(meadow() + seen, [Span { name: "span", origin: from, wires: [wire] }])
+  rows =
+    rows_for(meadow() + seen, [Span { name: "span", origin: from, wires: [wire], clearance: 3000 }])
   is_confirmed = seen[27..54].any(point => wire.clearance(point.position) <= 1000)
   expect rows.size == 1 and rows[0].starts_with(if is_confirmed { ",clear," } else { ",resurvey," })
 }
