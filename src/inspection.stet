@@ -19,6 +19,10 @@ pub data Limits {
   wire_tolerance: Length,
 }
 
+// How far from a span's wires its points are checked, as seen from above. A narrow corridor limits
+// what's stored, but mustn't hide a tree that's too close.
+fn reach(span: Span, corridor: Length) -> Length { max(corridor, span.clearance) }
+
 // A point that's near the line, and the span that stores it.
 pub data Kept { point: Point, home: Size }
 
@@ -36,14 +40,14 @@ pub type Inspection {
 }
   claim @index.areas.size == @findings.size
   claim every i, found in @findings {
-    found.span_index == i
-      and found.span.clearance <= @corridor
-      and surrounds(@index.areas[i], found.span, @corridor)
+    found.span_index == i and surrounds(@index.areas[i], found.span, reach(found.span, @corridor))
   }
-  // Each span was checked against all the points that are near it, and against none that's made up.
+  // Each span was checked against all the points in its reach, and against none that's made up.
   claim every found in @findings {
     every point in @seen {
-      if found.span.map_distance(point.position) <= @corridor { found.checked.has(point) }
+      if found.span.map_distance(point.position) <= reach(found.span, @corridor) {
+        found.checked.has(point)
+      }
     }
   }
   claim every found in @findings {
@@ -85,9 +89,6 @@ spec fn was_found(tree: Approach, findings: [Findings]) -> Bool {
 }
 
 pub fn Inspection.new(spans: [Span], limits: Limits, for_sheet: Bool = false) -> Inspection {
-  // A narrower corridor would drop trees that are too close before they were checked.
-  require spans.all(span => span.clearance <= limits.corridor)
-
   claim result.seen.is_empty() and result.kept.is_empty() and result.thickets.points() == 0
   claim result.corridor == limits.corridor and result.flown.size == limits.square
   claim result.findings.size == spans.size and every i, found in result.findings {
@@ -107,7 +108,7 @@ pub fn Inspection.new(spans: [Span], limits: Limits, for_sheet: Bool = false) ->
     seen: proof_only([]),
     kept: proof_only([]),
     corridor: limits.corridor,
-    index: areas.Index.new(spans.map(span => span.area(limits.corridor))),
+    index: areas.Index.new(spans.map(span => span.area(reach(span, limits.corridor)))),
   }
 }
 
@@ -117,6 +118,10 @@ fn Inspection.distance(self, span: Size, position: Position) -> Int {
 
 spec fn Inspection.is_near(self, span: Size, position: Position) -> Bool {
   span < @findings.size and @distance(span, position) <= @corridor
+}
+
+spec fn Inspection.is_in_reach(self, span: Size, position: Position) -> Bool {
+  span < @findings.size and @distance(span, position) <= reach(@findings[span].span, @corridor)
 }
 
 spec fn forgets_no_tree(after: [Findings], before: [Findings]) -> Bool {
@@ -136,7 +141,7 @@ pub fn Inspection.add(edit self, point: Point) -> Size? {
 
   // A point near several spans is checked against each of them.
   claim every span in 0..@findings.size {
-    if (old self).is_near(span, point.position) { @findings[span].accounts_for(point) }
+    if (old self).is_in_reach(span, point.position) { @findings[span].accounts_for(point) }
   }
 
   claim forgets_no_tree(@findings, old @findings)
@@ -155,7 +160,7 @@ pub fn Inspection.add(edit self, point: Point) -> Size? {
   }
 
   prove every i, found in @findings {
-    if found.is_too_close(point) { @is_near(i, point.position) }
+    if found.is_too_close(point) { @is_in_reach(i, point.position) }
   }
 
   neighbors = @neighbors(point.position)
@@ -174,6 +179,7 @@ pub fn Inspection.add(edit self, point: Point) -> Size? {
   @seen = proof_only(@seen + [point])
 
   nearest = try neighbors.min_by(neighbor => neighbor.distance)
+  if nearest.distance > @corridor { return none }
   @kept = proof_only(@kept + [Kept { point, home: nearest.span }])
   nearest.span
 }
@@ -260,34 +266,37 @@ pub fn Inspection.cuts(self, span: Size) -> List<Cut> {
 
 data Neighbor { span: Size, distance: Int }
 
-// Returns the spans that a position is near, in their own order.
+// Returns the spans that have a position in their reach, in their own order.
 fn Inspection.neighbors(self, position: Position) -> List<Neighbor> {
   claim every neighbor in result {
-    @is_near(neighbor.span, position) and neighbor.distance == @distance(neighbor.span, position)
+    @is_in_reach(neighbor.span, position)
+      and neighbor.distance == @distance(neighbor.span, position)
   }
 
   claim every span in 0..@findings.size {
-    if @is_near(span, position) {
+    if @is_in_reach(span, position) {
       any neighbor in result { neighbor.span == span }
     }
   }
 
   prove every span in 0..@findings.size {
-    if @is_near(span, position) { @index.areas[span].holds(position) }
+    if @is_in_reach(span, position) { @index.areas[span].holds(position) }
   }
 
   candidates = @index.candidates(position)
   var neighbors = List<Neighbor>()
   for at, span in candidates {
     invariant every done in candidates[..at] {
-      if @is_near(done, position) {
+      if @is_in_reach(done, position) {
         any neighbor in neighbors { neighbor.span == done }
       }
     }
 
     if not @index.areas[span].holds(position) { continue }
     distance = @distance(span, position)
-    if distance <= @corridor { neighbors.push(Neighbor { span, distance }) }
+    if distance <= reach(@findings[span].span, @corridor) {
+      neighbors.push(Neighbor { span, distance })
+    }
   }
 
   neighbors

@@ -45,6 +45,15 @@ test "a tree is caught by a low wire, though it's stored under a high one" {
   expect inspection.findings.map(found => found.closest?.clearance) == [22_000, 2000]
 }
 
+test "a span is checked as far as its clearance, but only its corridor is stored" {
+  spans = corner_spans()
+  var inspection = Inspection.new([Span { ..spans[0], clearance: 20_000 }, spans[1]], limits)
+  expect inspection.add(leaf(0, -16_000, 10_000)) == 0
+  for y in [-16_001, -20_999, -21_000] { expect inspection.add(leaf(0, y, 10_000)) is none }
+  expect inspection.work_sites().map(site => (site.closest.clearance, site.points))
+    == [(15_000, 2), (19_999, 1)]
+}
+
 // The lengths are a few millimeters, where rounding matters most.
 test "a span's area holds all of its corridor" (end: (i8, i8), offset: i8, place: (i8, i8)) {
   origin = Position { x: 0, y: 0, z: 0 }
