@@ -1,7 +1,7 @@
 // Reads the tables of poles and wires, and makes the line's spans from them.
 import csv
 import ./areas { Area }
-import ./points { Coordinate, Meters, Position }
+import ./points { Coordinate, Distance, Meters, Position }
 import ./wires { Length, Place, Wire }
 
 // The stretch between two poles. `origin` is the foot of the first, and the first wire runs from
@@ -61,13 +61,18 @@ data WireRow {
   to_height: GridMeters,
   offset: GridMeters,
   sag: SagMeters,
+  clearance: Distance?,
 }
 
 PoleRow is csv.Csv
 WireRow is csv.Csv
 
-fn read_rows<T: csv.Csv + Owned>(text: Str) -> List<T> fails BadTable {
-  csv.decode<T>(text, ',', csv.RecordOptions { trim_cells: true }) catch e {
+fn read_rows<T: csv.Csv + Owned>(text: Str, optional_columns: [Str] = []) -> List<T>
+    fails BadTable {
+  csv.decode<T>(text, ',', csv.RecordOptions {
+    allow_missing: optional_columns,
+    trim_cells: true,
+  }) catch e {
     fail BadTable { message: "{e}" }
   }
 }
@@ -84,19 +89,22 @@ pub fn read_poles(text: Str) -> Map<Text, Position> fails BadTable {
 }
 
 // Returns a span for each pair of poles that a wire joins, in the order that they first appear.
-pub fn read_spans(text: Str, poles: Map<Text, Position>, clearance: Length) -> List<Span>
+// A span's clearance is the largest among its wires, with the default for a wire that has none.
+pub fn read_spans(text: Str, poles: Map<Text, Position>, default_clearance: Length) -> List<Span>
     fails BadTable {
   var spans = Map<(Text, Text), Span>()
-  for row in read_rows<WireRow>(text) {
+  for row in read_rows<WireRow>(text, optional_columns: ["clearance"]) {
     from = poles.get(row.from) else fail row.problem("there's no pole {row.from}")
     to = poles.get(row.to) else fail row.problem("there's no pole {row.to}")
     wire = row.hang(from, to)
       else fail row.problem("its ends have to be on the grid, apart, and within 2,000 km")
 
+    clearance = row.clearance?.units else default_clearance
     pair: (Text, Text) = if row.from < row.to { (row.from, row.to) } else { (row.to, row.from) }
     if edit spans.get(pair) is some(span) {
       if span.wires.any(other => other.name == wire.name) { fail row.problem("it's listed twice") }
       span.wires.push(wire)
+      span.clearance = max(span.clearance, clearance)
     } else {
       spans[pair] = Span { name: "{row.from} to {row.to}", origin: from, wires: [wire], clearance }
     }

@@ -29,6 +29,38 @@ test "each wire has its own sag" {
   expect spans[0].wires.map(wire => wire.clearance(below)) == [4500, 3000]
 }
 
+// The cells are those of one span's wires, which are listed from each end in turn.
+fn clearance_of(cells: [Str]) -> Length {
+  var table = "from,to,wire,from_height,to_height,offset,sag,clearance\n"
+  for i, cell in cells {
+    table.add("{["P1,P2", "P2,P1"][i % 2]},{i},9,9,0,1,{cell}\n")
+  }
+
+  read_spans(table, read_poles(three_poles), 3000)[0].clearance
+}
+
+test "a span's clearance is the largest among its wires, and a blank is the default" {
+  expect spans_of("P1,P2,A,9,9,0,1")[0].clearance == 3000
+  expect clearance_of([each("", " ")]) == 3000
+  expect clearance_of(["1.5", " 2 ", "0.001"]) == 2000
+  expect clearance_of(["1.5", ""]) == 3000 and clearance_of(["", "1.5"]) == 3000
+  expect clearance_of(["5", ""]) == 5000 and clearance_of(["", "5"]) == 5000
+  expect clearance_of(["0.001"]) == 1 and clearance_of(["2000000"]) == 2_000_000_000
+}
+
+test "a bad clearance is named, even if another wire's is larger" {
+  expect clearance_of(["9", each("0", "0.000", "-1", "2000000.001")]) fails BadTable {
+    message: "clearance: must be 0.001 to 2000000, on line 3",
+  }
+
+  expect clearance_of([
+    "9",
+    each("5m", "1.2345", "0.0001", "NaN", "inf", "-", `"1,5"`),
+  ]) fails BadTable {
+    message: "clearance: must be a number with at most 3 decimal places, on line 3",
+  }
+}
+
 fn place_in(span: Span, x: Int, y: Int) -> (wires.Side, Int) {
   place = span.place(Position { x, y, z: 0 })
   (place.side, place.distance)

@@ -393,6 +393,79 @@ test "the sheet is safe to open in a spreadsheet, with or without cuts" with sce
   })
 }
 
+// Each row ends with its clearance. The poles are 10 m apart, eastward from 10 m east and north.
+fn write_clearances(wires: [Str]) {
+  write_line([(10, 10), (20, 10), (30, 10), (40, 10)], [])
+  header = "from,to,wire,from_height,to_height,offset,sag,clearance"
+  write_file("wires.csv", "{header}\n{wires.join("\n")}")
+}
+
+// A ground point at each odd meter, from 3 m east and north.
+fn heath(east: Int, north: Int = 17) -> List<Point> {
+  pasture(east + 3, north + 3)
+    .map(point => ground(point.position.x - 3000, point.position.y - 3000))
+}
+
+const mixed_wires: [Str] = ["A,B,mid,10,10,0,0,5", "B,C,mid,10,10,0,0,", "C,D,mid,10,10,0,0,1.5"]
+const no_extent = "0.000 m east-west by 0.000 m north-south"
+
+test "each span has its own clearance, and a blank one follows --clearance" with scenarios {
+  with_tool(() => {
+    write_clearances(mixed_wires)
+    write_survey("all", heath(47) + leaves([(15, 10, 6), (25, 10, 6), (35, 10, 8)]))
+    first = "1,trim,4.000,1,A to B,mid,15.000,10.000,6.000,1,,{no_extent}"
+    last = ",clear,2.000,3,C to D,mid,35.000,10.000,8.000,,,"
+    expect rows_of("--min-points 1 all")
+      == [first, last, ",clear,4.000,2,B to C,mid,25.000,10.000,6.000,,,"]
+    expect rows_of("--min-points 1 --clearance 4.5 all")
+      == [first, "2,trim,4.000,2,B to C,mid,25.000,10.000,6.000,1,,{no_extent}", last]
+  })
+}
+
+test "a tree exactly at its span's clearance is in no site or cut" with scenarios {
+  with_tool(() => {
+    write_clearances(mixed_wires)
+    trees = leaves([(14, 12, 10), (15, 14, 10), (16, 15, 10), (35, 9, 10), (35, 8, 10)])
+    write_survey("all", heath(47) + trees)
+    expect rows_of("--min-points 1 all") == [
+      "1,trim,1.000,3,C to D,mid,35.000,9.000,10.000,1,,{no_extent}",
+      "2,trim,2.000,1,A to B,mid,14.000,12.000,10.000,2,,1.000 m east-west by 2.000 m north-south",
+      ",clear,5.099,2,B to C,mid,35.000,9.000,10.000,,,",
+    ]
+    rows = [
+      "1,trim,3,C to D,right,5.000,5.000,1.000,mid,35.000,9.000,10.000,10.000,1,1,,",
+      "2,trim,1,A to B,left,4.000,5.000,2.000,mid,14.000,12.000,10.000,10.000,2,2,,",
+      ",clear,2,B to C,,,,5.099,mid,35.000,9.000,10.000,,,,,",
+    ]
+    expect_sheet("all", rows, "Cuts: 2, 1.000 m in all.")
+  })
+}
+
+test "a span's largest clearance holds for all of its wires" with scenarios {
+  with_tool(() => {
+    write_clearances(["A,B,north,10,10,-1,0,2", "B,A,south,10,10,-1,0,5"])
+    write_survey("all", heath(27) + leaves([(15, 15, 10)]))
+    expect rows_of("--min-points 1 all")
+      == ["1,trim,4.000,1,A to B,north,15.000,15.000,10.000,1,,{no_extent}"]
+
+    write_clearances(["A,B,north,10,10,-1,0,1.5", "A,B,south,10,10,1,0,"])
+    write_survey("all", heath(27) + leaves([(15, 13, 10), (15, 14, 10)]))
+    expect rows_of("--min-points 1 all")
+      == ["1,trim,2.000,1,A to B,north,15.000,13.000,10.000,1,,{no_extent}"]
+  })
+}
+
+test "a bad clearance is refused, and nothing is written" with scenarios {
+  with_tool(() => {
+    command = "{sort_line} --out out lawn"
+    write_clearances(["A,B,mid,10,10,0,0,0.000"])
+    expect_refused(command, 1, "wires.csv: clearance: must be 0.001 to 2000000, on line 2")
+    write_clearances(["A,B,mid,10,10,0,0,5m"])
+    problem = "must be a number with at most 3 decimal places"
+    expect_refused(command, 1, "wires.csv: clearance: {problem}, on line 2")
+  })
+}
+
 test "a bad input is named, and nothing is written" with scenarios {
   with_tool(() => {
     command = "{sort_line} --out out {each("lawn", "--sheet lawn")}"

@@ -36,4 +36,7 @@ pub data Point { position: Position, label: Label }
 // How people read and write a length. Its `units` are millimeters.
 pub type Meters = Decimal(3)
 
+// A length that the user chooses, in an option or a table.
+pub type Distance = Meters where 0.001 <= it <= 2_000_000
+
 pub fn meters(millimeters: Int) -> Meters { Meters.units(millimeters) }

@@ -7,7 +7,7 @@ import ./filing { Filing, Sent }
 import ./findings { Findings, Status }
 import ./inspection { Inspection, Kept, Limits }
 import ./line { Span }
-import ./points { Meters, Point, Position }
+import ./points { Distance, Point, Position }
 import ./sheet { Sheet }
 import ./span_file { header_size, record_size }
 import ./squares { could_be_too_close, is_seen_in }
@@ -15,7 +15,6 @@ import ./survey { Header }
 import ./survey_reader
 import ./work_list
 
-type Distance = Meters where 0.001 <= it <= 2_000_000
 type Surveys = List<cli.File> where it.size > 0
 
 pub data Options {
@@ -23,7 +22,7 @@ pub data Options {
   poles: cli.File,               // a CSV table of the poles
   wires: cli.File,               // a CSV table of the wires
   out: cli.File,                 // where to save the points, by span
-  clearance: Distance = 3,       // vegetation nearer than this to a wire needs trimming
+  clearance: Distance = 3,       // trim nearer than this to a wire, unless its row has a figure
   corridor: Distance = 15,       // keep the points within this of a wire, as seen from above
   site_gap: Distance = 2,        // close vegetation this near together is one site
   square: Distance = 2,          // each square of this size near a wire needs a point
