@@ -54,6 +54,39 @@ test "a span is checked as far as its clearance, but only its corridor is stored
     == [(15_000, 2), (19_999, 1)]
 }
 
+type Figure = Int where 1 <= it <= 8000
+
+data Shot { east: u8, north: u8, up: u8, label: points.Label }
+
+// The corridor is narrower than many of the figures.
+fn outcome(figures: [Figure; 2], measured: [Point]) -> (List<findings.Status>, List<Size?>) {
+  spans = corner_spans()
+  judged = List.filled_by(2, i => Span { ..spans[i], clearance: figures[i] })
+  var inspection = Inspection.new(judged, Limits { ..limits, corridor: 3000, min_points: 1 })
+  var homes = List<Size?>()
+  for point in measured { homes.push(inspection.add(point)) }
+  (inspection.findings.map(found => found.status(inspection.flown)), homes)
+}
+
+test "a span's clearance changes neither another's status nor where a point is stored" (
+  figures: [Figure; 2],
+  changed: Figure,
+  shots: List<Shot>,
+) {
+  measured = lawn() + shots.map(shot => {
+    (x, y) = (Int(shot.east) * 140 - 8000, Int(shot.north) * 140 - 8000)
+    Point { position: Position { x, y, z: Int(shot.up) * 50 }, label: shot.label }
+  })
+
+  (statuses, homes) = outcome(figures, measured)
+  for span in 0..2 {
+    var others = [changed; 2]
+    others[span] = figures[span]
+    (later_statuses, later_homes) = outcome(others, measured)
+    expect later_statuses[span] == statuses[span] and later_homes == homes
+  }
+}
+
 // The lengths are a few millimeters, where rounding matters most.
 test "a span's area holds all of its corridor" (end: (i8, i8), offset: i8, place: (i8, i8)) {
   origin = Position { x: 0, y: 0, z: 0 }

@@ -455,6 +455,50 @@ test "a span's largest clearance holds for all of its wires" with scenarios {
   })
 }
 
+test "a site names the span that it's too close to, and not a nearer one" with scenarios {
+  with_tool(() => {
+    write_clearances(["A,B,mid,10,10,0,0,5", "B,C,mid,10,10,0,0,1.5"])
+    write_survey("all", heath(37) + leaves([(23, 10, 8)]))
+    expect rows_of("--min-points 1 all") == [
+      "1,trim,3.606,1,A to B,mid,23.000,10.000,8.000,1,,{no_extent}",
+      ",clear,2.000,2,B to C,mid,23.000,10.000,8.000,,,",
+    ]
+  })
+}
+
+test "a span needs land to have been flown as far out as its own clearance" with scenarios {
+  with_tool(() => {
+    write_clearances(mixed_wires)
+    write_survey("narrow", heath(47, north: 11))
+    expect rows_of("--min-points 1 narrow") == [
+      resurvey_row("no points in the square at 4.000 east 12.000 north"),
+      ",resurvey,,2,B to C,,,,,,,no points in the square at 16.000 east 12.000 north",
+      ",clear,,3,C to D,,,,,,,",
+    ]
+  })
+}
+
+test "a wire is checked against the wire points within its span's clearance" with scenarios {
+  with_tool(() => {
+    write_survey("all", heath(27) + List.filled(5, wire_point(15_000, 14_000, 10_000)))
+    write_clearances(["A,B,mid,10,10,0,0,4"])
+    expect rows_of("--min-points 1 all")
+      == [resurvey_row("wire mid is 4.000 m from the nearest wire point")]
+    write_clearances(["A,B,mid,10,10,0,0,3.999"])
+    expect rows_of("--min-points 1 all") == [clear_row]
+  })
+}
+
+test "a corridor that's narrower than a span's clearance hides no tree" with scenarios {
+  with_tool(() => {
+    write_clearances(["A,B,mid,10,10,0,0,7"])
+    write_survey("all", heath(27) + leaves([(15, 16, 10)]))
+    row = "1,trim,1,A to B,left,5.000,5.000,6.000,mid,15.000,16.000,10.000,10.000,1,1,,"
+    expect_sheet("--corridor 3 all", [row], "Cuts: 1, 0.000 m in all.")
+    expect run_command("show out").stdout == "span,poles,status,points\n1,A to B,trim,24\n"
+  })
+}
+
 test "a bad clearance is refused, and nothing is written" with scenarios {
   with_tool(() => {
     command = "{sort_line} --out out lawn"
