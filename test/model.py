@@ -35,8 +35,8 @@ def segment_distance(place, a, b):
 
 
 class Wire:
-    def __init__(self, name, a, b, from_height, to_height, offset, sag):
-        self.name = name
+    def __init__(self, name, a, b, from_height, to_height, offset, sag, figure):
+        self.name, self.figure = name, figure
         self.length = math.dist(a[:2], b[:2])
         self.way = complex(b[0] - a[0], b[1] - a[1]) / self.length
         start = complex(*a[:2]) - 1j * self.way * offset
@@ -127,8 +127,9 @@ def make_options(rng):
     return Options(corridor, clearance, site_gap, min_points, square, rng.randint(1, 3000))
 
 
-# The wires are listed in any order, and each from either of its poles.
-def make_line(rng):
+# The wires are listed in any order, and each from either of its poles. `figures` are the cells to
+# draw from for the clearance column, with None for a blank. If there are none, there's no column.
+def make_line(rng, figures):
     poles = [(rng.randint(-10**11, 10**11), rng.randint(-10**11, 10**11), 0)]
     max_sag = rng.choice([2000, 2000, 25000])
     listed = []
@@ -142,13 +143,16 @@ def make_line(rng):
             listed.append((*rng.sample([start, to], 2), name, shape))
     rng.shuffle(listed)
 
-    spans = {}
+    spans, rows = {}, []
     for a, b, name, shape in listed:
         span = spans.setdefault(frozenset([a, b]), Span(f"P{a} to P{b}", poles[a], poles[b], []))
-        span.wires.append(Wire(name, poles[a], poles[b], *shape))
-    rows = [[f"P{a}", f"P{b}", name] + in_meters(shape) for a, b, name, shape in listed]
+        figure = rng.choice(figures) if figures else None
+        span.wires.append(Wire(name, poles[a], poles[b], *shape, figure))
+        cell = in_meters([figure]) if figure else [""] if figures else []
+        rows.append([f"P{a}", f"P{b}", name] + in_meters(shape) + cell)
     write_table("poles.csv", "pole x y z", [[f"P{i}"] + in_meters(p) for i, p in enumerate(poles)])
-    write_table("wires.csv", "from to wire from_height to_height offset sag", rows)
+    header = "from to wire from_height to_height offset sag" + (" clearance" if figures else "")
+    write_table("wires.csv", header, rows)
     return poles, list(spans.values())
 
 
@@ -195,6 +199,10 @@ def read_span_file(name):
 
 def map_distance(span, point):
     return min(wire.map_distance(point) for wire in span.wires)
+
+
+def clearance_of(span, options):
+    return max(wire.figure or options.clearance for wire in span.wires)
 
 
 def points_by_span(spans, points, options):
@@ -341,14 +349,15 @@ def crew_sheet(spans, points, options, close, sites, list_rows):
 # Returns each span's status, the rows of the work list, and the sheet.
 def inspect(spans, points, options):
     approaches = approaches_to(spans, points)
-    close = [approach for approach in approaches if approach.clearance < options.clearance]
+    limits = [clearance_of(span, options) for span in spans]
+    close = [approach for approach in approaches if approach.clearance < limits[approach.span]]
     sites = list(sites_of(close, options.site_gap))
     rows = [site_row(spans, site, rank) for rank, site in enumerate(sites, 1)]
 
     statuses, clear = [], []
     for i, span in enumerate(spans):
         has_tree = any(approach.span == i for approach in close)
-        if note := resurvey_note(span, points, options):
+        if note := resurvey_note(span, points, options._replace(clearance=limits[i])):
             statuses.append(TRIM_AND_RESURVEY if has_tree else RESURVEY)
             rows.append(row(spans, "resurvey", i, note=note))
         elif has_tree:
@@ -356,7 +365,8 @@ def inspect(spans, points, options):
         else:
             statuses.append(CLEAR)
             own = (approach for approach in approaches if approach.span == i)
-            near = (tree for tree in own if map_distance(span, tree.position) <= options.corridor)
+            reach = max(options.corridor, limits[i])
+            near = (tree for tree in own if map_distance(span, tree.position) <= reach)
             clear.append((i, next(near, None)))
 
     clear.sort(key=lambda pair: pair[1].clearance if pair[1] else math.inf)
@@ -378,11 +388,34 @@ def run(seed, arguments):
     return list(csv.reader(done.stdout.splitlines())), done.stderr
 
 
+# Each span's status has to be the one that it gets when the whole line is run with its figure.
+def check_splice(seed, arguments, spans, options, statuses):
+    with open("wires.csv", newline="") as file:
+        header, *rows = csv.reader(file)
+    write_table("wires.csv", " ".join(header[:-1]), [cells[:-1] for cells in rows])
+    for i, span in enumerate(spans):
+        figure = clearance_of(span, options)
+        whole = options._replace(clearance=figure, corridor=max(options.corridor, figure))
+        run(seed, arguments + option_arguments(whole))
+        assert read_span_file("out")[i][2] == statuses[i], f"seed {seed}: span {i + 1} differs"
+
+
+def option_arguments(options):
+    arguments = []
+    for name, value in options._asdict().items():
+        text = str(value) if name == "min_points" else in_meters([value])[0]
+        arguments += ["--" + name.replace("_", "-"), text]
+    return arguments
+
+
 # Returns the cases that this line reached.
-def check(seed):
+def check(seed, has_column):
     rng = random.Random(seed)
     options = make_options(rng)
-    poles, spans = make_line(rng)
+    figures = []
+    if has_column:
+        figures = [None] + [rng.randint(500, 9000) for _ in range(rng.choice([0, 2, 4, 6]))]
+    poles, spans = make_line(rng, figures)
     count = rng.choice([200, 400, 1200])
     surveys = {name: make_survey(rng, name, poles, spans, count) for name in "abc"}
     if rng.random() < 0.2:
@@ -390,10 +423,8 @@ def check(seed):
         surveys["again"] = surveys["a"]
     points = [point for survey in surveys.values() for point in survey]
 
-    arguments = "sort --poles poles.csv --wires wires.csv --out out".split()
-    for name, value in options._asdict().items():
-        text = str(value) if name == "min_points" else in_meters([value])[0]
-        arguments += ["--" + name.replace("_", "-"), text]
+    command = "sort --poles poles.csv --wires wires.csv --out out".split()
+    arguments = command + option_arguments(options)
 
     stored = points_by_span(spans, points, options)
     statuses, rows, (sheet, last_line) = inspect(spans, points, options)
@@ -411,6 +442,8 @@ def check(seed):
     reordered, _ = run(seed, [*arguments, "--sheet", *reversed(surveys)])
     trim_rows = [cells for cells in sheet if cells[1] == "trim"]
     assert [cells for cells in reordered if cells[1] == "trim"] == trim_rows, f"seed {seed}"
+    if has_column:
+        check_splice(seed, [*command, *surveys], spans, options, statuses)
 
     cuts = [dict(zip(SHEET_COLUMNS, cells)) for cells in trim_rows]
     sides = [(cut["span"], cut["side"]) for cut in cuts]
@@ -427,9 +460,16 @@ def check(seed):
         "two cuts on one side": len(set(sides)) < len(sides),
         "a cut that names another span": any(cut["other_spans"] for cut in cuts),
         "cuts with and without a height": len({not cut["height"] for cut in cuts}) == 2,
+        "a column of blanks": figures == [None],
+        "spans with different figures": len({clearance_of(span, options) for span in spans}) > 1,
+        "a cut beyond the corridor": any(
+            map_distance(spans[int(cut["span"]) - 1], [1000 * float(cut[axis]) for axis in "xy"])
+            > options.corridor
+            for cut in cuts
+        ),
     }
     return {*statuses, *(case for case, is_reached in cases.items() if is_reached)}
 
 
-reached = set().union(*(check(seed) for seed in range(120)))
-assert len(reached) == 4 + 10, f"the lines should reach every status and case, but reach {reached}"
+reached = set().union(*(check(seed, has_column=seed >= 120) for seed in range(180)))
+assert len(reached) == 4 + 13, f"the lines should reach every status and case, but reach {reached}"
