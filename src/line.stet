@@ -92,15 +92,50 @@ pub fn read_poles(text: Str) -> Map<Text, Position> fails BadTable {
 // A span's clearance is the largest among its wires, with the default for a wire that has none.
 pub fn read_spans(text: Str, poles: Map<Text, Position>, default_clearance: Length) -> List<Span>
     fails BadTable {
-  var spans = Map<(Text, Text), Span>()
-  for row in read_rows<WireRow>(text, optional_columns: ["clearance"]) {
+  rows = read_rows<WireRow>(text, optional_columns: ["clearance"])
+  spans = spans_by_pair(rows, poles, default_clearance)
+  if spans.is_empty() { fail BadTable { message: "there are no wires" } }
+  spans.values()
+}
+
+// The names of a span's poles, in the same order whichever end a wire is listed from.
+type Pair = (Text, Text)
+
+fn WireRow.pair(self) -> Pair {
+  if @from < @to { (@from, @to) } else { (@to, @from) }
+}
+
+fn spans_by_pair(
+  rows: [WireRow],
+  poles: Map<Text, Position>,
+  default_clearance: Length,
+) -> Map<Pair, Span> fails BadTable {
+  // No wire gets less room than its row asks for.
+  claim if succeeds {
+    every row in rows {
+      result.get(row.pair()) is some(span)
+        and span.clearance >= (row.clearance?.units else default_clearance)
+    }
+  }
+
+  // A span's clearance comes from one of its own rows, and never from another span's.
+  claim if succeeds {
+    every pair, span in result {
+      any row in rows {
+        row.pair() == pair and span.clearance == (row.clearance?.units else default_clearance)
+      }
+    }
+  }
+
+  var spans = Map<Pair, Span>()
+  for row in rows {
     from = poles.get(row.from) else fail row.problem("there's no pole {row.from}")
     to = poles.get(row.to) else fail row.problem("there's no pole {row.to}")
     wire = row.hang(from, to)
       else fail row.problem("its ends have to be on the grid, apart, and within 2,000 km")
 
     clearance = row.clearance?.units else default_clearance
-    pair: (Text, Text) = if row.from < row.to { (row.from, row.to) } else { (row.to, row.from) }
+    pair = row.pair()
     if edit spans.get(pair) is some(span) {
       if span.wires.any(other => other.name == wire.name) { fail row.problem("it's listed twice") }
       span.wires.push(wire)
@@ -110,8 +145,7 @@ pub fn read_spans(text: Str, poles: Map<Text, Position>, default_clearance: Leng
     }
   }
 
-  if spans.is_empty() { fail BadTable { message: "there are no wires" } }
-  spans.values()
+  spans
 }
 
 fn WireRow.hang(self, from: Position, to: Position) -> Wire? {
