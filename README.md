@@ -66,11 +66,23 @@ Lengths are in meters, with at most three decimals, on the same grid as the surv
 - [wires.csv](example/wires.csv) has a row for each wire between two poles: its height above each
   foot, its `offset` to the right when looking from `from` to `to`, and its `sag` at the middle.
   A wire hangs as a parabola. The line may branch, and spans are numbered as they first appear.
+- The wires table may also have a `clearance` column, for spans that need more or less room than others:
+
+      from,to,wire,from_height,to_height,offset,sag,clearance
+      A,B,mid,10,10,0,0,5
+      B,C,mid,10,10,0,0,
+      C,D,mid,10,10,0,0,1.5
+
+  A figure has to be above zero. A blank cell, or a table without the column, stands for `--clearance`.
+  **A span's clearance is the largest among its wires,** whichever end they're listed from, so with the
+  default, wires of 1.5 and blank make a span of 3. Vegetation nearer than that to any of the span's wires
+  is too close to it, and "the clearance" in the checks below is that figure too. The `clearance` in a
+  printed row is always a measured distance.
 
 | Option | Default | Meaning |
 |-|-|-|
-| `--clearance` | 3 | Vegetation nearer than this to a wire, in any direction, needs trimming. |
-| `--corridor` | 15 | Points within this of a wire, as seen from above, are kept. It can't be under the clearance. |
+| `--clearance` | 3 | Vegetation nearer than this to a wire, in any direction, needs trimming, unless the wires table gives its span another figure. |
+| `--corridor` | 15 | Points within this of a wire, as seen from above, are kept. It can't be under `--clearance`. A span with a larger figure is still checked that far out, but the points beyond the corridor aren't kept. |
 | `--site-gap` | 2 | The map is cut into squares of this size. Touching squares with close vegetation are one site. On the sheet, a longer step starts a new cut. |
 | `--min-points` | 5 | The points that each patch needs. |
 | `--square` | 2 | The map is cut into squares of this size. Each one near a wire needs a point. |
@@ -118,6 +130,8 @@ nothing for each point. With a hedge all along 400 spans, 25 million points took
   real wire is more than the clearance to one side. Only the middle third is checked.
 - **An overhang is judged only by its measured points.** A scanner sees mostly the top of a crown, so
   its underside may be nearer than any point shows.
+- **A misspelled `clearance` heading is ignored,** as any other column is, even `Clearance`. Every span
+  then gets `--clearance`.
 - **A missing vegetation file can't be detected.** Well-measured bare ground is clear, so if the trees
   come in a file of their own and it's left out, the line looks as if it had none.
 
@@ -129,6 +143,10 @@ shapes is only tested.
 - **Coordinates never overflow.** A survey's point lands on the nearest millimeter for any scale and
   origin in its header, and a stored record decodes to the same point. Each step refuses just the points
   that don't fit or have an unknown label.
+- **A span's clearance is the largest in its own rows of the table,** with the default for a blank, so no
+  wire gets less room than it asks for. The rules below hold for each span's own figure, even one above
+  the corridor. That changing one span's figure never changes another's status is only tested, and so is
+  reading the cells.
 - **A span with too few measurements is never clear,** in the index or the list's rows, and it always
   has a resurvey row. A patch's measurements are ground or vegetation points that were read, and
   are at least 10 cm apart.
@@ -172,9 +190,10 @@ Besides the parts named above, reading the tables and the options, passing them 
 accepting a good survey's header, refusing an `--out` that's some other survey, and `show` are only
 tested.
 - test/model.py compares the whole span file, every cell of the list and the sheet, and the summary with
-  a separate, slow model. Its 120 random lines have random options, sags of up to 25 m, wires listed
+  a separate, slow model. Its 180 random lines have random options, sags of up to 25 m, wires listed
   from either end, and repeated surveys. They reach each of the three reasons for a resurvey. Each
-  line's cuts are also checked with its surveys in reverse order.
+  line's cuts are also checked with its surveys in reverse order. 60 have a `clearance` column, some
+  all blank, and there each span's status is also compared with a run of the whole line at its figure.
 - test/large.py checks every record of a run that needs the scratch file, and that run's sheet.
 - Simulated kills, power cuts and disk failures leave the span file either old or new, and never a part
   of one. A run that's refused leaves the old one. One that only fails to print the list leaves the
