@@ -136,53 +136,50 @@ nothing for each point. With a hedge all along 400 spans, 25 million points took
   come in a file of their own and it's left out, the line looks as if it had none.
 
 ## What's proved
-All of these take a point's distance to a wire, the patch that it's in, whether it's along the middle
-third, and its side and distance along a span, as the program works them out. That those match the real
-shapes is only tested.
+Here a *tree* is any one point that's labeled vegetation. Two jobs that these rules rely on are only tested:
+- **The geometry.** The proofs take the program's word for where a wire hangs, how far a point is from it,
+  how it's cut into patches and thirds, and where a point lies along a span and on which side.
+- **The last step of the output.** The proofs cover the index and the rows as the program builds them.
+  Turning those into bytes and CSV text is only tested, and so are the names and notes in a row.
 
+The rules:
 - **Coordinates never overflow.** A survey's point lands on the nearest millimeter for any scale and
-  origin in its header, and a stored record decodes to the same point. Each step refuses just the points
-  that don't fit or have an unknown label.
-- **A span's clearance is the largest in its own rows of the table,** with the default for a blank, so no
-  wire gets less room than it asks for. The rules below hold for each span's own figure, even one above
-  the corridor. That changing one span's figure never changes another's status is only tested, and so is
-  reading the cells.
-- **A span with too few measurements is never clear,** in the index or the list's rows, and it always
-  has a resurvey row. A patch's measurements are ground or vegetation points that were read, and
-  are at least 10 cm apart.
-- **A span with unflown land is never clear,** in the index or the list's rows. On a clear span, every
-  place where a tree would be too close by more than 2 mm shares its square with a ground or vegetation
-  point that was read. Those last 2 mm are only tested. So is which square the note names, and that no
-  span is sent back for a square that it doesn't need or that has a point.
+  origin in its header, and a stored record decodes to the same point. A point is refused only if it's
+  out of range or has an unknown label.
+- **A span's clearance is the largest in its own rows of the table,** with the default for a blank. The
+  rules below hold for each span's own figure, even one above the corridor. Reading the cells, and putting
+  each wire in the right span whichever end it's listed from, are only tested. So is the rule that changing
+  one span's figure never changes another's status.
+- **A span with too few measurements is never clear,** and it always has a resurvey row. A patch's
+  measurements are ground or vegetation points that were read, and are at least 10 cm apart.
+- **A span with unflown land is never clear.** On a clear span, every place where a tree would be too
+  close by more than 2 mm shares its square with a ground or vegetation point that was read. Those last
+  2 mm are only tested. So is the rule that only a needed, empty square can cause such a resurvey.
 - **A span is never clear if one of its wires fails the check** against all the wire points that were
-  read, and it always has a resurvey row. Which wire the note names, and that no other wire is taken to
-  fail, are only tested.
-- **A span with a tree too close is never clear,** in the index or the list's rows, wherever the tree
-  is stored. A point is checked against every span that it's near. Neither the corridor nor the
-  rectangles that speed up the search can hide a tree that's too close, even after rounding.
-- **Every tree that's too close is in a work site.** The site's rectangle holds it, the site names each
-  span that it's too close to, and it ranks at least as high as the tree would. The sites' counts add up
-  to the number of such trees, and each site's closest point is one of them. Which trees share a site is
-  only tested.
+  read, and it always has a resurvey row. That a good wire never causes a resurvey is only tested.
+- **A span with a tree too close is never clear,** wherever the tree is stored. A point is checked against
+  every span that it's near, and a narrow corridor can't hide a tree that's too close.
+- **Every tree that's too close is in a work site.** The site names each span that the tree is too close
+  to, and its `clearance` is no more than the tree's. The sites' `points` add up to the number of such
+  trees, and each site's closest point is one of them. Which trees share a site is only tested, and so is
+  the size in its note.
 - **The list is complete.** It starts with a row for each site, in order of clearance, and each clear
-  span has a clear row. Each row is given to the CSV writer once, and a finished run has printed the
-  list, or with `--sheet`, the sheet. The text that a row becomes is only tested.
-- **Every tree that's too close to a span is in exactly one of that span's cuts,** in the sheet's rows:
-  on its side, between `from` and `to`, and no closer than its `clearance`. Where one cut ends and the
-  next starts, a cut's other cells and the order of the rows are only tested. So is that the order of the
-  surveys never changes a cut.
+  span has a clear row. A finished run has printed the list, or with `--sheet`, the sheet.
+- **Every tree that's too close to a span is in exactly one of that span's cuts:** on its side, between
+  `from` and `to`, and no closer than its `clearance`. Where one cut ends and the next starts, a cut's other
+  cells and the order of the rows are only tested. So is the rule that the order of the surveys never
+  changes a cut.
 - **Every span is on the sheet, with the same statuses as in the index.** It has a trim, resurvey or
-  clear row just if its status says so.
-- **A point near the line is filed once,** under the nearest span, and no other point is. That a tie
-  goes to the first span is only tested.
-- **The counts agree.** A survey is accepted only if it has just the records that its header counts,
-  provided that it doesn't change while it's read. They're decoded in order, and those points are
-  inspected. The index and the list take in every survey. The index counts each span's kept points, and
-  is followed by as many records as its header says. Each span's records are where its entry says,
-  provided that the scratch file gives back what was written to it. The proof stops where those bytes
-  are handed over to be saved, and the bytes of the index's entries are only tested.
-- **Nothing is saved after a survey is refused,** or before all have been read, and no list is printed
-  unless the file was saved. No file is written but the scratch file and `--out`, which was first
+  clear row if its status calls for one, and not otherwise.
+- **A point in the corridor is filed once,** under the nearest span, and no other point is filed. That a
+  tie goes to the first span is only tested.
+- **The counts agree.** A survey is accepted only if it has exactly the records that its header counts,
+  provided that it doesn't change while it's read. The index and the list take in the points of every
+  survey. The index counts each span's kept points, and is followed by as many records as its header
+  says. Each span's records are where its entry says, provided that the scratch file gives back what was
+  written to it. Getting those bytes onto the disk is only tested.
+- **The span file isn't saved if a survey is refused,** or before all have been read, and no list is
+  printed unless it was saved. No file is written but the scratch file and `--out`, which was first
   checked to be none of the inputs.
 
 ## What's only tested
