@@ -393,6 +393,56 @@ test "the sheet is safe to open in a spreadsheet, with or without cuts" with sce
   })
 }
 
+test "a wire that's under the ground isn't clear" with scenarios {
+  with_tool(() => {
+    write_line([(10, 10), (20, 10)], ["A,B,mid,10,10,0,0"])
+    write_survey("plateau", pasture(22, 12, z: 100) + leaves([(15, 10, 109)]))
+    expect rows_of("--min-points 1 plateau")
+      == [resurvey_row("wire mid is 90.000 m below the ground")]
+
+    write_line([(10, 10), (20, 10)], ["A,B,mid,10,10,0,150"])
+    write_survey("plain", pasture(22, 12))
+    expect rows_of("--min-points 1 plain")
+      == [resurvey_row("wire mid is 140.000 m below the ground")]
+  })
+}
+
+test "a wire may touch the lowest ground by its middle third" with scenarios {
+  with_tool(() => {
+    write_line(
+      [(10, 10), (20, 10), (30, 10), (40, 10)],
+      ["A,B,mid,10,10,0,5", "B,C,mid,10,10,0,5.001", "C,D,mid,10,10,0,0"],
+    )
+    (pit, spike) = (ground(25_000, 14_000, 0), ground(35_000, 10_000, 50_000))
+    write_survey("all", pasture(42, 12, z: 5) + [pit, spike])
+    expect rows_of("--min-points 1 all") == [
+      ",resurvey,,2,B to C,,,,,,,wire mid is 0.001 m below the ground",
+      clear_row,
+      ",clear,,3,C to D,,,,,,,",
+    ]
+  })
+}
+
+test "a buried wire is noted after any misplaced one, and before thin patches" with scenarios {
+  with_tool(() => {
+    write_line(
+      [(10, 10), (20, 10)],
+      ["A,B,top,10,10,0,0", "B,A,low,-8,-8,0,0.5", "A,B,lowest,-9,-9,3,0"],
+    )
+    land = [ground(15_000, 13_000, 2000), ground(14_000, 11_000, 3000)]
+    write_survey("all", land + leaves([(15, 11, 9)]))
+    rows = [
+      "1,trim,1,A to B,left,5.000,5.000,1.414,top,15.000,11.000,9.000,6.000,1,1,,",
+      ",resurvey,1,A to B,,,,,,,,,,,,,wire low is 10.500 m below the ground",
+    ]
+    expect_sheet("all", rows, "Cuts: 1, 0.000 m in all.")
+
+    write_survey("wire", List.filled(5, wire_point(15_000, 6000, -6000)))
+    expect rows_of("all wire").last()
+      == resurvey_row("wire lowest is 3.162 m from the nearest wire point")
+  })
+}
+
 // Each row ends with its clearance. The poles are 10 m apart, eastward from 10 m east and north.
 fn write_clearances(wires: [Str]) {
   write_line([(10, 10), (20, 10), (30, 10), (40, 10)], [])
