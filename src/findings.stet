@@ -4,7 +4,7 @@ import ./line { Span }
 import ./points { Point, Position }
 import ./sites { Approach }
 import ./squares { Flown, Square }
-import ./wire_check { WireCheck, is_misplaced }
+import ./wire_check { WireCheck, is_buried, is_misplaced }
 import ./wires { Length }
 
 // `code` is the status's byte in a span file.
@@ -142,6 +142,10 @@ pub spec fn Findings.is_well_measured(self) -> Bool {
 
 pub spec fn Findings.has_misplaced_wire(self, points: [Point]) -> Bool {
   any wire in @span.wires { is_misplaced(wire, points, @span.clearance, @wire_tolerance) }
+}
+
+pub spec fn Findings.has_buried_wire(self, points: [Point]) -> Bool {
+  any wire in @span.wires { is_buried(wire, points, @span.clearance) }
 }
 
 pub spec fn Findings.is_beyond_doubt(self, flown: Flown) -> Bool {

@@ -256,6 +256,13 @@ fn index_of(checked: Inspection, filed: Filing) -> span_file.Index {
     }
   }
 
+  // So it is if they show that a wire is below the ground.
+  claim every i, found in checked.findings {
+    if found.has_buried_wire(checked.seen) {
+      result.entries[i].status is :resurvey | :trim_and_resurvey
+    }
+  }
+
   // Wherever a tree could be too close to a clear span, land was measured in the same square.
   claim every i, found in checked.findings {
     every place: Position {

@@ -42,6 +42,20 @@ pub spec fn is_misplaced(wire: Wire, points: [Point], width: Length, tolerance: 
   }
 }
 
+// Whether a point has a say in where the ground under the wire is.
+pub spec fn is_footing(point: Point, wire: Wire, width: Length) -> Bool {
+  point.label == :ground and wire.is_by_middle_third(point.position, width)
+}
+
+// Whether there's such ground, and all of it is over half a millimeter above the wire's midpoint.
+pub spec fn is_buried(wire: Wire, points: [Point], width: Length) -> Bool {
+  (any point in points { is_footing(point, wire, width) }) and every point in points {
+    if is_footing(point, wire, width) {
+      2 * (point.position.z + wire.sag) > wire.start.z + wire.end.z + 1
+    }
+  }
+}
+
 pub fn WireCheck.new(wire: Wire, width: Length, tolerance: Length) -> WireCheck {
   WireCheck { wire, width, tolerance, count: 0, nearest: none, added: proof_only([]) }
 }

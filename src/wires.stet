@@ -16,6 +16,7 @@ pub type Wire {
   pub readonly name: Text,
   pub readonly start: Position,
   pub readonly end: Position,
+  pub readonly sag: Length,
   heading: Heading,
   // After a distance d on the map, the wire is `start_slope * d + bend * d * d` above its start.
   start_slope: F64,
@@ -77,6 +78,7 @@ pub fn hang(name: Str, from: Position, to: Position, offset: Int, sag: Length) -
     name,
     start,
     end,
+    sag,
     heading: way,
     start_slope: F64(to.z - from.z - 4 * sag) / way.length,
     bend: F64(4 * sag) / (way.length * way.length),

@@ -75,13 +75,13 @@ class Wire:
         dips = [step for step in range(41) if walk[step] >= walk[step + 1] <= walk[step + 2]]
         return round(min(least_near(step / 40) for step in dips))
 
-    # The distances in space to the wire points along the middle third.
-    def wire_point_distances(self, points, options):
+    # The points with this label that are along the middle third.
+    def by_middle_third(self, points, label, options):
         for point in points:
             ahead, left = self.ahead_and_left(point)
             is_in_middle = round(self.length / 3) <= round(ahead) <= round(self.length * 2 / 3)
-            if point[3] == WIRE and is_in_middle and round(abs(left)) <= options.clearance:
-                yield self.clearance(point)
+            if point[3] == label and is_in_middle and round(abs(left)) <= options.clearance:
+                yield point
 
     # The distance on the map to a square, by its south-west corner.
     def square_distance(self, corner, side):
@@ -156,10 +156,12 @@ def make_line(rng, figures):
     return poles, list(spans.values())
 
 
-# Points are scattered around the poles, and a few more are near each wire.
-def make_survey(rng, name, poles, spans, count):
+# Points are scattered around the poles, and a few more are near each wire. The land is `lift` higher
+# than the poles say.
+def make_survey(rng, name, poles, spans, count, lift):
     labels = rng.choices([GROUND, WIRE, VEGETATION], [80, 10, rng.choice([0, 1, 9])], k=count)
-    shots = [(rng.choice(poles), 15000, label) for label in labels]
+    feet = [(x, y, z + lift) for x, y, z in poles]
+    shots = [(rng.choice(feet), 15000, label) for label in labels]
     for wire in (wire for span in spans for wire in span.wires):
         shots += [(wire.place(rng.random()), 700, WIRE) for _ in range(rng.randint(0, 6))]
 
@@ -278,9 +280,13 @@ def empty_squares(span, points, options):
 # Returns why a span needs a new survey, or None.
 def resurvey_note(span, points, options):
     for wire in span.wires:
-        distances = list(wire.wire_point_distances(points, options))
+        distances = [wire.clearance(point) for point in wire.by_middle_third(points, WIRE, options)]
         if len(distances) >= 5 and min(distances) > options.wire_tolerance:
             return f"wire {wire.name} is {min(distances) / 1000:.3f} m from the nearest wire point"
+    for wire in span.wires:
+        land = [point[2] for point in wire.by_middle_third(points, GROUND, options)]
+        if land and (depth := min(land) - math.floor(wire.height(0.5) + 0.5)) > 0:
+            return f"wire {wire.name} is {depth / 1000:.3f} m below the ground"
     patches = [is_full for wire in span.wires for is_full in wire.patches(points, options)]
     if not all(patches):
         return f"too few points in {patches.count(False)} of {len(patches)} patches"
@@ -409,7 +415,7 @@ def option_arguments(options):
 
 
 # Returns the cases that this line reached.
-def check(seed, has_column):
+def check(seed, has_column=False, lift=0):
     rng = random.Random(seed)
     options = make_options(rng)
     figures = []
@@ -417,7 +423,7 @@ def check(seed, has_column):
         figures = [None] + [rng.randint(500, 9000) for _ in range(rng.choice([0, 2, 4, 6]))]
     poles, spans = make_line(rng, figures)
     count = rng.choice([200, 400, 1200])
-    surveys = {name: make_survey(rng, name, poles, spans, count) for name in "abc"}
+    surveys = {name: make_survey(rng, name, poles, spans, count, lift) for name in "abc"}
     if rng.random() < 0.2:
         shutil.copy("a", "again")
         surveys["again"] = surveys["a"]
@@ -451,7 +457,8 @@ def check(seed, has_column):
     order = [cells["span"] for cells in clear]
     cases = {
         "a site that names another span": any(cells[-2] for cells in rows),
-        "a misplaced wire": any(cells[-1].startswith("wire") for cells in rows),
+        "a misplaced wire": any(cells[-1].endswith("wire point") for cells in rows),
+        "a buried wire": any(cells[-1].endswith("below the ground") for cells in rows),
         "a thin patch": any(cells[-1].startswith("too few") for cells in rows),
         "an empty square": any(cells[-1].startswith("no points") for cells in rows),
         "clear rows that aren't in their spans' order": order != sorted(order),
@@ -471,5 +478,8 @@ def check(seed, has_column):
     return {*statuses, *(case for case, is_reached in cases.items() if is_reached)}
 
 
-reached = set().union(*(check(seed, has_column=seed >= 120) for seed in range(180)))
-assert len(reached) == 4 + 13, f"the lines should reach every status and case, but reach {reached}"
+reached = set().union(
+    *(check(seed, has_column=seed >= 120) for seed in range(180)),
+    *(check(seed, has_column=seed % 2, lift=1000 * (seed - 165)) for seed in range(180, 200)),
+)
+assert len(reached) == 4 + 14, f"the lines should reach every status and case, but reach {reached}"
