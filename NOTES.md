@@ -1,9 +1,7 @@
 # Notes
 
 ## Open questions
-- **Should a span whose clearance is above `--corridor` be refused, as such a `--clearance` is?** The
-  ticket allows any figure above zero, so I accept it and check the span as far out as its figure. The
-  corridor still decides what's kept, so a tree can be on the list and not in the span file.
+None.
 
 ## Rules that must always hold
 1. A span with too few measurements is never reported as clear.
@@ -25,6 +23,8 @@
 13. A wires table with no `clearance` column, or with all of its cells blank, gives the same answers as
     one with `--clearance` in every cell.
 14. Changing one span's clearance never changes another span's status.
+15. A span is never clear if one of its wires has its midpoint below all the ground points by its middle
+    third.
 
 ## Other rules
 - One bad record, or a count that's off by one, refuses the whole run. Nothing is skipped.
@@ -36,7 +36,8 @@
   was counted earlier. So a copy at a scale under 10 cm doesn't count again in the same patch, and the
   order of the surveys can decide a patch that has barely enough.
 - A span's own clearance also sets how wide its patches are, which squares it needs and how far to each
-  side its wire points are taken. So its status is the one that a run with that `--clearance` gives.
+  side its wire points and their ground are taken. So its status is the one that a run with that
+  `--clearance` gives.
 - A site's or a cut's row names only spans that it's too close to, even if another span's wire is nearer.
 - A `clearance` cell is at most 2,000 km, as `--clearance` is. The heading has to be spelled just so,
   since any other column is ignored.

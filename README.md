@@ -96,6 +96,10 @@ A span has at most one resurvey row, whose note is the first of these that appli
   edges included. It fails if there are at least five, and the nearest is more than `--wire-tolerance`
   from it in space. The note names the span's first such wire in the table. Look for a mistake in the
   tables, or in the survey's heights. Trees are still measured against the table's wires.
+- `wire mid is 90.000 m below the ground`. The ground points are taken along the same strip. If there are
+  any, and the lowest is higher than the wire's midpoint, the note gives the difference for the span's
+  first such wire. The midpoint is rounded to the millimeter, with halves going up. Look at the poles' `z`
+  and the sag. Here too, trees are still measured against the table's wires.
 - `too few points in 16 of 36 patches`. Each wire is cut into equal stretches of at most 5 m. A *patch*
   is the land on one side of a stretch, as wide as the clearance. Only ground and vegetation count, and
   a point that's under 10 cm from one that was counted doesn't. One thin patch is enough.
@@ -128,6 +132,8 @@ nothing for each point. With a hedge all along 400 spans, 25 million points took
 - **A wire is confirmed by any one nearby wire point, even a neighbor's.** So a wrong row can pass if it
   puts its wire near another. With fewer than five wire points the table is trusted, as it is when the
   real wire is more than the clearance to one side. Only the middle third is checked.
+- **Poles that are listed too high, or only a little too low, still pass without wire points.** The ground
+  only shows up a wire whose midpoint is under all of it, so one stray low ground point hides that too.
 - **An overhang is judged only by its measured points.** A scanner sees mostly the top of a crown, so
   its underside may be nearer than any point shows.
 - **A misspelled `clearance` heading is ignored,** as any other column is, even `Clearance`. Every span
@@ -157,6 +163,8 @@ The rules:
   2 mm are only tested. So is the rule that only a needed, empty square can cause such a resurvey.
 - **A span is never clear if one of its wires fails the check** against all the wire points that were
   read, and it always has a resurvey row. That a good wire never causes a resurvey is only tested.
+- **A span is never clear if one of its wires is below the ground,** by all the ground points that were read,
+  and it always has a resurvey row. That no other wire gets that note is only tested.
 - **A span with a tree too close is never clear,** wherever the tree is stored. A point is checked against
   every span that it's near, and a narrow corridor can't hide a tree that's too close.
 - **Every tree that's too close is in a work site.** The site names each span that the tree is too close
@@ -187,9 +195,9 @@ Besides the parts named above, reading the tables and the options, passing them 
 accepting a good survey's header, refusing an `--out` that's some other survey, and `show` are only
 tested.
 - test/model.py compares the whole span file, every cell of the list and the sheet, and the summary with
-  a separate, slow model. Its 180 random lines have random options, sags of up to 25 m, wires listed
-  from either end, and repeated surveys. They reach each of the three reasons for a resurvey. Each
-  line's cuts are also checked with its surveys in reverse order. 60 have a `clearance` column, some
+  a separate, slow model. Its 200 random lines have random options, sags of up to 25 m, wires listed
+  from either end, and repeated surveys. They reach each of the four reasons for a resurvey. Each
+  line's cuts are also checked with its surveys in reverse order. 70 have a `clearance` column, some
   all blank, and there each span's status is also compared with a run of the whole line at its figure.
 - test/large.py checks every record of a run that needs the scratch file, and that run's sheet.
 - Simulated kills, power cuts and disk failures leave the span file either old or new, and never a part

@@ -3,7 +3,7 @@ import ./coverage { Coverage, MinPoints }
 import ./line { Span }
 import ./points { Point, Position }
 import ./sites { Approach }
-import ./squares { Flown, Square }
+import ./squares { Flown, Square, could_be_too_close }
 import ./wire_check { WireCheck, is_buried, is_misplaced }
 import ./wires { Length }
 
@@ -16,7 +16,11 @@ pub table Status    | code: u8 | words: Str {
 }
 
 // Why a span needs a new survey.
-pub type Doubt = misplaced_wire(name: Text, distance: Int) | thin_patches | empty_square(Square)
+pub type Doubt =
+  | misplaced_wire(name: Text, distance: Int)
+  | buried_wire(name: Text, depth: Int)
+  | thin_patches
+  | empty_square(Square)
 
 // `closest` is the nearest vegetation so far, whether or not it's too close.
 pub type Findings {
@@ -36,7 +40,7 @@ pub type Findings {
       and under.min_points == @min_points
       and under.added == @checked
   }
-  // Each wire is checked against the wire points, as far to each side.
+  // Each wire is checked against the wire points and the ground, as far to each side.
   claim @wire_checks.size == @span.wires.size and every i, check in @wire_checks {
     identical(check.wire, @span.wires[i])
       and check.width == @span.clearance
@@ -149,7 +153,10 @@ pub spec fn Findings.has_buried_wire(self, points: [Point]) -> Bool {
 }
 
 pub spec fn Findings.is_beyond_doubt(self, flown: Flown) -> Bool {
-  not @has_misplaced_wire(@checked) and @is_well_measured() and flown.first_gap(@span) is none
+  not @has_misplaced_wire(@checked)
+    and not @has_buried_wire(@checked)
+    and @is_well_measured()
+    and flown.first_gap(@span) is none
 }
 
 // Returns the first that applies.
@@ -158,6 +165,10 @@ pub fn Findings.doubt(self, flown: Flown) -> Doubt? {
 
   for check in @wire_checks {
     if check.miss() is some(distance) { return :misplaced_wire(check.wire.name, distance) }
+  }
+
+  for check in @wire_checks {
+    if check.depth() is some(depth) { return :buried_wire(check.wire.name, depth) }
   }
 
   if not @coverages.all(under => under.thin_patches() == 0) { return :thin_patches }
@@ -176,6 +187,11 @@ pub fn Findings.status(self, flown: Flown) -> Status {
     if result is :clear and tree.label is :vegetation and @accounts_for(tree) {
       every wire in @span.wires { wire.clearance(tree.position) >= @span.clearance }
     }
+  }
+
+  // Wherever a tree could be too close to a clear span, the square is full.
+  claim every place: Position {
+    if result is :clear and could_be_too_close(place, @span) { flown.has(flown.square_of(place)) }
   }
 
   status_for(@doubt(flown) is none, @closest is some(known) and known.clearance < @span.clearance)

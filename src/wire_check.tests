@@ -58,3 +58,41 @@ test "the thirds are rounded to the millimeter" {
   )
   expect misses == [none, 6000, 6000, none]
 }
+
+// The wire runs 15 m east from zero, and the width is 3 m.
+fn depth_after(measured: [Point], heights: (Int, Int) = (10_000, 10_000), sag: Length = 0) -> Int? {
+  (from, to) = (Position { x: 0, y: 0, z: heights.0 }, Position { x: 15_000, y: 0, z: heights.1 })
+  wire = wires.hang("A", from, to, 0, sag) else panic("the test's wire can be hung")
+  var check = WireCheck.new(wire, 3000, 1000)
+  for point in measured { check.add(point) }
+  check.depth()
+}
+
+test "a depth is from the lowest ground, even at a corner of the middle third" {
+  hill = ground(7500, 0, 90_000)
+  corner = ground(each(5000, 10_000), each(-3000, 3000), 10_001)
+  expect depth_after([hill]) == 80_000
+  expect depth_after([hill, corner]) == 1 and depth_after([corner, hill]) == 1
+}
+
+test "other points neither bury a wire nor uncover it" {
+  z = each(0, 99_000)
+  other = each(
+    ground(4999, 0, z),
+    ground(10_001, 0, z),
+    ground(7500, 3001, z),
+    ground(7500, -3001, z),
+    wire_point(7500, 0, z),
+    leaf(7500, 0, z),
+  )
+
+  expect depth_after([other]) is none
+  expect depth_after([other, ground(7500, 0, 90_000)]) == 80_000
+}
+
+test "half a millimeter at the midpoint goes up, above zero or below it" {
+  level = each(7000, 0, -1, -7000)
+  heights = (level + 1500, level - 1)
+  expect depth_after([ground(7500, 0, level)], heights, sag: 750) is none
+  expect depth_after([ground(7500, 0, level + 1)], heights, sag: 750) == 1
+}

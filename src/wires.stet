@@ -234,6 +234,9 @@ pub fn Wire.is_by_middle_third(self, position: Position, width: Length) -> Bool 
     and @map_distance(position) <= width
 }
 
+// It's rounded to the millimeter, with halves going up.
+pub fn Wire.midpoint_z(self) -> Int { (@start.z + @end.z + 1).floor_div(2) - @sag }
+
 pub type Side = left | right
 
 // Where a position is against a line, as seen from above. `distance` is along the line.

@@ -138,6 +138,7 @@ fn note_for(doubt: Doubt, found: Findings, flown: Flown) -> Text {
   match doubt {
     :misplaced_wire(name, distance) =>
       "wire {name} is {meters(distance)} m from the nearest wire point"
+    :buried_wire(name, depth) => "wire {name} is {meters(depth)} m below the ground"
     :thin_patches => {
       patches = found.span.wires.sum(wire => Int(wire.patch_count()))
       "too few points in {found.thin_patches()} of {patches} patches"

@@ -94,7 +94,7 @@ type Sag = Int where 0 <= it <= 20_000
 data Hanging { from_z: Height, to_z: Height, offset: Reach, sag: Sag }
 
 // The scanner sees the real wire every 10 cm. Its offset is measured from the listed one.
-test "a span is clear just if its table puts the middle of the wire near where it was seen" (
+test "a span is clear just if its table puts the wire above ground, near where it was seen" (
   listed: Hanging,
   real: Hanging,
 ) {
@@ -109,5 +109,8 @@ test "a span is clear just if its table puts the middle of the wire near where i
   rows =
     rows_for(meadow() + seen, [Span { name: "span", origin: from, wires: [wire], clearance: 3000 }])
   is_confirmed = seen[27..54].any(point => wire.clearance(point.position) <= 1000)
-  expect rows.size == 1 and rows[0].starts_with(if is_confirmed { ",clear," } else { ",resurvey," })
+  is_above_ground = F64(listed.from_z + listed.to_z) / 2.0 - F64(listed.sag) >= -0.5
+  is_clear = is_confirmed and is_above_ground
+  expect rows.size == 1 and rows[0].starts_with(if is_clear { ",clear," } else { ",resurvey," })
+  expect rows[0].ends_with("below the ground") == (is_confirmed and not is_above_ground)
 }
