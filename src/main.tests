@@ -560,6 +560,28 @@ test "a bad clearance is refused, and nothing is written" with scenarios {
   })
 }
 
+test "a heading that's nearly `clearance` is refused" with scenarios {
+  with_tool(() => {
+    heading = each("Clearance", "clearance (m)", "Clearance (m)")
+    header = "from,to,wire,from_height,to_height,offset,sag,{heading},ground_clearance"
+    write_file("wires.csv", "{header}\nP1,P2,mid,10,10,0,0,5,2\n")
+    problem = "the heading \"{heading}\" must be `clearance`"
+    expect_refused("{sort_line} --out out lawn", 1, "wires.csv: {problem}")
+  })
+}
+
+test "a table with a clearance column may have any others, and quoted cells" with scenarios {
+  with_tool(() => {
+    write_line([(10, 10), (20, 10)], [])
+    header = "from,to,wire,from_height,to_height,offset,sag,ground_clearance,clearance,notes"
+    row = `A,B,mid,10,10,0,0,2,5,"new, with a 6"" bolt"`
+    write_file("wires.csv", "{header}\r\n\r\n{row}\r\n")
+    write_survey("all", heath(27) + leaves([(15, 10, 6)]))
+    expect rows_of("--min-points 1 all")
+      == ["1,trim,4.000,1,A to B,mid,15.000,10.000,6.000,1,,{no_extent}"]
+  })
+}
+
 test "a bad input is named, and nothing is written" with scenarios {
   with_tool(() => {
     command = "{sort_line} --out out {each("lawn", "--sheet lawn")}"
