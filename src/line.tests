@@ -61,6 +61,54 @@ test "a bad clearance is named, even if another wire's is larger" {
   }
 }
 
+type Choice = Int where 0 <= it <= 6
+
+const affixes: [Str] = ["", " ", "\t", "\u{a0}", " (m)", "ground_", "s"]
+
+// The word, with a capital for each bit that's set.
+data Heading { before: Choice, capitals: u16, after: Choice }
+
+fn Heading.text(self) -> Text {
+  var word = ""
+  for i, letter in "clearance".bytes {
+    word.push_char(Char(if ((@capitals >> i) & 1) == 1 { letter.upper_ascii() } else { letter }))
+  }
+
+  affixes[@before] + word + affixes[@after]
+}
+
+// Each column has its own figure, and none has the default's.
+test "a table that speaks of a clearance has its figure used, or is refused" (
+  drawn: List<Heading>,
+) {
+  var headings = List<Text>(), names = List<Text>()
+  for heading in drawn {
+    name = "{heading.text().trim()}"
+    if not names.has(name) {
+      headings.push(heading.text())
+      names.push(name)
+    }
+  }
+
+  first = names.first() else return
+  figures = List.filled_by(names.size, i => "{4 + i}").join(",")
+  table = "from,to,wire,from_height,to_height,offset,sag,{headings.join(",")}\n"
+    + "P1,P2,A,9,9,0,1,{figures}"
+  if names.find("clearance") is some(column) {
+    expect read_spans(table, read_poles(three_poles), 3000)[0].clearance == 1000 * (4 + column)
+  } else {
+    expect read_spans(table, read_poles(three_poles), 3000) fails BadTable {
+      message: "the heading \"{first}\" must be `clearance`",
+    }
+  }
+}
+
+test "a misspelled heading is ignored, and so is a clearance in the poles or in a cell" {
+  table = "from,to,wire,from_height,to_height,offset,sag,clearence\nP1,P2,Clearance,9,9,0,1,5"
+  poles = read_poles("pole,x,y,z,Clearance\nP1,0,0,0,5\nP2,9,0,0,5")
+  expect read_spans(table, poles, 3000)[0].clearance == 3000
+}
+
 fn place_in(span: Span, x: Int, y: Int) -> (wires.Side, Int) {
   place = span.place(Position { x, y, z: 0 })
   (place.side, place.distance)
