@@ -21,7 +21,7 @@ None.
 11. Every span is on the sheet, with the same statuses as in the span file.
 12. The order of the surveys never changes a cut.
 13. A wires table with no `clearance` column, or with all of its cells blank, gives the same answers as
-    one with `--clearance` in every cell.
+    one with `--clearance` in every cell, unless it's refused for a heading that's nearly `clearance`.
 14. Changing one span's clearance never changes another span's status.
 15. A span is never clear if one of its wires has its midpoint below all the ground points by its middle
     third.
@@ -39,8 +39,8 @@ None.
   side its wire points and their ground are taken. So its status is the one that a run with that
   `--clearance` gives.
 - A site's or a cut's row names only spans that it's too close to, even if another span's wire is nearer.
-- A `clearance` cell is at most 2,000 km, as `--clearance` is. The heading has to be spelled just so,
-  since any other column is ignored.
+- A `clearance` cell is at most 2,000 km, as `--clearance` is. Spaces and tabs around a heading don't
+  count, but a no-break space does.
 - `--corridor` can't be under `--clearance`, even if every wire has a figure of its own.
 - A square's distance from a wire is measured to its nearest edge, even the east or north one. A square
   that's exactly at the clearance isn't needed.

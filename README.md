@@ -79,6 +79,9 @@ Lengths are in meters, with at most three decimals, on the same grid as the surv
   is too close to it, and "the clearance" in the checks below is that figure too. The `clearance` in a
   printed row is always a measured distance.
 
+  A table without the column is refused if another heading has that word in it, in any capitals, as
+  `Clearance` and `clearance (m)` do. A table that has the column may have any others.
+
 | Option | Default | Meaning |
 |-|-|-|
 | `--clearance` | 3 | Vegetation nearer than this to a wire, in any direction, needs trimming, unless the wires table gives its span another figure. |
@@ -136,8 +139,8 @@ nothing for each point. With a hedge all along 400 spans, 25 million points took
   only shows up a wire whose midpoint is under all of it, so one stray low ground point hides that too.
 - **An overhang is judged only by its measured points.** A scanner sees mostly the top of a crown, so
   its underside may be nearer than any point shows.
-- **A misspelled `clearance` heading is ignored,** as any other column is, even `Clearance`. Every span
-  then gets `--clearance`.
+- **A misspelled heading like `clearence` is still ignored,** as any other column is. Every span then
+  gets `--clearance`.
 - **A missing vegetation file can't be detected.** Well-measured bare ground is clear, so if the trees
   come in a file of their own and it's left out, the line looks as if it had none.
 

@@ -67,13 +67,28 @@ data WireRow {
 PoleRow is csv.Csv
 WireRow is csv.Csv
 
+// What `trim_cells` takes off a cell or a heading.
+const padding = ascii_set(" \t")
+
 fn read_rows<T: csv.Csv + Owned>(text: Str, optional_columns: [Str] = []) -> List<T>
     fails BadTable {
+  for column in optional_columns { check_spelling(text, column) }
   csv.decode<T>(text, ',', csv.RecordOptions {
     allow_missing: optional_columns,
     trim_cells: true,
   }) catch e {
     fail BadTable { message: "{e}" }
+  }
+}
+
+// Other columns are ignored, so an optional one whose heading is nearly right would be lost.
+fn check_spelling(text: Str, column: Str) fails BadTable {
+  var reader = csv.reader(text, ',')
+  _ = reader.next() catch e { fail BadTable { message: "{e}" } }
+  headings = reader.row.map(heading => heading.trim_chars(padding))
+  if headings.has(column) { return }
+  if headings.first_where(heading => heading.lower_ascii().contains(column)) is some(heading) {
+    fail BadTable { message: "the heading \"{heading}\" must be `{column}`" }
   }
 }
 
