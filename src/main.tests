@@ -582,6 +582,26 @@ test "a table with a clearance column may have any others, and quoted cells" wit
   })
 }
 
+test "a cell with a line break is refused, so that ditto marks drop no row" with scenarios {
+  with_tool(() => {
+    command = "{sort_line} --out out lawn"
+    problem = "a cell has a line break or a stray quote"
+    dittos = """
+      from,to,wire,from_height,to_height,offset,sag,notes
+      P1,P2,top,16,16,0,0,new
+      P1,P2,mid,12,12,0,0,"
+      P1,P2,low,7,7,0,0,"
+
+      """
+    write_file("wires.csv", dittos)
+    expect_refused(command, 1, "wires.csv: {problem}, on line 3")
+
+    note = "\"gate locked\nask at the farm\""
+    write_file("poles.csv", "pole,x,y,z,notes\nP1,10,10,0,{note}\nP2,20,10,0,\n")
+    expect_refused(command, 1, "poles.csv: {problem}, on line 2")
+  })
+}
+
 test "a bad input is named, and nothing is written" with scenarios {
   with_tool(() => {
     command = "{sort_line} --out out {each("lawn", "--sheet lawn")}"
