@@ -109,6 +109,66 @@ test "a misspelled heading is ignored, and so is a clearance in the poles or in 
   expect read_spans(table, poles, 3000)[0].clearance == 3000
 }
 
+type Note = blank | ditto | quoted | inches | two_lines
+
+table note_text(note: Note) -> Str {
+  :blank     => ""
+  :ditto     => `"`
+  :quoted    => `"new, with a 6"" bolt"`
+  :inches    => `6"`
+  :two_lines => "\"gate locked\nask at the farm\""
+}
+
+data TypedLine { before: Note, after: Note, ends_in_cr_lf: Bool, has_blank_line: Bool }
+
+// Puts a note at each end of each line. The first line's are headings.
+fn with_notes(lines: [TypedLine], header: Str, row: fn(Int) -> Text) -> Text {
+  var table = ""
+  for i, typed in lines {
+    cells = if i == 0 { "{header}" } else { row(i) }
+    ending = if typed.ends_in_cr_lf { "\r\n" } else { "\n" }
+    table.add("{note_text(typed.before)},{cells},{note_text(typed.after)}{ending}")
+    if typed.has_blank_line { table.add(ending) }
+  }
+
+  table
+}
+
+fn filled_lines(table: Str) -> Int { table.lines().count(line => not line.is_blank()) }
+
+test "in a table that's accepted, each line that isn't blank is a row" (lines: List<TypedLine>) {
+  pole_table = with_notes(lines, "pole,x,y,z", i => "P{i},{i},0,0")
+  wire_table =
+    with_notes(lines, "from,to,wire,from_height,to_height,offset,sag", i => "P1,P2,{i},9,9,0,1")
+  is_tidy = lines.size > 1
+    and lines[0].before != lines[0].after
+    and lines.all(typed => typed.before is :blank | :quoted and typed.after is :blank | :quoted)
+
+  (table, rows) = if each(true, false) {
+    (pole_table, read_poles(pole_table).size catch _ { none })
+  } else {
+    (
+      wire_table,
+      read_spans(wire_table, read_poles(three_poles), 3000)[0].wires.size catch _ { none },
+    )
+  }
+
+  if rows is some(count) { expect count == filled_lines(table) - 1 } else { expect not is_tidy }
+}
+
+test "a line break is named by the line where its row starts, whichever cell holds it" {
+  (cell, ending) = (each("\"a\nb\"", "\"\r\n\"", "\"1\r\""), each("\n", "\r\n"))
+  problem = "a cell has a line break or a stray quote, on line"
+  start = "{each("", "\u{feff}")}{ending}pole,x,y,z"
+  expect pole_problem("{start},{cell}{ending}P1,0,0,0,") == "{problem} 2"
+  for row in ["{cell},0,0,0", "P2,{cell},0,0", "P2,0,0,0,{cell}", cell] {
+    expect pole_problem([start, "P1,0,0,0", "", row].join(ending)) == "{problem} 5"
+  }
+
+  table = "from,to,wire,from_height,to_height,offset,sag,\"Clearance{ending}(m)\""
+  expect read_spans(table, Map(), 3000) fails BadTable { message: "{problem} 1" }
+}
+
 fn place_in(span: Span, x: Int, y: Int) -> (wires.Side, Int) {
   place = span.place(Position { x, y, z: 0 })
   (place.side, place.distance)
