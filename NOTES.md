@@ -25,6 +25,7 @@ None.
 14. Changing one span's clearance never changes another span's status.
 15. A span is never clear if one of its wires has its midpoint below all the ground points by its middle
     third.
+16. In a table that's accepted, each line that isn't blank is a row of its own.
 
 ## Other rules
 - One bad record, or a count that's off by one, refuses the whole run. Nothing is skipped.
@@ -59,6 +60,8 @@ None.
 - On the sheet, a point that's under half a millimeter to the left of the line is `right`.
 - The `clearance` in a clear row is that of the vegetation in the span's corridor, or within its own
   figure as seen from above if that's wider. It's blank if there's none.
+- A line break in a cell is an LF or a CR. A line of nothing but empty cells, which is how a spreadsheet
+  saves a blank row, counts as blank.
 - A pole that no wire names is ignored. A pole, or a span's wire, that's listed twice is refused.
 - The CSV is safe to open in a spreadsheet: a name that looks like a formula gets a `'` before it, and
   a row of the list or the sheet that has a negative number is quoted.

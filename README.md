@@ -61,7 +61,9 @@ span's cuts go by `from`, with left before right. If a **resurvey** row follows 
 there may be more to cut. Then come the list's other resurvey rows, and its clear rows.
 
 ## The line
-Lengths are in meters, with at most three decimals, on the same grid as the surveys.
+Lengths are in meters, with at most three decimals, on the same grid as the surveys. Each row is one line.
+A table is refused if any cell has a line break, even a note in a column that's ignored, since that's
+what two ditto marks (`"`) make of the rows between them.
 - [poles.csv](example/poles.csv) gives each pole's name and the position of its foot.
 - [wires.csv](example/wires.csv) has a row for each wire between two poles: its height above each
   foot, its `offset` to the right when looking from `from` to `to`, and its `sag` at the middle.

@@ -72,12 +72,24 @@ const padding = ascii_set(" \t")
 
 fn read_rows<T: csv.Csv + Owned>(text: Str, optional_columns: [Str] = []) -> List<T>
     fails BadTable {
+  check_line_breaks(text)
   for column in optional_columns { check_spelling(text, column) }
   csv.decode<T>(text, ',', csv.RecordOptions {
     allow_missing: optional_columns,
     trim_cells: true,
   }) catch e {
     fail BadTable { message: "{e}" }
+  }
+}
+
+// CSV takes all that's between two ditto marks as one cell, so the rows in it would be lost.
+// Invalid CSV is left to `decode`, which names the table's first mistake.
+fn check_line_breaks(text: Str) fails BadTable {
+  var reader = csv.reader(text, ',')
+  while (reader.next() catch csv.ParseError(_) { false }) {
+    if reader.row.any(cell => cell.has('\n') or cell.has('\r')) {
+      fail BadTable { message: "a cell has a line break or a stray quote, on line {reader.line}" }
+    }
   }
 }
 
