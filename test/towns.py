@@ -1,9 +1,9 @@
 #!/usr/bin/env python3
 # Times the built program on whole towns, as REVIEWS.md gives them. The limits are in seconds of
 # processor time, so that the other scripts don't count against them.
-import os, resource, struct, subprocess
+import filecmp, os, resource, struct, subprocess
 
-GROUND = 1
+GROUND, VEGETATION = 1, 3
 
 
 # The poles are 40 m apart, in a square. `moved` has another place for some of them.
@@ -61,4 +61,19 @@ def check_mistyped_pole():
         assert "Spans: 19796 clear, 0 trim, 4 resurvey, 0 trim and resurvey." in summary, summary
 
 
+def check_wide_corridor():
+    woods = [
+        [(5, VEGETATION) if (x + y) % 3 == 0 else (0, GROUND) for y in range(2400)] for x in range(3)
+    ]
+    write_survey(2400, 0.5, -20, -20, lambda x: woods[x % 3])
+    write_town(30, 0, 0)
+    narrow = run(20, "--corridor 30")
+    assert "5760000 kept" in narrow[1] and "1740 clear" in narrow[1], narrow[1]
+    os.rename("out", "narrow")
+    for corridor in [500, 1000]:
+        assert run(20, f"--corridor {corridor}") == narrow, f"the list differs at {corridor}"
+        assert filecmp.cmp("out", "narrow", shallow=False), f"the span file differs at {corridor}"
+
+
 check_mistyped_pole()
+check_wide_corridor()
