@@ -157,11 +157,12 @@ def make_line(rng, figures):
 
 
 # Points are scattered around the poles, and a few more are near each wire. The land is `lift` higher
-# than the poles say.
-def make_survey(rng, name, poles, spans, count, lift):
+# than the poles say. If `woods` isn't zero, the trees are scattered that far instead.
+def make_survey(rng, name, poles, spans, count, lift, woods):
     labels = rng.choices([GROUND, WIRE, VEGETATION], [80, 10, rng.choice([0, 1, 9])], k=count)
     feet = [(x, y, z + lift) for x, y, z in poles]
-    shots = [(rng.choice(feet), 15000, label) for label in labels]
+    spreads = {GROUND: 15000, WIRE: 15000, VEGETATION: woods or 15000}
+    shots = [(rng.choice(feet), spreads[label], label) for label in labels]
     for wire in (wire for span in spans for wire in span.wires):
         shots += [(wire.place(rng.random()), 700, WIRE) for _ in range(rng.randint(0, 6))]
 
@@ -415,15 +416,17 @@ def option_arguments(options):
 
 
 # Returns the cases that this line reached.
-def check(seed, has_column=False, lift=0):
+def check(seed, has_column=False, lift=0, woods=0):
     rng = random.Random(seed)
     options = make_options(rng)
+    if woods:
+        options = options._replace(corridor=rng.randint(woods // 10, woods))
     figures = []
     if has_column:
         figures = [None] + [rng.randint(500, 9000) for _ in range(rng.choice([0, 2, 4, 6]))]
     poles, spans = make_line(rng, figures)
     count = rng.choice([200, 400, 1200])
-    surveys = {name: make_survey(rng, name, poles, spans, count, lift) for name in "abc"}
+    surveys = {name: make_survey(rng, name, poles, spans, count, lift, woods) for name in "abc"}
     if rng.random() < 0.2:
         shutil.copy("a", "again")
         surveys["again"] = surveys["a"]
@@ -463,6 +466,7 @@ def check(seed, has_column=False, lift=0):
         "an empty square": any(cells[-1].startswith("no points") for cells in rows),
         "clear rows that aren't in their spans' order": order != sorted(order),
         "clear rows with and without a tree": len({not cells["clearance"] for cells in clear}) == 2,
+        "a clear row with a distant tree": any(float(row["clearance"] or 0) > 60 for row in clear),
         "a cut with a length": any(cut["from"] != cut["to"] for cut in cuts),
         "two cuts on one side": len(set(sides)) < len(sides),
         "a cut that names another span": any(cut["other_spans"] for cut in cuts),
@@ -481,5 +485,6 @@ def check(seed, has_column=False, lift=0):
 reached = set().union(
     *(check(seed, has_column=seed >= 120) for seed in range(180)),
     *(check(seed, has_column=seed % 2, lift=1000 * (seed - 165)) for seed in range(180, 200)),
+    *(check(seed, has_column=seed % 2, woods=250_000) for seed in range(200, 220)),
 )
-assert len(reached) == 4 + 14, f"the lines should reach every status and case, but reach {reached}"
+assert len(reached) == 4 + 15, f"the lines should reach every status and case, but reach {reached}"
