@@ -46,6 +46,25 @@ pub fn Area.holds(self, position: Position) -> Bool {
   @west <= position.x <= @east and @south <= position.y <= @north
 }
 
+// The distance to the nearest part, to the nearest millimeter.
+pub fn Area.distance(self, position: Position) -> Int {
+  east = F64(gap(@west, @east, position.x, position.x))
+  north = F64(gap(@south, @north, position.y, position.y))
+  rounded_root(east * east + north * north)
+}
+
+pub fn rounded_root(square: F64) -> Int {
+  claim if 0.0 <= square <= 1e26 { (F64(result) - square.sqrt()).abs() <= 0.51 }
+  claim if 1e26 <= square <= 1e59 { result >= 9_000_000_000_000 }
+
+  (square.sqrt() + 0.5).to_int() else panic("a distance on the grid fits in an Int")
+}
+
+// How far apart two ranges are on one axis, which is zero if they touch.
+pub fn gap(low: Int, high: Int, other_low: Int, other_high: Int) -> Int {
+  max(max(low - other_high, other_low - high), 0)
+}
+
 // The part that's inside `bounds`, which it has to touch.
 fn Area.within(self, bounds: Area) -> Area {
   Area {

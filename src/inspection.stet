@@ -1,10 +1,12 @@
 // Checks each point against all the spans that it's near, and chooses the one that stores it.
 import ./areas
+import ./bundles { Bundle }
 import ./coverage { MinPoints }
 import ./cuts { Cut }
 import ./details { Details }
 import ./findings { Findings }
 import ./line { Span, surrounds }
+import ./nearest { Footprint, Ring }
 import ./points { Point, Position }
 import ./sites { Approach, PlotSize, Site, Thickets }
 import ./squares { Flown, SquareSize }
@@ -23,11 +25,22 @@ pub data Limits {
 // what's stored, but mustn't hide a tree that's too close.
 fn reach(span: Span, corridor: Length) -> Length { max(corridor, span.clearance) }
 
+// A point is checked against each span in turn only this far out, or as far as the span's
+// clearance. The rest of a wide corridor may hold hundreds of spans, and all that matters there is
+// which of them is nearest to a point, and which tree is nearest to each. Those are searched for.
+const max_inner_corridor = 30_000
+
+fn inner(corridor: Length) -> Length { min(corridor, max_inner_corridor) }
+
+// The trees of a wide corridor are searched this many at a time.
+const batch_size = 65_536
+
 // A point that's near the line, and the span that stores it.
 pub data Kept { point: Point, home: Size }
 
 // `findings` has an item for each span, in order. `seen` has every point that was added, and `kept`
-// has those that were given a span. `details` are only gathered for a crew's sheet.
+// has those that were given a span. `details` are only gathered for a crew's sheet. `waiting` has
+// the trees that have only been checked against the spans whose inner corridors they're in.
 pub type Inspection {
   pub readonly findings: List<Findings>,
   pub readonly thickets: Thickets,
@@ -37,15 +50,19 @@ pub type Inspection {
   pub readonly kept: ProofOnly<List<Kept>>,
   corridor: Length,
   index: areas.Index,
+  footprints: Bundle<Footprint>,
+  waiting: List<Position>,
 }
   claim @index.areas.size == @findings.size
   claim every i, found in @findings {
-    found.span_index == i and surrounds(@index.areas[i], found.span, reach(found.span, @corridor))
+    found.span_index == i
+      and surrounds(@index.areas[i], found.span, reach(found.span, inner(@corridor)))
   }
-  // Each span was checked against all the points in its reach, and against none that's made up.
+  // Each span was checked against all the points in its inner reach, and against none that's made
+  // up.
   claim every found in @findings {
     every point in @seen {
-      if found.span.map_distance(point.position) <= reach(found.span, @corridor) {
+      if found.span.map_distance(point.position) <= reach(found.span, inner(@corridor)) {
         found.checked.has(point)
       }
     }
@@ -108,7 +125,9 @@ pub fn Inspection.new(spans: [Span], limits: Limits, for_sheet: Bool = false) ->
     seen: proof_only([]),
     kept: proof_only([]),
     corridor: limits.corridor,
-    index: areas.Index.new(spans.map(span => span.area(reach(span, limits.corridor)))),
+    index: areas.Index.new(spans.map(span => span.area(reach(span, inner(limits.corridor))))),
+    footprints: nearest.footprints(spans),
+    waiting: [],
   }
 }
 
@@ -122,6 +141,11 @@ spec fn Inspection.is_near(self, span: Size, position: Position) -> Bool {
 
 spec fn Inspection.is_in_reach(self, span: Size, position: Position) -> Bool {
   span < @findings.size and @distance(span, position) <= reach(@findings[span].span, @corridor)
+}
+
+spec fn Inspection.is_in_inner_reach(self, span: Size, position: Position) -> Bool {
+  span < @findings.size
+    and @distance(span, position) <= reach(@findings[span].span, inner(@corridor))
 }
 
 spec fn forgets_no_tree(after: [Findings], before: [Findings]) -> Bool {
@@ -139,9 +163,11 @@ pub fn Inspection.add(edit self, point: Point) -> Size? {
   claim @findings.size == (old @findings).size
     and every i, found in @findings { identical(found.span, (old @findings)[i].span) }
 
-  // A point near several spans is checked against each of them.
+  // A point near several spans is checked against each of them, now or with its batch.
   claim every span in 0..@findings.size {
-    if (old self).is_in_reach(span, point.position) { @findings[span].accounts_for(point) }
+    if (old self).is_in_reach(span, point.position) {
+      @findings[span].accounts_for(point) or @waiting.has(point.position)
+    }
   }
 
   claim forgets_no_tree(@findings, old @findings)
@@ -160,7 +186,7 @@ pub fn Inspection.add(edit self, point: Point) -> Size? {
   }
 
   prove every i, found in @findings {
-    if found.is_too_close(point) { @is_in_reach(i, point.position) }
+    if found.is_too_close(point) { @is_in_inner_reach(i, point.position) }
   }
 
   neighbors = @neighbors(point.position)
@@ -178,10 +204,39 @@ pub fn Inspection.add(edit self, point: Point) -> Size? {
   if edit @details is some(details) { details.add(point, too_close) }
   @seen = proof_only(@seen + [point])
 
-  nearest = try neighbors.min_by(neighbor => neighbor.distance)
-  if nearest.distance > @corridor { return none }
-  @kept = proof_only(@kept + [Kept { point, home: nearest.span }])
-  nearest.span
+  home = try @home(point.position, neighbors)
+  @kept = proof_only(@kept + [Kept { point, home }])
+  if point.label is :vegetation and @corridor > max_inner_corridor {
+    @waiting.push(point.position)
+    if @waiting.size >= batch_size { @catch_up() }
+  }
+
+  home
+}
+
+// Returns the nearest span, if the position is in its corridor.
+fn Inspection.home(self, position: Position, neighbors: [Neighbor]) -> Size? {
+  if neighbors.min() is some(best) and best.distance <= inner(@corridor) { return best.span }
+  if @corridor <= max_inner_corridor { return none }
+  nearest.span_to(position, @footprints, @findings, @corridor)
+}
+
+// Checks each span against the waiting trees. This has to follow the last point, or a span's
+// closest tree may be missed, though never one that's too close.
+pub fn Inspection.catch_up(edit self) {
+  if @waiting.is_empty() { return }
+  trees = bundles.bundle(@waiting)
+  for edit found in @findings { check_outer_trees(edit found, trees, @corridor) }
+  @waiting.clear()
+}
+
+fn check_outer_trees(edit found: Findings, trees: Bundle<Position>, corridor: Length) {
+  ring = Ring { inner: reach(found.span, inner(corridor)), outer: corridor }
+  limit = found.closest?.clearance else Int.max_value()
+  if limit < ring.inner { return }  // No tree in the ring could be as close.
+
+  position = nearest.tree_to(found.span, trees, ring, limit) else return
+  _ = found.add(Point { position, label: :vegetation })
 }
 
 // The closest come first.
@@ -264,37 +319,40 @@ pub fn Inspection.cuts(self, span: Size) -> List<Cut> {
   in_order
 }
 
-data Neighbor { span: Size, distance: Int }
+// Ties go to the first span.
+data Neighbor { distance: Int, span: Size }
 
-// Returns the spans that have a position in their reach, in their own order.
+Neighbor is Ordered
+
+// Returns the spans that have a position in their inner reach.
 fn Inspection.neighbors(self, position: Position) -> List<Neighbor> {
   claim every neighbor in result {
-    @is_in_reach(neighbor.span, position)
+    @is_in_inner_reach(neighbor.span, position)
       and neighbor.distance == @distance(neighbor.span, position)
   }
 
   claim every span in 0..@findings.size {
-    if @is_in_reach(span, position) {
+    if @is_in_inner_reach(span, position) {
       any neighbor in result { neighbor.span == span }
     }
   }
 
   prove every span in 0..@findings.size {
-    if @is_in_reach(span, position) { @index.areas[span].holds(position) }
+    if @is_in_inner_reach(span, position) { @index.areas[span].holds(position) }
   }
 
   candidates = @index.candidates(position)
   var neighbors = List<Neighbor>()
   for at, span in candidates {
     invariant every done in candidates[..at] {
-      if @is_in_reach(done, position) {
+      if @is_in_inner_reach(done, position) {
         any neighbor in neighbors { neighbor.span == done }
       }
     }
 
     if not @index.areas[span].holds(position) { continue }
     distance = @distance(span, position)
-    if distance <= reach(@findings[span].span, @corridor) {
+    if distance <= reach(@findings[span].span, inner(@corridor)) {
       neighbors.push(Neighbor { span, distance })
     }
   }

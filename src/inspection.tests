@@ -122,3 +122,69 @@ test "the area of a long span holds the corridor of each of its wires" (
     }
   }
 }
+
+type Step = Int where -12 <= it <= 12
+type Level = Int where 0 <= it <= 3
+
+// Everything is on a lattice of 10 m, so that many distances tie, or are exactly at a limit.
+data Spot { east: Step, north: Step, up: Level }
+
+fn Spot.position(self) -> Position {
+  Position { x: 10_000 * @east, y: 10_000 * @north, z: 10_000 * @up }
+}
+
+data DrawnSpan { from: Spot, to: Spot, offset: Level, sag: Level, tens: Level }
+
+fn DrawnSpan.span(self) -> Span? {
+  (from, to) = (@from.position(), @to.position())
+  first = try wires.hang("A", from, to, 0, 0)
+  second = try wires.hang("B", to, from, 10_000 * @offset, 10_000 * @sag)
+  Span { name: "span", origin: from, wires: [first, second], clearance: 1 + 15_000 * @tens }
+}
+
+// A town of 20 spans is added to those that are drawn, so that its bundles have halves.
+test "in any corridor, each point has its nearest span, and each span its nearest tree" (
+  drawn: List<DrawnSpan>,
+  trees: List<(Spot, Bool)>,
+  tens: Step,
+) {
+  town = List.filled_by(20, i => {
+    from = Spot { east: 2 * (i % 5), north: 2 * (i / 5), up: 1 }
+    DrawnSpan { from, to: Spot { ..from, east: from.east + 2 }, offset: 0, sag: 0, tens: 0 }
+  })
+
+  spans = (drawn + town.reversed()).filter_map(each => each.span())
+  corridor = 130_000 + 10_000 * tens
+  var inspection = Inspection.new(spans, Limits { ..limits, corridor })
+  var approaches = List.filled(spans.size, List<Approach>())
+  for (spot, ends_batch) in trees
+      + List.filled_by(25, i => (Spot { east: 12, north: i - 12, up: 1 }, false)) {
+    position = spot.position()
+    distances = spans.map(span => span.map_distance(position))
+    home = distances.find_min_by(distance => distance) else panic("the town has spans")
+    expect inspection.add(Point { position, label: :vegetation })
+      == if distances[home] <= corridor { home } else { none }
+    if ends_batch { inspection.catch_up() }
+
+    for i, span in spans {
+      if distances[i] > max(corridor, span.clearance) { continue }
+      for wire, hung in span.wires {
+        approaches[i].push(Approach {
+          clearance: hung.clearance(position),
+          position,
+          span: i,
+          wire,
+        })
+      }
+    }
+  }
+
+  inspection.catch_up()
+  expect inspection.findings.map(found => found.closest) == approaches.map(own => own.min())
+}
+
+test "a full batch of trees is checked without being asked for" {
+  var inspection = Inspection.new(corner_spans(), Limits { ..limits, corridor: 900_000 })
+  for i in 0..=batch_size { _ = inspection.add(leaf(0, -101_000 - i, 10_000)) }
+  expect inspection.findings[0].closest?.clearance == 100_000 and inspection.waiting.size == 1
+}

@@ -549,6 +549,20 @@ test "a corridor that's narrower than a span's clearance hides no tree" with sce
   })
 }
 
+test "a wide corridor keeps every point, and each span has its nearest tree" with scenarios {
+  with_tool(() => {
+    write_clearances(["A,B,mid,10,10,0,0,", "B,C,mid,10,10,0,0,", "C,D,mid,10,10,0,0,"])
+    write_survey("all", pasture(42, 12) + leaves([(35, 100, 10), (15, 60, 110), (100, 10, 10)]))
+    run = run_command("{sort_line} --out out --min-points 1 --corridor 1000 all")
+    expect run.stderr.contains("79 read, 79 kept")
+      and run.stdout.lines()[1..] == [
+        ",clear,60.000,3,C to D,mid,100.000,10.000,10.000,,,",
+        ",clear,70.000,2,B to C,mid,100.000,10.000,10.000,,,",
+        ",clear,80.000,1,A to B,mid,100.000,10.000,10.000,,,",
+      ]
+  })
+}
+
 test "a bad clearance is refused, and nothing is written" with scenarios {
   with_tool(() => {
     command = "{sort_line} --out out lawn"

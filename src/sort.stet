@@ -99,6 +99,7 @@ pub fn run(options: Options) fails Failure {
   var filed = Filing.new(spans.size, io.temp_folder())
   var points_read = u64(0)
   for survey in options.surveys { points_read += read_survey(survey, edit checked, edit filed) }
+  checked.catch_up()
 
   index = index_of(checked, filed)
   save(options.out, index, filed) catch e { fail :lost_output("{e.unquoted()}") }

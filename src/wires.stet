@@ -1,7 +1,8 @@
 // The shape of a hanging wire, and distances from it. It works in floats, and answers in Ints.
 part proofs/wires
 
-import ./areas { Area }
+import ./areas { Area, rounded_root }
+import ./bundles { Block }
 import ./points { Coordinate, Position }
 
 // 2,000 km, which is about as far as a span file's records can reach from their pole.
@@ -125,6 +126,16 @@ pub fn Wire.area_distance(self, area: Area) -> Int {
 
   rounded_root(@squared_gap_to(area))
 }
+
+// A distance in space that no part of a block is nearer than, except by rounding.
+pub fn Wire.block_distance(self, block: Block) -> Int {
+  up = F64(areas.gap(@bottom(), @top(), block.bottom, block.top))
+  rounded_root(@squared_gap_to(block.area) + up * up)
+}
+
+// The whole wire is between these heights, with a millimeter to spare.
+fn Wire.bottom(self) -> Int { min(@start.z, @end.z) - @sag - 1 }
+fn Wire.top(self) -> Int { max(@start.z, @end.z) + 1 }
 
 fn Wire.squared_gap_to(self, area: Area) -> F64 {
   east = Extent { low: F64(area.west - @start.x), high: F64(area.east - @start.x) }
@@ -264,11 +275,4 @@ fn Heading.relative(self, start: Position, position: Position) -> Relative {
     right: east * @north - north * @east,
     up: F64(position.z - start.z),
   }
-}
-
-fn rounded_root(square: F64) -> Int {
-  claim if 0.0 <= square <= 1e26 { (F64(result) - square.sqrt()).abs() <= 0.51 }
-  claim if 1e26 <= square <= 1e59 { result >= 9_000_000_000_000 }
-
-  (square.sqrt() + 0.5).to_int() else panic("a distance on the grid fits in an Int")
 }
