@@ -46,6 +46,11 @@ pub fn Area.holds(self, position: Position) -> Bool {
   @west <= position.x <= @east and @south <= position.y <= @north
 }
 
+pub spec fn is_near_grid(area: Area) -> Bool {
+  -1_100_000_000_000 <= min(area.west, area.south)
+    and max(area.east, area.north) <= 1_100_000_000_000
+}
+
 // The distance to the nearest part, to the nearest millimeter.
 pub fn Area.distance(self, position: Position) -> Int {
   east = F64(gap(@west, @east, position.x, position.x))

@@ -18,6 +18,10 @@ pub spec fn Block.holds(self, position: Position) -> Bool {
   @area.holds(position) and @bottom <= position.z <= @top
 }
 
+pub spec fn Block.is_near_grid(self) -> Bool {
+  areas.is_near_grid(@area) and -1_100_000_000_000 <= @bottom and @top <= 1_100_000_000_000
+}
+
 pub spec fn Block.encloses(self, other: Block) -> Bool {
   @area.west <= other.area.west
     and @area.east >= other.area.east

@@ -88,7 +88,7 @@ pub fn Flown.first_gap(self, span: Span) -> Square? {
 // full, and not with those that are needed, which may be trillions.
 fn Flown.first_gap_in(self, block: Area, span: Span) -> Square? {
   proved require block.west <= block.east and block.south <= block.north
-  proved require wires.is_near_grid(@land_of(block))
+  proved require areas.is_near_grid(@land_of(block))
 
   claim if result is some(square) { not @has(square) }
   claim every place: Position {
@@ -109,7 +109,7 @@ fn Flown.first_gap_in(self, block: Area, span: Span) -> Square? {
 }
 
 fn Flown.is_near(self, block: Area, span: Span) -> Bool {
-  proved require wires.is_near_grid(@land_of(block))
+  proved require areas.is_near_grid(@land_of(block))
 
   claim every place: Position {
     if could_be_too_close(place, span) and @square_of(place).is_in(block) { result }

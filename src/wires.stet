@@ -1,7 +1,7 @@
 // The shape of a hanging wire, and distances from it. It works in floats, and answers in Ints.
 part proofs/wires
 
-import ./areas { Area, rounded_root }
+import ./areas { Area, is_near_grid, rounded_root }
 import ./bundles { Block }
 import ./points { Coordinate, Position }
 
@@ -27,6 +27,8 @@ pub type Wire {
   // Its heading leads from its start to its end, which were each rounded to the grid.
   claim @heading.leads(@start, @end, tolerance: 1.01)
   claim @start_slope.abs() <= 3e12 and 0.0 <= @bend <= 1e10
+  // Its slope and its bend are those of that parabola.
+  claim fits(@start_slope, @bend, @heading.length, F64(@end.z - @start.z), F64(@sag))
 
 type Stretches = Int where 1 <= it <= max_length
 
@@ -74,6 +76,7 @@ pub fn hang(name: Str, from: Position, to: Position, offset: Int, sag: Length) -
 
   spec (step_east, step_north) = (way.north * F64(offset), -(way.east * F64(offset)))
   proof ends_move_together((from.x, to.x), (start.x, end.x), step_east, way.east * way.length)
+  proof shape_fits(to.z - from.z, sag, way.length)
   proof ends_move_together((from.y, to.y), (start.y, end.y), step_north, way.north * way.length)
   Wire {
     name,
@@ -100,19 +103,28 @@ pub fn Wire.map_distance(self, position: Position) -> Int {
   claim is_between(position.x, @start.x, @end.x, result + 2)
   claim is_between(position.y, @start.y, @end.y, result + 2)
 
+  // A rectangle around the wire is no further, except that the two may be rounded different ways.
+  claim every area: Area {
+    if is_near_grid(area) and @is_inside(area) { area.distance(position) <= result + 1 }
+  } by {
+    no_area_around_is_further(self, area, position)
+  }
+
   seen = @relative(position)
   past_end = @past_end(seen)
   proof no_nearer_than_its_ends(self, position)
   rounded_root(past_end * past_end + seen.right * seen.right)
 }
 
-fn Wire.past_end(self, seen: Relative) -> F64 {
-  seen.ahead - seen.ahead.clamp(0.0, @heading.length)
+pub spec fn Wire.is_inside(self, area: Area) -> Bool {
+  area.west <= min(@start.x, @end.x) - 2
+    and area.east >= max(@start.x, @end.x) + 2
+    and area.south <= min(@start.y, @end.y) - 2
+    and area.north >= max(@start.y, @end.y) + 2
 }
 
-pub spec fn is_near_grid(area: Area) -> Bool {
-  -1_100_000_000_000 <= min(area.west, area.south)
-    and max(area.east, area.north) <= 1_100_000_000_000
+fn Wire.past_end(self, seen: Relative) -> F64 {
+  seen.ahead - seen.ahead.clamp(0.0, @heading.length)
 }
 
 // The distance to the nearest part of an area as seen from above, to the nearest millimeter.
@@ -177,12 +189,27 @@ pub fn Wire.clearance(self, position: Position) -> Int {
   // So nothing that's too close to a wire can be outside a corridor that's as wide.
   claim result >= @map_distance(position) - 1
 
+  // Nor can a search miss it by passing over a block that's further away than this.
+  claim every block: Block {
+    if block.is_near_grid() and block.holds(position) { @block_distance(block) <= result + 2 }
+  }
+
   seen = @relative(position)
 
   // Above a deep sag, each half of the wire has a nearest place of its own.
   from_start = @least_squared_gap(seen, from: 0.0, inward: 1.0)
   from_end = @least_squared_gap(seen, from: @heading.length, inward: -1.0)
   proof roots_keep_order(@past_end(seen), min(from_start, from_end), seen.right)
+  prove every block: Block {
+    if block.is_near_grid() and block.holds(position) {
+      if rounded_root(min(from_start, from_end) + seen.right * seen.right) returns distance {
+        @block_distance(block) <= distance + 2
+      }
+    }
+  } by {
+    no_block_around_is_further(self, block, position, min(from_start, from_end))
+  }
+
   rounded_root(min(from_start, from_end) + seen.right * seen.right)
 }
 
@@ -197,6 +224,7 @@ fn Wire.least_squared_gap(self, seen: Relative, from: F64, inward: F64) -> F64 {
   proved require inward == 1.0 or inward == -1.0
 
   claim is_at_least_square_of(result, @past_end(seen))
+  claim @is_beyond_gaps(result, seen)
   claim if from == 0.0 { result <= 4e25 }
 
   var ahead = from, least = F64.infinity()
@@ -204,12 +232,14 @@ fn Wire.least_squared_gap(self, seen: Relative, from: F64, inward: F64) -> F64 {
     decreases floats_left(ahead, inward)
     invariant (least == F64.infinity() and ahead == from)
       or is_at_least_square_of(least, @past_end(seen))
+    invariant (least == F64.infinity() and ahead == from) or @is_beyond_gaps(least, seen)
     invariant from != 0.0 or least <= 4e25 or (least == F64.infinity() and ahead == from)
 
     slope = @start_slope + 2.0 * @bend * ahead
     gap_ahead = ahead - seen.ahead
     gap_up = (@start_slope + @bend * ahead) * ahead - seen.up
     proof no_place_is_nearer(self, seen, ahead, gap_up)
+    proof no_place_is_nearer_in_height(self, seen, ahead)
     least = min(least, gap_ahead * gap_ahead + gap_up * gap_up)
 
     curvature = 1.0 + slope * slope + 2.0 * @bend * gap_up

@@ -175,10 +175,11 @@ spec fn is_no_farther(square: F64, other: F64) -> Bool {
 proof fn no_place_in_area_is_nearer(wire: Wire, area: Area, position: Position) {
   require is_near_grid(area), area.holds(position)
 
-  claim rounded_root(wire.squared_gap_to(area)) <= wire.map_distance(position) + 1
-
   spec way = wire.heading
   spec (x, y) = (F64(position.x - wire.start.x), F64(position.y - wire.start.y))
+  claim is_no_farther(wire.squared_gap_to(area), way.squared_distance(x, y))
+  claim rounded_root(wire.squared_gap_to(area)) <= wire.map_distance(position) + 1
+
   spec east = Extent { low: F64(area.west - wire.start.x), high: F64(area.east - wire.start.x) }
   spec north = Extent { low: F64(area.south - wire.start.y), high: F64(area.north - wire.start.y) }
   none_beyond_is_nearer(way, 0.0, -1.0, east, north, x, y)
@@ -355,4 +356,323 @@ proof fn shadows_add_up(
 
   claim toward.east * (x - along * way.east) + toward.north * (y - along * way.north)
     >= toward.east * gap.0 + toward.north * gap.1 - 0.07
+}
+
+// On each axis, the gap to a rectangle around the wire is within the gap to the wire itself.
+proof fn no_area_around_is_further(wire: Wire, area: Area, position: Position) {
+  require is_near_grid(area), wire.is_inside(area)
+
+  spec seen = wire.relative(position)
+  spec past_end = wire.past_end(seen)
+  spec square = past_end * past_end + seen.right * seen.right
+  claim area.distance(position) <= rounded_root(square) + 1
+
+  spec way = wire.heading
+  spec along = seen.ahead.clamp(0.0, way.length)
+  spec gap_east = past_end * way.east + seen.right * way.north
+  spec gap_north = past_end * way.north - seen.right * way.east
+  spec east = F64(areas.gap(area.west, area.east, position.x, position.x))
+  spec north = F64(areas.gap(area.south, area.north, position.y, position.y))
+  parts_add_up(way, F64(position.x - wire.start.x), F64(position.y - wire.start.y), along)
+  stays_between_ends(way.east, along, way.length, F64(wire.end.x - wire.start.x))
+  stays_between_ends(way.north, along, way.length, F64(wire.end.y - wire.start.y))
+  within_gap(position.x, wire.start.x, wire.end.x, along * way.east, gap_east, area.west, area.east)
+  within_gap(
+    position.y,
+    wire.start.y,
+    wire.end.y,
+    along * way.north,
+    gap_north,
+    area.south,
+    area.north,
+  )
+  shorter_sides(east, north, gap_east, gap_north)
+  turning_keeps_length(way, past_end, seen.right)
+  prove 0.0 <= square <= 1e26
+  prove 0.0 <= gap_east * gap_east + gap_north * gap_north <= 1e27
+  roots_in_a_row(east * east + north * north, gap_east * gap_east + gap_north * gap_north, square)
+}
+
+proof fn roots_in_a_row(first: F64, second: F64, third: F64) {
+  require 0.0 <= first <= 1e26, 0.0 <= second <= 1e27, 0.0 <= third <= 1e26
+  require first.sqrt() <= second.sqrt() + 0.3, second.sqrt() <= third.sqrt() + 0.3
+
+  claim rounded_root(first) <= rounded_root(third) + 1
+}
+
+proof fn within_gap(
+  place: Coordinate,
+  start: Coordinate,
+  end: Coordinate,
+  along: F64,
+  gap: F64,
+  low: Int,
+  high: Int,
+) {
+  require min(0.0, F64(end - start)) - 1.02 <= along <= max(0.0, F64(end - start)) + 1.02
+  require (along + gap - F64(place - start)).abs() <= 0.1, gap.abs() <= 1e13
+  require -1_100_000_000_000 <= low <= min(start, end) - 2
+  require max(start, end) + 2 <= high <= 1_100_000_000_000
+
+  claim 0.0 <= F64(areas.gap(low, high, place, place)) <= min(gap.abs(), 2e12)
+}
+
+proof fn shorter_sides(east: F64, north: F64, long_east: F64, long_north: F64) {
+  require 0.0 <= east <= min(long_east.abs(), 2e12), 0.0 <= north <= min(long_north.abs(), 2e12)
+  require long_east.abs() <= 1.1e13, long_north.abs() <= 1.1e13
+
+  spec (square, long) =
+    (east * east + north * north, long_east * long_east + long_north * long_north)
+  claim 0.0 <= square <= 1e26 and square.sqrt() <= long.sqrt() + 0.3
+
+  prove square <= long * (1.0 + 1e-14) + 1e-6
+}
+
+spec fn fits(slope: F64, bend: F64, length: F64, rise: F64, sag: F64) -> Bool {
+  (slope * length - (rise - 4.0 * sag)).abs() <= 0.01
+    and (bend * length * length - 4.0 * sag).abs() <= 0.01
+}
+
+proof fn shape_fits(rise: Int, sag: Length, length: F64) {
+  require rise.abs() <= 2_000_000_000_000, 0.9 <= length <= 2e9
+
+  claim fits(
+    F64(rise - 4 * sag) / length,
+    F64(4 * sag) / (length * length),
+    length,
+    F64(rise),
+    F64(sag),
+  )
+}
+
+// A wire never rises above its higher end, or drops more than its sag below its lower one.
+proof fn stays_between_heights(
+  slope: F64,
+  bend: F64,
+  length: F64,
+  rise: F64,
+  sag: F64,
+  ahead: F64,
+) {
+  require slope.abs() <= 3e12, 0.0 <= bend <= 1e10, 0.9 <= length <= 2e9, 0.0 <= ahead <= length
+  require rise.abs() <= 2e12, 0.0 <= sag <= 2e9, fits(slope, bend, length, rise, sag)
+
+  claim min(rise, 0.0) - sag - 0.5 <= (slope + bend * ahead) * ahead <= max(rise, 0.0) + 0.5
+
+  spec part = ahead / length
+  spec (linear, curved) = (slope * length, bend * length * length)
+  prove 0.0 <= part <= 1.0
+  prove linear.abs() <= 2.1e12 and 0.0 <= curved <= 9e9
+  in_parts(slope, bend, length, ahead)
+  parabola_between(linear, curved, rise, sag, part)
+  nearly_between((slope + bend * ahead) * ahead, linear * part + curved * part * part, rise, sag)
+}
+
+proof fn nearly_between(height: F64, near: F64, rise: F64, sag: F64) {
+  require rise.abs() <= 2e12, 0.0 <= sag <= 2e9, (height - near).abs() <= 0.1
+  require min(rise, 0.0) - sag - 0.2 <= near <= max(rise, 0.0) + 0.2
+
+  claim min(rise, 0.0) - sag - 0.5 <= height <= max(rise, 0.0) + 0.5
+}
+
+proof fn in_parts(slope: F64, bend: F64, length: F64, ahead: F64) {
+  require slope.abs() <= 3e12, 0.0 <= bend <= 1e10, 0.9 <= length <= 2e9, 0.0 <= ahead <= length
+
+  spec part = ahead / length
+  spec (linear, curved) = (slope * length, bend * length * length)
+
+  require linear.abs() <= 2.1e12, 0.0 <= curved <= 9e9
+
+  claim ((slope + bend * ahead) * ahead - (linear * part + curved * part * part)).abs() <= 0.1
+
+  prove 0.0 <= part <= 1.0
+  linear_part(slope, length, ahead)
+  curved_part(bend, length, ahead)
+  multiplied_out(slope, bend, ahead)
+  sums_agree(
+    (slope + bend * ahead) * ahead,
+    slope * ahead,
+    bend * ahead * ahead,
+    linear * part,
+    curved * part * part,
+  )
+}
+
+proof fn linear_part(slope: F64, length: F64, ahead: F64) {
+  require slope.abs() <= 3e12, 0.9 <= length <= 2e9, 0.0 <= ahead <= length
+  require (slope * length).abs() <= 2.1e12
+
+  claim (slope * ahead - slope * length * (ahead / length)).abs() <= 0.01
+  claim (slope * ahead).abs() <= 2.2e12
+
+  spec part = ahead / length
+  prove 0.0 <= part <= 1.0
+  prove (slope * ahead).abs() <= 2.2e12 by { cases slope >= 0.0 }
+  prove (slope * length * part).abs() <= 2.2e12
+  prove (slope * ahead - slope * length * part).abs() <= 0.01 by { cases slope >= 0.0 }
+}
+
+proof fn curved_part(bend: F64, length: F64, ahead: F64) {
+  require 0.0 <= bend <= 1e10, 0.9 <= length <= 2e9, 0.0 <= ahead <= length
+  require 0.0 <= bend * length * length <= 9e9
+
+  spec part = ahead / length
+  claim (bend * ahead * ahead - bend * length * length * part * part).abs() <= 0.01
+  claim 0.0 <= bend * ahead * ahead <= 1e10
+}
+
+proof fn multiplied_out(slope: F64, bend: F64, ahead: F64) {
+  require slope.abs() <= 3e12, 0.0 <= bend <= 1e10, 0.0 <= ahead <= 2e9
+  require (slope * ahead).abs() <= 2.2e12, 0.0 <= bend * ahead * ahead <= 1e10
+
+  claim ((slope + bend * ahead) * ahead - (slope * ahead + bend * ahead * ahead)).abs() <= 0.01
+
+  product_of_sum(slope, bend * ahead, ahead)
+}
+
+proof fn product_of_sum(one: F64, other: F64, factor: F64) {
+  require one.abs() <= 3e12, 0.0 <= other <= 3e19, 0.0 <= factor <= 2e9
+  require (one * factor).abs() <= 2.2e12, 0.0 <= other * factor <= 1e10
+
+  claim ((one + other) * factor - (one * factor + other * factor)).abs() <= 0.01 by {
+    cases one >= 0.0
+    cases one + other >= 0.0
+  }
+}
+
+proof fn sums_agree(sum: F64, first: F64, second: F64, near_first: F64, near_second: F64) {
+  require first.abs() <= 2.2e12, second.abs() <= 1e10, (sum - (first + second)).abs() <= 0.01
+  require (first - near_first).abs() <= 0.01, (second - near_second).abs() <= 0.01
+
+  claim (sum - (near_first + near_second)).abs() <= 0.1
+}
+
+proof fn parabola_between(linear: F64, curved: F64, rise: F64, sag: F64, part: F64) {
+  require rise.abs() <= 2e12, 0.0 <= sag <= 2e9, 0.0 <= part <= 1.0
+  require (linear - (rise - 4.0 * sag)).abs() <= 0.01, (curved - 4.0 * sag).abs() <= 0.01
+
+  spec height = linear * part + curved * part * part
+  claim min(rise, 0.0) - sag - 0.2 <= height <= max(rise, 0.0) + 0.2
+
+  spec dip = 4.0 * part * (1.0 - part)
+  prove 0.0 <= dip <= 1.0 + 1e-14
+  prove (height - (rise * part - sag * dip)).abs() <= 0.1
+  prove min(rise, 0.0) - 0.01 <= rise * part <= max(rise, 0.0) + 0.01
+  prove 0.0 <= sag * dip <= sag + 0.01
+}
+
+// A height that `seen` is at least this far above or below all of the wire.
+spec fn Wire.past_heights(self, seen: Relative) -> F64 {
+  (rise, sag) = (F64(@end.z - @start.z), F64(@sag))
+  max(max(min(rise, 0.0) - sag - 0.75 - seen.up, seen.up - max(rise, 0.0) - 0.75), 0.0)
+}
+
+spec fn Wire.is_beyond_gaps(self, square: F64, seen: Relative) -> Bool {
+  (ahead, up) = (@past_end(seen), @past_heights(seen))
+  (ahead * ahead + up * up) * (1.0 - 1e-14) - 1e-6 <= square
+}
+
+proof fn no_place_is_nearer_in_height(wire: Wire, seen: Relative, ahead: F64) {
+  require seen.is_in_range(), 0.0 <= ahead <= wire.heading.length
+
+  spec height = (wire.start_slope + wire.bend * ahead) * ahead
+  spec (gap_ahead, gap_up) = (ahead - seen.ahead, height - seen.up)
+  claim wire.is_beyond_gaps(gap_ahead * gap_ahead + gap_up * gap_up, seen)
+
+  spec (rise, sag) = (F64(wire.end.z - wire.start.z), F64(wire.sag))
+  stays_between_heights(wire.start_slope, wire.bend, wire.heading.length, rise, sag, ahead)
+  further_in_height(height, seen.up, rise, sag)
+  both_squares_keep_order(wire.past_end(seen), wire.past_heights(seen), gap_ahead, gap_up)
+}
+
+proof fn further_in_height(height: F64, up: F64, rise: F64, sag: F64) {
+  require rise.abs() <= 2e12, 0.0 <= sag <= 2e9, up.abs() <= 4.1e12
+  require min(rise, 0.0) - sag - 0.5 <= height <= max(rise, 0.0) + 0.5
+
+  claim max(max(min(rise, 0.0) - sag - 0.75 - up, up - max(rise, 0.0) - 0.75), 0.0)
+    <= (height - up).abs()
+    <= 7e12
+}
+
+proof fn both_squares_keep_order(ahead: F64, up: F64, more_ahead: F64, more_up: F64) {
+  require ahead.abs() <= more_ahead.abs() * (1.0 + 1e-15) + 1e-30, more_ahead.abs() <= 5e12
+  require 0.0 <= up <= more_up.abs() <= 7e12
+
+  claim (ahead * ahead + up * up) * (1.0 - 1e-14) - 1e-6
+    <= more_ahead * more_ahead + more_up * more_up
+}
+
+// `square` is that of the distance in the wire's own plane.
+proof fn no_block_around_is_further(wire: Wire, block: Block, position: Position, square: F64) {
+  spec seen = wire.relative(position)
+
+  require block.is_near_grid(), block.holds(position)
+  require 0.0 <= square <= 1e58, wire.is_beyond_gaps(square, seen)
+
+  claim if rounded_root(square + seen.right * seen.right) returns distance {
+    wire.block_distance(block) <= distance + 2
+  }
+
+  spec up = F64(areas.gap(wire.bottom(), wire.top(), block.bottom, block.top))
+  spec past_end = wire.past_end(seen)
+  spec on_map = past_end * past_end + seen.right * seen.right
+  no_place_in_area_is_nearer(wire, block.area, position)
+  prove is_no_farther(wire.squared_gap_to(block.area), on_map)
+  block_is_nearer_in_height(wire, block, position)
+  raising_keeps_order(wire.squared_gap_to(block.area), on_map, up)
+  sides_add_up(past_end, seen.right, up, wire.past_heights(seen), square)
+  rounds_within_two(
+    wire.squared_gap_to(block.area) + up * up,
+    on_map + up * up,
+    square + seen.right * seen.right,
+  )
+}
+
+proof fn block_is_nearer_in_height(wire: Wire, block: Block, position: Position) {
+  require -1_100_000_000_000 <= block.bottom <= position.z <= block.top <= 1_100_000_000_000
+
+  spec up = F64(areas.gap(wire.bottom(), wire.top(), block.bottom, block.top))
+  claim 0.0 <= up <= wire.past_heights(wire.relative(position)) <= 3e12
+}
+
+// Two distances on the map differ no more in space, if both are raised as far.
+proof fn raising_keeps_order(square: F64, other: F64, up: F64) {
+  require is_no_farther(square, other), other <= 6e25, 0.0 <= up <= 3e12
+
+  claim (square + up * up).sqrt() <= (other + up * up).sqrt() + 1.2
+
+  spec (low, high) = (other.sqrt(), (other + up * up).sqrt())
+  prove 0.0 <= low <= 8e12 and 0.0 <= high <= 9e12
+  prove low <= high + 0.01
+  prove square <= (low + 1.0) * (low + 1.0)
+  prove low * low + up * up <= high * high * (1.0 + 2e-15) + 1e-6
+  one_more_each(low, high, up, square)
+}
+
+proof fn one_more_each(low: F64, high: F64, up: F64, square: F64) {
+  require 0.0 <= low <= 8e12, 0.0 <= high <= 9e12, 0.0 <= up <= 3e12, low <= high + 0.01
+  require 0.0 <= square <= (low + 1.0) * (low + 1.0)
+  require low * low + up * up <= high * high * (1.0 + 2e-15) + 1e-6
+
+  claim square + up * up <= (high + 1.1) * (high + 1.1)
+}
+
+proof fn sides_add_up(ahead: F64, right: F64, up: F64, more_up: F64, square: F64) {
+  require ahead.abs() <= 5e12,
+    right.abs() <= 5e12,
+    0.0 <= up <= more_up <= 3e12,
+    0.0 <= square <= 1e58
+  require (ahead * ahead + more_up * more_up) * (1.0 - 1e-14) - 1e-6 <= square
+
+  spec (least, in_space) = (ahead * ahead + right * right + up * up, square + right * right)
+  claim 0.0 <= least <= 6e25 and 0.0 <= in_space <= 1e59 and least.sqrt() <= in_space.sqrt() + 0.3
+
+  prove least * (1.0 - 2e-14) - 2e-6 <= in_space
+}
+
+proof fn rounds_within_two(first: F64, second: F64, third: F64) {
+  require 0.0 <= first <= 2e26, 0.0 <= second <= 6e25, 0.0 <= third <= 1e59
+  require first.sqrt() <= second.sqrt() + 1.2, second.sqrt() <= third.sqrt() + 0.3
+
+  claim if rounded_root(third) returns distance { rounded_root(first) <= distance + 2 }
 }
