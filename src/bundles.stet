@@ -39,20 +39,34 @@ pub Position is Placed {
 
 // It has either two `halves`, or `items` that are few or can't be parted.
 // `contents` has all the items, however deep they are.
-pub type Bundle<T> {
+pub type Bundle<T: Placed + Plain + Equal> {
   pub readonly block: Block,
   pub readonly items: List<T>,
   pub readonly halves: List<Bundle<T>>,
   pub readonly contents: ProofOnly<List<T>>,
 }
+  claim @block.is_near_grid() and every item in @contents { @block.encloses(item.block()) }
+  claim @halves.size == 0 or @halves.size == 2
+  claim every item in @contents {
+    @items.has(item) or any half in @halves { half.contents.has(item) }
+  }
+  claim every item in @items { @contents.has(item) }
+  claim every half in @halves {
+    every item in half.contents { @contents.has(item) }
+  }
 
 const max_items = 8
 
-pub fn bundle<T: Placed + Plain>(items: [T]) -> Bundle<T> {
+pub fn bundle<T: Placed + Plain + Equal>(items: [T]) -> Bundle<T> {
   require items.size > 0
+  proved require every item in items { item.block().is_near_grid() }
+
+  claim result.contents == items
 
   var block = items[0].block(), corners = corner_of(items[0])
-  for item in items {
+  for at, item in items {
+    invariant block.is_near_grid() and every done in items[..at] { block.encloses(done.block()) }
+
     block = block.joined(item.block())
     corners = corners.joined(corner_of(item))
   }
@@ -69,7 +83,11 @@ pub fn bundle<T: Placed + Plain>(items: [T]) -> Bundle<T> {
   }
 
   var first = List<T>(), second = List<T>()
-  for item in items {
+  for at, item in items {
+    invariant every done in items[..at] { first.has(done) or second.has(done) }
+    invariant every done in first { items.has(done) }
+    invariant every done in second { items.has(done) }
+
     area = item.block().area
     if area.west <= first_half.east and area.south <= first_half.north {
       first.push(item)
@@ -78,7 +96,9 @@ pub fn bundle<T: Placed + Plain>(items: [T]) -> Bundle<T> {
     }
   }
 
-  Bundle { block, items: [], halves: [bundle(first), bundle(second)], contents: proof_only(items) }
+  halves: List<Bundle<T>> = [bundle(first), bundle(second)]
+  prove every item in items { halves[0].contents.has(item) or halves[1].contents.has(item) }
+  Bundle { block, items: [], halves, contents: proof_only(items) }
 }
 
 // Items are sorted by their south-west corners.

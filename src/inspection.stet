@@ -10,7 +10,7 @@ import ./nearest { Footprint, Ring }
 import ./points { Point, Position }
 import ./sites { Approach, PlotSize, Site, Thickets }
 import ./squares { Flown, SquareSize }
-import ./wire_check { witness_count }
+import ./wire_check { is_witness, witness_count }
 import ./wires { Length, Place }
 
 pub data Limits {
@@ -70,6 +70,16 @@ pub type Inspection {
   claim every found in @findings {
     every point in found.checked { @seen.has(point) }
   }
+  // A tree further out has been accounted for, unless it's still waiting.
+  claim every found in @findings {
+    every point in @seen {
+      if found.span.map_distance(point.position) <= @corridor {
+        found.accounts_for(point) or @waiting.has(point.position)
+      }
+    }
+  }
+  claim every position in @waiting { @seen.has(Point { position, label: :vegetation }) }
+  claim nearest.is_map_of(@footprints, @findings)
   // None of a wire's points is left out of its count.
   claim every found in @findings {
     every wire in found.span.wires {
@@ -190,6 +200,7 @@ pub fn Inspection.add(edit self, point: Point) -> Size? {
   }
 
   neighbors = @neighbors(point.position)
+  nearest_span = @home(point.position, neighbors)
   too_close = check_against(edit @findings, neighbors, point)
   prove every found in @findings {
     if found.is_too_close(point) {
@@ -198,24 +209,74 @@ pub fn Inspection.add(edit self, point: Point) -> Size? {
   }
 
   prove has_every_tree(@thickets.trees + too_close, @findings)
+  prove too_close.is_empty() == not any found in old @findings { found.is_too_close(point) }
 
   @thickets.add(too_close)
   @flown.add(point)
   if edit @details is some(details) { details.add(point, too_close) }
   @seen = proof_only(@seen + [point])
 
-  home = try @home(point.position, neighbors)
+  prove every span in 0..@findings.size {
+    if (old self).is_in_inner_reach(span, point.position) { @findings[span].checked.has(point) }
+  }
+
+  prove every span, before in old @findings {
+    every wire in before.span.wires {
+      if is_witness(point, wire, before.span.clearance) { counts(@findings[span], before, point) }
+    }
+  }
+
+  prove every span, before in old @findings {
+    every wire in before.span.wires {
+      witness_count(@findings[span].checked, wire, before.span.clearance)
+        >= witness_count(before.checked, wire, before.span.clearance)
+          + Int(is_witness(point, wire, before.span.clearance))
+    }
+  }
+
+  prove every span, before in old @findings {
+    every wire in before.span.wires {
+      witness_count(@findings[span].checked, wire, before.span.clearance)
+        >= witness_count(@seen, wire, before.span.clearance)
+    }
+  }
+
+  home = try nearest_span
   @kept = proof_only(@kept + [Kept { point, home }])
   if point.label is :vegetation and @corridor > max_inner_corridor {
     @waiting.push(point.position)
     if @waiting.size >= batch_size { @catch_up() }
+    prove @seen.has(point)
+    prove every span in 0..@findings.size {
+      if @is_in_reach(span, point.position) {
+        @findings[span].accounts_for(point) or @waiting.has(point.position)
+      }
+    }
   }
 
   home
 }
 
+// Whether each span's closest tree is at least as close as any that was seen in its reach.
+pub spec fn Inspection.has_checked_all(self) -> Bool {
+  every span, found in @findings {
+    every point in @seen {
+      if @is_in_reach(span, point.position) { found.accounts_for(point) }
+    }
+  }
+}
+
 // Returns the nearest span, if the position is in its corridor.
 fn Inspection.home(self, position: Position, neighbors: [Neighbor]) -> Size? {
+  proved require @are_neighbors(neighbors, position)
+
+  claim if result is some(home) { @is_near(home, position) }
+  claim every span in 0..@findings.size {
+    if @is_near(span, position) {
+      result is some(home) and @distance(home, position) <= @distance(span, position)
+    }
+  }
+
   if neighbors.min() is some(best) and best.distance <= inner(@corridor) { return best.span }
   if @corridor <= max_inner_corridor { return none }
   nearest.span_to(position, @footprints, @findings, @corridor)
@@ -224,13 +285,42 @@ fn Inspection.home(self, position: Position, neighbors: [Neighbor]) -> Size? {
 // Checks each span against the waiting trees. This has to follow the last point, or a span's
 // closest tree may be missed, though never one that's too close.
 pub fn Inspection.catch_up(edit self) {
+  claim @has_checked_all()
+  claim identical(self, Inspection { ..old self, findings: @findings, waiting: @waiting })
+  claim forgets_no_tree(@findings, old @findings)
+  claim every i, found in @findings { identical(found.span, (old @findings)[i].span) }
+
   if @waiting.is_empty() { return }
   trees = bundles.bundle(@waiting)
   for edit found in @findings { check_outer_trees(edit found, trees, @corridor) }
   @waiting.clear()
 }
 
+// Whether `after` is `before`, except that it may have been checked against some of these trees,
+// and only ones that aren't too close.
+spec fn gains_only_outer_trees(after: Findings, before: Findings, trees: [Position]) -> Bool {
+  keeps_findings(after, before)
+    and (if before.closest is some(known) {
+      after.closest is some(kept) and kept.clearance <= known.clearance
+    } else {
+      true
+    })
+    and every later in after.checked {
+      before.checked.has(later)
+        or (later.label == :vegetation
+          and trees.has(later.position)
+          and not before.is_too_close(later))
+    }
+}
+
 fn check_outer_trees(edit found: Findings, trees: Bundle<Position>, corridor: Length) {
+  claim gains_only_outer_trees(found, old found, trees.contents)
+  claim every position in trees.contents {
+    if reach(found.span, inner(corridor)) < found.span.map_distance(position) <= corridor {
+      found.accounts_for(Point { position, label: :vegetation })
+    }
+  }
+
   ring = Ring { inner: reach(found.span, inner(corridor)), outer: corridor }
   limit = found.closest?.clearance else Int.max_value()
   if limit < ring.inner { return }  // No tree in the ring could be as close.
@@ -324,18 +414,21 @@ data Neighbor { distance: Int, span: Size }
 
 Neighbor is Ordered
 
-// Returns the spans that have a position in their inner reach.
-fn Inspection.neighbors(self, position: Position) -> List<Neighbor> {
-  claim every neighbor in result {
+// Whether these are just the spans that have a position in their inner reach.
+spec fn Inspection.are_neighbors(self, neighbors: [Neighbor], position: Position) -> Bool {
+  (every neighbor in neighbors {
     @is_in_inner_reach(neighbor.span, position)
       and neighbor.distance == @distance(neighbor.span, position)
-  }
-
-  claim every span in 0..@findings.size {
-    if @is_in_inner_reach(span, position) {
-      any neighbor in result { neighbor.span == span }
+  })
+    and every span in 0..@findings.size {
+      if @is_in_inner_reach(span, position) {
+        any neighbor in neighbors { neighbor.span == span }
+      }
     }
-  }
+}
+
+fn Inspection.neighbors(self, position: Position) -> List<Neighbor> {
+  claim @are_neighbors(result, position)
 
   prove every span in 0..@findings.size {
     if @is_in_inner_reach(span, position) { @index.areas[span].holds(position) }
@@ -384,13 +477,21 @@ fn check_against(
   }
 
   claim result.is_empty() or point.label == :vegetation
+  claim result.is_empty() or any found in old findings { found.is_too_close(point) }
   claim every approach in result {
     approach.position == point.position and was_found(approach, findings)
   }
 
   var too_close = List<Approach>()
-  for neighbor in neighbors {
+  for at, neighbor in neighbors {
+    invariant every i, found in findings { follows(found, (old findings)[i], point) }
+    invariant every done in neighbors[..at] {
+      counts(findings[done.span], (old findings)[done.span], point)
+    }
+
+    spec before = findings
     if findings[neighbor.span].add(point) is some(approach) { too_close.push(approach) }
+    prove counts(findings[neighbor.span], before[neighbor.span], point)
   }
 
   too_close
@@ -398,6 +499,11 @@ fn check_against(
 
 // Whether `after` is `before`, except that it may have been checked against the point.
 spec fn follows(after: Findings, before: Findings, point: Point) -> Bool {
+  keeps_findings(after, before)
+    and every later in after.checked { later == point or before.checked.has(later) }
+}
+
+spec fn keeps_findings(after: Findings, before: Findings) -> Bool {
   identical(after.span, before.span)
     and after.span_index == before.span_index
     and after.min_points == before.min_points
@@ -407,13 +513,13 @@ spec fn follows(after: Findings, before: Findings, point: Point) -> Bool {
         >= witness_count(before.checked, wire, before.span.clearance)
     })
     and (every earlier in before.checked { after.checked.has(earlier) })
-    and (every later in after.checked { later == point or before.checked.has(later) })
 }
 
 // Whether the point has been counted for each wire that it has a say on.
 spec fn counts(after: Findings, before: Findings, point: Point) -> Bool {
   every wire in before.span.wires {
     witness_count(after.checked, wire, before.span.clearance)
-      >= witness_count(before.checked + [point], wire, before.span.clearance)
+      >= witness_count(before.checked, wire, before.span.clearance)
+        + Int(is_witness(point, wire, before.span.clearance))
   }
 }

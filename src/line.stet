@@ -34,7 +34,7 @@ pub spec fn surrounds(area: Area, span: Span, corridor: Int) -> Bool {
 
 // A rectangle that holds all the land within `corridor` of a wire.
 pub fn Span.area(self, corridor: Length) -> Area {
-  claim surrounds(result, self, corridor)
+  claim surrounds(result, self, corridor) and areas.is_near_grid(result)
 
   margin = corridor + 2  // A wire's ends and its distances are both rounded.
   var area = areas.around(@wires[0].start, margin)

@@ -4,8 +4,9 @@
 import ./areas { Area }
 import ./bundles { Block, Bundle, Placed }
 import ./findings { Findings }
-import ./line { Span }
+import ./line { Span, surrounds }
 import ./points { Position }
+import ./wires
 
 // A rectangle around one span's wires. It's flat, since spans are compared as seen from above.
 pub data Footprint { span: Size, area: Area }
@@ -14,12 +15,36 @@ pub Footprint is Placed {
   fn block(self) -> Block { Block { area: @area, bottom: 0, top: 0 } }
 }
 
+// Whether the bundle has a footprint for each span, and no other.
+pub spec fn is_map_of(all: Bundle<Footprint>, spans: [Findings]) -> Bool {
+  all.contents.size == spans.size and every span, item in all.contents {
+    item.span == span and surrounds(item.area, spans[span].span, 0)
+  }
+}
+
 pub fn footprints(spans: [Span]) -> Bundle<Footprint> {
+  claim result.contents.size == spans.size and every span, item in result.contents {
+    item.span == span and surrounds(item.area, spans[span], 0)
+  }
+
   bundles.bundle(List.filled_by(spans.size, span => Footprint { span, area: spans[span].area(0) }))
 }
 
 // Returns the nearest span as seen from above, if it's within `limit`. A tie goes to the first.
 pub fn span_to(position: Position, all: Bundle<Footprint>, spans: [Findings], limit: Int) -> Size? {
+  proved require is_map_of(all, spans)
+
+  claim if result is some(home) {
+    home < spans.size and spans[home].span.map_distance(position) <= limit
+  }
+
+  claim every found in spans {
+    if found.span.map_distance(position) <= limit {
+      result is some(home)
+        and spans[home].span.map_distance(position) <= found.span.map_distance(position)
+    }
+  }
+
   var search = SpanSearch { position, limit, nearest: none }
   search.visit(all, all.block.area.distance(position), spans)
   search.nearest
@@ -27,10 +52,42 @@ pub fn span_to(position: Position, all: Bundle<Footprint>, spans: [Findings], li
 
 type SpanSearch { position: Position, limit: Int, nearest: Size? }
 
+spec fn SpanSearch.is_true(self, spans: [Findings]) -> Bool {
+  if @nearest is some(span) {
+    span < spans.size and spans[span].span.map_distance(@position) == @limit
+  } else {
+    true
+  }
+}
+
+// Whether a span is beyond the limit, or no nearer than the one that was found.
+spec fn SpanSearch.has_beaten(self, span: Span) -> Bool {
+  @limit + Int(@nearest is none) <= span.map_distance(@position)
+}
+
 // `gap` is the distance to the bundle, which rounding may make 1 mm more than that to a span in it.
 fn SpanSearch.visit(edit self, bundle: Bundle<Footprint>, gap: Int, spans: [Findings]) {
+  proved require gap == bundle.block.area.distance(@position) and @is_true(spans)
+  proved require every item in bundle.contents {
+    item.span < spans.size and surrounds(item.area, spans[item.span].span, 0)
+  }
+
+  claim @position == old @position and @limit <= old @limit and @is_true(spans)
+  claim @nearest is not none or (old @nearest is none and @limit == old @limit)
+  claim every item in bundle.contents { @has_beaten(spans[item.span].span) }
+
+  prove every item in bundle.contents {
+    every wire in spans[item.span].span.wires { gap - 1 <= wire.map_distance(@position) }
+  } by {
+    wires.no_area_around_is_further(wire, bundle.block.area, @position)
+  }
+
+  prove every item in bundle.contents { gap - 1 <= spans[item.span].span.map_distance(@position) }
+
   if gap - 1 > @limit { return }
-  for item in bundle.items {
+  for at, item in bundle.items {
+    invariant every done in bundle.items[..at] { @has_beaten(spans[done.span].span) }
+
     distance = spans[item.span].span.map_distance(@position)
     if distance < @limit or (distance == @limit and item.span <= (@nearest else item.span)) {
       (@limit, @nearest) = (distance, item.span)
@@ -38,6 +95,10 @@ fn SpanSearch.visit(edit self, bundle: Bundle<Footprint>, gap: Int, spans: [Find
   }
 
   [one, other] = bundle.halves else return
+  prove every item in bundle.contents {
+    bundle.items.has(item) or one.contents.has(item) or other.contents.has(item)
+  }
+
   (to_one, to_other) = (one.block.area.distance(@position), other.block.area.distance(@position))
   if to_one <= to_other {
     @visit(one, to_one, spans)
@@ -58,6 +119,16 @@ pub fn Ring.holds(self, position: Position, span: Span) -> Bool {
 // Returns the tree in the ring that's nearest to any of the wires in space, if it's within `limit`.
 // A tie goes by position.
 pub fn tree_to(span: Span, trees: Bundle<Position>, ring: Ring, limit: Int) -> Position? {
+  claim if result is some(tree) { trees.contents.has(tree) and ring.holds(tree, span) }
+  claim every tree in trees.contents {
+    every wire in span.wires {
+      if ring.holds(tree, span) and wire.clearance(tree) < limit {
+        result is some(best)
+          and any nearest in span.wires { nearest.clearance(best) <= wire.clearance(tree) }
+      }
+    }
+  }
+
   var search = TreeSearch { ring, limit, nearest: none }
   search.visit(trees, gap_between(span, trees.block), span)
   search.nearest
@@ -65,7 +136,24 @@ pub fn tree_to(span: Span, trees: Bundle<Position>, ring: Ring, limit: Int) -> P
 
 type TreeSearch { ring: Ring, limit: Int, nearest: Position? }
 
+// Whether this is the earlier search, unless it has found one of these trees since.
+spec fn TreeSearch.follows(self, earlier: TreeSearch, trees: [Position], span: Span) -> Bool {
+  self == earlier
+    or (@ring == earlier.ring
+      and @limit <= earlier.limit
+      and @nearest is some(tree)
+      and trees.has(tree)
+      and @ring.holds(tree, span)
+      and any wire in span.wires { wire.clearance(tree) == @limit })
+}
+
+spec fn TreeSearch.has_beaten(self, tree: Position, span: Span) -> Bool {
+  not @ring.holds(tree, span) or every wire in span.wires { @limit <= wire.clearance(tree) }
+}
+
 fn gap_between(span: Span, block: Block) -> Int {
+  claim every wire in span.wires { result <= wire.block_distance(block) }
+
   var least = Int.max_value()
   for wire in span.wires { least = min(least, wire.block_distance(block)) }
   least
@@ -73,6 +161,18 @@ fn gap_between(span: Span, block: Block) -> Int {
 
 // `gap` is the distance to the bundle, which rounding may make 2 mm more than that to a tree in it.
 fn TreeSearch.visit(edit self, bundle: Bundle<Position>, gap: Int, span: Span) {
+  proved require every wire in span.wires { gap <= wire.block_distance(bundle.block) }
+
+  claim @follows(old self, bundle.contents, span)
+  claim every tree in bundle.contents { @has_beaten(tree, span) }
+
+  prove every tree in bundle.contents { bundle.block.holds(tree) }
+  prove every tree in bundle.contents {
+    every wire in span.wires { gap - 2 <= wire.clearance(tree) }
+  } by {
+    wires.no_block_around_is_further(wire, bundle.block, tree)
+  }
+
   if gap - 2 > @limit { return }
   if span.wires.all(wire => wire.area_distance(bundle.block.area) - 1 > @ring.outer) { return }
   for tree in bundle.items { @consider(tree, span) }
@@ -89,6 +189,8 @@ fn TreeSearch.visit(edit self, bundle: Bundle<Position>, gap: Int, span: Span) {
 }
 
 fn TreeSearch.consider(edit self, tree: Position, span: Span) {
+  claim @follows(old self, [tree], span) and @has_beaten(tree, span)
+
   if not @ring.holds(tree, span) { return }
   for wire in span.wires {
     clearance = wire.clearance(tree)

@@ -116,8 +116,10 @@ pub fn run(options: Options) fails Failure {
   if crew_sheet is some(printed) { io.print_error(printed.summary()) }
 }
 
+// Whether it has every survey's points, and no tree is still waiting to be checked.
 spec fn has_every_survey(inspected: Inspection) -> Bool {
-  every read_survey(_, then, _) returned _ { then.seen.is_prefix_of(inspected.seen) }
+  inspected.has_checked_all()
+    and every read_survey(_, then, _) returned _ { then.seen.is_prefix_of(inspected.seen) }
 }
 
 spec fn is_apart(input: cli.File, out: cli.File) -> Bool {

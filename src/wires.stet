@@ -103,13 +103,6 @@ pub fn Wire.map_distance(self, position: Position) -> Int {
   claim is_between(position.x, @start.x, @end.x, result + 2)
   claim is_between(position.y, @start.y, @end.y, result + 2)
 
-  // A rectangle around the wire is no further, except that the two may be rounded different ways.
-  claim every area: Area {
-    if is_near_grid(area) and @is_inside(area) { area.distance(position) <= result + 1 }
-  } by {
-    no_area_around_is_further(self, area, position)
-  }
-
   seen = @relative(position)
   past_end = @past_end(seen)
   proof no_nearer_than_its_ends(self, position)
@@ -189,27 +182,12 @@ pub fn Wire.clearance(self, position: Position) -> Int {
   // So nothing that's too close to a wire can be outside a corridor that's as wide.
   claim result >= @map_distance(position) - 1
 
-  // Nor can a search miss it by passing over a block that's further away than this.
-  claim every block: Block {
-    if block.is_near_grid() and block.holds(position) { @block_distance(block) <= result + 2 }
-  }
-
   seen = @relative(position)
 
   // Above a deep sag, each half of the wire has a nearest place of its own.
   from_start = @least_squared_gap(seen, from: 0.0, inward: 1.0)
   from_end = @least_squared_gap(seen, from: @heading.length, inward: -1.0)
   proof roots_keep_order(@past_end(seen), min(from_start, from_end), seen.right)
-  prove every block: Block {
-    if block.is_near_grid() and block.holds(position) {
-      if rounded_root(min(from_start, from_end) + seen.right * seen.right) returns distance {
-        @block_distance(block) <= distance + 2
-      }
-    }
-  } by {
-    no_block_around_is_further(self, block, position, min(from_start, from_end))
-  }
-
   rounded_root(min(from_start, from_end) + seen.right * seen.right)
 }
 

@@ -359,14 +359,14 @@ proof fn shadows_add_up(
 }
 
 // On each axis, the gap to a rectangle around the wire is within the gap to the wire itself.
-proof fn no_area_around_is_further(wire: Wire, area: Area, position: Position) {
+pub proof fn no_area_around_is_further(wire: Wire, area: Area, position: Position) {
   require is_near_grid(area), wire.is_inside(area)
+
+  claim area.distance(position) <= wire.map_distance(position) + 1
 
   spec seen = wire.relative(position)
   spec past_end = wire.past_end(seen)
   spec square = past_end * past_end + seen.right * seen.right
-  claim area.distance(position) <= rounded_root(square) + 1
-
   spec way = wire.heading
   spec along = seen.ahead.clamp(0.0, way.length)
   spec gap_east = past_end * way.east + seen.right * way.north
@@ -602,8 +602,19 @@ proof fn both_squares_keep_order(ahead: F64, up: F64, more_ahead: F64, more_up: 
     <= more_ahead * more_ahead + more_up * more_up
 }
 
+pub proof fn no_block_around_is_further(wire: Wire, block: Block, position: Position) {
+  require block.is_near_grid(), block.holds(position)
+
+  claim wire.block_distance(block) <= wire.clearance(position) + 2
+
+  spec seen = wire.relative(position)
+  spec from_start = wire.least_squared_gap(seen, from: 0.0, inward: 1.0)
+  spec from_end = wire.least_squared_gap(seen, from: wire.heading.length, inward: -1.0)
+  block_is_no_further(wire, block, position, min(from_start, from_end))
+}
+
 // `square` is that of the distance in the wire's own plane.
-proof fn no_block_around_is_further(wire: Wire, block: Block, position: Position, square: F64) {
+proof fn block_is_no_further(wire: Wire, block: Block, position: Position, square: F64) {
   spec seen = wire.relative(position)
 
   require block.is_near_grid(), block.holds(position)
