@@ -175,9 +175,18 @@ fn TreeSearch.visit(edit self, bundle: Bundle<Position>, gap: Int, span: Span) {
 
   if gap - 2 > @limit { return }
   if span.wires.all(wire => wire.area_distance(bundle.block.area) - 1 > @ring.outer) { return }
-  for tree in bundle.items { @consider(tree, span) }
+  for at, tree in bundle.items {
+    invariant @follows(old self, bundle.contents, span)
+    invariant every done in bundle.items[..at] { @has_beaten(done, span) }
+
+    @consider(tree, span)
+  }
 
   [one, other] = bundle.halves else return
+  prove every tree in bundle.contents {
+    bundle.items.has(tree) or one.contents.has(tree) or other.contents.has(tree)
+  }
+
   (to_one, to_other) = (gap_between(span, one.block), gap_between(span, other.block))
   if to_one <= to_other {
     @visit(one, to_one, span)

@@ -80,7 +80,17 @@ pub fn Flown.first_gap(self, span: Span) -> Square? {
     if result is none and could_be_too_close(place, span) { @has(@square_of(place)) }
   }
 
-  @first_gap_in(span.area(span.clearance).in_cells(@size), span)
+  area = span.area(span.clearance)
+  prove every place: Position {
+    if could_be_too_close(place, span) { area.holds(place) }
+  }
+
+  block = area.in_cells(@size)
+  prove every place: Position {
+    if area.holds(place) { @square_of(place).is_in(block) }
+  }
+
+  @first_gap_in(block, span)
 }
 
 // The edges of `block` are counted in squares. Halving it leaves out the land that's far from the
