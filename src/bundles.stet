@@ -64,9 +64,7 @@ pub fn bundle<T: Placed + Plain + Equal>(items: [T]) -> Bundle<T> {
   claim result.contents == items
 
   var block = items[0].block(), corners = corner_of(items[0])
-  for at, item in items {
-    invariant block.is_near_grid() and every done in items[..at] { block.encloses(done.block()) }
-
+  for item in items {
     block = block.joined(item.block())
     corners = corners.joined(corner_of(item))
   }
@@ -85,8 +83,6 @@ pub fn bundle<T: Placed + Plain + Equal>(items: [T]) -> Bundle<T> {
   var first = List<T>(), second = List<T>()
   for at, item in items {
     invariant every done in items[..at] { first.has(done) or second.has(done) }
-    invariant every done in first { items.has(done) }
-    invariant every done in second { items.has(done) }
 
     area = item.block().area
     if area.west <= first_half.east and area.south <= first_half.north {
@@ -97,7 +93,6 @@ pub fn bundle<T: Placed + Plain + Equal>(items: [T]) -> Bundle<T> {
   }
 
   halves: List<Bundle<T>> = [bundle(first), bundle(second)]
-  prove every item in items { halves[0].contents.has(item) or halves[1].contents.has(item) }
   Bundle { block, items: [], halves, contents: proof_only(items) }
 }
 

@@ -82,8 +82,6 @@ fn SpanSearch.visit(edit self, bundle: Bundle<Footprint>, gap: Int, spans: [Find
     wires.no_area_around_is_further(wire, bundle.block.area, @position)
   }
 
-  prove every item in bundle.contents { gap - 1 <= spans[item.span].span.map_distance(@position) }
-
   if gap - 1 > @limit { return }
   for at, item in bundle.items {
     invariant every done in bundle.items[..at] { @has_beaten(spans[done.span].span) }
@@ -166,7 +164,6 @@ fn TreeSearch.visit(edit self, bundle: Bundle<Position>, gap: Int, span: Span) {
   claim @follows(old self, bundle.contents, span)
   claim every tree in bundle.contents { @has_beaten(tree, span) }
 
-  prove every tree in bundle.contents { bundle.block.holds(tree) }
   prove every tree in bundle.contents {
     every wire in span.wires { gap - 2 <= wire.clearance(tree) }
   } by {

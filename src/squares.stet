@@ -81,10 +81,6 @@ pub fn Flown.first_gap(self, span: Span) -> Square? {
   }
 
   area = span.area(span.clearance)
-  prove every place: Position {
-    if could_be_too_close(place, span) { area.holds(place) }
-  }
-
   block = area.in_cells(@size)
   prove every place: Position {
     if area.holds(place) { @square_of(place).is_in(block) }

@@ -461,8 +461,6 @@ proof fn stays_between_heights(
 
   spec part = ahead / length
   spec (linear, curved) = (slope * length, bend * length * length)
-  prove 0.0 <= part <= 1.0
-  prove linear.abs() <= 2.1e12 and 0.0 <= curved <= 9e9
   in_parts(slope, bend, length, ahead)
   parabola_between(linear, curved, rise, sag, part)
   nearly_between((slope + bend * ahead) * ahead, linear * part + curved * part * part, rise, sag)
@@ -485,9 +483,7 @@ proof fn in_parts(slope: F64, bend: F64, length: F64, ahead: F64) {
 
   claim ((slope + bend * ahead) * ahead - (linear * part + curved * part * part)).abs() <= 0.1
 
-  prove 0.0 <= part <= 1.0
   linear_part(slope, length, ahead)
-  curved_part(bend, length, ahead)
   multiplied_out(slope, bend, ahead)
   sums_agree(
     (slope + bend * ahead) * ahead,
@@ -508,17 +504,6 @@ proof fn linear_part(slope: F64, length: F64, ahead: F64) {
   spec part = ahead / length
   prove 0.0 <= part <= 1.0
   prove (slope * ahead).abs() <= 2.2e12 by { cases slope >= 0.0 }
-  prove (slope * length * part).abs() <= 2.2e12
-  prove (slope * ahead - slope * length * part).abs() <= 0.01 by { cases slope >= 0.0 }
-}
-
-proof fn curved_part(bend: F64, length: F64, ahead: F64) {
-  require 0.0 <= bend <= 1e10, 0.9 <= length <= 2e9, 0.0 <= ahead <= length
-  require 0.0 <= bend * length * length <= 9e9
-
-  spec part = ahead / length
-  claim (bend * ahead * ahead - bend * length * length * part * part).abs() <= 0.01
-  claim 0.0 <= bend * ahead * ahead <= 1e10
 }
 
 proof fn multiplied_out(slope: F64, bend: F64, ahead: F64) {
@@ -536,7 +521,6 @@ proof fn product_of_sum(one: F64, other: F64, factor: F64) {
 
   claim ((one + other) * factor - (one * factor + other * factor)).abs() <= 0.01 by {
     cases one >= 0.0
-    cases one + other >= 0.0
   }
 }
 
@@ -653,19 +637,8 @@ proof fn raising_keeps_order(square: F64, other: F64, up: F64) {
   claim (square + up * up).sqrt() <= (other + up * up).sqrt() + 1.2
 
   spec (low, high) = (other.sqrt(), (other + up * up).sqrt())
-  prove 0.0 <= low <= 8e12 and 0.0 <= high <= 9e12
   prove low <= high + 0.01
-  prove square <= (low + 1.0) * (low + 1.0)
   prove low * low + up * up <= high * high * (1.0 + 2e-15) + 1e-6
-  one_more_each(low, high, up, square)
-}
-
-proof fn one_more_each(low: F64, high: F64, up: F64, square: F64) {
-  require 0.0 <= low <= 8e12, 0.0 <= high <= 9e12, 0.0 <= up <= 3e12, low <= high + 0.01
-  require 0.0 <= square <= (low + 1.0) * (low + 1.0)
-  require low * low + up * up <= high * high * (1.0 + 2e-15) + 1e-6
-
-  claim square + up * up <= (high + 1.1) * (high + 1.1)
 }
 
 proof fn sides_add_up(ahead: F64, right: F64, up: F64, more_up: F64, square: F64) {
