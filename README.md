@@ -126,6 +126,11 @@ however often it's flown.
 `--square`: at 1 mm, the 25 million took 8 s and 300 MB. Past a million kept points, it needs 13 bytes
 for each in `$TMPDIR`.
 
+A few very long spans cost little: a town of 19,800 spans and 16 million points took under 3 s, with or
+without a pole that's 460 km out of place. So does a wide `--corridor`: a town of 1,740 spans and 5.76
+million points took 1.6 s at 30 m, and 1.8 s at 2,000 km. A span's clearance is different, since every
+point within it is checked against that span.
+
 `--sheet` keeps a little more for each square near a wire and each `--site-gap` of close vegetation, and
 nothing for each point. With a hedge all along 400 spans, 25 million points took about 10% longer, and
 46 MB in place of 37 MB. On 20,000 such spans it added 40% to both.
@@ -171,7 +176,7 @@ The rules:
 - **A span is never clear if one of its wires is below the ground,** by all the ground points that were read,
   and it always has a resurvey row. That no other wire gets that note is only tested.
 - **A span with a tree too close is never clear,** wherever the tree is stored. A point is checked against
-  every span that it's near, and a narrow corridor can't hide a tree that's too close.
+  every span that it could be too close to, and a narrow corridor can't hide a tree that's too close.
 - **Every tree that's too close is in a work site.** The site names each span that the tree is too close
   to, and its `clearance` is no more than the tree's. The sites' `points` add up to the number of such
   trees, and each site's closest point is one of them. Which trees share a site is only tested, and so is
@@ -184,8 +189,8 @@ The rules:
   changes a cut.
 - **Every span is on the sheet, with the same statuses as in the index.** It has a trim, resurvey or
   clear row if its status calls for one, and not otherwise.
-- **A point in the corridor is filed once,** under the nearest span, and no other point is filed. That a
-  tie goes to the first span is only tested.
+- **A point in the corridor is filed once,** under the nearest span, however wide the corridor is, and no
+  other point is filed. That a tie goes to the first span is only tested.
 - **The counts agree.** A survey is accepted only if it has exactly the records that its header counts,
   provided that it doesn't change while it's read. The index and the list take in the points of every
   survey. The index counts each span's kept points, and is followed by as many records as its header
@@ -200,10 +205,13 @@ Besides the parts named above, reading the tables and the options, passing them 
 accepting a good survey's header, refusing an `--out` that's some other survey, and `show` are only
 tested.
 - test/model.py compares the whole span file, every cell of the list and the sheet, and the summary with
-  a separate, slow model. Its 200 random lines have random options, sags of up to 25 m, wires listed
+  a separate, slow model. Its 220 random lines have random options, sags of up to 25 m, wires listed
   from either end, and repeated surveys. They reach each of the four reasons for a resurvey. Each
-  line's cuts are also checked with its surveys in reverse order. 70 have a `clearance` column, some
+  line's cuts are also checked with its surveys in reverse order. 80 have a `clearance` column, some
   all blank, and there each span's status is also compared with a run of the whole line at its figure.
+- test/towns.py times the two towns above, and test/corridors.py times wide corridors on 24 random lines.
+- Generated tables check that each line is a row, and that a heading with the word `clearance` is either
+  used or refused.
 - test/large.py checks every record of a run that needs the scratch file, and that run's sheet.
 - Simulated kills, power cuts and disk failures leave the span file either old or new, and never a part
   of one. A run that's refused leaves the old one. One that only fails to print the list leaves the

@@ -220,6 +220,7 @@ pub fn Inspection.add(edit self, point: Point) -> Size? {
     if (old self).is_in_inner_reach(span, point.position) { @findings[span].checked.has(point) }
   }
 
+  // If the point has a say on a wire, that wire's span was a neighbor, and has counted it.
   prove every span, before in old @findings {
     every wire in before.span.wires {
       if is_witness(point, wire, before.span.clearance) { counts(@findings[span], before, point) }
