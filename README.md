@@ -21,6 +21,7 @@ The list is CSV on standard output, and a summary goes to standard error.
 - **resurvey** is a span that the surveys can't vouch for, and the note says why. It may have work sites as well.
 - **clear** is a span that was measured well and has no close tree, with its closest vegetation.
 
+`--out` can't be an input, or any other file that starts as a survey does. Any other file is replaced.
 Don't send the list to the span file's own name. `--out x > x` loses the list, and still exits with 0.
 
 To read the file's index, or one span's points:
@@ -148,6 +149,7 @@ nothing for each point. With a hedge all along 400 spans, 25 million points took
   its underside may be nearer than any point shows.
 - **A misspelled heading like `clearence` is still ignored,** as any other column is. Every span then
   gets `--clearance`.
+- **No file has a checksum,** so a damaged byte that turns a tree into ground isn't noticed.
 - **A missing vegetation file can't be detected.** Well-measured bare ground is clear, so if the trees
   come in a file of their own and it's left out, the line looks as if it had none.
 
