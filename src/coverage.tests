@@ -1,11 +1,7 @@
-import ./points { Position }
-import ./samples { ground, leaf }
+import ./samples { at, ground, leaf, wire_between }
 
 // A wire that runs east from zero.
-fn eastward(length: Int) -> Wire {
-  (from, to) = (Position { x: 0, y: 0, z: 9000 }, Position { x: length, y: 0, z: 9000 })
-  wires.hang("A", from, to, 0, 500) else panic("the test's wire can be hung")
-}
+fn eastward(length: Int) -> Wire { wire_between(at(0, 0, 9000), at(length, 0, 9000), sag: 500) }
 
 // Each patch is 3 m wide, and needs two points.
 fn thin_after(measured: [Point], length: Int = 10_000) -> Int {

@@ -1,12 +1,7 @@
 import random
-import ./points { Position }
-import ./samples
+import ./samples { twig }
 
 // The span runs east from zero, so its left is to the north.
-fn twig(x: Int, y: Int, clearance: Int = 1000) -> Approach {
-  Approach { clearance, position: Position { x, y, z: 7000 }, span: 0, wire: 0 }
-}
-
 fn cuts_of(twigs: [Approach], gap: Gap = 2000) -> List<Cut> {
   var hedge = Hedge.new(samples.corner_spans()[0], gap)
   for tree in twigs { hedge.add(tree, [0]) }

@@ -1,12 +1,4 @@
-import ./samples { corner_spans, ground, lawn, leaf }
-
-const limits = Limits {
-  corridor: 15_000,
-  site_gap: 2000,
-  min_points: 5,
-  square: 2000,
-  wire_tolerance: 1000,
-}
+import ./samples { corner_spans, ground, lawn, leaf, limits, span_of, wire_between }
 
 fn home_of(point: Point) -> Size? {
   var inspection = Inspection.new(corner_spans(), limits)
@@ -38,9 +30,8 @@ test "a tree in the corner counts against both spans, in one site" {
 }
 
 test "a tree is caught by a low wire, though it's stored under a high one" {
-  table = "from,to,wire,from_height,to_height,offset,sag\nP1,P2,A,30,30,0,0\nP2,P3,A,8,8,0,0"
-  var inspection =
-    Inspection.new(line.read_spans(table, line.read_poles(samples.poles_table), 3000), limits)
+  table = samples.wires_table(["P1,P2,A,30,30,0,0", "P2,P3,A,8,8,0,0"])
+  var inspection = Inspection.new(samples.spans_from(samples.corner_poles, table), limits)
   expect inspection.add(leaf(18_000, 0, 8000)) == 0
   expect inspection.findings.map(found => found.closest?.clearance) == [22_000, 2000]
 }
@@ -91,7 +82,7 @@ test "a span's clearance changes neither another's status nor where a point is s
 test "a span's area holds all of its corridor" (end: (i8, i8), offset: i8, place: (i8, i8)) {
   origin = Position { x: 0, y: 0, z: 0 }
   wire = wires.hang("A", origin, Position { x: end.0, y: end.1, z: 0 }, offset, 0) else return
-  span = Span { name: "span", origin, wires: [wire], clearance: 1 }
+  span = span_of(origin, [wire], clearance: 1)
   position = Position { x: place.0, y: place.1, z: 0 }
   expect span.area(span.map_distance(position)).holds(position)
 }
@@ -111,10 +102,10 @@ test "the area of a long span holds the corridor of each of its wires" (
 
   hung = drawn.map(wire => {
     (start, end) = if wire.is_reversed { (to, from) } else { (from, to) }
-    wires.hang("A", start, end, wire.offset, 0) else panic("the test's wire can be hung")
+    wire_between(start, end, wire.offset)
   })
 
-  span = Span { name: "span", origin: from, wires: hung, clearance: 1 }
+  span = span_of(from, hung, clearance: 1)
   for wire in hung {
     for end in [wire.start, wire.end] {
       position = Position { x: end.x + place.0, y: end.y + place.1, z: 0 }
@@ -139,7 +130,7 @@ fn DrawnSpan.span(self) -> Span? {
   (from, to) = (@from.position(), @to.position())
   first = try wires.hang("A", from, to, 0, 0)
   second = try wires.hang("B", to, from, 10_000 * @offset, 10_000 * @sag)
-  Span { name: "span", origin: from, wires: [first, second], clearance: 1 + 15_000 * @tens }
+  span_of(from, [first, second], clearance: 1 + 15_000 * @tens)
 }
 
 // A town of 20 spans is added to those that are drawn, so that its bundles have halves.

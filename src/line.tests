@@ -1,8 +1,8 @@
+import ./samples { spans_from, wires_heading, wires_table }
+
 const three_poles = "pole,x,y,z\nP1,100,200,5\nP2, 140, 200, 6.25\nP3,140,230,7\n"
 
-fn spans_of(rows: Str) -> List<Span> {
-  read_spans("from,to,wire,from_height,to_height,offset,sag\n{rows}", read_poles(three_poles), 3000)
-}
+fn spans_of(rows: Str) -> List<Span> { spans_from(three_poles, wires_table([rows])) }
 
 fn wire_problem(rows: Str) -> Text {
   _ = spans_of(rows) catch e { return e.message }
@@ -31,12 +31,12 @@ test "each wire has its own sag" {
 
 // The cells are those of one span's wires, which are listed from each end in turn.
 fn clearance_of(cells: [Str]) -> Length {
-  var table = "from,to,wire,from_height,to_height,offset,sag,clearance\n"
+  var table = wires_table([], ["clearance"])
   for i, cell in cells {
     table.add("{["P1,P2", "P2,P1"][i % 2]},{i},9,9,0,1,{cell}\n")
   }
 
-  read_spans(table, read_poles(three_poles), 3000)[0].clearance
+  spans_from(three_poles, table)[0].clearance
 }
 
 test "a span's clearance is the largest among its wires, and a blank is the default" {
@@ -92,19 +92,18 @@ test "a table that speaks of a clearance has its figure used, or is refused" (
 
   first = names.first() else return
   figures = List.filled_by(names.size, i => "{4 + i}").join(",")
-  table = "from,to,wire,from_height,to_height,offset,sag,{headings.join(",")}\n"
-    + "P1,P2,A,9,9,0,1,{figures}"
+  table = wires_table(["P1,P2,A,9,9,0,1,{figures}"], [headings.join(",")])
   if names.find("clearance") is some(column) {
-    expect read_spans(table, read_poles(three_poles), 3000)[0].clearance == 1000 * (4 + column)
+    expect spans_from(three_poles, table)[0].clearance == 1000 * (4 + column)
   } else {
-    expect read_spans(table, read_poles(three_poles), 3000) fails BadTable {
+    expect spans_from(three_poles, table) fails BadTable {
       message: "the heading \"{first}\" must be `clearance`",
     }
   }
 }
 
 test "a misspelled heading is ignored, and so is a clearance in the poles or in a cell" {
-  table = "from,to,wire,from_height,to_height,offset,sag,clearence\nP1,P2,Clearance,9,9,0,1,5"
+  table = wires_table(["P1,P2,Clearance,9,9,0,1,5"], ["clearence"])
   poles = read_poles("pole,x,y,z,Clearance\nP1,0,0,0,5\nP2,9,0,0,5")
   expect read_spans(table, poles, 3000)[0].clearance == 3000
 }
@@ -138,8 +137,7 @@ fn filled_lines(table: Str) -> Int { table.lines().count(line => not line.is_bla
 
 test "in a table that's accepted, each line that isn't blank is a row" (lines: List<TypedLine>) {
   pole_table = with_notes(lines, "pole,x,y,z", i => "P{i},{i},0,0")
-  wire_table =
-    with_notes(lines, "from,to,wire,from_height,to_height,offset,sag", i => "P1,P2,{i},9,9,0,1")
+  wire_table = with_notes(lines, wires_heading, i => "P1,P2,{i},9,9,0,1")
   is_tidy = lines.size > 1
     and lines[0].before != lines[0].after
     and lines.all(typed => typed.before is :blank | :quoted and typed.after is :blank | :quoted)
@@ -147,10 +145,7 @@ test "in a table that's accepted, each line that isn't blank is a row" (lines: L
   (table, rows) = if each(true, false) {
     (pole_table, read_poles(pole_table).size catch _ { none })
   } else {
-    (
-      wire_table,
-      read_spans(wire_table, read_poles(three_poles), 3000)[0].wires.size catch _ { none },
-    )
+    (wire_table, spans_from(three_poles, wire_table)[0].wires.size catch _ { none })
   }
 
   if rows is some(count) { expect count == filled_lines(table) - 1 } else { expect not is_tidy }
@@ -165,7 +160,7 @@ test "a line break is named by the line where its row starts, whichever cell hol
     expect pole_problem([start, "P1,0,0,0", "", row].join(ending)) == "{problem} 5"
   }
 
-  table = "from,to,wire,from_height,to_height,offset,sag,\"Clearance{ending}(m)\""
+  table = "{wires_heading},\"Clearance{ending}(m)\""
   expect read_spans(table, Map(), 3000) fails BadTable { message: "{problem} 1" }
 }
 

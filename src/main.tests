@@ -10,8 +10,8 @@ const sort_line = "sort --poles poles.csv --wires wires.csv"
 
 fn with_tool(scene: fn()) {
   files: [(Str, [u8])] = [
-    ("poles.csv", samples.poles_table),
-    ("wires.csv", samples.wires_table),
+    ("poles.csv", samples.corner_poles),
+    ("wires.csv", samples.corner_wires),
     ("out", "old"),
   ]
   scenarios.run(main, autostart: false, files: files, () => {

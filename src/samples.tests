@@ -1,17 +1,75 @@
 // Sample data that the tests of several modules share.
+import ./inspection { Limits }
 import ./line { Span }
 import ./points { Point, Position }
+import ./sites { Approach }
+import ./wires { Length, Wire }
+
+pub fn at(x: Int, y: Int, z: Int = 0) -> Position { Position { x, y, z } }
 
 pub fn ground(x: Int, y: Int, z: Int = 0) -> Point {
-  Point { position: Position { x, y, z }, label: :ground }
+  Point { position: at(x, y, z), label: :ground }
 }
 
-pub fn leaf(x: Int, y: Int, z: Int) -> Point {
-  Point { position: Position { x, y, z }, label: :vegetation }
+pub fn leaf(x: Int, y: Int, z: Int) -> Point { Point { position: at(x, y, z), label: :vegetation } }
+
+pub fn wire_point(x: Int, y: Int, z: Int) -> Point { Point { position: at(x, y, z), label: :wire } }
+
+// A ground point every `step`, from one corner to the other, a column at a time.
+pub fn ground_grid(from: (Int, Int), to: (Int, Int), step: Int, z: Int = 0) -> List<Point> {
+  var grid = List<Point>()
+  for x in from.0..=to.0 by step {
+    for y in from.1..=to.1 by step { grid.push(ground(x, y, z)) }
+  }
+
+  grid
 }
 
-pub fn wire_point(x: Int, y: Int, z: Int) -> Point {
-  Point { position: Position { x, y, z }, label: :wire }
+// A tree that's too close to a span's first wire.
+pub fn twig(x: Int, y: Int, clearance: Int = 1000, span: Size = 0) -> Approach {
+  Approach { clearance, position: at(x, y, 7000), span, wire: 0 }
+}
+
+pub fn wire_between(from: Position, to: Position, offset: Int = 0, sag: Length = 0) -> Wire {
+  wires.hang("A", from, to, offset, sag) else panic("the test's wire can be hung")
+}
+
+pub fn span_of(origin: Position, hung: [Wire], clearance: Length = 3000) -> Span {
+  Span { name: "span", origin, wires: hung, clearance }
+}
+
+pub const wires_heading = "from,to,wire,from_height,to_height,offset,sag"
+
+// `more_columns` follow the ones that every table has.
+pub fn wires_table(rows: [Str], more_columns: [Str] = []) -> Text {
+  heading = ([wires_heading] + more_columns).join(",")
+  "{heading}\n{rows.join("\n")}"
+}
+
+// The spans that two tables make, with the default clearance.
+pub fn spans_from(poles: Str, wires_text: Str) -> List<Span> {
+  line.read_spans(wires_text, line.read_poles(poles), 3000)
+}
+
+// A line that runs 20 m east and then 20 m north. The first span has a wire 1 m to each side, and
+// the second has one down its middle. All hang from a height of 10 m, and sag by 1 m.
+pub const corner_poles = "pole,x,y,z\nP1,0,0,0\nP2,20,0,0\nP3,20,20,0\n"
+
+pub const corner_wires =
+  wires_table(["P1,P2,north,10,10,-1,1", "P1,P2,south,10,10,1,1", "P2,P3,middle,10,10,0,1"])
+
+pub fn corner_spans() -> List<Span> { spans_from(corner_poles, corner_wires) }
+
+// A ground point in each square meter, to 3 m beyond that line's poles on every side.
+pub fn lawn() -> List<Point> { ground_grid((-2500, -2500), (22_500, 22_500), step: 1000) }
+
+// The command's defaults.
+pub const limits = Limits {
+  corridor: 15_000,
+  site_gap: 2000,
+  min_points: 5,
+  square: 2000,
+  wire_tolerance: 1000,
 }
 
 // How a survey is written. The scales and the origins are in micrometers.
@@ -39,25 +97,6 @@ pub fn Layout.record(self, numbers: [i32; 3], label: u8) -> List<u8> {
   bytes.push(label)
   bytes.grow_to(@record_size, 0xee)
   bytes
-}
-
-// A line that runs 20 m east and then 20 m north. The first span has a wire 1 m to each side, and
-// the second has one down its middle. All hang from a height of 10 m, and sag by 1 m.
-pub const poles_table = "pole,x,y,z\nP1,0,0,0\nP2,20,0,0\nP3,20,20,0\n"
-pub const wires_table = """
-  from,to,wire,from_height,to_height,offset,sag
-  P1,P2,north,10,10,-1,1
-  P1,P2,south,10,10,1,1
-  P2,P3,middle,10,10,0,1
-  """
-
-pub fn corner_spans() -> List<Span> {
-  line.read_spans(wires_table, line.read_poles(poles_table), 3000)
-}
-
-// A ground point in each square meter, to 3 m beyond the poles on every side.
-pub fn lawn() -> List<Point> {
-  List.filled_by(26 * 26, i => ground(i / 26 * 1000 - 2500, i % 26 * 1000 - 2500))
 }
 
 // The layout has to be able to hold each of the points exactly.

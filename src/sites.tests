@@ -1,6 +1,4 @@
-fn twig(x: Int, y: Int, clearance: Int = 1000, span: Size = 0) -> Approach {
-  Approach { clearance, position: Position { x, y, z: 7000 }, span, wire: 0 }
-}
+import ./samples { twig }
 
 fn thickets_of(twigs: [Approach], plot_size: PlotSize) -> Thickets {
   var thickets = Thickets.new(plot_size)

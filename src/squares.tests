@@ -1,10 +1,8 @@
-import ./samples { ground, leaf }
+import ./samples { at, ground, leaf, span_of, wire_between }
 
 fn span_between(from: (Int, Int), to: (Int, Int), offsets: [Int] = [0]) -> Span {
-  start = Position { x: from.0, y: from.1, z: 0 }
-  end = Position { x: to.0, y: to.1, z: 0 }
-  hung = offsets.map(offset => wires.hang("A", start, end, offset, 0) else panic("it can be hung"))
-  Span { name: "span", origin: start, wires: hung, clearance: 3000 }
+  (start, end) = (at(from.0, from.1), at(to.0, to.1))
+  span_of(start, offsets.map(offset => wire_between(start, end, offset)))
 }
 
 fn gap_after(measured: [Point], span: Span, clearance: Length, size: SquareSize) -> (Int, Int)? {

@@ -25,9 +25,8 @@ test "ground counts in a large square, however far it is from the line" {
 }
 
 test "land beside a slanted span takes no memory, unless a tree there could be too close" {
-  poles = line.read_poles("pole,x,y,z\nA,0,0,0\nB,900,900,0")
-  spans =
-    line.read_spans("from,to,wire,from_height,to_height,offset,sag\nA,B,mid,9,9,0,1", poles, 3000)
+  table = samples.wires_table(["A,B,mid,9,9,0,1"])
+  spans = samples.spans_from("pole,x,y,z\nA,0,0,0\nB,900,900,0", table)
   var terrain = Terrain.new(spans, 2000)
   terrain.add(ground(400_000, 410_000))
   expect terrain.lowest.is_empty()
@@ -47,7 +46,7 @@ test "any tree that's too close has a height, wherever in its square the ground 
   origin = Position { x: 0, y: 0, z: 0 }
   wire = wires.hang("A", origin, Position { x: end.0, y: end.1, z: 0 }, offset, 0) else return
   tree = Position { x: place.0, y: place.1, z: 0 }
-  span = Span { name: "span", origin, wires: [wire], clearance: wire.clearance(tree) + 1 }
+  span = samples.span_of(origin, [wire], clearance: wire.clearance(tree) + 1)
   var terrain = Terrain.new([span], size)
   (west, south) = (tree.x.floor_div(size) * size, tree.y.floor_div(size) * size)
   terrain.add(ground(west + corner.0 % size, south + corner.1 % size, -7))

@@ -1,10 +1,8 @@
-import ./points { Position }
-import ./samples { ground, leaf, wire_point }
+import ./samples { at, ground, leaf, wire_between, wire_point }
 
 // A level wire from zero, at a height of 10 m. The width is 3 m, and the tolerance 1 m.
 fn miss_after(measured: [Point], end: (Int, Int) = (15_000, 0)) -> Int? {
-  (from, to) = (Position { x: 0, y: 0, z: 10_000 }, Position { x: end.0, y: end.1, z: 10_000 })
-  wire = wires.hang("A", from, to, 0, 0) else panic("the test's wire can be hung")
+  wire = wire_between(at(0, 0, 10_000), at(end.0, end.1, 10_000))
   var check = WireCheck.new(wire, 3000, 1000)
   for point in measured { check.add(point) }
   check.miss()
@@ -61,8 +59,7 @@ test "the thirds are rounded to the millimeter" {
 
 // The wire runs 15 m east from zero, and the width is 3 m.
 fn depth_after(measured: [Point], heights: (Int, Int) = (10_000, 10_000), sag: Length = 0) -> Int? {
-  (from, to) = (Position { x: 0, y: 0, z: heights.0 }, Position { x: 15_000, y: 0, z: heights.1 })
-  wire = wires.hang("A", from, to, 0, sag) else panic("the test's wire can be hung")
+  wire = wire_between(at(0, 0, heights.0), at(15_000, 0, heights.1), sag: sag)
   var check = WireCheck.new(wire, 3000, 1000)
   for point in measured { check.add(point) }
   check.depth()

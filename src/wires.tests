@@ -1,11 +1,7 @@
-fn at(x: Int, y: Int, z: Int) -> Position { Position { x, y, z } }
-
-fn wire(from: Position, to: Position, offset: Int = 0, sag: Length = 0) -> Wire {
-  hang("a", from, to, offset, sag) else panic("the test's wire can be hung")
-}
+import ./samples { at, wire_between }
 
 test "the middle of a wire hangs lower by its sag" {
-  sagging = wire(at(0, 0, 10_000), at(40_000, 0, 10_000), sag: 1500)
+  sagging = wire_between(at(0, 0, 10_000), at(40_000, 0, 10_000), sag: 1500)
   expect sagging.clearance(at(20_000, 0, 8500)) == 0
   expect sagging.clearance(at(20_000, 0, 6000)) == 2500
   expect sagging.clearance(at(20_000, -3000, 4500)) == 5000
@@ -14,13 +10,13 @@ test "the middle of a wire hangs lower by its sag" {
 }
 
 test "past a pole, the distance is to the wire's end" {
-  sagging = wire(at(0, 0, 10_000), at(40_000, 0, 10_000), sag: 1500)
+  sagging = wire_between(at(0, 0, 10_000), at(40_000, 0, 10_000), sag: 1500)
   expect sagging.clearance(at(each(-3000, 43_000), 0, 14_000)) == 5000
   expect sagging.map_distance(at(each(-3000, 43_000), 4000, 0)) == 5000
 }
 
 test "an offset is to the right, looking from the first pole" {
-  beside = wire(at(0, 0, 9000), at(30_000, 40_000, 8000), offset: 1000)
+  beside = wire_between(at(0, 0, 9000), at(30_000, 40_000, 8000), offset: 1000)
   expect (beside.start, beside.end) == (at(800, -600, 9000), at(30_800, 39_400, 8000))
 }
 
@@ -33,7 +29,7 @@ test "a wire needs a length, and has to stay on the grid" {
 
 test "the far corner of the grid is as exact as its middle" {
   edge = points.max_coordinate
-  far = wire(at(edge - 40_000, edge, edge), at(edge, edge, edge), sag: 1500)
+  far = wire_between(at(edge - 40_000, edge, edge), at(edge, edge, edge), sag: 1500)
   expect far.clearance(at(edge - 20_000, edge, edge - 4001)) == 2501
 }
 
@@ -74,7 +70,7 @@ test "the clearance matches a walk along the whole wire" (
 }
 
 test "an area is measured from its nearest edge or corner, and is at zero if it's crossed" {
-  slanted = wire(at(0, 0, 0), at(40_000, 30_000, 0))
+  slanted = wire_between(at(0, 0, 0), at(40_000, 30_000, 0))
   areas = [
     Area { west: -9000, east: -2000, south: -5000, north: 5000 },
     Area { west: 43_000, east: 50_000, south: 34_000, north: 50_000 },

@@ -1,19 +1,11 @@
 import ./inspection { Inspection, Limits }
 import ./line { Span }
 import ./points { Point, Position }
-import ./samples { corner_spans, ground, lawn, leaf, wire_point }
+import ./samples { at, corner_spans, lawn, leaf, limits, span_of, wire_between, wire_point }
 import ./wires
 
 fn rows_for(measured: [Point], spans: [Span] = corner_spans()) -> List<Text> {
-  limits = Limits {
-    corridor: 5000,
-    site_gap: 2000,
-    min_points: 5,
-    square: 2000,
-    wire_tolerance: 1000,
-  }
-
-  var checked = Inspection.new(spans, limits)
+  var checked = Inspection.new(spans, Limits { ..limits, corridor: 5000 })
   for point in measured { _ = checked.add(point) }
   list = to_csv(checked.findings, checked.flown, checked.work_sites())
   expect list.starts_with("rank,status,clearance,span,poles,wire,x,y,z,points,other_spans,note\n")
@@ -54,14 +46,14 @@ type Reach = Int where -3000 <= it <= 3000
 
 // A span from zero, with a level wire 10 m up on each side.
 fn span_to(end: (Step, Step), offset: Reach) -> Span? {
-  (from, to) = (Position { x: 0, y: 0, z: 10_000 }, Position { x: end.0, y: end.1, z: 10_000 })
+  (from, to) = (at(0, 0, 10_000), at(end.0, end.1, 10_000))
   hung = [try wires.hang("A", from, to, offset, 0), try wires.hang("B", to, from, offset, 0)]
-  Span { name: "span", origin: from, wires: hung, clearance: 3000 }
+  span_of(from, hung)
 }
 
 // A ground point every half meter, well beyond any such span.
 fn meadow() -> List<Point> {
-  List.filled_by(64 * 64, i => ground(i / 64 * 500 - 15_750, i % 64 * 500 - 15_750))
+  samples.ground_grid((-15_750, -15_750), (15_750, 15_750), step: 500)
 }
 
 fn square_at(place: Position) -> (Int, Int) { (place.x.floor_div(2000), place.y.floor_div(2000)) }
@@ -98,16 +90,14 @@ test "a span is clear just if its table puts the wire above ground, near where i
   listed: Hanging,
   real: Hanging,
 ) {
-  (from, to) =
-    (Position { x: 0, y: 0, z: listed.from_z }, Position { x: 8000, y: 0, z: listed.to_z })
-  wire = wires.hang("A", from, to, listed.offset, listed.sag) else panic("it can be hung")
+  from = at(0, 0, listed.from_z)
+  wire = wire_between(from, at(8000, 0, listed.to_z), listed.offset, listed.sag)
   seen = List.filled_by(81, i => {
     z = real.from_z + (real.to_z - real.from_z) * i / 80 - real.sag * i * (80 - i) / 1600
     wire_point(i * 100, -listed.offset + real.offset, z)
   })
 
-  rows =
-    rows_for(meadow() + seen, [Span { name: "span", origin: from, wires: [wire], clearance: 3000 }])
+  rows = rows_for(meadow() + seen, [span_of(from, [wire])])
   is_confirmed = seen[27..54].any(point => wire.clearance(point.position) <= 1000)
   is_above_ground = F64(listed.from_z + listed.to_z) / 2.0 - F64(listed.sag) >= -0.5
   is_clear = is_confirmed and is_above_ground
