@@ -4,7 +4,9 @@ import server/scenarios {
   start_command, write_file,
 }
 import ./points { Point }
-import ./samples { Layout, ground, lawn, leaf, other_layout, wire_point }
+import ./samples {
+  Layout, ground, lawn, leaf, other_layout, wire_point, wires_heading, wires_table,
+}
 
 const sort_line = "sort --poles poles.csv --wires wires.csv"
 
@@ -19,6 +21,60 @@ fn with_tool(scene: fn()) {
     write_file("trees", other_layout.survey([leaf(10_000, 1000, 7000), leaf(90_000, 0, 9000)]))
     scene()
   })
+}
+
+fn write_wires(rows: [Str], more_columns: [Str] = []) {
+  write_file("wires.csv", wires_table(rows, more_columns))
+}
+
+// The poles are named from A. Their places are in whole meters, as are those of the helpers below.
+fn write_line(poles: [(Int, Int)], wires: [Str], more_columns: [Str] = []) {
+  rows = List.filled_by(poles.size, i => "{Char(u8('A' + i))},{poles[i].0},{poles[i].1},0")
+  write_file("poles.csv", "pole,x,y,z\n{rows.join("\n")}")
+  write_wires(wires, more_columns)
+}
+
+// They're 10 m apart, eastward from 10 m east and north.
+fn poles_in_a_row(count: Size) -> List<(Int, Int)> { List.filled_by(count, i => (10 + 10 * i, 10)) }
+
+// A ground point every `step`, from one corner to the other.
+fn land(
+  from: (Int, Int),
+  to: (Int, Int),
+  step: Int = 2,
+  z: Int = 0,
+  holes: [(Int, Int)] = [],
+) -> List<Point> {
+  samples.ground_grid(
+    (from.0 * 1000, from.1 * 1000),
+    (to.0 * 1000, to.1 * 1000),
+    step * 1000,
+    z * 1000,
+  ).filter(point => not holes.has((point.position.x / 1000, point.position.y / 1000)))
+}
+
+fn leaves(places: [(Int, Int, Int)]) -> List<Point> {
+  places.map(((x, y, z)) => leaf(x * 1000, y * 1000, z * 1000))
+}
+
+fn write_survey(name: Str, measured: [Point]) {
+  write_file(name, Layout { scales: [1_000_000; 3] }.survey(measured))
+}
+
+fn rows_of(arguments: Str) -> List<Text> {
+  run = run_command("{sort_line} --out out {arguments}")
+  expect run.exit_code == 0
+  run.stdout.lines()[1..].map(row => "{row}")
+}
+
+const clear_row = ",clear,,1,A to B,,,,,,,"
+
+fn resurvey_row(note: Str) -> Text { ",resurvey,,1,A to B,,,,,,,{note}" }
+
+fn expect_sheet(arguments: Str, rows: [Str], summary: Str) {
+  run = run_command("{sort_line} --sheet --out out --min-points 1 {arguments}")
+  expect run.exit_code == 0 and run.stdout.lines()[1..] == rows
+  expect run.stderr.ends_with("\n{summary}\n")
 }
 
 fn expect_refused(arguments: Str, exit_code: u8, message: Str) {
@@ -110,19 +166,14 @@ test "a copy at another scale doesn't make a thinly measured span clear" with sc
   })
 }
 
-// A ground point at each whole meter from `west` to `east`, and from 6 m to 13 m north.
-fn field(west: Int, east: Int) -> List<Point> {
-  List.filled_by((east - west + 1) * 8, i => ground((west + i / 8) * 1000, (6 + i % 8) * 1000))
-}
-
 // One span of 15 m, whose land was flown in three parts. The surveys are in whole meters.
 fn with_one_span(scene: fn()) {
   with_tool(() => {
     write_file("poles.csv", "pole,x,y,z\nA,10.5,10.5,0\nB,25.5,10.5,0\n")
-    write_wire(height: 10, sag: 0)
-    write_survey("west", field(6, 9))
-    write_survey("main", field(10, 12) + field(19, 29))
-    write_survey("strip", field(13, 18))
+    write_wires(["A,B,mid,10,10,0,0"])
+    write_survey("west", land((6, 6), (9, 13), step: 1))
+    write_survey("main", land((10, 6), (12, 13), step: 1) + land((19, 6), (29, 13), step: 1))
+    write_survey("strip", land((13, 6), (18, 13), step: 1))
 
     // Four of these are in the wire's middle third.
     write_survey("wire", [12, 16, 17, 18, 19, 24].map(x => wire_point(x * 1000, 10_000, 10_000)))
@@ -131,25 +182,6 @@ fn with_one_span(scene: fn()) {
     scene()
   })
 }
-
-fn write_wire(height: Int, sag: Int) {
-  row = "A,B,mid,{height},{height},0,{sag}"
-  write_file("wires.csv", "from,to,wire,from_height,to_height,offset,sag\n{row}\n")
-}
-
-fn write_survey(name: Str, measured: [Point]) {
-  write_file(name, Layout { scales: [1_000_000; 3] }.survey(measured))
-}
-
-fn rows_of(arguments: Str) -> List<Text> {
-  run = run_command("{sort_line} --out out {arguments}")
-  expect run.exit_code == 0
-  run.stdout.lines()[1..].map(row => "{row}")
-}
-
-const clear_row = ",clear,,1,A to B,,,,,,,"
-
-fn resurvey_row(note: Str) -> Text { ",resurvey,,1,A to B,,,,,,,{note}" }
 
 test "a span with a gap across the line isn't clear" with scenarios {
   with_one_span(() => {
@@ -178,7 +210,7 @@ test "a point fills its square even if it's outside the corridor, and isn't stor
 
 test "a span isn't clear if its sag was mistyped" with scenarios {
   with_one_span(() => {
-    write_wire(height: 10, sag: 15)
+    write_wires(["A,B,mid,10,10,0,15"])
     expect rows_of("west main strip wire fifth tree")
       == [resurvey_row("wire mid is 5.352 m from the nearest wire point")]
   })
@@ -186,7 +218,7 @@ test "a span isn't clear if its sag was mistyped" with scenarios {
 
 test "a span isn't clear if the survey's heights are 30 m off the poles'" with scenarios {
   with_one_span(() => {
-    write_wire(height: 40, sag: 0)
+    write_wires(["A,B,mid,40,40,0,0"])
     expect rows_of("west main strip wire fifth tree")
       == [resurvey_row("wire mid is 30.004 m from the nearest wire point")]
   })
@@ -194,7 +226,7 @@ test "a span isn't clear if the survey's heights are 30 m off the poles'" with s
 
 test "a wire that's exactly at the tolerance is confirmed" with scenarios {
   with_one_span(() => {
-    write_wire(height: 12, sag: 0)
+    write_wires(["A,B,mid,12,12,0,0"])
     expect rows_of("--wire-tolerance 2.062 west main strip wire fifth") == [clear_row]
     expect rows_of("--wire-tolerance 2.061 west main strip wire fifth")
       == [resurvey_row("wire mid is 2.062 m from the nearest wire point")]
@@ -213,14 +245,14 @@ test "the square and the wire tolerance have the range of the site gap" with sce
 
 test "the table is trusted if only four wire points are in the middle third" with scenarios {
   with_one_span(() => {
-    write_wire(height: 12, sag: 0)
+    write_wires(["A,B,mid,12,12,0,0"])
     expect rows_of("west main strip wire") == [clear_row]
   })
 }
 
 test "a misplaced wire is noted before thin patches, and its span keeps its sites" with scenarios {
   with_one_span(() => {
-    write_wire(height: 12, sag: 0)
+    write_wires(["A,B,mid,12,12,0,0"])
     expect rows_of("--clearance 4 wire fifth tree") == [
       "1,trim,3.041,1,A to B,mid,18.000,10.000,9.000,1,,0.000 m east-west by 0.000 m north-south",
       resurvey_row("wire mid is 2.062 m from the nearest wire point"),
@@ -229,43 +261,14 @@ test "a misplaced wire is noted before thin patches, and its span keeps its site
   })
 }
 
-// In the tests of the sheet, the poles are named from A, and places are in whole meters.
-fn write_line(poles: [(Int, Int)], wires: [Str]) {
-  rows = List.filled_by(poles.size, i => "{Char(u8('A' + i))},{poles[i].0},{poles[i].1},0")
-  write_file("poles.csv", "pole,x,y,z\n{rows.join("\n")}")
-  write_file("wires.csv", "from,to,wire,from_height,to_height,offset,sag\n{wires.join("\n")}")
-}
-
-// A ground point every 2 m, from 6 m east and north.
-fn pasture(east: Int, north: Int, z: Int = 0, holes: [(Int, Int)] = []) -> List<Point> {
-  var land = List<Point>()
-  for x in 6..=east by 2 {
-    for y in 6..=north by 2 {
-      if not holes.has((x, y)) { land.push(ground(x * 1000, y * 1000, z * 1000)) }
-    }
-  }
-
-  land
-}
-
-fn leaves(places: [(Int, Int, Int)]) -> List<Point> {
-  places.map(((x, y, z)) => leaf(x * 1000, y * 1000, z * 1000))
-}
-
-fn expect_sheet(arguments: Str, rows: [Str], summary: Str) {
-  run = run_command("{sort_line} --sheet --out out --min-points 1 {arguments}")
-  expect run.exit_code == 0 and run.stdout.lines()[1..] == rows
-  expect run.stderr.ends_with("\n{summary}\n")
-}
-
 test "a hedgerow is one site, with a cut in each span" with scenarios {
   with_tool(() => {
-    write_line(
-      [(10, 10), (20, 10), (30, 10), (40, 10)],
-      ["A,B,mid,10,10,0,0", "B,C,mid,10,10,0,0", "C,D,mid,10,10,0,0"],
-    )
+    write_line(poles_in_a_row(4), ["A,B,mid,10,10,0,0", "B,C,mid,10,10,0,0", "C,D,mid,10,10,0,0"])
     hedge = List.filled_by(14, i => (12 + 2 * i, 12, 9))
-    write_survey("all", pasture(42, 12) + leaves(hedge) + leaves([(25, 11, 10), (36, 12, 10)]))
+    write_survey(
+      "all",
+      land((6, 6), (42, 12)) + leaves(hedge) + leaves([(25, 11, 10), (36, 12, 10)]),
+    )
     rows = [
       "1,trim,2,B to C,left,0.000,10.000,1.000,mid,25.000,11.000,10.000,10.000,7,1,1 and 3,",
       "2,trim,3,C to D,left,0.000,8.000,2.000,mid,36.000,12.000,10.000,10.000,6,1,2,",
@@ -283,7 +286,7 @@ test "each side has its own cuts, which --site-gap splits" with scenarios {
     write_line([(10, 10), (30, 10)], ["A,B,mid,10,10,0,0"])
     left = leaves([(13, 11, 8), (15, 11, 9), (18, 11, 8), (27, 13, 10)])
     right = leaves([(13, 10, 8), (14, 9, 8), (14, 9, 8), (24, 8, 10)])
-    write_survey("all", pasture(32, 12) + left + right)
+    write_survey("all", land((6, 6), (32, 12)) + left + right)
     rows = [
       "1,trim,1,A to B,left,3.000,5.000,1.414,mid,15.000,11.000,9.000,9.000,2,1,,",
       "1,trim,1,A to B,right,3.000,4.000,2.000,mid,13.000,10.000,8.000,8.000,3,1,,",
@@ -305,7 +308,7 @@ test "a tree at a corner is in a cut of each span, as seen from that span's firs
       ["A,B,mid,10,10,0,0", "C,B,west,10,10,1,0", "B,C,east,10,10,1,0"],
     )
     trees = leaves([(8, 11, 10), (21, 9, 10), (23, 16, 10), (18, 19, 9)])
-    write_survey("all", pasture(24, 22) + trees)
+    write_survey("all", land((6, 6), (24, 22)) + trees)
     rows = [
       "1,trim,2,C to B,right,1.000,1.000,1.414,west,18.000,19.000,9.000,9.000,1,2,,",
       "1,trim,2,C to B,left,4.000,4.000,2.000,east,23.000,16.000,10.000,10.000,1,3,,",
@@ -321,13 +324,13 @@ test "a height is from the lowest ground, even outside the corridor, or is blank
   with_tool(() => {
     write_line([(10, 10), (30, 10)], ["A,B,mid,10,10,0,0"])
     trees = leaves([(14, 12, 10), (20, 12, 9), (20, 12, 1), (26, 12, 10)])
-    land = pasture(32, 12, z: 3, holes: [(20, 12), (26, 12)])
+    plateau = land((6, 6), (32, 12), z: 3, holes: [(20, 12), (26, 12)])
     others = [
       ground(15_000, 13_000, 2000),
       wire_point(15_000, 12_000, 0),
       ground(27_000, 13_000, 4000),
     ]
-    write_survey("all", trees + land + others)
+    write_survey("all", trees + plateau + others)
     rows = [
       "1,trim,1,A to B,left,4.000,4.000,2.000,mid,14.000,12.000,10.000,8.000,1,1,,",
       "1,trim,1,A to B,left,10.000,10.000,2.236,mid,20.000,12.000,9.000,,1,3,,",
@@ -345,8 +348,8 @@ test "a span's resurvey row follows its cuts, and the other rows come last" with
   with_tool(() => {
     pairs = ["A,B", "B,C", "C,D", "D,E", "E,F", "F,G"]
     wires = pairs.map(pair => "{pair},mid,10,10,0,0")
-    write_line(List.filled_by(7, i => (10 + 10 * i, 10)), wires.map(wire => wire[..]))
-    write_survey("land", pasture(72, 12, holes: [(24, 8), (44, 8)]))
+    write_line(poles_in_a_row(7), wires.map(wire => wire[..]))
+    write_survey("land", land((6, 6), (72, 12), holes: [(24, 8), (44, 8)]))
     write_survey("crowns", leaves([(45, 10, 8), (55, 12, 10), (35, 10, 6)]))
     rows = [
       "1,trim,4,D to E,right,5.000,5.000,2.000,mid,45.000,10.000,8.000,8.000,1,1,,",
@@ -369,7 +372,7 @@ test "a slanted span's cuts are measured along it" with scenarios {
   with_tool(() => {
     write_line([(10, 10), (22, 26)], ["A,B,mid,10,10,0,2"])
     trees = leaves([(16, 18, 7), (15, 20, 8), (19, 20, 8), (18, 21, 7)])
-    write_survey("all", pasture(24, 28) + trees)
+    write_survey("all", land((6, 6), (24, 28)) + trees)
     rows = [
       "1,trim,1,A to B,right,10.000,10.000,1.000,mid,16.000,18.000,7.000,7.000,1,1,,",
       "1,trim,1,A to B,left,11.000,11.000,2.000,mid,15.000,20.000,8.000,8.000,1,1,,",
@@ -382,8 +385,8 @@ test "a slanted span's cuts are measured along it" with scenarios {
 
 test "the sheet is safe to open in a spreadsheet, with or without cuts" with scenarios {
   with_tool(() => {
-    write_line([(10, 10), (20, 10)], [`A,B,"=1,2",10,10,0,0`])
-    write_survey("hill", pasture(22, 12, z: 9))
+    write_line(poles_in_a_row(2), [`A,B,"=1,2",10,10,0,0`])
+    write_survey("hill", land((6, 6), (22, 12), z: 9))
     expect_sheet("hill", [",clear,1,A to B,,,,,,,,,,,,,"], "Cuts: 0, 0.000 m in all.")
 
     write_survey("sunken", leaves([(15, 10, 8)]))
@@ -395,13 +398,13 @@ test "the sheet is safe to open in a spreadsheet, with or without cuts" with sce
 
 test "a wire that's under the ground isn't clear" with scenarios {
   with_tool(() => {
-    write_line([(10, 10), (20, 10)], ["A,B,mid,10,10,0,0"])
-    write_survey("plateau", pasture(22, 12, z: 100) + leaves([(15, 10, 109)]))
+    write_line(poles_in_a_row(2), ["A,B,mid,10,10,0,0"])
+    write_survey("plateau", land((6, 6), (22, 12), z: 100) + leaves([(15, 10, 109)]))
     expect rows_of("--min-points 1 plateau")
       == [resurvey_row("wire mid is 90.000 m below the ground")]
 
-    write_line([(10, 10), (20, 10)], ["A,B,mid,10,10,0,150"])
-    write_survey("plain", pasture(22, 12))
+    write_line(poles_in_a_row(2), ["A,B,mid,10,10,0,150"])
+    write_survey("plain", land((6, 6), (22, 12)))
     expect rows_of("--min-points 1 plain")
       == [resurvey_row("wire mid is 140.000 m below the ground")]
   })
@@ -409,12 +412,11 @@ test "a wire that's under the ground isn't clear" with scenarios {
 
 test "a wire may touch the lowest ground by its middle third" with scenarios {
   with_tool(() => {
-    write_line(
-      [(10, 10), (20, 10), (30, 10), (40, 10)],
-      ["A,B,mid,10,10,0,5", "B,C,mid,10,10,0,5.001", "C,D,mid,10,10,0,0"],
-    )
+    write_line(poles_in_a_row(4), [
+      "A,B,mid,10,10,0,5", "B,C,mid,10,10,0,5.001", "C,D,mid,10,10,0,0",
+    ])
     (pit, spike) = (ground(25_000, 14_000, 0), ground(35_000, 10_000, 50_000))
-    write_survey("all", pasture(42, 12, z: 5) + [pit, spike])
+    write_survey("all", land((6, 6), (42, 12), z: 5) + [pit, spike])
     expect rows_of("--min-points 1 all") == [
       ",resurvey,,2,B to C,,,,,,,wire mid is 0.001 m below the ground",
       clear_row,
@@ -425,12 +427,11 @@ test "a wire may touch the lowest ground by its middle third" with scenarios {
 
 test "a buried wire is noted after any misplaced one, and before thin patches" with scenarios {
   with_tool(() => {
-    write_line(
-      [(10, 10), (20, 10)],
-      ["A,B,top,10,10,0,0", "B,A,low,-8,-8,0,0.5", "A,B,lowest,-9,-9,3,0"],
-    )
-    land = [ground(15_000, 13_000, 2000), ground(14_000, 11_000, 3000)]
-    write_survey("all", land + leaves([(15, 11, 9)]))
+    write_line(poles_in_a_row(2), [
+      "A,B,top,10,10,0,0", "B,A,low,-8,-8,0,0.5", "A,B,lowest,-9,-9,3,0",
+    ])
+    slope = [ground(15_000, 13_000, 2000), ground(14_000, 11_000, 3000)]
+    write_survey("all", slope + leaves([(15, 11, 9)]))
     rows = [
       "1,trim,1,A to B,left,5.000,5.000,1.414,top,15.000,11.000,9.000,6.000,1,1,,",
       ",resurvey,1,A to B,,,,,,,,,,,,,wire low is 10.500 m below the ground",
@@ -443,26 +444,13 @@ test "a buried wire is noted after any misplaced one, and before thin patches" w
   })
 }
 
-// Each row ends with its clearance. The poles are 10 m apart, eastward from 10 m east and north.
-fn write_clearances(wires: [Str]) {
-  write_line([(10, 10), (20, 10), (30, 10), (40, 10)], [])
-  header = "from,to,wire,from_height,to_height,offset,sag,clearance"
-  write_file("wires.csv", "{header}\n{wires.join("\n")}")
-}
-
-// A ground point at each odd meter, from 3 m east and north.
-fn heath(east: Int, north: Int = 17) -> List<Point> {
-  pasture(east + 3, north + 3)
-    .map(point => ground(point.position.x - 3000, point.position.y - 3000))
-}
-
 const mixed_wires: [Str] = ["A,B,mid,10,10,0,0,5", "B,C,mid,10,10,0,0,", "C,D,mid,10,10,0,0,1.5"]
 const no_extent = "0.000 m east-west by 0.000 m north-south"
 
 test "each span has its own clearance, and a blank one follows --clearance" with scenarios {
   with_tool(() => {
-    write_clearances(mixed_wires)
-    write_survey("all", heath(47) + leaves([(15, 10, 6), (25, 10, 6), (35, 10, 8)]))
+    write_line(poles_in_a_row(4), mixed_wires, ["clearance"])
+    write_survey("all", land((3, 3), (47, 17)) + leaves([(15, 10, 6), (25, 10, 6), (35, 10, 8)]))
     first = "1,trim,4.000,1,A to B,mid,15.000,10.000,6.000,1,,{no_extent}"
     last = ",clear,2.000,3,C to D,mid,35.000,10.000,8.000,,,"
     expect rows_of("--min-points 1 all")
@@ -474,9 +462,9 @@ test "each span has its own clearance, and a blank one follows --clearance" with
 
 test "a tree exactly at its span's clearance is in no site or cut" with scenarios {
   with_tool(() => {
-    write_clearances(mixed_wires)
+    write_line(poles_in_a_row(4), mixed_wires, ["clearance"])
     trees = leaves([(14, 12, 10), (15, 14, 10), (16, 15, 10), (35, 9, 10), (35, 8, 10)])
-    write_survey("all", heath(47) + trees)
+    write_survey("all", land((3, 3), (47, 17)) + trees)
     expect rows_of("--min-points 1 all") == [
       "1,trim,1.000,3,C to D,mid,35.000,9.000,10.000,1,,{no_extent}",
       "2,trim,2.000,1,A to B,mid,14.000,12.000,10.000,2,,1.000 m east-west by 2.000 m north-south",
@@ -493,13 +481,21 @@ test "a tree exactly at its span's clearance is in no site or cut" with scenario
 
 test "a span's largest clearance holds for all of its wires" with scenarios {
   with_tool(() => {
-    write_clearances(["A,B,north,10,10,-1,0,2", "B,A,south,10,10,-1,0,5"])
-    write_survey("all", heath(27) + leaves([(15, 15, 10)]))
+    write_line(
+      poles_in_a_row(4),
+      ["A,B,north,10,10,-1,0,2", "B,A,south,10,10,-1,0,5"],
+      ["clearance"],
+    )
+    write_survey("all", land((3, 3), (27, 17)) + leaves([(15, 15, 10)]))
     expect rows_of("--min-points 1 all")
       == ["1,trim,4.000,1,A to B,north,15.000,15.000,10.000,1,,{no_extent}"]
 
-    write_clearances(["A,B,north,10,10,-1,0,1.5", "A,B,south,10,10,1,0,"])
-    write_survey("all", heath(27) + leaves([(15, 13, 10), (15, 14, 10)]))
+    write_line(
+      poles_in_a_row(4),
+      ["A,B,north,10,10,-1,0,1.5", "A,B,south,10,10,1,0,"],
+      ["clearance"],
+    )
+    write_survey("all", land((3, 3), (27, 17)) + leaves([(15, 13, 10), (15, 14, 10)]))
     expect rows_of("--min-points 1 all")
       == ["1,trim,2.000,1,A to B,north,15.000,13.000,10.000,1,,{no_extent}"]
   })
@@ -507,8 +503,8 @@ test "a span's largest clearance holds for all of its wires" with scenarios {
 
 test "a site names the span that it's too close to, and not a nearer one" with scenarios {
   with_tool(() => {
-    write_clearances(["A,B,mid,10,10,0,0,5", "B,C,mid,10,10,0,0,1.5"])
-    write_survey("all", heath(37) + leaves([(23, 10, 8)]))
+    write_line(poles_in_a_row(4), ["A,B,mid,10,10,0,0,5", "B,C,mid,10,10,0,0,1.5"], ["clearance"])
+    write_survey("all", land((3, 3), (37, 17)) + leaves([(23, 10, 8)]))
     expect rows_of("--min-points 1 all") == [
       "1,trim,3.606,1,A to B,mid,23.000,10.000,8.000,1,,{no_extent}",
       ",clear,2.000,2,B to C,mid,23.000,10.000,8.000,,,",
@@ -518,8 +514,8 @@ test "a site names the span that it's too close to, and not a nearer one" with s
 
 test "a span needs land to have been flown as far out as its own clearance" with scenarios {
   with_tool(() => {
-    write_clearances(mixed_wires)
-    write_survey("narrow", heath(47, north: 11))
+    write_line(poles_in_a_row(4), mixed_wires, ["clearance"])
+    write_survey("narrow", land((3, 3), (47, 11)))
     expect rows_of("--min-points 1 narrow") == [
       resurvey_row("no points in the square at 4.000 east 12.000 north"),
       ",resurvey,,2,B to C,,,,,,,no points in the square at 16.000 east 12.000 north",
@@ -530,19 +526,19 @@ test "a span needs land to have been flown as far out as its own clearance" with
 
 test "a wire is checked against the wire points within its span's clearance" with scenarios {
   with_tool(() => {
-    write_survey("all", heath(27) + List.filled(5, wire_point(15_000, 14_000, 10_000)))
-    write_clearances(["A,B,mid,10,10,0,0,4"])
+    write_survey("all", land((3, 3), (27, 17)) + List.filled(5, wire_point(15_000, 14_000, 10_000)))
+    write_line(poles_in_a_row(4), ["A,B,mid,10,10,0,0,4"], ["clearance"])
     expect rows_of("--min-points 1 all")
       == [resurvey_row("wire mid is 4.000 m from the nearest wire point")]
-    write_clearances(["A,B,mid,10,10,0,0,3.999"])
+    write_line(poles_in_a_row(4), ["A,B,mid,10,10,0,0,3.999"], ["clearance"])
     expect rows_of("--min-points 1 all") == [clear_row]
   })
 }
 
 test "a corridor that's narrower than a span's clearance hides no tree" with scenarios {
   with_tool(() => {
-    write_clearances(["A,B,mid,10,10,0,0,7"])
-    write_survey("all", heath(27) + leaves([(15, 16, 10)]))
+    write_line(poles_in_a_row(4), ["A,B,mid,10,10,0,0,7"], ["clearance"])
+    write_survey("all", land((3, 3), (27, 17)) + leaves([(15, 16, 10)]))
     row = "1,trim,1,A to B,left,5.000,5.000,6.000,mid,15.000,16.000,10.000,10.000,1,1,,"
     expect_sheet("--corridor 3 all", [row], "Cuts: 1, 0.000 m in all.")
     expect run_command("show out").stdout == "span,poles,status,points\n1,A to B,trim,24\n"
@@ -551,8 +547,15 @@ test "a corridor that's narrower than a span's clearance hides no tree" with sce
 
 test "a wide corridor keeps every point, and each span has its nearest tree" with scenarios {
   with_tool(() => {
-    write_clearances(["A,B,mid,10,10,0,0,", "B,C,mid,10,10,0,0,", "C,D,mid,10,10,0,0,"])
-    write_survey("all", pasture(42, 12) + leaves([(35, 100, 10), (15, 60, 110), (100, 10, 10)]))
+    write_line(
+      poles_in_a_row(4),
+      ["A,B,mid,10,10,0,0,", "B,C,mid,10,10,0,0,", "C,D,mid,10,10,0,0,"],
+      ["clearance"],
+    )
+    write_survey(
+      "all",
+      land((6, 6), (42, 12)) + leaves([(35, 100, 10), (15, 60, 110), (100, 10, 10)]),
+    )
     run = run_command("{sort_line} --out out --min-points 1 --corridor 1000 all")
     expect run.stderr.contains("79 read, 79 kept")
       and run.stdout.lines()[1..] == [
@@ -566,9 +569,9 @@ test "a wide corridor keeps every point, and each span has its nearest tree" wit
 test "a bad clearance is refused, and nothing is written" with scenarios {
   with_tool(() => {
     command = "{sort_line} --out out lawn"
-    write_clearances(["A,B,mid,10,10,0,0,0.000"])
+    write_line(poles_in_a_row(4), ["A,B,mid,10,10,0,0,0.000"], ["clearance"])
     expect_refused(command, 1, "wires.csv: clearance: must be 0.001 to 2000000, on line 2")
-    write_clearances(["A,B,mid,10,10,0,0,5m"])
+    write_line(poles_in_a_row(4), ["A,B,mid,10,10,0,0,5m"], ["clearance"])
     problem = "must be a number with at most 3 decimal places"
     expect_refused(command, 1, "wires.csv: clearance: {problem}, on line 2")
   })
@@ -577,8 +580,7 @@ test "a bad clearance is refused, and nothing is written" with scenarios {
 test "a heading that's nearly `clearance` is refused" with scenarios {
   with_tool(() => {
     heading = each("Clearance", "clearance (m)", "Clearance (m)")
-    header = "from,to,wire,from_height,to_height,offset,sag,{heading},ground_clearance"
-    write_file("wires.csv", "{header}\nP1,P2,mid,10,10,0,0,5,2\n")
+    write_wires(["P1,P2,mid,10,10,0,0,5,2"], [heading, "ground_clearance"])
     problem = "the heading \"{heading}\" must be `clearance`"
     expect_refused("{sort_line} --out out lawn", 1, "wires.csv: {problem}")
   })
@@ -586,11 +588,11 @@ test "a heading that's nearly `clearance` is refused" with scenarios {
 
 test "a table with a clearance column may have any others, and quoted cells" with scenarios {
   with_tool(() => {
-    write_line([(10, 10), (20, 10)], [])
-    header = "from,to,wire,from_height,to_height,offset,sag,ground_clearance,clearance,notes"
+    write_line(poles_in_a_row(2), [])
+    header = "{wires_heading},ground_clearance,clearance,notes"
     row = `A,B,mid,10,10,0,0,2,5,"new, with a 6"" bolt"`
     write_file("wires.csv", "{header}\r\n\r\n{row}\r\n")
-    write_survey("all", heath(27) + leaves([(15, 10, 6)]))
+    write_survey("all", land((3, 3), (27, 17)) + leaves([(15, 10, 6)]))
     expect rows_of("--min-points 1 all")
       == ["1,trim,4.000,1,A to B,mid,15.000,10.000,6.000,1,,{no_extent}"]
   })
@@ -601,7 +603,7 @@ test "a cell with a line break is refused, so that ditto marks drop no row" with
     command = "{sort_line} --out out lawn"
     problem = "a cell has a line break or a stray quote"
     dittos = """
-      from,to,wire,from_height,to_height,offset,sag,notes
+      {wires_heading},notes
       P1,P2,top,16,16,0,0,new
       P1,P2,mid,12,12,0,0,"
       P1,P2,low,7,7,0,0,"
@@ -637,7 +639,7 @@ test "a bad input is named, and nothing is written" with scenarios {
       1,
       "bad: a point is over 2,147 km from the first pole of P1 to P2",
     )
-    write_file("wires.csv", "from,to,wire,from_height,to_height,offset,sag\n")
+    write_wires([])
     expect_refused(command, 1, "wires.csv: there are no wires")
     write_file("poles.csv", "pole,x,y,z\nA,0,0,0\nA,1,1,1\n")
     expect_refused(command, 1, "poles.csv: pole A is listed twice")
@@ -662,7 +664,7 @@ test "a command line that would lose or repeat data is refused" with scenarios {
 
 test "an option that's given twice is refused, so that no table is ignored" with scenarios {
   with_tool(() => {
-    write_file("high.csv", "from,to,wire,from_height,to_height,offset,sag\nP1,P2,top,20,20,0,1\n")
+    write_file("high.csv", wires_table(["P1,P2,top,20,20,0,1"]))
     (option, value) = each(("--wires", "high.csv"), ("--poles", "poles.csv"), ("--out", "other"))
     expect_refused(
       "{sort_line} --out out {option} {value} lawn trees",
