@@ -1,9 +1,10 @@
 #!/usr/bin/env python3
 # Draws lines and surveys of many shapes, and checks that a wide corridor never makes a run much slower
 # than the default one does. test/model.py checks the answers.
-import cmath, os, random, resource, struct, subprocess
+import cmath, random, resource
+from helpers import program
+from helpers.program import GROUND, RECORD, VEGETATION
 
-GROUND, VEGETATION = 1, 3
 POINTS = 200_000
 
 
@@ -19,14 +20,14 @@ def make_line(rng):
 def write_tables(rng, poles, pairs):
     z = rng.choice([0, 0, 900, -900])  # The poles may be listed far above or below the land.
     offsets = rng.choice([[0], [-1, 0, 1]])
-    with open("poles.csv", "w") as file:
-        file.write("pole,x,y,z\n")
-        for (i, j), place in poles.items():
-            file.write(f"P{i}_{j},{place.real:.3f},{place.imag:.3f},{z}\n")
-    with open("wires.csv", "w") as file:
-        file.write("from,to,wire,from_height,to_height,offset,sag\n")
-        for (a, b), (c, d) in pairs:
-            file.writelines(f"P{a}_{b},P{c}_{d},{offset},10,10,{offset},1\n" for offset in offsets)
+    program.write_poles(
+        [f"P{i}_{j}", f"{place.real:.3f}", f"{place.imag:.3f}", z] for (i, j), place in poles.items()
+    )
+    program.write_wires(
+        [f"P{a}_{b}", f"P{c}_{d}", offset, 10, 10, offset, 1]
+        for (a, b), (c, d) in pairs
+        for offset in offsets
+    )
 
 
 # The survey may reach far beyond the line, have its trees at one end, and come in order or shuffled.
@@ -41,18 +42,15 @@ def write_survey(rng, poles):
     records = []
     for i, place in enumerate(places):
         z, label = (rng.randint(0, 5000), VEGETATION) if i < wooded and i % 4 else (0, GROUND)
-        records.append(struct.pack("<3iB", int(1000 * place.real), int(1000 * place.imag), z, label))
+        records.append(RECORD.pack(int(1000 * place.real), int(1000 * place.imag), z, label))
     rng.choice([rng.shuffle, list.reverse, lambda _: None])(records)
-    with open("survey", "wb") as file:
-        file.write(struct.pack("<8sQH" + "Iq" * 3, b"LASERSV1", POINTS, 13, *[1000, 0] * 3))
-        file.writelines(records)
+    program.write_survey("survey", program.survey_header(POINTS), records)
 
 
 # Returns the processor time, so that the other scripts don't count.
 def seconds_with(options):
-    command = f"sort --poles poles.csv --wires wires.csv --out out {options} survey"
     before = resource.getrusage(resource.RUSAGE_CHILDREN).ru_utime
-    subprocess.run([os.environ["PROGRAM"], *command.split()], capture_output=True, check=True)
+    program.sort([*options.split(), "survey"])
     return resource.getrusage(resource.RUSAGE_CHILDREN).ru_utime - before
 
 

@@ -1,41 +1,38 @@
 #!/usr/bin/env python3
 # Runs five million points through the built program, which is enough to need its scratch file, and
 # checks every byte of the records that come out. Give a number of spans to try another size.
-import csv, os, random, struct, subprocess, sys
+import csv, os, random, struct, sys
+from helpers import program
+from helpers.program import GROUND, RECORD, VEGETATION
 
 SPANS = int(sys.argv[1]) if len(sys.argv) > 1 else 80
 POINTS_PER_SPAN = 62_500
-PROGRAM = os.environ["PROGRAM"]
 
 # Each span is 50 m long. Its survey has these same records, from an origin at its first pole.
 rng = random.Random(1)
-tile = struct.pack("<3iB", 25_000, 0, 7000, 3) + b"".join(
-    struct.pack("<3iB", rng.randint(500, 49_500), rng.randint(-15_000, 15_000), height, label)
-    for height, label in rng.choices([(0, 1), (4000, 3)], k=POINTS_PER_SPAN - 1)
+tile = RECORD.pack(25_000, 0, 7000, VEGETATION) + b"".join(
+    RECORD.pack(rng.randint(500, 49_500), rng.randint(-15_000, 15_000), height, label)
+    for height, label in rng.choices([(0, GROUND), (4000, VEGETATION)], k=POINTS_PER_SPAN - 1)
 )
 
 
-def survey(span):
-    axes = struct.pack("<IqIqIq", 1000, span * 50_000_000, 1000, 0, 1000, 0)
-    return struct.pack("<8sQH", b"LASERSV1", POINTS_PER_SPAN, 13) + axes + tile
+def header(span):
+    return program.survey_header(POINTS_PER_SPAN, origins=(span * 50_000_000, 0, 0))
 
 
-with open("poles.csv", "w") as poles, open("wires.csv", "w") as wires:
-    poles.write("pole,x,y,z\nP0,0,0,0\n")
-    wires.write("from,to,wire,from_height,to_height,offset,sag\n")
-    for span in range(SPANS):
-        poles.write(f"P{span + 1},{50 * (span + 1)},0,0\n")
-        for name, offset in zip("ABC", (-1, 0, 1)):
-            wires.write(f"P{span},P{span + 1},{name},10,10,{offset},1\n")
+program.write_poles([f"P{pole}", 50 * pole, 0, 0] for pole in range(SPANS + 1))
+program.write_wires(
+    [f"P{span}", f"P{span + 1}", name, 10, 10, offset, 1]
+    for span in range(SPANS)
+    for name, offset in zip("ABC", (-1, 0, 1))
+)
 
 # The first survey comes through a pipe.
-names = ["/dev/stdin"] + [f"{span}.survey" for span in range(1, SPANS)]
+names, piped = ["/dev/stdin"] + [f"{span}.survey" for span in range(1, SPANS)], header(0) + tile
 for span in range(1, SPANS):
-    with open(names[span], "wb") as file:
-        file.write(survey(span))
+    program.write_survey(names[span], header(span), [tile])
 
-command = [PROGRAM, *"sort --poles poles.csv --wires wires.csv --out out".split(), *names]
-rows = subprocess.check_output(command, input=survey(0)).decode().splitlines()[1:]
+rows = program.sort(names, input=piped)[0].splitlines()[1:]
 assert [row.split(",")[:4] for row in rows[:SPANS]] == [
     [str(span), "trim", "2.000", str(span)] for span in range(1, SPANS + 1)
 ]
@@ -47,7 +44,7 @@ assert [(cells[1], cells[3], cells[-1]) for cells in csv.reader(rows[SPANS:])] =
 ]
 
 # The sheet has the same trees, with a resurvey row after the first span's cut and the last's.
-sheet = subprocess.check_output(command + ["--sheet"], input=survey(0)).decode().splitlines()[1:]
+sheet = program.sort([*names, "--sheet"], input=piped)[0].splitlines()[1:]
 assert [cells[1] for cells in csv.reader([sheet.pop(1), sheet.pop()])] == ["resurvey"] * 2
 assert sheet == [
     f"{span},trim,{span},P{span - 1} to P{span},right,25.000,25.000,2.000,B,"
@@ -57,18 +54,18 @@ assert sheet == [
 
 
 def expect_refused(extra_surveys, env, exit_code, message):
-    run = subprocess.run(command + extra_surveys, input=survey(1), env=env, capture_output=True)
-    assert (run.returncode, run.stdout) == (exit_code, b"") and message in run.stderr, run.stderr
+    moved = header(1) + tile
+    printed = program.sort(names + extra_surveys, exit_code=exit_code, input=moved, env=env)
+    assert printed[0] == "" and message in printed[1], printed
 
 
 # Runs that fail late, with records already in the scratch file or with nowhere to put them, have to
 # leave the output for the checks below. The first survey is moved, so that theirs would differ.
-with open("cut.survey", "wb") as file:
-    file.write(survey(1)[:-1])
-expect_refused(["cut.survey"], os.environ, 1, b"counts 62500 points, but it has 62499")
+program.write_survey("cut.survey", header(1), [tile[:-1]])
+expect_refused(["cut.survey"], os.environ, 1, "counts 62500 points, but it has 62499")
 if SPANS * POINTS_PER_SPAN > 1_000_000:
     no_scratch = {**os.environ, "TMPDIR": os.path.abspath("poles.csv")}
-    expect_refused([], no_scratch, 3, b"can't write a scratch file")
+    expect_refused([], no_scratch, 3, "can't write a scratch file")
 
 with open("out", "rb") as file:
     _, span_count, point_count, index_size = struct.unpack("<8s3Q", file.read(32))
@@ -78,8 +75,9 @@ with open("out", "rb") as file:
         assert file.read(len(tile)) == tile, f"span {span + 1} has the wrong records"
     assert file.read() == b""
 
-shown = subprocess.check_output([PROGRAM, "show", "out", "--span", "2"], text=True)
+shown, _ = program.run(["show", "out", "--span", "2"])
+words = {GROUND: "ground", VEGETATION: "vegetation"}
 assert shown.splitlines()[1:] == [
-    f"{x / 1000 + 50:.3f},{y / 1000:.3f},{z / 1000:.3f},{'ground' if label == 1 else 'vegetation'}"
-    for x, y, z, label in struct.iter_unpack("<3iB", tile)
+    f"{x / 1000 + 50:.3f},{y / 1000:.3f},{z / 1000:.3f},{words[label]}"
+    for x, y, z, label in RECORD.iter_unpack(tile)
 ]

@@ -2,9 +2,10 @@
 # Compares the built program with a slow model of README.md and FORMATS.md, on random branching
 # lines with random options. It compares all of the span file, the list, the sheet and the summary.
 # The model measures every point against every wire. Lengths are in millimeters.
-import collections, csv, itertools, math, os, random, shutil, struct, subprocess
+import collections, csv, itertools, math, os, random, shutil, struct
+from helpers import program
+from helpers.program import GROUND, RECORD, VEGETATION, WIRE
 
-GROUND, WIRE, VEGETATION = 1, 2, 3
 CLEAR, TRIM, RESURVEY, TRIM_AND_RESURVEY = 1, 2, 3, 4
 COLUMNS = "rank status clearance span poles wire x y z points other_spans note".split()
 SHEET_COLUMNS = (
@@ -112,11 +113,6 @@ def in_meters(lengths):
     return [f"{length / 1000:.3f}" for length in lengths]
 
 
-def write_table(name, header, rows):
-    with open(name, "w", newline="") as file:
-        csv.writer(file).writerows([header.split()] + rows)
-
-
 def make_options(rng):
     if rng.random() < 0.3:
         return Options(8000, 3000, 2000, 2, 2000, 1000)
@@ -150,9 +146,8 @@ def make_line(rng, figures):
         span.wires.append(Wire(name, poles[a], poles[b], *shape, figure))
         cell = in_meters([figure]) if figure else [""] if figures else []
         rows.append([f"P{a}", f"P{b}", name] + in_meters(shape) + cell)
-    write_table("poles.csv", "pole x y z", [[f"P{i}"] + in_meters(p) for i, p in enumerate(poles)])
-    header = "from to wire from_height to_height offset sag" + (" clearance" if figures else "")
-    write_table("wires.csv", header, rows)
+    program.write_poles([f"P{i}"] + in_meters(pole) for i, pole in enumerate(poles))
+    program.write_wires(rows, ["clearance"] if figures else [])
     return poles, list(spans.values())
 
 
@@ -169,17 +164,15 @@ def make_survey(rng, name, poles, spans, count, lift, woods):
     scales = [rng.choice([100, 250, 1000, 3048, 10000]) for _ in range(3)]
     origins = [1000 * c + rng.randint(-10**11, 10**11) for c in poles[0]]
     extra = rng.randint(0, 20)
-    data = struct.pack("<8sQH", b"LASERSV1", len(shots), 13 + extra)
-    data += b"".join(struct.pack("<Iq", *axis) for axis in zip(scales, origins))
-    points = []
+    header = program.survey_header(len(shots), scales, origins, RECORD.size + extra)
+    records, points = [], []
     for middle, spread, label in shots:
         place = [c + rng.uniform(-spread, spread) for c in middle]
         numbers = [int((1000 * c - o) / s) for c, o, s in zip(place, origins, scales)]
-        data += struct.pack("<3iB", *numbers, label) + b"\xff" * extra
+        records.append(RECORD.pack(*numbers, label) + b"\xff" * extra)
         exact = (o + s * n for o, s, n in zip(origins, scales, numbers))
         points.append((*((micrometers + 500) // 1000 for micrometers in exact), label))
-    with open(name, "wb") as file:
-        file.write(data)
+    program.write_survey(name, header, records)
     return points
 
 
@@ -188,7 +181,7 @@ def read_span_file(name):
     with open(name, "rb") as file:
         data = file.read()
     magic, span_count, point_count, index_size = struct.unpack_from("<8s3Q", data)
-    records = list(struct.iter_unpack("<3iB", data[32 + index_size :]))
+    records = list(RECORD.iter_unpack(data[32 + index_size :]))
     spans, at, total = [], 32, 0
     for _ in range(span_count):
         x, y, z, first, count, status, name_size = struct.unpack_from("<3q2QBQ", data, at)
@@ -389,21 +382,20 @@ def summary(points, stored, statuses, rows):
 
 
 # Returns the rows and the summary that a run printed.
-def run(seed, arguments):
-    done = subprocess.run([os.environ["PROGRAM"], *arguments], capture_output=True, text=True)
-    assert done.returncode == 0, f"seed {seed}: {done.stderr}"
-    return list(csv.reader(done.stdout.splitlines())), done.stderr
+def run(arguments):
+    output, messages = program.sort(arguments)
+    return list(csv.reader(output.splitlines())), messages
 
 
 # Each span's status has to be the one that it gets when the whole line is run with its figure.
 def check_splice(seed, arguments, spans, options, statuses):
     with open("wires.csv", newline="") as file:
-        header, *rows = csv.reader(file)
-    write_table("wires.csv", " ".join(header[:-1]), [cells[:-1] for cells in rows])
+        _, *rows = csv.reader(file)
+    program.write_wires(cells[:-1] for cells in rows)
     for i, span in enumerate(spans):
         figure = clearance_of(span, options)
         whole = options._replace(clearance=figure, corridor=max(options.corridor, figure))
-        run(seed, arguments + option_arguments(whole))
+        run(arguments + option_arguments(whole))
         assert read_span_file("out")[i][2] == statuses[i], f"seed {seed}: span {i + 1} differs"
 
 
@@ -432,8 +424,7 @@ def check(seed, has_column=False, lift=0, woods=0):
         surveys["again"] = surveys["a"]
     points = [point for survey in surveys.values() for point in survey]
 
-    command = "sort --poles poles.csv --wires wires.csv --out out".split()
-    arguments = command + option_arguments(options)
+    arguments = option_arguments(options)
 
     stored = points_by_span(spans, points, options)
     statuses, rows, (sheet, last_line) = inspect(spans, points, options)
@@ -443,16 +434,16 @@ def check(seed, has_column=False, lift=0, woods=0):
         ([], ([COLUMNS] + rows, totals)),
         (["--sheet"], ([SHEET_COLUMNS] + sheet, totals + last_line)),
     ]:
-        printed = run(seed, [*arguments, *flags, *surveys])
+        printed = run([*arguments, *flags, *surveys])
         assert printed == output, f"seed {seed}: expected {output}, but got {printed}"
         assert read_span_file("out") == expected, f"seed {seed}: the span files differ"
         os.remove("out")
 
-    reordered, _ = run(seed, [*arguments, "--sheet", *reversed(surveys)])
+    reordered, _ = run([*arguments, "--sheet", *reversed(surveys)])
     trim_rows = [cells for cells in sheet if cells[1] == "trim"]
     assert [cells for cells in reordered if cells[1] == "trim"] == trim_rows, f"seed {seed}"
     if has_column:
-        check_splice(seed, [*command, *surveys], spans, options, statuses)
+        check_splice(seed, list(surveys), spans, options, statuses)
 
     cuts = [dict(zip(SHEET_COLUMNS, cells)) for cells in trim_rows]
     sides = [(cut["span"], cut["side"]) for cut in cuts]
