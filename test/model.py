@@ -1,7 +1,7 @@
 #!/usr/bin/env python3
 # Compares the built program with a slow model, on random branching lines with random options. It
 # compares all of the span file, the list, the sheet and the summary.
-import collections, csv, os, random, shutil, struct
+import collections, concurrent.futures, csv, os, random, shutil, struct
 from helpers import program
 from helpers.program import RECORD
 from helpers.random_lines import make_line, make_options, make_survey
@@ -45,7 +45,7 @@ def run(arguments):
 
 
 # Each span's status has to be the one that it gets when the whole line is run with its figure.
-def check_splice(seed, arguments, spans, options, statuses):
+def check_splice(arguments, spans, options, statuses):
     with open("wires.csv", newline="") as file:
         _, *rows = csv.reader(file)
     program.write_wires(cells[:-1] for cells in rows)
@@ -53,7 +53,7 @@ def check_splice(seed, arguments, spans, options, statuses):
         figure = clearance_of(span, options)
         whole = options._replace(clearance=figure, corridor=max(options.corridor, figure))
         run(arguments + option_arguments(whole))
-        assert read_span_file("out")[i][2] == statuses[i], f"seed {seed}: span {i + 1} differs"
+        assert read_span_file("out")[i][2] == statuses[i], f"span {i + 1} differs"
 
 
 def option_arguments(options):
@@ -93,15 +93,15 @@ def check(seed, kind):
         (["--sheet"], ([SHEET_COLUMNS] + sheet, totals + last_line)),
     ]:
         printed = run([*arguments, *flags, *surveys])
-        assert printed == output, f"seed {seed}: expected {output}, but got {printed}"
-        assert read_span_file("out") == expected, f"seed {seed}: the span files differ"
+        assert printed == output, f"expected {output}, but got {printed}"
+        assert read_span_file("out") == expected, "the span files differ"
         os.remove("out")
 
     reordered, _ = run([*arguments, "--sheet", *reversed(surveys)])
     trim_rows = [cells for cells in sheet if cells[1] == "trim"]
-    assert [cells for cells in reordered if cells[1] == "trim"] == trim_rows, f"seed {seed}"
+    assert [cells for cells in reordered if cells[1] == "trim"] == trim_rows, "the cuts differ"
     if has_column:
-        check_splice(seed, list(surveys), spans, options, statuses)
+        check_splice(list(surveys), spans, options, statuses)
 
     cuts = [dict(zip(SHEET_COLUMNS, cells)) for cells in trim_rows]
     sides = [(cut["span"], cut["side"]) for cut in cuts]
@@ -134,6 +134,20 @@ def check(seed, kind):
     }
 
 
-results = [check(seed, kind) for seed, kind in enumerate(LINES)]
-missed = [case for case in results[0] if not any(reached[case] for reached in results)]
-assert not missed, f"no line reaches these cases: {missed}"
+# The lines are checked side by side, so each has a folder of its own.
+def check_in_folder(folder, seed, kind):
+    os.mkdir(folder)
+    os.chdir(folder)
+    try:
+        return check(seed, kind)
+    except AssertionError as failure:
+        raise AssertionError(f"seed {seed}, {kind}: {failure}") from failure
+
+
+if __name__ == "__main__":
+    seeds = range(len(LINES))
+    folders = [os.path.abspath(str(seed)) for seed in seeds]
+    with concurrent.futures.ProcessPoolExecutor() as cores:
+        results = list(cores.map(check_in_folder, folders, seeds, LINES))
+    missed = [case for case in results[0] if not any(reached[case] for reached in results)]
+    assert not missed, f"no line reaches these cases: {missed}"

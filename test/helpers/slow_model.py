@@ -10,6 +10,9 @@ SHEET_COLUMNS = (
 ).split()
 OPTIONS = "corridor clearance site_gap min_points square wire_tolerance".split()
 
+# A search along a wire tries these steps from its best place so far, in ever smaller parts of it.
+ZOOMS = [[step / 200 / 5**zoom for step in range(-5, 6)] for zoom in range(10)]
+
 Options = collections.namedtuple("Options", OPTIONS)
 Span = collections.namedtuple("Span", "name origin end wires")
 # How near a tree comes to a wire. `tree` is its place among all the points that were read.
@@ -63,9 +66,9 @@ class Wire:
             return math.hypot(part * self.length - ahead, left, self.height(part) - point[2])
 
         def least_near(best):
-            for zoom in range(10):
-                parts = (best + step / 200 / 5**zoom for step in range(-5, 6))
-                best = min((min(max(part, 0), 1) for part in parts), key=distance)
+            for steps in ZOOMS:
+                parts = [best + step for step in steps]
+                best = min([0 if p < 0 else 1 if p > 1 else p for p in parts], key=distance)
             return distance(best)
 
         # Above a deep sag there are two dips, so each one along the wire is searched.
@@ -75,10 +78,10 @@ class Wire:
 
     # The points with this label that are along the middle third.
     def by_middle_third(self, points, label, options):
-        for point in points:
+        first, last = round(self.length / 3), round(self.length * 2 / 3)
+        for point in (point for point in points if point[3] == label):
             ahead, left = self.ahead_and_left(point)
-            is_in_middle = round(self.length / 3) <= round(ahead) <= round(self.length * 2 / 3)
-            if point[3] == label and is_in_middle and round(abs(left)) <= options.clearance:
+            if first <= round(ahead) <= last and round(abs(left)) <= options.clearance:
                 yield point
 
     # The distance on the map to a square, by its south-west corner.
