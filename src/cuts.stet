@@ -8,11 +8,11 @@ import ./wires { Place, Side }
 pub data Cut { side: Side, from: Int, to: Int, closest: Approach, points: Size, spans: List<Size> }
 
 pub spec fn Cut.holds(self, place: Place) -> Bool {
-  @side == place.side and @from <= place.distance <= @to
+  @side == place.side and @from <= place.along <= @to
 }
 
 pub spec fn Cut.covers(self, tree: Approach, span: Span) -> Bool {
-  @holds(span.place(tree.position)) and @closest.clearance <= tree.clearance
+  @holds(span.place(tree.position)) and @closest.distance <= tree.distance
 }
 
 // Whether the cut's closest point is one of these trees, and is in the cut.
@@ -24,7 +24,7 @@ spec fn Cut.includes(self, part: Cut) -> Bool {
   @side == part.side
     and @from <= part.from
     and @to >= part.to
-    and @closest.clearance <= part.closest.clearance
+    and @closest.distance <= part.closest.distance
 }
 
 fn Cut.absorb(edit self, other: Cut) {
@@ -59,7 +59,7 @@ pub type Hedge {
     part.side == stretch.0 and part.comes_from(@trees, @span)
   }
 
-fn stretch_of(place: Place, gap: Gap) -> (Side, Int) { (place.side, place.distance / gap) }
+fn stretch_of(place: Place, gap: Gap) -> (Side, Int) { (place.side, place.along / gap) }
 
 pub fn Hedge.new(span: Span, gap: Gap) -> Hedge {
   Hedge { span, gap, stretches: Map(), trees: proof_only([]) }
@@ -73,8 +73,8 @@ pub fn Hedge.add(edit self, tree: Approach, spans: [Size]) {
   stretch = stretch_of(place, @gap)
   cut = Cut {
     side: place.side,
-    from: place.distance,
-    to: place.distance,
+    from: place.along,
+    to: place.along,
     closest: tree,
     points: 1,
     spans,

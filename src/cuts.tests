@@ -26,7 +26,7 @@ test "a point on one side doesn't bridge a gap on the other" {
 
 test "a cut names each span that any of its points is too close to" {
   var hedge = Hedge.new(samples.corner_spans()[0], 2000)
-  hedge.add(twig(1000, 1, clearance: 5), [0])
+  hedge.add(twig(1000, 1, distance: 5), [0])
   hedge.add(twig(1500, 1), [0, 2])
   hedge.add(twig(3000, 1), [0, 1])
   hedge.add(twig(9000, 1), [0])
@@ -48,7 +48,7 @@ test "the cuts match a walk along each side, whatever order the points come in" 
   gap: Small,
   seed: u64,
 ) {
-  var twigs = drawn.map(((x, y, clearance)) => twig(x, y, clearance))
+  var twigs = drawn.map(((x, y, distance)) => twig(x, y, distance))
   var expected = List<Cut>()
   for from in 0..=40 {
     for side in [Side.left, Side.right] {

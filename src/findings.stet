@@ -47,7 +47,7 @@ pub type Findings {
       and check.tolerance == @wire_tolerance
       and check.added == @checked
   }
-  // `closest` is a tree that was checked, with its true clearance, and no other was closer.
+  // `closest` is a tree that was checked, with its true distance, and no other was closer.
   claim if @closest is some(known) {
     @checked.has(Point { position: known.position, label: :vegetation }) and @is_true(known)
   }
@@ -77,30 +77,30 @@ pub fn Findings.new(
 pub spec fn Findings.accounts_for(self, point: Point) -> Bool {
   point.label != :vegetation
     or (@closest is some(known)
-      and every wire in @span.wires { known.clearance <= wire.clearance(point.position) })
+      and every wire in @span.wires { known.distance <= wire.distance(point.position) })
 }
 
 // Whether the approach names one of this span's wires, and gives the distance to it.
 pub spec fn Findings.is_true(self, approach: Approach) -> Bool {
   approach.span == @span_index
     and approach.wire < @span.wires.size
-    and approach.clearance == @span.wires[approach.wire].clearance(approach.position)
+    and approach.distance == @span.wires[approach.wire].distance(approach.position)
 }
 
 // Whether the approach is from this position to whichever of the wires is nearest.
 pub spec fn Findings.is_nearest(self, approach: Approach, position: Position) -> Bool {
   approach.position == position
     and @is_true(approach)
-    and every wire in @span.wires { approach.clearance <= wire.clearance(position) }
+    and every wire in @span.wires { approach.distance <= wire.distance(position) }
 }
 
 pub spec fn Findings.is_too_close(self, point: Point) -> Bool {
   point.label == :vegetation
-    and any wire in @span.wires { wire.clearance(point.position) < @span.clearance }
+    and any wire in @span.wires { wire.distance(point.position) < @span.clearance }
 }
 
 pub spec fn Findings.has_close_tree(self) -> Bool {
-  @closest is some(known) and known.clearance < @span.clearance
+  @closest is some(known) and known.distance < @span.clearance
 }
 
 // Returns how close the point comes, if it's vegetation that's too close.
@@ -108,7 +108,7 @@ pub fn Findings.add(edit self, point: Point) -> Approach? {
   claim @checked == old @checked + [point]
   claim @accounts_for(point)
   claim if old @closest is some(before) {
-    @closest is some(after) and after.clearance <= before.clearance
+    @closest is some(after) and after.distance <= before.distance
   }
 
   claim (result is not none) == @is_too_close(point)
@@ -121,19 +121,19 @@ pub fn Findings.add(edit self, point: Point) -> Approach? {
 
   approach = try tree
   @closest = if @closest is some(known) and known < approach { known } else { approach }
-  if approach.clearance < @span.clearance { approach } else { none }
+  if approach.distance < @span.clearance { approach } else { none }
 }
 
 fn Findings.approach(self, position: Position) -> Approach {
   claim @is_nearest(result, position)
 
-  var nearest: Size = 0, least = @span.wires[0].clearance(position)
+  var nearest: Size = 0, least = @span.wires[0].distance(position)
   for i in 1..@span.wires.size {
-    clearance = @span.wires[i].clearance(position)
-    if clearance < least { (nearest, least) = (i, clearance) }
+    distance = @span.wires[i].distance(position)
+    if distance < least { (nearest, least) = (i, distance) }
   }
 
-  Approach { clearance: least, position, span: @span_index, wire: nearest }
+  Approach { distance: least, position, span: @span_index, wire: nearest }
 }
 
 pub fn Findings.thin_patches(self) -> Int { @coverages.sum(under => under.thin_patches()) }
@@ -185,7 +185,7 @@ pub fn Findings.status(self, flown: Flown) -> Status {
   // No tree that was checked is too close to any wire of a clear span.
   claim every tree: Point {
     if result is :clear and tree.label is :vegetation and @accounts_for(tree) {
-      every wire in @span.wires { wire.clearance(tree.position) >= @span.clearance }
+      every wire in @span.wires { wire.distance(tree.position) >= @span.clearance }
     }
   }
 
@@ -194,7 +194,7 @@ pub fn Findings.status(self, flown: Flown) -> Status {
     if result is :clear and could_be_too_close(place, @span) { flown.has(flown.square_of(place)) }
   }
 
-  status_for(@doubt(flown) is none, @closest is some(known) and known.clearance < @span.clearance)
+  status_for(@doubt(flown) is none, @closest is some(known) and known.distance < @span.clearance)
 }
 
 table status_for(is_beyond_doubt: Bool, has_close_tree: Bool) -> Status {

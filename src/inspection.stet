@@ -112,7 +112,7 @@ spec fn was_found(tree: Approach, findings: [Findings]) -> Bool {
   findings.get(tree.span) is some(found)
     and found.checked.has(Point { position: tree.position, label: :vegetation })
     and found.is_true(tree)
-    and tree.clearance < found.span.clearance
+    and tree.distance < found.span.clearance
 }
 
 pub fn Inspection.new(spans: [Span], limits: Limits, for_sheet: Bool = false) -> Inspection {
@@ -161,7 +161,7 @@ spec fn Inspection.is_in_inner_reach(self, span: Size, position: Position) -> Bo
 spec fn forgets_no_tree(after: [Findings], before: [Findings]) -> Bool {
   after.size == before.size and every span, earlier in before {
     if earlier.closest is some(known) {
-      after[span].closest is some(kept) and kept.clearance <= known.clearance
+      after[span].closest is some(kept) and kept.distance <= known.distance
     }
   }
 }
@@ -302,7 +302,7 @@ pub fn Inspection.catch_up(edit self) {
 spec fn gains_only_outer_trees(after: Findings, before: Findings, trees: [Position]) -> Bool {
   keeps_findings(after, before)
     and (if before.closest is some(known) {
-      after.closest is some(kept) and kept.clearance <= known.clearance
+      after.closest is some(kept) and kept.distance <= known.distance
     } else {
       true
     })
@@ -323,7 +323,7 @@ fn check_outer_trees(edit found: Findings, trees: Bundle<Position>, corridor: Le
   }
 
   ring = Ring { inner: reach(found.span, inner(corridor)), outer: corridor }
-  limit = found.closest?.clearance else Int.max_value()
+  limit = found.closest?.distance else Int.max_value()
   if limit < ring.inner { return }  // No tree in the ring could be as close.
 
   position = nearest.tree_to(found.span, trees, ring, limit) else return
@@ -337,11 +337,11 @@ pub fn Inspection.work_sites(self) -> List<Site> {
   claim every point in @seen {
     every i, found in @findings {
       every wire in found.span.wires {
-        if point.label == :vegetation and wire.clearance(point.position) < found.span.clearance {
+        if point.label == :vegetation and wire.distance(point.position) < found.span.clearance {
           any site in result {
             site.area.holds(point.position)
               and site.spans.has(i)
-              and site.closest.clearance <= wire.clearance(point.position)
+              and site.closest.distance <= wire.distance(point.position)
           }
         }
       }
@@ -352,9 +352,7 @@ pub fn Inspection.work_sites(self) -> List<Site> {
   claim every site in result { was_found(site.closest, @findings) }
 
   claim result.sum(site => site.points) == @thickets.points()
-  claim every i in 1..result.size {
-    result[i - 1].closest.clearance <= result[i].closest.clearance
-  }
+  claim every i in 1..result.size { result[i - 1].closest.distance <= result[i].closest.distance }
 
   @thickets.ranked_sites()
 }
@@ -368,10 +366,10 @@ pub fn Inspection.cuts(self, span: Size) -> List<Cut> {
   // A tree that's too close to a wire is in a cut, and is no closer than that cut says.
   claim every point in @seen {
     every wire in found.span.wires {
-      if point.label == :vegetation and wire.clearance(point.position) < found.span.clearance {
+      if point.label == :vegetation and wire.distance(point.position) < found.span.clearance {
         any cut in result {
           cut.holds(found.span.place(point.position))
-            and cut.closest.clearance <= wire.clearance(point.position)
+            and cut.closest.distance <= wire.distance(point.position)
         }
       }
     }

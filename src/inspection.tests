@@ -33,7 +33,7 @@ test "a tree is caught by a low wire, though it's stored under a high one" {
   table = samples.wires_table(["P1,P2,A,30,30,0,0", "P2,P3,A,8,8,0,0"])
   var inspection = Inspection.new(samples.spans_from(samples.corner_poles, table), limits)
   expect inspection.add(leaf(18_000, 0, 8000)) == 0
-  expect inspection.findings.map(found => found.closest?.clearance) == [22_000, 2000]
+  expect inspection.findings.map(found => found.closest?.distance) == [22_000, 2000]
 }
 
 test "a span is checked as far as its clearance, but only its corridor is stored" {
@@ -41,7 +41,7 @@ test "a span is checked as far as its clearance, but only its corridor is stored
   var inspection = Inspection.new([Span { ..spans[0], clearance: 20_000 }, spans[1]], limits)
   expect inspection.add(leaf(0, -16_000, 10_000)) == 0
   for y in [-16_001, -20_999, -21_000] { expect inspection.add(leaf(0, y, 10_000)) is none }
-  expect inspection.work_sites().map(site => (site.closest.clearance, site.points))
+  expect inspection.work_sites().map(site => (site.closest.distance, site.points))
     == [(15_000, 2), (19_999, 1)]
 }
 
@@ -160,12 +160,7 @@ test "in any corridor, each point has its nearest span, and each span its neares
     for i, span in spans {
       if distances[i] > max(corridor, span.clearance) { continue }
       for wire, hung in span.wires {
-        approaches[i].push(Approach {
-          clearance: hung.clearance(position),
-          position,
-          span: i,
-          wire,
-        })
+        approaches[i].push(Approach { distance: hung.distance(position), position, span: i, wire })
       }
     }
   }
@@ -177,5 +172,5 @@ test "in any corridor, each point has its nearest span, and each span its neares
 test "a full batch of trees is checked without being asked for" {
   var inspection = Inspection.new(corner_spans(), Limits { ..limits, corridor: 900_000 })
   for i in 0..=batch_size { _ = inspection.add(leaf(0, -101_000 - i, 10_000)) }
-  expect inspection.findings[0].closest?.clearance == 100_000 and inspection.waiting.size == 1
+  expect inspection.findings[0].closest?.distance == 100_000 and inspection.waiting.size == 1
 }

@@ -26,7 +26,7 @@ test "wires between the same two poles share a span, whichever way they're liste
 test "each wire has its own sag" {
   spans = spans_of("P1,P2,A,10,8.75,0,0.5\nP1,P2,B,10,8.75,0,2\n")
   below = Position { x: 120_000, y: 200_000, z: 10_000 }
-  expect spans[0].wires.map(wire => wire.clearance(below)) == [4500, 3000]
+  expect spans[0].wires.map(wire => wire.distance(below)) == [4500, 3000]
 }
 
 // The cells are those of one span's wires, which are listed from each end in turn.
@@ -166,7 +166,7 @@ test "a line break is named by the line where its row starts, whichever cell hol
 
 fn place_in(span: Span, x: Int, y: Int) -> (wires.Side, Int) {
   place = span.place(Position { x, y, z: 0 })
-  (place.side, place.distance)
+  (place.side, place.along)
 }
 
 test "a point is placed against the poles as the span names them, wherever its wires hang" {

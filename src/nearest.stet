@@ -120,9 +120,9 @@ pub fn tree_to(span: Span, trees: Bundle<Position>, ring: Ring, limit: Int) -> P
   claim if result is some(tree) { trees.contents.has(tree) and ring.holds(tree, span) }
   claim every tree in trees.contents {
     every wire in span.wires {
-      if ring.holds(tree, span) and wire.clearance(tree) < limit {
+      if ring.holds(tree, span) and wire.distance(tree) < limit {
         result is some(best)
-          and any nearest in span.wires { nearest.clearance(best) <= wire.clearance(tree) }
+          and any nearest in span.wires { nearest.distance(best) <= wire.distance(tree) }
       }
     }
   }
@@ -142,11 +142,11 @@ spec fn TreeSearch.follows(self, earlier: TreeSearch, trees: [Position], span: S
       and @nearest is some(tree)
       and trees.has(tree)
       and @ring.holds(tree, span)
-      and any wire in span.wires { wire.clearance(tree) == @limit })
+      and any wire in span.wires { wire.distance(tree) == @limit })
 }
 
 spec fn TreeSearch.has_beaten(self, tree: Position, span: Span) -> Bool {
-  not @ring.holds(tree, span) or every wire in span.wires { @limit <= wire.clearance(tree) }
+  not @ring.holds(tree, span) or every wire in span.wires { @limit <= wire.distance(tree) }
 }
 
 fn gap_between(span: Span, block: Block) -> Int {
@@ -165,7 +165,7 @@ fn TreeSearch.visit(edit self, bundle: Bundle<Position>, gap: Int, span: Span) {
   claim every tree in bundle.contents { @has_beaten(tree, span) }
 
   prove every tree in bundle.contents {
-    every wire in span.wires { gap - 2 <= wire.clearance(tree) }
+    every wire in span.wires { gap - 2 <= wire.distance(tree) }
   } by {
     wires.no_block_around_is_further(wire, bundle.block, tree)
   }
@@ -199,9 +199,9 @@ fn TreeSearch.consider(edit self, tree: Position, span: Span) {
 
   if not @ring.holds(tree, span) { return }
   for wire in span.wires {
-    clearance = wire.clearance(tree)
-    if clearance < @limit or (clearance == @limit and tree <= (@nearest else tree)) {
-      (@limit, @nearest) = (clearance, tree)
+    distance = wire.distance(tree)
+    if distance < @limit or (distance == @limit and tree <= (@nearest else tree)) {
+      (@limit, @nearest) = (distance, tree)
     }
   }
 }

@@ -38,19 +38,19 @@ spec fn Row.holds(self, span: Int, place: Place) -> Bool {
   @status == :trim
     and @span == span + 1
     and @side == place.side
-    and (@from is some(from) and from.units <= place.distance)
-    and (@to is some(to) and place.distance <= to.units)
+    and (@from is some(from) and from.units <= place.along)
+    and (@to is some(to) and place.along <= to.units)
 }
 
 // Whether each tree that's too close to the span is in a cut, and is no closer than that cut says.
 spec fn has_every_tree(rows: [Row], found: Findings, seen: [Point]) -> Bool {
   every point in seen {
     every wire in found.span.wires {
-      if point.label == :vegetation and wire.clearance(point.position) < found.span.clearance {
+      if point.label == :vegetation and wire.distance(point.position) < found.span.clearance {
         any row in rows {
           row.holds(found.span_index, found.span.place(point.position))
             and row.clearance is some(least)
-            and least.units <= wire.clearance(point.position)
+            and least.units <= wire.distance(point.position)
         }
       }
     }
@@ -163,8 +163,8 @@ fn by_urgency(spans: [Findings]) -> List<Int> {
 }
 
 fn urgency(found: Findings) -> Int {
-  if found.closest is some(tree) and tree.clearance < found.span.clearance {
-    tree.clearance
+  if found.closest is some(tree) and tree.distance < found.span.clearance {
+    tree.distance
   } else {
     Int.max_value()
   }
@@ -173,7 +173,7 @@ fn urgency(found: Findings) -> Int {
 fn cut_row(cut: Cut, rank: Int, found: Findings, details: Details, sites: SiteRanks) -> Row {
   claim result.status == :trim and result.span == found.span_index + 1
   claim result.side == cut.side and result.from?.units == cut.from and result.to?.units == cut.to
-  claim result.clearance?.units == cut.closest.clearance
+  claim result.clearance?.units == cut.closest.distance
 
   Row {
     ..with_cells_of(work_list.span_row(:trim, found, cut.closest)),

@@ -5,7 +5,7 @@ import ./points { Position }
 
 // How near a point of vegetation comes to a wire. `span` is an index into the line's spans, and
 // `wire` into that span's wires.
-pub data Approach { clearance: Int, position: Position, span: Size, wire: Size }
+pub data Approach { distance: Int, position: Position, span: Size, wire: Size }
 
 // Ties go by position, so that the order of the surveys doesn't change the list.
 pub Approach is Ordered
@@ -16,7 +16,7 @@ pub data Site { closest: Approach, points: Size, spans: List<Size>, area: Area }
 // A crew that's sent to the site is told where this tree is and which span it threatens, and the
 // site ranks at least as high as the tree would.
 pub spec fn Site.covers(self, tree: Approach) -> Bool {
-  @area.holds(tree.position) and @spans.has(tree.span) and @closest.clearance <= tree.clearance
+  @area.holds(tree.position) and @spans.has(tree.span) and @closest.distance <= tree.distance
 }
 
 // Whether the site's closest point is one of these trees, and each span that it names has one.
@@ -27,7 +27,7 @@ pub spec fn Site.comes_from(self, trees: [Approach]) -> Bool {
 }
 
 spec fn Site.includes(self, part: Site) -> Bool {
-  @closest.clearance <= part.closest.clearance
+  @closest.distance <= part.closest.distance
     and @area.west <= part.area.west
     and @area.east >= part.area.east
     and @area.south <= part.area.south
@@ -120,9 +120,7 @@ pub fn Thickets.ranked_sites(self) -> List<Site> {
   }
 
   claim every site in result { site.comes_from(@trees) }
-  claim every i in 1..result.size {
-    result[i - 1].closest.clearance <= result[i].closest.clearance
-  }
+  claim every i in 1..result.size { result[i - 1].closest.distance <= result[i].closest.distance }
 
   leaders = leaders_of(@plots.keys())
   parts = @plots.values()

@@ -12,7 +12,7 @@ fn sites_of(twigs: [Approach], plot_size: PlotSize = 2000) -> List<Site> {
 
 test "separate trees are separate sites, with the closest first" {
   sites = sites_of([twig(0, 0, 2500), twig(9000, 0, 400), twig(300, 200, 1800)])
-  expect sites.map(site => (site.closest.clearance, site.points)) == [(400, 1), (1800, 2)]
+  expect sites.map(site => (site.closest.distance, site.points)) == [(400, 1), (1800, 2)]
   expect sites_of([]).is_empty()
 }
 
@@ -37,7 +37,7 @@ test "a tree has its own site's rank, even inside another's rectangle" {
 type Near = Int where -12 <= it <= 12
 
 test "the sites match a flood from each closest point" (drawn: List<(Near, Near, u8)>) {
-  twigs = drawn.map(((x, y, clearance)) => twig(x, y, clearance))
+  twigs = drawn.map(((x, y, distance)) => twig(x, y, distance))
   ranks = thickets_of(twigs, 3).site_ranks()
   var left = twigs.sorted(), expected = List<(Approach, Int)>()
   while not left.is_empty() {

@@ -69,7 +69,7 @@ pub fn Flown.add(edit self, point: Point) {
 // Whether a tree here would be too close to a wire, by more than the 2 mm that the proofs allow for
 // rounding.
 pub spec fn could_be_too_close(place: Position, span: Span) -> Bool {
-  any wire in span.wires { wire.clearance(place) < span.clearance - 2 }
+  any wire in span.wires { wire.distance(place) < span.clearance - 2 }
 }
 
 // Returns the westernmost empty square that has a part nearer than the span's clearance to one of

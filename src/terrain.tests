@@ -46,7 +46,7 @@ test "any tree that's too close has a height, wherever in its square the ground 
   origin = Position { x: 0, y: 0, z: 0 }
   wire = wires.hang("A", origin, Position { x: end.0, y: end.1, z: 0 }, offset, 0) else return
   tree = Position { x: place.0, y: place.1, z: 0 }
-  span = samples.span_of(origin, [wire], clearance: wire.clearance(tree) + 1)
+  span = samples.span_of(origin, [wire], clearance: wire.distance(tree) + 1)
   var terrain = Terrain.new([span], size)
   (west, south) = (tree.x.floor_div(size) * size, tree.y.floor_div(size) * size)
   terrain.add(ground(west + corner.0 % size, south + corner.1 % size, -7))

@@ -36,16 +36,16 @@ pub spec fn witness_count(points: [Point], wire: Wire, width: Length) -> Int {
 
 spec fn is_least(distance: Int, points: [Point], wire: Wire, width: Length) -> Bool {
   (any point in points {
-    is_witness(point, wire, width) and wire.clearance(point.position) == distance
+    is_witness(point, wire, width) and wire.distance(point.position) == distance
   })
     and every point in points {
-      if is_witness(point, wire, width) { distance <= wire.clearance(point.position) }
+      if is_witness(point, wire, width) { distance <= wire.distance(point.position) }
     }
 }
 
 pub spec fn is_misplaced(wire: Wire, points: [Point], width: Length, tolerance: Int) -> Bool {
   witness_count(points, wire, width) >= 5 and every point in points {
-    if is_witness(point, wire, width) { wire.clearance(point.position) > tolerance }
+    if is_witness(point, wire, width) { wire.distance(point.position) > tolerance }
   }
 }
 
@@ -82,7 +82,7 @@ pub fn WireCheck.add(edit self, point: Point) {
   position = point.position
   match point.label {
     :wire => if @wire.is_by_middle_third(position, @width) {
-      distance = @wire.clearance(position)
+      distance = @wire.distance(position)
       @nearest = min(distance, @nearest else distance)
       @count += 1
     }

@@ -175,7 +175,7 @@ fn Heading.squared_gap_beside(self, east: Extent, north: Extent) -> F64 {
 }
 
 // The shortest distance in space to any part of the wire, to the nearest millimeter.
-pub fn Wire.clearance(self, position: Position) -> Int {
+pub fn Wire.distance(self, position: Position) -> Int {
   claim never panics
   claim terminates
 
@@ -258,8 +258,8 @@ pub fn Wire.midpoint_z(self) -> Int { (@start.z + @end.z + 1).floor_div(2) - @sa
 
 pub type Side = left | right
 
-// Where a position is against a line, as seen from above. `distance` is along the line.
-pub data Place { side: Side, distance: Int }
+// Where a position is against a line, as seen from above. `along` is a distance on it.
+pub data Place { side: Side, along: Int }
 
 // Places a position against the line from `pole` that has this wire's direction and length. It's
 // rounded to the millimeter first, and a position that's then on the line is to its right.
@@ -267,9 +267,9 @@ pub fn Wire.place_from(self, pole: Position, position: Position) -> Place {
   claim never panics
 
   seen = @heading.relative(pole, position)
-  distance = seen.ahead.clamp(0.0, @heading.length).round().to_int()
+  along = seen.ahead.clamp(0.0, @heading.length).round().to_int()
     else panic("a heading's length fits in an Int")
-  Place { side: if seen.right.round() < 0.0 { :left } else { :right }, distance }
+  Place { side: if seen.right.round() < 0.0 { :left } else { :right }, along }
 }
 
 fn Wire.relative(self, position: Position) -> Relative { @heading.relative(@start, position) }

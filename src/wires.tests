@@ -2,16 +2,16 @@ import ./samples { at, wire_between }
 
 test "the middle of a wire hangs lower by its sag" {
   sagging = wire_between(at(0, 0, 10_000), at(40_000, 0, 10_000), sag: 1500)
-  expect sagging.clearance(at(20_000, 0, 8500)) == 0
-  expect sagging.clearance(at(20_000, 0, 6000)) == 2500
-  expect sagging.clearance(at(20_000, -3000, 4500)) == 5000
-  expect sagging.clearance(at(20_000, 0, 10_500)) == 2000
+  expect sagging.distance(at(20_000, 0, 8500)) == 0
+  expect sagging.distance(at(20_000, 0, 6000)) == 2500
+  expect sagging.distance(at(20_000, -3000, 4500)) == 5000
+  expect sagging.distance(at(20_000, 0, 10_500)) == 2000
   expect sagging.map_distance(at(20_000, -3000, 4500)) == 3000
 }
 
 test "past a pole, the distance is to the wire's end" {
   sagging = wire_between(at(0, 0, 10_000), at(40_000, 0, 10_000), sag: 1500)
-  expect sagging.clearance(at(each(-3000, 43_000), 0, 14_000)) == 5000
+  expect sagging.distance(at(each(-3000, 43_000), 0, 14_000)) == 5000
   expect sagging.map_distance(at(each(-3000, 43_000), 4000, 0)) == 5000
 }
 
@@ -30,7 +30,7 @@ test "a wire needs a length, and has to stay on the grid" {
 test "the far corner of the grid is as exact as its middle" {
   edge = points.max_coordinate
   far = wire_between(at(edge - 40_000, edge, edge), at(edge, edge, edge), sag: 1500)
-  expect far.clearance(at(edge - 20_000, edge, edge - 4001)) == 2501
+  expect far.distance(at(edge - 20_000, edge, edge - 4001)) == 2501
 }
 
 test "any wire and any place have a clearance, which is no less than the map shows" (
@@ -43,7 +43,7 @@ test "any wire and any place have a clearance, which is no less than the map sho
   x = Coordinate.of(from.x + step.0) else return
   y = Coordinate.of(from.y + step.1) else return
   odd = hang("a", from, at(x, y, height), 0, sag) else return
-  expect odd.clearance(place) >= odd.map_distance(place)
+  expect odd.distance(place) >= odd.map_distance(place)
 }
 
 // The lengths are drawn in steps of 10 cm, so many of these wires are steep or sag deeply.
@@ -66,7 +66,7 @@ test "the clearance matches a walk along the whole wire" (
     least = min(least, x * x + y * y + z * z)
   }
 
-  expect (F64(hung.clearance(tree)) - least.sqrt()).abs() <= 0.8
+  expect (F64(hung.distance(tree)) - least.sqrt()).abs() <= 0.8
 }
 
 test "an area is measured from its nearest edge or corner, and is at zero if it's crossed" {

@@ -71,7 +71,7 @@ fn list_rows(spans: [Findings], flown: Flown, ranked_sites: [Site]) -> List<Row>
 }
 
 spec fn Row.shows(self, approach: Approach) -> Bool {
-  @clearance?.units == approach.clearance
+  @clearance?.units == approach.distance
     and @x?.units == approach.position.x
     and @y?.units == approach.position.y
     and @z?.units == approach.position.z
@@ -185,7 +185,7 @@ pub fn span_row(status: Status, found: Findings, closest: Approach?) -> Row {
   approach = closest else return row
   Row {
     ..row,
-    clearance: meters(approach.clearance),
+    clearance: meters(approach.distance),
     wire: found.span.wires[approach.wire].name,
     x: meters(approach.position.x),
     y: meters(approach.position.y),

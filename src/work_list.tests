@@ -73,7 +73,7 @@ test "no tree can hide from a clear span in land that wasn't flown" (
     z: 10_000,
   }
 
-  if wire.clearance(tree) >= 3000 { return }
+  if wire.distance(tree) >= 3000 { return }
   flown = meadow().filter(point => square_at(point.position) != square_at(tree))
   rows = rows_for(flown + [wire_point(tree.x, tree.y, tree.z)], [span])
   expect rows.size == 1 and rows[0].contains("resurvey")
@@ -98,7 +98,7 @@ test "a span is clear just if its table puts the wire above ground, near where i
   })
 
   rows = rows_for(meadow() + seen, [span_of(from, [wire])])
-  is_confirmed = seen[27..54].any(point => wire.clearance(point.position) <= 1000)
+  is_confirmed = seen[27..54].any(point => wire.distance(point.position) <= 1000)
   is_above_ground = F64(listed.from_z + listed.to_z) / 2.0 - F64(listed.sag) >= -0.5
   is_clear = is_confirmed and is_above_ground
   expect rows.size == 1 and rows[0].starts_with(if is_clear { ",clear," } else { ",resurvey," })

@@ -589,7 +589,7 @@ proof fn both_squares_keep_order(ahead: F64, up: F64, more_ahead: F64, more_up: 
 pub proof fn no_block_around_is_further(wire: Wire, block: Block, position: Position) {
   require block.is_near_grid(), block.holds(position)
 
-  claim wire.block_distance(block) <= wire.clearance(position) + 2
+  claim wire.block_distance(block) <= wire.distance(position) + 2
 
   spec seen = wire.relative(position)
   spec from_start = wire.least_squared_gap(seen, from: 0.0, inward: 1.0)

@@ -16,7 +16,7 @@ ZOOMS = [[step / 200 / 5**zoom for step in range(-5, 6)] for zoom in range(10)]
 Options = collections.namedtuple("Options", OPTIONS)
 Span = collections.namedtuple("Span", "name origin end wires")
 # How near a tree comes to a wire. `tree` is its place among all the points that were read.
-Approach = collections.namedtuple("Approach", "clearance position span wire tree")
+Approach = collections.namedtuple("Approach", "distance position span wire tree")
 # `trees` has the nearest approach of each of its points.
 Cut = collections.namedtuple("Cut", "start side stop trees")
 
@@ -59,20 +59,20 @@ class Wire:
         on_map = self.start + self.way * self.length * part
         return on_map.real, on_map.imag, self.height(part)
 
-    def clearance(self, point):
+    def distance(self, point):
         ahead, left = self.ahead_and_left(point)
 
-        def distance(part):
+        def distance_at(part):
             return math.hypot(part * self.length - ahead, left, self.height(part) - point[2])
 
         def least_near(best):
             for steps in ZOOMS:
                 parts = [best + step for step in steps]
-                best = min([0 if p < 0 else 1 if p > 1 else p for p in parts], key=distance)
-            return distance(best)
+                best = min([0 if p < 0 else 1 if p > 1 else p for p in parts], key=distance_at)
+            return distance_at(best)
 
         # Above a deep sag there are two dips, so each one along the wire is searched.
-        walk = [math.inf] + [distance(step / 40) for step in range(41)] + [math.inf]
+        walk = [math.inf] + [distance_at(step / 40) for step in range(41)] + [math.inf]
         dips = [step for step in range(41) if walk[step] >= walk[step + 1] <= walk[step + 2]]
         return round(min(least_near(step / 40) for step in dips))
 
@@ -133,7 +133,7 @@ def points_by_span(spans, points, options):
 # Every tree is measured against every wire, however far from the corridor it is.
 def approaches_to(spans, points):
     return sorted(
-        Approach(wire.clearance(point), point[:3], span, place, tree)
+        Approach(wire.distance(point), point[:3], span, place, tree)
         for tree, point in enumerate(points)
         if point[3] == VEGETATION
         for span in range(len(spans))
@@ -157,7 +157,7 @@ def sites_of(close, gap):
 def row(spans, status, span, closest=None, **cells):
     cells.update(status=status, span=span + 1, poles=spans[span].name)
     if closest:
-        cells.update(zip(["clearance", *"xyz"], in_meters([closest.clearance, *closest.position])))
+        cells.update(zip(["clearance", *"xyz"], in_meters([closest.distance, *closest.position])))
         cells.update(wire=spans[span].wires[closest.wire].name)
     return [str(cells.get(column, "")) for column in COLUMNS]
 
@@ -194,7 +194,7 @@ def empty_squares(span, points, options):
 # Returns why a span needs a new survey, or None.
 def resurvey_note(span, points, options):
     for wire in span.wires:
-        distances = [wire.clearance(point) for point in wire.by_middle_third(points, WIRE, options)]
+        distances = [wire.distance(point) for point in wire.by_middle_third(points, WIRE, options)]
         if len(distances) >= 5 and min(distances) > options.wire_tolerance:
             return f"wire {wire.name} is {min(distances) / 1000:.3f} m from the nearest wire point"
     for wire in span.wires:
@@ -254,7 +254,7 @@ def crew_sheet(spans, points, options, close, sites, list_rows):
         return sheet_row(row(spans, "trim", closest.span, closest), cells)
 
     own = [[approach for approach in close if approach.span == i] for i in range(len(spans))]
-    ranked = sorted((min(trees).clearance, i) for i, trees in enumerate(own) if trees)
+    ranked = sorted((min(trees).distance, i) for i, trees in enumerate(own) if trees)
     rest = [sheet_row(cells) for cells in list_rows if cells[1] != "trim"]
     rows, lengths = [], []
     for rank, (_, i) in enumerate(ranked, 1):
@@ -270,7 +270,7 @@ def crew_sheet(spans, points, options, close, sites, list_rows):
 def inspect(spans, points, options):
     approaches = approaches_to(spans, points)
     limits = [clearance_of(span, options) for span in spans]
-    close = [approach for approach in approaches if approach.clearance < limits[approach.span]]
+    close = [approach for approach in approaches if approach.distance < limits[approach.span]]
     sites = list(sites_of(close, options.site_gap))
     rows = [site_row(spans, site, rank) for rank, site in enumerate(sites, 1)]
 
@@ -289,7 +289,7 @@ def inspect(spans, points, options):
             near = (tree for tree in own if map_distance(span, tree.position) <= reach)
             clear.append((i, next(near, None)))
 
-    clear.sort(key=lambda pair: pair[1].clearance if pair[1] else math.inf)
+    clear.sort(key=lambda pair: pair[1].distance if pair[1] else math.inf)
     rows += [row(spans, "clear", i, closest) for i, closest in clear]
     return statuses, rows, crew_sheet(spans, points, options, close, sites, rows)
 
