@@ -3,9 +3,16 @@ import ./line { Span }
 import ./sites { Approach }
 import ./wires { Place, Side }
 
-// `from` and `to` are distances from the span's first pole. `spans` has each span that the cut's
-// points are too close to, in no order.
-pub data Cut { side: Side, from: Int, to: Int, closest: Approach, points: Size, spans: List<Size> }
+// `from` and `to` are distances from the span's first pole. `span_indexes` has each span that the
+// cut's points are too close to, in no order.
+pub data Cut {
+  side: Side,
+  from: Int,
+  to: Int,
+  closest: Approach,
+  points: Size,
+  span_indexes: List<Size>,
+}
 
 pub spec fn Cut.holds(self, place: Place) -> Bool {
   @side == place.side and @from <= place.along <= @to
@@ -38,7 +45,7 @@ fn Cut.absorb(edit self, other: Cut) {
   @to = max(@to, other.to)
   if other.closest < @closest { @closest = other.closest }
   @points += other.points
-  for span in other.spans { @spans.push_unique(span) }
+  for span in other.span_indexes { @span_indexes.push_unique(span) }
 }
 
 pub type Gap = Int where it > 0
@@ -66,7 +73,7 @@ pub fn Hedge.new(span: Span, gap: Gap) -> Hedge {
 }
 
 // Adds one point, given how near it comes to this span, and all the spans that it's too close to.
-pub fn Hedge.add(edit self, tree: Approach, spans: [Size]) {
+pub fn Hedge.add(edit self, tree: Approach, span_indexes: [Size]) {
   claim @trees == old @trees + [tree]
 
   place = @span.place(tree.position)
@@ -77,7 +84,7 @@ pub fn Hedge.add(edit self, tree: Approach, spans: [Size]) {
     to: place.along,
     closest: tree,
     points: 1,
-    spans,
+    span_indexes,
   }
 
   @trees = proof_only(@trees + [tree])

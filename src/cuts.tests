@@ -30,7 +30,7 @@ test "a cut names each span that any of its points is too close to" {
   hedge.add(twig(1500, 1), [0, 2])
   hedge.add(twig(3000, 1), [0, 1])
   hedge.add(twig(9000, 1), [0])
-  expect hedge.cuts().map(cut => cut.spans.sorted()) == [[0, 1, 2], [0]]
+  expect hedge.cuts().map(cut => cut.span_indexes.sorted()) == [[0, 1, 2], [0]]
 }
 
 test "more points on the same land take no more memory" {
@@ -59,7 +59,14 @@ test "the cuts match a walk along each side, whatever order the points come in" 
       var to = from
       while not between(own, to + 1, to + gap).is_empty() { to += 1 }
       members = between(own, from, to).sorted()
-      expected.push(Cut { side, from, to, closest: members[0], points: members.size, spans: [0] })
+      expected.push(Cut {
+        side,
+        from,
+        to,
+        closest: members[0],
+        points: members.size,
+        span_indexes: [0],
+      })
     }
   }
 

@@ -17,10 +17,10 @@ pub type Details {
 // Whether each span's hedge has just the trees that are too close to that span.
 spec fn are_shared_out(trees: [Approach], hedges: [Hedge]) -> Bool {
   (every tree in trees {
-    hedges.get(tree.span) is some(hedge) and hedge.trees.has(tree)
+    hedges.get(tree.span_index) is some(hedge) and hedge.trees.has(tree)
   })
     and every span, hedge in hedges {
-      every tree in hedge.trees { tree.span == span and trees.has(tree) }
+      every tree in hedge.trees { tree.span_index == span and trees.has(tree) }
     }
 }
 
@@ -39,11 +39,11 @@ pub fn Details.add(edit self, point: Point, too_close: [Approach]) {
     and every i, hedge in @hedges { identical(hedge.span, (old @hedges)[i].span) }
 
   @terrain.add(point)
-  spans = too_close.map(tree => tree.span)
+  span_indexes = too_close.map(tree => tree.span_index)
   for at, tree in too_close {
     invariant are_shared_out(@trees + too_close[..at], @hedges)
 
-    @hedges[tree.span].add(tree, spans)
+    @hedges[tree.span_index].add(tree, span_indexes)
   }
 
   @trees = proof_only(@trees + too_close)

@@ -82,9 +82,9 @@ pub spec fn Findings.accounts_for(self, point: Point) -> Bool {
 
 // Whether the approach names one of this span's wires, and gives the distance to it.
 pub spec fn Findings.is_true(self, approach: Approach) -> Bool {
-  approach.span == @span_index
-    and approach.wire < @span.wires.size
-    and approach.distance == @span.wires[approach.wire].distance(approach.position)
+  approach.span_index == @span_index
+    and approach.wire_index < @span.wires.size
+    and approach.distance == @span.wires[approach.wire_index].distance(approach.position)
 }
 
 // Whether the approach is from this position to whichever of the wires is nearest.
@@ -133,7 +133,7 @@ fn Findings.approach(self, position: Position) -> Approach {
     if distance < least { (nearest, least) = (i, distance) }
   }
 
-  Approach { distance: least, position, span: @span_index, wire: nearest }
+  Approach { distance: least, position, span_index: @span_index, wire_index: nearest }
 }
 
 pub fn Findings.thin_patches(self) -> Int { @coverages.sum(under => under.thin_patches()) }

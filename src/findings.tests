@@ -45,5 +45,5 @@ test "the closest tree is kept, with the wire that it's closest to" {
   branch = leaf(10_000, -1000, 8000)
   findings = findings_of([leaf(10_000, 1000, 7000), branch, leaf(10_000, 0, 0)])
   expect findings.closest
-    == Approach { distance: 1000, position: branch.position, span: 0, wire: 1 }
+    == Approach { distance: 1000, position: branch.position, span_index: 0, wire_index: 1 }
 }

@@ -109,7 +109,7 @@ spec fn has_every_tree(trees: [Approach], findings: [Findings]) -> Bool {
 }
 
 spec fn was_found(tree: Approach, findings: [Findings]) -> Bool {
-  findings.get(tree.span) is some(found)
+  findings.get(tree.span_index) is some(found)
     and found.checked.has(Point { position: tree.position, label: :vegetation })
     and found.is_true(tree)
     and tree.distance < found.span.clearance
@@ -278,7 +278,7 @@ fn Inspection.home(self, position: Position, neighbors: [Neighbor]) -> Size? {
     }
   }
 
-  if neighbors.min() is some(best) and best.distance <= inner(@corridor) { return best.span }
+  if neighbors.min() is some(best) and best.distance <= inner(@corridor) { return best.span_index }
   if @corridor <= max_inner_corridor { return none }
   nearest.span_to(position, @footprints, @findings, @corridor)
 }
@@ -340,7 +340,7 @@ pub fn Inspection.work_sites(self) -> List<Site> {
         if point.label == :vegetation and wire.distance(point.position) < found.span.clearance {
           any site in result {
             site.area.holds(point.position)
-              and site.spans.has(i)
+              and site.span_indexes.has(i)
               and site.closest.distance <= wire.distance(point.position)
           }
         }
@@ -379,7 +379,7 @@ pub fn Inspection.cuts(self, span: Size) -> List<Cut> {
 
   // No crew is sent to a place where there's no such tree.
   claim every cut in result {
-    cut.closest.span == span
+    cut.closest.span_index == span
       and was_found(cut.closest, @findings)
       and cut.holds(found.span.place(cut.closest.position))
   }
@@ -388,7 +388,7 @@ pub fn Inspection.cuts(self, span: Size) -> List<Cut> {
 
   details = @details else panic("the inspection was made for a sheet")
   hedge = details.hedges[span]
-  prove every tree in hedge.trees { tree.span == span and was_found(tree, @findings) }
+  prove every tree in hedge.trees { tree.span_index == span and was_found(tree, @findings) }
   prove every point in @seen {
     if found.is_too_close(point) { found.checked.has(point) }
   }
@@ -409,19 +409,19 @@ pub fn Inspection.cuts(self, span: Size) -> List<Cut> {
 }
 
 // Ties go to the first span.
-data Neighbor { distance: Int, span: Size }
+data Neighbor { distance: Int, span_index: Size }
 
 Neighbor is Ordered
 
 // Whether these are just the spans that have a position in their inner reach.
 spec fn Inspection.are_neighbors(self, neighbors: [Neighbor], position: Position) -> Bool {
   (every neighbor in neighbors {
-    @is_in_inner_reach(neighbor.span, position)
-      and neighbor.distance == @distance(neighbor.span, position)
+    @is_in_inner_reach(neighbor.span_index, position)
+      and neighbor.distance == @distance(neighbor.span_index, position)
   })
     and every span in 0..@findings.size {
       if @is_in_inner_reach(span, position) {
-        any neighbor in neighbors { neighbor.span == span }
+        any neighbor in neighbors { neighbor.span_index == span }
       }
     }
 }
@@ -438,14 +438,14 @@ fn Inspection.neighbors(self, position: Position) -> List<Neighbor> {
   for at, span in candidates {
     invariant every done in candidates[..at] {
       if @is_in_inner_reach(done, position) {
-        any neighbor in neighbors { neighbor.span == done }
+        any neighbor in neighbors { neighbor.span_index == done }
       }
     }
 
     if not @index.areas[span].holds(position) { continue }
     distance = @distance(span, position)
     if distance <= reach(@findings[span].span, inner(@corridor)) {
-      neighbors.push(Neighbor { span, distance })
+      neighbors.push(Neighbor { span_index: span, distance })
     }
   }
 
@@ -462,17 +462,17 @@ fn check_against(
 
   claim forgets_no_tree(findings, old findings)
   claim every i, found in findings { follows(found, (old findings)[i], point) }
-  claim every neighbor in neighbors { findings[neighbor.span].checked.has(point) }
+  claim every neighbor in neighbors { findings[neighbor.span_index].checked.has(point) }
   claim every neighbor in neighbors {
-    if (old findings)[neighbor.span].is_too_close(point) {
+    if (old findings)[neighbor.span_index].is_too_close(point) {
       any approach in result {
-        (old findings)[neighbor.span].is_nearest(approach, point.position)
+        (old findings)[neighbor.span_index].is_nearest(approach, point.position)
       }
     }
   }
 
   claim every neighbor in neighbors {
-    counts(findings[neighbor.span], (old findings)[neighbor.span], point)
+    counts(findings[neighbor.span_index], (old findings)[neighbor.span_index], point)
   }
 
   claim result.is_empty() or point.label == :vegetation
@@ -485,12 +485,12 @@ fn check_against(
   for at, neighbor in neighbors {
     invariant every i, found in findings { follows(found, (old findings)[i], point) }
     invariant every done in neighbors[..at] {
-      counts(findings[done.span], (old findings)[done.span], point)
+      counts(findings[done.span_index], (old findings)[done.span_index], point)
     }
 
     spec before = findings
-    if findings[neighbor.span].add(point) is some(approach) { too_close.push(approach) }
-    prove counts(findings[neighbor.span], before[neighbor.span], point)
+    if findings[neighbor.span_index].add(point) is some(approach) { too_close.push(approach) }
+    prove counts(findings[neighbor.span_index], before[neighbor.span_index], point)
   }
 
   too_close

@@ -26,7 +26,7 @@ test "a point goes to the nearer span, or in a tie to the first" {
 test "a tree in the corner counts against both spans, in one site" {
   inspection = inspected(lawn() + [leaf(18_000, 2000, 9640)])
   expect inspection.findings.map(found => found.status(inspection.flown)) == [:trim, :trim]
-  expect inspection.work_sites().map(site => (site.points, site.spans)) == [(1, [0, 1])]
+  expect inspection.work_sites().map(site => (site.points, site.span_indexes)) == [(1, [0, 1])]
 }
 
 test "a tree is caught by a low wire, though it's stored under a high one" {
@@ -160,7 +160,12 @@ test "in any corridor, each point has its nearest span, and each span its neares
     for i, span in spans {
       if distances[i] > max(corridor, span.clearance) { continue }
       for wire, hung in span.wires {
-        approaches[i].push(Approach { distance: hung.distance(position), position, span: i, wire })
+        approaches[i].push(Approach {
+          distance: hung.distance(position),
+          position,
+          span_index: i,
+          wire_index: wire,
+        })
       }
     }
   }

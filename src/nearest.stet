@@ -9,52 +9,60 @@ import ./points { Position }
 import ./wires
 
 // A rectangle around one span's wires. It's flat, since spans are compared as seen from above.
-pub data Footprint { span: Size, area: Area }
+pub data Footprint { span_index: Size, area: Area }
 
 pub Footprint is Placed {
   fn block(self) -> Block { Block { area: @area, bottom: 0, top: 0 } }
 }
 
 // Whether the bundle has a footprint for each span, and no other.
-pub spec fn is_map_of(all: Bundle<Footprint>, spans: [Findings]) -> Bool {
-  all.contents.size == spans.size and every span, item in all.contents {
-    item.span == span and surrounds(item.area, spans[span].span, 0)
+pub spec fn is_map_of(all: Bundle<Footprint>, findings: [Findings]) -> Bool {
+  all.contents.size == findings.size and every span, item in all.contents {
+    item.span_index == span and surrounds(item.area, findings[span].span, 0)
   }
 }
 
 pub fn footprints(spans: [Span]) -> Bundle<Footprint> {
   claim result.contents.size == spans.size and every span, item in result.contents {
-    item.span == span and surrounds(item.area, spans[span], 0)
+    item.span_index == span and surrounds(item.area, spans[span], 0)
   }
 
-  bundles.bundle(List.filled_by(spans.size, span => Footprint { span, area: spans[span].area(0) }))
+  bundles.bundle(List.filled_by(spans.size, span => Footprint {
+    span_index: span,
+    area: spans[span].area(0),
+  }))
 }
 
 // Returns the nearest span as seen from above, if it's within `limit`. A tie goes to the first.
-pub fn span_to(position: Position, all: Bundle<Footprint>, spans: [Findings], limit: Int) -> Size? {
-  proved require is_map_of(all, spans)
+pub fn span_to(
+  position: Position,
+  all: Bundle<Footprint>,
+  findings: [Findings],
+  limit: Int,
+) -> Size? {
+  proved require is_map_of(all, findings)
 
   claim if result is some(home) {
-    home < spans.size and spans[home].span.map_distance(position) <= limit
+    home < findings.size and findings[home].span.map_distance(position) <= limit
   }
 
-  claim every found in spans {
+  claim every found in findings {
     if found.span.map_distance(position) <= limit {
       result is some(home)
-        and spans[home].span.map_distance(position) <= found.span.map_distance(position)
+        and findings[home].span.map_distance(position) <= found.span.map_distance(position)
     }
   }
 
   var search = SpanSearch { position, limit, nearest: none }
-  search.visit(all, all.block.area.distance(position), spans)
+  search.visit(all, all.block.area.distance(position), findings)
   search.nearest
 }
 
 type SpanSearch { position: Position, limit: Int, nearest: Size? }
 
-spec fn SpanSearch.is_true(self, spans: [Findings]) -> Bool {
+spec fn SpanSearch.is_true(self, findings: [Findings]) -> Bool {
   if @nearest is some(span) {
-    span < spans.size and spans[span].span.map_distance(@position) == @limit
+    span < findings.size and findings[span].span.map_distance(@position) == @limit
   } else {
     true
   }
@@ -66,29 +74,30 @@ spec fn SpanSearch.has_beaten(self, span: Span) -> Bool {
 }
 
 // `gap` is the distance to the bundle, which rounding may make 1 mm more than that to a span in it.
-fn SpanSearch.visit(edit self, bundle: Bundle<Footprint>, gap: Int, spans: [Findings]) {
-  proved require gap == bundle.block.area.distance(@position) and @is_true(spans)
+fn SpanSearch.visit(edit self, bundle: Bundle<Footprint>, gap: Int, findings: [Findings]) {
+  proved require gap == bundle.block.area.distance(@position) and @is_true(findings)
   proved require every item in bundle.contents {
-    item.span < spans.size and surrounds(item.area, spans[item.span].span, 0)
+    item.span_index < findings.size and surrounds(item.area, findings[item.span_index].span, 0)
   }
 
-  claim @position == old @position and @limit <= old @limit and @is_true(spans)
+  claim @position == old @position and @limit <= old @limit and @is_true(findings)
   claim @nearest is not none or (old @nearest is none and @limit == old @limit)
-  claim every item in bundle.contents { @has_beaten(spans[item.span].span) }
+  claim every item in bundle.contents { @has_beaten(findings[item.span_index].span) }
 
   prove every item in bundle.contents {
-    every wire in spans[item.span].span.wires { gap - 1 <= wire.map_distance(@position) }
+    every wire in findings[item.span_index].span.wires { gap - 1 <= wire.map_distance(@position) }
   } by {
     wires.no_area_around_is_further(wire, bundle.block.area, @position)
   }
 
   if gap - 1 > @limit { return }
   for at, item in bundle.items {
-    invariant every done in bundle.items[..at] { @has_beaten(spans[done.span].span) }
+    invariant every done in bundle.items[..at] { @has_beaten(findings[done.span_index].span) }
 
-    distance = spans[item.span].span.map_distance(@position)
-    if distance < @limit or (distance == @limit and item.span <= (@nearest else item.span)) {
-      (@limit, @nearest) = (distance, item.span)
+    distance = findings[item.span_index].span.map_distance(@position)
+    if distance < @limit
+        or (distance == @limit and item.span_index <= (@nearest else item.span_index)) {
+      (@limit, @nearest) = (distance, item.span_index)
     }
   }
 
@@ -99,11 +108,11 @@ fn SpanSearch.visit(edit self, bundle: Bundle<Footprint>, gap: Int, spans: [Find
 
   (to_one, to_other) = (one.block.area.distance(@position), other.block.area.distance(@position))
   if to_one <= to_other {
-    @visit(one, to_one, spans)
-    @visit(other, to_other, spans)
+    @visit(one, to_one, findings)
+    @visit(other, to_other, findings)
   } else {
-    @visit(other, to_other, spans)
-    @visit(one, to_one, spans)
+    @visit(other, to_other, findings)
+    @visit(one, to_one, findings)
   }
 }
 

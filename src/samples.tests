@@ -26,8 +26,8 @@ pub fn ground_grid(from: (Int, Int), to: (Int, Int), step: Int, z: Int = 0) -> L
 }
 
 // A tree that's too close to a span's first wire.
-pub fn twig(x: Int, y: Int, distance: Int = 1000, span: Size = 0) -> Approach {
-  Approach { distance, position: at(x, y, 7000), span, wire: 0 }
+pub fn twig(x: Int, y: Int, distance: Int = 1000, span_index: Size = 0) -> Approach {
+  Approach { distance, position: at(x, y, 7000), span_index, wire_index: 0 }
 }
 
 pub fn wire_between(from: Position, to: Position, offset: Int = 0, sag: Length = 0) -> Wire {

@@ -154,12 +154,12 @@ pub fn Sheet.summary(self) -> Text {
 }
 
 // The spans with cuts come first, by their least clearance. Ties, and all the rest, go by number.
-fn by_urgency(spans: [Findings]) -> List<Int> {
+fn by_urgency(findings: [Findings]) -> List<Int> {
   claim every span: Int {
-    result.count(each => each == span) == Int(0 <= span < spans.size)
+    result.count(each => each == span) == Int(0 <= span < findings.size)
   }
 
-  List.filled_by(spans.size, span => span).sorted_by(span => urgency(spans[span]))
+  List.filled_by(findings.size, span => span).sorted_by(span => urgency(findings[span]))
 }
 
 fn urgency(found: Findings) -> Int {
@@ -184,7 +184,7 @@ fn cut_row(cut: Cut, rank: Int, found: Findings, details: Details, sites: SiteRa
     height: details.terrain.height(cut.closest.position).map(height => meters(height)),
     points: cut.points,
     site: sites.of(cut.closest.position),
-    other_spans: work_list.span_numbers(work_list.other_spans(cut.spans, cut.closest)),
+    other_spans: work_list.span_numbers(work_list.other_spans(cut.span_indexes, cut.closest)),
   }
 }
 

@@ -3,26 +3,28 @@ import graph
 import ./areas { Area }
 import ./points { Position }
 
-// How near a point of vegetation comes to a wire. `span` is an index into the line's spans, and
-// `wire` into that span's wires.
-pub data Approach { distance: Int, position: Position, span: Size, wire: Size }
+// How near a point of vegetation comes to a wire. `span_index` is into the line's spans, and
+// `wire_index` into that span's wires.
+pub data Approach { distance: Int, position: Position, span_index: Size, wire_index: Size }
 
 // Ties go by position, so that the order of the surveys doesn't change the list.
 pub Approach is Ordered
 
-// `spans` has each span that the site's points are too close to.
-pub data Site { closest: Approach, points: Size, spans: List<Size>, area: Area }
+// `span_indexes` has each span that the site's points are too close to.
+pub data Site { closest: Approach, points: Size, span_indexes: List<Size>, area: Area }
 
 // A crew that's sent to the site is told where this tree is and which span it threatens, and the
 // site ranks at least as high as the tree would.
 pub spec fn Site.covers(self, tree: Approach) -> Bool {
-  @area.holds(tree.position) and @spans.has(tree.span) and @closest.distance <= tree.distance
+  @area.holds(tree.position)
+    and @span_indexes.has(tree.span_index)
+    and @closest.distance <= tree.distance
 }
 
 // Whether the site's closest point is one of these trees, and each span that it names has one.
 pub spec fn Site.comes_from(self, trees: [Approach]) -> Bool {
-  trees.has(@closest) and every span in @spans {
-    any tree in trees { tree.span == span }
+  trees.has(@closest) and every span in @span_indexes {
+    any tree in trees { tree.span_index == span }
   }
 }
 
@@ -32,19 +34,22 @@ spec fn Site.includes(self, part: Site) -> Bool {
     and @area.east >= part.area.east
     and @area.south <= part.area.south
     and @area.north >= part.area.north
-    and every span in part.spans { @spans.has(span) }
+    and every span in part.span_indexes { @span_indexes.has(span) }
 }
 
 fn Site.absorb(edit self, other: Site) {
   claim @includes(old self) and @includes(other)
   claim @closest == old @closest or @closest == other.closest
-  claim every span in @spans { (old @spans).has(span) or other.spans.has(span) }
+  claim every span in @span_indexes {
+    (old @span_indexes).has(span) or other.span_indexes.has(span)
+  }
+
   claim @points == old @points + other.points
 
   if other.closest < @closest { @closest = other.closest }
   @points += other.points
   @area = @area.joined(other.area)
-  for span in other.spans { @spans.push_unique(span) }
+  for span in other.span_indexes { @span_indexes.push_unique(span) }
 }
 
 // A square of the map, by its column and row.
@@ -106,8 +111,8 @@ pub fn Thickets.add(edit self, approaches: [Approach]) {
   claim @points() == (old self).points() + Int(not approaches.is_empty())
 
   closest = approaches.min() else return
-  spans = approaches.map(approach => approach.span)
-  site = Site { closest, points: 1, spans, area: areas.around(closest.position, 0) }
+  span_indexes = approaches.map(approach => approach.span_index)
+  site = Site { closest, points: 1, span_indexes, area: areas.around(closest.position, 0) }
   add_site(edit @plots, plot_of(closest.position, @plot_size), site)
   @trees = proof_only(@trees + approaches)
 }

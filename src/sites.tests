@@ -17,9 +17,11 @@ test "separate trees are separate sites, with the closest first" {
 }
 
 test "a hedge is one site, even across a pole and when its middle comes last" {
-  sites = sites_of([twig(-1, -1, 900), twig(2000, 2000, 700, span: 1), twig(1000, 1000)])
+  sites = sites_of([twig(-1, -1, 900), twig(2000, 2000, 700, span_index: 1), twig(1000, 1000)])
   area = Area { west: -1, east: 2000, south: -1, north: 2000 }
-  expect sites == [Site { closest: twig(2000, 2000, 700, span: 1), points: 3, spans: [0, 1], area }]
+  expect sites == [
+    Site { closest: twig(2000, 2000, 700, span_index: 1), points: 3, span_indexes: [0, 1], area },
+  ]
 }
 
 test "a tie is settled the same way in any order" {

@@ -4,7 +4,7 @@ import io
 import ./coverage { MinPoints }
 import ./failures { Failure, bad_file }
 import ./filing { Filing, Sent }
-import ./findings { Findings, Status }
+import ./findings { Status }
 import ./inspection { Inspection, Kept, Limits }
 import ./line { Span }
 import ./points { Distance, Point, Position }
@@ -72,9 +72,11 @@ pub fn run(options: Options) fails Failure {
   }
 
   // The list is of the spans and the sites that were inspected, and a finished run has printed it.
-  claim before work_list.to_csv(spans, flown, sites) {
+  claim before work_list.to_csv(findings, flown, sites) {
     any Inspection.work_sites(inspected) returned ranked {
-      identical(spans, inspected.findings) and identical(flown, inspected.flown) and sites == ranked
+      identical(findings, inspected.findings)
+        and identical(flown, inspected.flown)
+        and sites == ranked
     }
   }
 

@@ -22,10 +22,10 @@ pub data Row {
 
 Row is csv.Csv
 
-pub fn to_csv(spans: [Findings], flown: Flown, ranked_sites: [Site]) -> Text {
-  proved require every i, found in spans { found.span_index == i }
+pub fn to_csv(findings: [Findings], flown: Flown, ranked_sites: [Site]) -> Text {
+  proved require every i, found in findings { found.span_index == i }
 
-  csv_of(list_rows(spans, flown, ranked_sites))
+  csv_of(list_rows(findings, flown, ranked_sites))
 }
 
 pub fn csv_of<T: csv.Csv + Equal>(rows: [T]) -> Text {
@@ -49,8 +49,8 @@ spec fn has_row(rows: [Row], status: Status, found: Findings) -> Bool {
   any row in rows { row.status == status and row.span == found.span_index + 1 }
 }
 
-fn list_rows(spans: [Findings], flown: Flown, ranked_sites: [Site]) -> List<Row> {
-  proved require every i, found in spans { found.span_index == i }
+fn list_rows(findings: [Findings], flown: Flown, ranked_sites: [Site]) -> List<Row> {
+  proved require every i, found in findings { found.span_index == i }
 
   // The list starts with the sites, in their order, and has no other work.
   claim ranked_sites.size <= result.size
@@ -58,16 +58,16 @@ fn list_rows(spans: [Findings], flown: Flown, ranked_sites: [Site]) -> List<Row>
   claim every row in result[ranked_sites.size..] { row.status != :trim }
 
   // Each span that's in doubt is listed for a new survey, and just the clear spans are called so.
-  claim every found in spans {
+  claim every found in findings {
     has_row(result, :resurvey, found) == not found.is_beyond_doubt(flown)
   }
 
-  claim every found in spans {
+  claim every found in findings {
     has_row(result, :clear, found) == (found.status(flown) == :clear)
   }
 
-  site_rows = List.filled_by(ranked_sites.size, i => site_row(spans, ranked_sites[i], i + 1))
-  site_rows + resurvey_rows(spans, flown) + clear_rows(spans, flown)
+  site_rows = List.filled_by(ranked_sites.size, i => site_row(findings, ranked_sites[i], i + 1))
+  site_rows + resurvey_rows(findings, flown) + clear_rows(findings, flown)
 }
 
 spec fn Row.shows(self, approach: Approach) -> Bool {
@@ -80,53 +80,55 @@ spec fn Row.shows(self, approach: Approach) -> Bool {
 spec fn Row.describes(self, site: Site, rank: Int) -> Bool {
   @status == :trim
     and @rank == rank
-    and @span == site.closest.span + 1
+    and @span == site.closest.span_index + 1
     and @points == site.points
     and @shows(site.closest)
 }
 
-fn site_row(spans: [Findings], site: Site, rank: Int) -> Row {
-  proved require every i, found in spans { found.span_index == i }
+fn site_row(findings: [Findings], site: Site, rank: Int) -> Row {
+  proved require every i, found in findings { found.span_index == i }
 
   claim result.describes(site, rank)
-  claim result.other_spans == span_numbers(other_spans(site.spans, site.closest))
+  claim result.other_spans == span_numbers(other_spans(site.span_indexes, site.closest))
 
   east_west = meters(site.area.east - site.area.west)
   north_south = meters(site.area.north - site.area.south)
   Row {
-    ..span_row(:trim, spans[site.closest.span], site.closest),
+    ..span_row(:trim, findings[site.closest.span_index], site.closest),
     rank,
     points: site.points,
-    other_spans: span_numbers(other_spans(site.spans, site.closest)),
+    other_spans: span_numbers(other_spans(site.span_indexes, site.closest)),
     note: "{east_west} m east-west by {north_south} m north-south",
   }
 }
 
-pub fn other_spans(spans: [Size], closest: Approach) -> List<Size> {
+pub fn other_spans(span_indexes: [Size], closest: Approach) -> List<Size> {
   claim every span: Size {
-    result.has(span) == (spans.has(span) and span != closest.span)
+    result.has(span) == (span_indexes.has(span) and span != closest.span_index)
   }
 
-  spans.filter(span => span != closest.span).sorted()
+  span_indexes.filter(span => span != closest.span_index).sorted()
 }
 
-pub fn span_numbers(spans: [Size]) -> Text { spans.map(span => "{span + 1}").join(" and ") }
+pub fn span_numbers(span_indexes: [Size]) -> Text {
+  span_indexes.map(span => "{span + 1}").join(" and ")
+}
 
 // These show no clearance, since the closest tree may be one that the survey missed.
-pub fn resurvey_rows(spans: [Findings], flown: Flown) -> List<Row> {
+pub fn resurvey_rows(findings: [Findings], flown: Flown) -> List<Row> {
   claim every row in result { row.status == :resurvey }
-  claim every found in spans {
+  claim every found in findings {
     found.is_beyond_doubt(flown) or has_row(result, :resurvey, found)
   }
 
   claim every row in result {
-    any found in spans {
+    any found in findings {
       row.span == found.span_index + 1 and not found.is_beyond_doubt(flown)
     }
   }
 
   var rows = List<Row>()
-  for found in spans {
+  for found in findings {
     doubt = found.doubt(flown) else continue
     rows.push(Row { ..span_row(:resurvey, found, none), note: note_for(doubt, found, flown) })
   }
@@ -150,9 +152,9 @@ fn note_for(doubt: Doubt, found: Findings, flown: Flown) -> Text {
   }
 }
 
-pub fn clear_rows(spans: [Findings], flown: Flown) -> List<Row> {
+pub fn clear_rows(findings: [Findings], flown: Flown) -> List<Row> {
   claim every row in result {
-    any found in spans {
+    any found in findings {
       row.span == found.span_index + 1
         and found.status(flown) == :clear
         and found.is_beyond_doubt(flown)
@@ -161,7 +163,7 @@ pub fn clear_rows(spans: [Findings], flown: Flown) -> List<Row> {
     }
   }
 
-  claim every found in spans {
+  claim every found in findings {
     found.status(flown) != :clear or has_row(result, :clear, found)
   }
 
@@ -173,7 +175,7 @@ pub fn clear_rows(spans: [Findings], flown: Flown) -> List<Row> {
   }
 
   var rows = List<Row>()
-  for found in spans {
+  for found in findings {
     if found.status(flown) is :clear { rows.push(span_row(:clear, found, found.closest)) }
   }
 
@@ -186,7 +188,7 @@ pub fn span_row(status: Status, found: Findings, closest: Approach?) -> Row {
   Row {
     ..row,
     clearance: meters(approach.distance),
-    wire: found.span.wires[approach.wire].name,
+    wire: found.span.wires[approach.wire_index].name,
     x: meters(approach.position.x),
     y: meters(approach.position.y),
     z: meters(approach.position.z),
