@@ -1,12 +1,12 @@
 // Checks each point against all the spans that it's near, and chooses the one that stores it.
-import ./areas
 import ./bundles { Bundle }
+import ./corridor { Corridor, Neighbor }
 import ./coverage { MinPoints }
 import ./cuts { Cut }
 import ./details { Details }
 import ./findings { Findings }
-import ./line { Span, surrounds }
-import ./nearest { Footprint, Ring }
+import ./line { Span }
+import ./nearest
 import ./points { Point, Position }
 import ./sites { Approach, PlotSize, Site, Thickets }
 import ./squares { Flown, SquareSize }
@@ -20,17 +20,6 @@ pub data Limits {
   square: SquareSize,
   wire_tolerance: Length,
 }
-
-// How far from a span's wires its points are checked, as seen from above. A narrow corridor limits
-// what's stored, but mustn't hide a tree that's too close.
-fn reach(span: Span, corridor: Length) -> Length { max(corridor, span.clearance) }
-
-// A point is checked against each span in turn only this far out, or as far as the span's
-// clearance. The rest of a wide corridor may hold hundreds of spans, and all that matters there is
-// which of them is nearest to a point, and which tree is nearest to each. Those are searched for.
-const max_inner_corridor = 30_000
-
-fn inner(corridor: Length) -> Length { min(corridor, max_inner_corridor) }
 
 // The trees of a wide corridor are searched this many at a time.
 const batch_size = 65_536
@@ -48,23 +37,15 @@ pub type Inspection {
   pub readonly details: Details?,
   pub readonly seen: ProofOnly<List<Point>>,
   pub readonly kept: ProofOnly<List<Kept>>,
-  corridor: Length,
-  index: areas.Index,
-  footprints: Bundle<Footprint>,
+  corridor: Corridor,
   waiting: List<Position>,
 }
-  claim @index.areas.size == @findings.size
-  claim every i, found in @findings {
-    found.span_index == i
-      and surrounds(@index.areas[i], found.span, reach(found.span, inner(@corridor)))
-  }
+  claim @corridor.goes_with(@findings) and every i, found in @findings { found.span_index == i }
   // Each span was checked against all the points in its inner reach, and against none that's made
   // up.
   claim every found in @findings {
     every point in @seen {
-      if found.span.map_distance(point.position) <= reach(found.span, inner(@corridor)) {
-        found.checked.has(point)
-      }
+      if @corridor.is_inner(found.span, point.position) { found.checked.has(point) }
     }
   }
   claim every found in @findings {
@@ -73,13 +54,12 @@ pub type Inspection {
   // A tree further out has been accounted for, unless it's still waiting.
   claim every found in @findings {
     every point in @seen {
-      if found.span.map_distance(point.position) <= @corridor {
+      if @corridor.holds(found.span, point.position) {
         found.accounts_for(point) or @waiting.has(point.position)
       }
     }
   }
   claim every position in @waiting { @seen.has(Point { position, label: :vegetation }) }
-  claim nearest.is_map_of(@footprints, @findings)
   // None of a wire's points is left out of its count.
   claim every found in @findings {
     every wire in found.span.wires {
@@ -117,7 +97,7 @@ spec fn was_found(tree: Approach, findings: [Findings]) -> Bool {
 
 pub fn Inspection.new(spans: [Span], limits: Limits, for_sheet: Bool = false) -> Inspection {
   claim result.seen.is_empty() and result.kept.is_empty() and result.thickets.points() == 0
-  claim result.corridor == limits.corridor and result.flown.size == limits.square
+  claim result.corridor.width == limits.corridor and result.flown.size == limits.square
   claim result.findings.size == spans.size and every i, found in result.findings {
     identical(found.span, spans[i])
       and found.min_points == limits.min_points
@@ -134,28 +114,9 @@ pub fn Inspection.new(spans: [Span], limits: Limits, for_sheet: Bool = false) ->
     details: if for_sheet { Details.new(spans, limits.site_gap, limits.square) } else { none },
     seen: proof_only([]),
     kept: proof_only([]),
-    corridor: limits.corridor,
-    index: areas.Index.new(spans.map(span => span.area(reach(span, inner(limits.corridor))))),
-    footprints: nearest.footprints(spans),
+    corridor: Corridor.new(spans, limits.corridor),
     waiting: [],
   }
-}
-
-fn Inspection.distance(self, span: Size, position: Position) -> Int {
-  @findings[span].span.map_distance(position)
-}
-
-spec fn Inspection.is_near(self, span: Size, position: Position) -> Bool {
-  span < @findings.size and @distance(span, position) <= @corridor
-}
-
-spec fn Inspection.is_in_reach(self, span: Size, position: Position) -> Bool {
-  span < @findings.size and @distance(span, position) <= reach(@findings[span].span, @corridor)
-}
-
-spec fn Inspection.is_in_inner_reach(self, span: Size, position: Position) -> Bool {
-  span < @findings.size
-    and @distance(span, position) <= reach(@findings[span].span, inner(@corridor))
 }
 
 spec fn forgets_no_tree(after: [Findings], before: [Findings]) -> Bool {
@@ -175,7 +136,7 @@ pub fn Inspection.add(edit self, point: Point) -> Size? {
 
   // A point near several spans is checked against each of them, now or with its batch.
   claim every span in 0..@findings.size {
-    if (old self).is_in_reach(span, point.position) {
+    if @corridor.reaches(@findings[span].span, point.position) {
       @findings[span].accounts_for(point) or @waiting.has(point.position)
     }
   }
@@ -187,20 +148,14 @@ pub fn Inspection.add(edit self, point: Point) -> Size? {
     == (old @thickets).points() + Int(any found in old @findings { found.is_too_close(point) })
 
   // It's kept just if it's near a span, and then under the nearest.
-  claim if result is some(home) { (old self).is_near(home, point.position) }
-  claim every span in 0..@findings.size {
-    if (old self).is_near(span, point.position) {
-      result is some(home)
-        and (old self).distance(home, point.position) <= (old self).distance(span, point.position)
-    }
+  claim identical(@corridor, old @corridor) and @corridor.is_home(result, point.position)
+
+  prove every found in @findings {
+    if found.is_too_close(point) { @corridor.is_inner(found.span, point.position) }
   }
 
-  prove every i, found in @findings {
-    if found.is_too_close(point) { @is_in_inner_reach(i, point.position) }
-  }
-
-  neighbors = @neighbors(point.position)
-  nearest_span = @home(point.position, neighbors)
+  neighbors = @corridor.neighbors(point.position, @findings)
+  nearest_span = @corridor.home(point.position, neighbors, @findings)
   too_close = check_against(edit @findings, neighbors, point)
   prove every found in @findings {
     if found.is_too_close(point) {
@@ -217,7 +172,9 @@ pub fn Inspection.add(edit self, point: Point) -> Size? {
   @seen = proof_only(@seen + [point])
 
   prove every span in 0..@findings.size {
-    if (old self).is_in_inner_reach(span, point.position) { @findings[span].checked.has(point) }
+    if @corridor.is_inner(@findings[span].span, point.position) {
+      @findings[span].checked.has(point)
+    }
   }
 
   // If the point has a say on a wire, that wire's span was a neighbor, and has counted it.
@@ -244,12 +201,12 @@ pub fn Inspection.add(edit self, point: Point) -> Size? {
 
   home = try nearest_span
   @kept = proof_only(@kept + [Kept { point, home }])
-  if point.label is :vegetation and @corridor > max_inner_corridor {
+  if point.label is :vegetation and @corridor.is_wide() {
     @waiting.push(point.position)
     if @waiting.size >= batch_size { @catch_up() }
     prove @seen.has(point)
     prove every span in 0..@findings.size {
-      if @is_in_reach(span, point.position) {
+      if @corridor.reaches(@findings[span].span, point.position) {
         @findings[span].accounts_for(point) or @waiting.has(point.position)
       }
     }
@@ -260,27 +217,11 @@ pub fn Inspection.add(edit self, point: Point) -> Size? {
 
 // Whether each span's closest tree is at least as close as any that was seen in its reach.
 pub spec fn Inspection.has_checked_all(self) -> Bool {
-  every span, found in @findings {
+  every found in @findings {
     every point in @seen {
-      if @is_in_reach(span, point.position) { found.accounts_for(point) }
+      if @corridor.reaches(found.span, point.position) { found.accounts_for(point) }
     }
   }
-}
-
-// Returns the nearest span, if the position is in its corridor.
-fn Inspection.home(self, position: Position, neighbors: [Neighbor]) -> Size? {
-  proved require @are_neighbors(neighbors, position)
-
-  claim if result is some(home) { @is_near(home, position) }
-  claim every span in 0..@findings.size {
-    if @is_near(span, position) {
-      result is some(home) and @distance(home, position) <= @distance(span, position)
-    }
-  }
-
-  if neighbors.min() is some(best) and best.distance <= inner(@corridor) { return best.span_index }
-  if @corridor <= max_inner_corridor { return none }
-  nearest.span_to(position, @footprints, @findings, @corridor)
 }
 
 // Checks each span against the waiting trees. This has to follow the last point, or a span's
@@ -314,15 +255,15 @@ spec fn gains_only_outer_trees(after: Findings, before: Findings, trees: [Positi
     }
 }
 
-fn check_outer_trees(edit found: Findings, trees: Bundle<Position>, corridor: Length) {
+fn check_outer_trees(edit found: Findings, trees: Bundle<Position>, corridor: Corridor) {
   claim gains_only_outer_trees(found, old found, trees.contents)
   claim every position in trees.contents {
-    if reach(found.span, inner(corridor)) < found.span.map_distance(position) <= corridor {
+    if corridor.outer_ring(found.span).holds(position, found.span) {
       found.accounts_for(Point { position, label: :vegetation })
     }
   }
 
-  ring = Ring { inner: reach(found.span, inner(corridor)), outer: corridor }
+  ring = corridor.outer_ring(found.span)
   limit = found.closest?.distance else Int.max_value()
   if limit < ring.inner { return }  // No tree in the ring could be as close.
 
@@ -406,50 +347,6 @@ pub fn Inspection.cuts(self, span: Size) -> List<Cut> {
   }
 
   in_order
-}
-
-// Ties go to the first span.
-data Neighbor { distance: Int, span_index: Size }
-
-Neighbor is Ordered
-
-// Whether these are just the spans that have a position in their inner reach.
-spec fn Inspection.are_neighbors(self, neighbors: [Neighbor], position: Position) -> Bool {
-  (every neighbor in neighbors {
-    @is_in_inner_reach(neighbor.span_index, position)
-      and neighbor.distance == @distance(neighbor.span_index, position)
-  })
-    and every span in 0..@findings.size {
-      if @is_in_inner_reach(span, position) {
-        any neighbor in neighbors { neighbor.span_index == span }
-      }
-    }
-}
-
-fn Inspection.neighbors(self, position: Position) -> List<Neighbor> {
-  claim @are_neighbors(result, position)
-
-  prove every span in 0..@findings.size {
-    if @is_in_inner_reach(span, position) { @index.areas[span].holds(position) }
-  }
-
-  candidates = @index.candidates(position)
-  var neighbors = List<Neighbor>()
-  for at, span in candidates {
-    invariant every done in candidates[..at] {
-      if @is_in_inner_reach(done, position) {
-        any neighbor in neighbors { neighbor.span_index == done }
-      }
-    }
-
-    if not @index.areas[span].holds(position) { continue }
-    distance = @distance(span, position)
-    if distance <= reach(@findings[span].span, inner(@corridor)) {
-      neighbors.push(Neighbor { span_index: span, distance })
-    }
-  }
-
-  neighbors
 }
 
 // Returns how near the point comes to each of the neighbors that it's too close to.
