@@ -4,7 +4,7 @@ import ./line { Span }
 import ./points { Point, Position }
 import ./sites { Approach }
 import ./squares { Flown, Square, could_be_too_close }
-import ./wire_check { WireCheck, is_buried, is_misplaced }
+import ./wire_check { WireCheck, is_buried, is_misplaced, witness_count }
 import ./wires { Length }
 
 // `code` is the status's byte in a span file.
@@ -101,6 +101,25 @@ pub spec fn Findings.is_too_close(self, point: Point) -> Bool {
 
 pub spec fn Findings.has_close_tree(self) -> Bool {
   @closest is some(known) and known.distance < @span.clearance
+}
+
+// Whether these are the `earlier` findings, perhaps after more points. They're of the same span,
+// with the same limits, and have lost no point, no wire's witness and no closer tree.
+pub spec fn Findings.forgets_nothing_of(self, earlier: Findings) -> Bool {
+  identical(@span, earlier.span)
+    and @span_index == earlier.span_index
+    and @min_points == earlier.min_points
+    and @wire_tolerance == earlier.wire_tolerance
+    and (every point in earlier.checked { @checked.has(point) })
+    and (every wire in earlier.span.wires {
+      witness_count(@checked, wire, earlier.span.clearance)
+        >= witness_count(earlier.checked, wire, earlier.span.clearance)
+    })
+    and if earlier.closest is some(known) {
+      @closest is some(kept) and kept.distance <= known.distance
+    } else {
+      true
+    }
 }
 
 // Returns how close the point comes, if it's vegetation that's too close.

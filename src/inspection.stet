@@ -1,13 +1,12 @@
-// Checks each point against all the spans that it's near, and chooses the one that stores it.
-import ./bundles { Bundle }
+// Gathers all that the points show about the line. corridor.stet says which spans see each point.
 import ./corridor { Corridor, Neighbor }
 import ./coverage { MinPoints }
 import ./cuts { Cut }
 import ./details { Details }
 import ./findings { Findings }
 import ./line { Span }
-import ./nearest
-import ./points { Point, Position }
+import ./outer_trees { OuterTrees }
+import ./points { Point }
 import ./sites { Approach, PlotSize, Site, Thickets }
 import ./squares { Flown, SquareSize }
 import ./wire_check { is_witness, witness_count }
@@ -21,15 +20,11 @@ pub data Limits {
   wire_tolerance: Length,
 }
 
-// The trees of a wide corridor are searched this many at a time.
-const batch_size = 65_536
-
 // A point that's near the line, and the span that stores it.
 pub data Kept { point: Point, home: Size }
 
 // `findings` has an item for each span, in order. `seen` has every point that was added, and `kept`
-// has those that were given a span. `details` are only gathered for a crew's sheet. `waiting` has
-// the trees that have only been checked against the spans whose inner corridors they're in.
+// has those that were given a span. `details` are only gathered for a crew's sheet.
 pub type Inspection {
   pub readonly findings: List<Findings>,
   pub readonly thickets: Thickets,
@@ -38,7 +33,7 @@ pub type Inspection {
   pub readonly seen: ProofOnly<List<Point>>,
   pub readonly kept: ProofOnly<List<Kept>>,
   corridor: Corridor,
-  waiting: List<Position>,
+  outer_trees: OuterTrees,
 }
   claim @corridor.goes_with(@findings) and every i, found in @findings { found.span_index == i }
   // Each span was checked against all the points in its inner reach, and against none that's made
@@ -55,11 +50,11 @@ pub type Inspection {
   claim every found in @findings {
     every point in @seen {
       if @corridor.holds(found.span, point.position) {
-        found.accounts_for(point) or @waiting.has(point.position)
+        found.accounts_for(point) or @outer_trees.waiting.has(point.position)
       }
     }
   }
-  claim every position in @waiting { @seen.has(Point { position, label: :vegetation }) }
+  claim every position in @outer_trees.waiting { @seen.has(Point { position, label: :vegetation }) }
   // None of a wire's points is left out of its count.
   claim every found in @findings {
     every wire in found.span.wires {
@@ -115,103 +110,47 @@ pub fn Inspection.new(spans: [Span], limits: Limits, for_sheet: Bool = false) ->
     seen: proof_only([]),
     kept: proof_only([]),
     corridor: Corridor.new(spans, limits.corridor),
-    waiting: [],
+    outer_trees: OuterTrees.new(),
   }
 }
 
-spec fn forgets_no_tree(after: [Findings], before: [Findings]) -> Bool {
-  after.size == before.size and every span, earlier in before {
-    if earlier.closest is some(known) {
-      after[span].closest is some(kept) and kept.distance <= known.distance
-    }
-  }
+spec fn forgets_nothing(later: [Findings], earlier: [Findings]) -> Bool {
+  later.size == earlier.size and every i, found in later { found.forgets_nothing_of(earlier[i]) }
 }
 
 // Returns the span that stores the point, or none if it isn't near the line.
 pub fn Inspection.add(edit self, point: Point) -> Size? {
-  claim @seen == old @seen + [point]
+  claim @seen == old @seen + [point] and forgets_nothing(@findings, old @findings)
+
+  // It's kept just if it's near a span, and then under the nearest.
+  claim identical(@corridor, old @corridor) and @corridor.is_home(result, point.position)
   claim @kept == if result is some(home) { old @kept + [Kept { point, home }] } else { old @kept }
-  claim @findings.size == (old @findings).size
-    and every i, found in @findings { identical(found.span, (old @findings)[i].span) }
 
   // A point near several spans is checked against each of them, now or with its batch.
-  claim every span in 0..@findings.size {
-    if @corridor.reaches(@findings[span].span, point.position) {
-      @findings[span].accounts_for(point) or @waiting.has(point.position)
+  claim every found in @findings {
+    if @corridor.reaches(found.span, point.position) {
+      found.accounts_for(point) or @outer_trees.waiting.has(point.position)
     }
   }
-
-  claim forgets_no_tree(@findings, old @findings)
 
   // A tree that's too close is counted once, however many spans it's too close to.
   claim @thickets.points()
     == (old @thickets).points() + Int(any found in old @findings { found.is_too_close(point) })
 
-  // It's kept just if it's near a span, and then under the nearest.
-  claim identical(@corridor, old @corridor) and @corridor.is_home(result, point.position)
-
-  prove every found in @findings {
-    if found.is_too_close(point) { @corridor.is_inner(found.span, point.position) }
-  }
-
   neighbors = @corridor.neighbors(point.position, @findings)
   nearest_span = @corridor.home(point.position, neighbors, @findings)
-  too_close = check_against(edit @findings, neighbors, point)
-  prove every found in @findings {
-    if found.is_too_close(point) {
-      any tree in too_close { found.is_nearest(tree, point.position) }
-    }
-  }
-
+  too_close = check_neighbors(edit @findings, neighbors, point)
   prove has_every_tree(@thickets.trees + too_close, @findings)
-  prove too_close.is_empty() == not any found in old @findings { found.is_too_close(point) }
 
   @thickets.add(too_close)
   @flown.add(point)
   if edit @details is some(details) { details.add(point, too_close) }
   @seen = proof_only(@seen + [point])
 
-  prove every span in 0..@findings.size {
-    if @corridor.is_inner(@findings[span].span, point.position) {
-      @findings[span].checked.has(point)
-    }
-  }
-
-  // If the point has a say on a wire, that wire's span was a neighbor, and has counted it.
-  prove every span, before in old @findings {
-    every wire in before.span.wires {
-      if is_witness(point, wire, before.span.clearance) { counts(@findings[span], before, point) }
-    }
-  }
-
-  prove every span, before in old @findings {
-    every wire in before.span.wires {
-      witness_count(@findings[span].checked, wire, before.span.clearance)
-        >= witness_count(before.checked, wire, before.span.clearance)
-          + Int(is_witness(point, wire, before.span.clearance))
-    }
-  }
-
-  prove every span, before in old @findings {
-    every wire in before.span.wires {
-      witness_count(@findings[span].checked, wire, before.span.clearance)
-        >= witness_count(@seen, wire, before.span.clearance)
-    }
-  }
-
   home = try nearest_span
   @kept = proof_only(@kept + [Kept { point, home }])
-  if point.label is :vegetation and @corridor.is_wide() {
-    @waiting.push(point.position)
-    if @waiting.size >= batch_size { @catch_up() }
-    prove @seen.has(point)
-    prove every span in 0..@findings.size {
-      if @corridor.reaches(@findings[span].span, point.position) {
-        @findings[span].accounts_for(point) or @waiting.has(point.position)
-      }
-    }
-  }
-
+  @outer_trees.add(point, @corridor)
+  if @outer_trees.is_full() { @catch_up() }
   home
 }
 
@@ -227,48 +166,10 @@ pub spec fn Inspection.has_checked_all(self) -> Bool {
 // Checks each span against the waiting trees. This has to follow the last point, or a span's
 // closest tree may be missed, though never one that's too close.
 pub fn Inspection.catch_up(edit self) {
-  claim @has_checked_all()
-  claim identical(self, Inspection { ..old self, findings: @findings, waiting: @waiting })
-  claim forgets_no_tree(@findings, old @findings)
-  claim every i, found in @findings { identical(found.span, (old @findings)[i].span) }
+  claim @has_checked_all() and forgets_nothing(@findings, old @findings)
+  claim identical(self, Inspection { ..old self, findings: @findings, outer_trees: @outer_trees })
 
-  if @waiting.is_empty() { return }
-  trees = bundles.bundle(@waiting)
-  for edit found in @findings { check_outer_trees(edit found, trees, @corridor) }
-  @waiting.clear()
-}
-
-// Whether `after` is `before`, except that it may have been checked against some of these trees,
-// and only ones that aren't too close.
-spec fn gains_only_outer_trees(after: Findings, before: Findings, trees: [Position]) -> Bool {
-  keeps_findings(after, before)
-    and (if before.closest is some(known) {
-      after.closest is some(kept) and kept.distance <= known.distance
-    } else {
-      true
-    })
-    and every later in after.checked {
-      before.checked.has(later)
-        or (later.label == :vegetation
-          and trees.has(later.position)
-          and not before.is_too_close(later))
-    }
-}
-
-fn check_outer_trees(edit found: Findings, trees: Bundle<Position>, corridor: Corridor) {
-  claim gains_only_outer_trees(found, old found, trees.contents)
-  claim every position in trees.contents {
-    if corridor.outer_ring(found.span).holds(position, found.span) {
-      found.accounts_for(Point { position, label: :vegetation })
-    }
-  }
-
-  ring = corridor.outer_ring(found.span)
-  limit = found.closest?.distance else Int.max_value()
-  if limit < ring.inner { return }  // No tree in the ring could be as close.
-
-  position = nearest.tree_to(found.span, trees, ring, limit) else return
-  _ = found.add(Point { position, label: :vegetation })
+  @outer_trees.catch_up(@corridor, edit @findings)
 }
 
 // The closest come first.
@@ -349,73 +250,75 @@ pub fn Inspection.cuts(self, span: Size) -> List<Cut> {
   in_order
 }
 
-// Returns how near the point comes to each of the neighbors that it's too close to.
-fn check_against(
+// Checks the spans that see a point at once, and returns how near it comes to each one that it's
+// too close to.
+fn check_neighbors(
   edit findings: List<Findings>,
   neighbors: [Neighbor],
   point: Point,
 ) -> List<Approach> {
   proved require every i, found in findings { found.span_index == i }
 
-  claim forgets_no_tree(findings, old findings)
-  claim every i, found in findings { follows(found, (old findings)[i], point) }
-  claim every neighbor in neighbors { findings[neighbor.span_index].checked.has(point) }
-  claim every neighbor in neighbors {
-    if (old findings)[neighbor.span_index].is_too_close(point) {
-      any approach in result {
-        (old findings)[neighbor.span_index].is_nearest(approach, point.position)
-      }
+  // Any span that the point could matter to is a neighbor.
+  proved require every i, found in findings {
+    if found.span.map_distance(point.position) <= found.span.clearance {
+      any neighbor in neighbors { neighbor.span_index == i }
     }
   }
 
-  claim every neighbor in neighbors {
-    counts(findings[neighbor.span_index], (old findings)[neighbor.span_index], point)
+  claim gains_only(point, findings, old findings)
+  claim every neighbor in neighbors { findings[neighbor.span_index].checked.has(point) }
+  claim every i, found in findings { has_counted_witness(point, found, (old findings)[i]) }
+
+  // The result has just the spans that the point is too close to.
+  claim every found in findings {
+    if found.is_too_close(point) {
+      any approach in result { found.is_nearest(approach, point.position) }
+    }
   }
 
-  claim result.is_empty() or point.label == :vegetation
-  claim result.is_empty() or any found in old findings { found.is_too_close(point) }
+  claim result.is_empty() == not any found in old findings { found.is_too_close(point) }
   claim every approach in result {
     approach.position == point.position and was_found(approach, findings)
   }
 
   var too_close = List<Approach>()
   for at, neighbor in neighbors {
-    invariant every i, found in findings { follows(found, (old findings)[i], point) }
+    invariant gains_only(point, findings, old findings)
     invariant every done in neighbors[..at] {
-      counts(findings[done.span_index], (old findings)[done.span_index], point)
+      has_counted_witness(point, findings[done.span_index], (old findings)[done.span_index])
     }
+
+    invariant every done in neighbors[..at] {
+      if (old findings)[done.span_index].is_too_close(point) {
+        any approach in too_close {
+          (old findings)[done.span_index].is_nearest(approach, point.position)
+        }
+      }
+    }
+
+    invariant too_close.is_empty() or any found in old findings { found.is_too_close(point) }
 
     spec before = findings
     if findings[neighbor.span_index].add(point) is some(approach) { too_close.push(approach) }
-    prove counts(findings[neighbor.span_index], before[neighbor.span_index], point)
+    prove has_counted_witness(point, findings[neighbor.span_index], before[neighbor.span_index])
   }
 
   too_close
 }
 
-// Whether `after` is `before`, except that it may have been checked against the point.
-spec fn follows(after: Findings, before: Findings, point: Point) -> Bool {
-  keeps_findings(after, before)
-    and every later in after.checked { later == point or before.checked.has(later) }
+// Whether the findings are as they were, except that some may have been checked against the point.
+spec fn gains_only(point: Point, later: [Findings], earlier: [Findings]) -> Bool {
+  forgets_nothing(later, earlier) and every i, found in later {
+    every checked in found.checked { checked == point or earlier[i].checked.has(checked) }
+  }
 }
 
-spec fn keeps_findings(after: Findings, before: Findings) -> Bool {
-  identical(after.span, before.span)
-    and after.span_index == before.span_index
-    and after.min_points == before.min_points
-    and after.wire_tolerance == before.wire_tolerance
-    and (every wire in before.span.wires {
-      witness_count(after.checked, wire, before.span.clearance)
-        >= witness_count(before.checked, wire, before.span.clearance)
-    })
-    and (every earlier in before.checked { after.checked.has(earlier) })
-}
-
-// Whether the point has been counted for each wire that it has a say on.
-spec fn counts(after: Findings, before: Findings, point: Point) -> Bool {
-  every wire in before.span.wires {
-    witness_count(after.checked, wire, before.span.clearance)
-      >= witness_count(before.checked, wire, before.span.clearance)
-        + Int(is_witness(point, wire, before.span.clearance))
+// Whether the point has been counted for each of the span's wires that it has a say on.
+spec fn has_counted_witness(point: Point, later: Findings, earlier: Findings) -> Bool {
+  every wire in earlier.span.wires {
+    witness_count(later.checked, wire, earlier.span.clearance)
+      >= witness_count(earlier.checked, wire, earlier.span.clearance)
+        + Int(is_witness(point, wire, earlier.span.clearance))
   }
 }

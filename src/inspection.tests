@@ -1,3 +1,4 @@
+import ./points { Position }
 import ./samples { corner_spans, ground, lawn, leaf, limits, span_of, wire_between }
 
 fn home_of(point: Point) -> Size? {
@@ -176,6 +177,7 @@ test "in any corridor, each point has its nearest span, and each span its neares
 
 test "a full batch of trees is checked without being asked for" {
   var inspection = Inspection.new(corner_spans(), Limits { ..limits, corridor: 900_000 })
-  for i in 0..=batch_size { _ = inspection.add(leaf(0, -101_000 - i, 10_000)) }
-  expect inspection.findings[0].closest?.distance == 100_000 and inspection.waiting.size == 1
+  for i in 0..=outer_trees.batch_size { _ = inspection.add(leaf(0, -101_000 - i, 10_000)) }
+  expect inspection.findings[0].closest?.distance == 100_000
+    and inspection.outer_trees.waiting.size == 1
 }
