@@ -6,7 +6,7 @@
 // - Its *outer ring* is the rest of a wide corridor. A point may be in hundreds of those, and all
 //   that a span needs from its ring is the nearest tree. outer_trees.stet finds that, in batches.
 // A point is stored under the nearest span if it's in that span's corridor, whichever part it's in.
-import ./areas
+import ./area_index
 import ./bundles { Bundle }
 import ./findings { Findings }
 import ./line { Span, surrounds }
@@ -25,7 +25,7 @@ fn inner_reach(span: Span, width: Length) -> Length {
 pub type Corridor {
   pub readonly width: Length,
   pub readonly spans: ProofOnly<List<Span>>,
-  index: areas.Index,
+  index: area_index.Index,
   footprints: Bundle<Footprint>,
 }
   claim @index.areas.size == @spans.size
@@ -38,7 +38,7 @@ pub fn Corridor.new(spans: [Span], width: Length) -> Corridor {
   Corridor {
     width,
     spans: proof_only(spans),
-    index: areas.Index.new(spans.map(span => span.area(inner_reach(span, width)))),
+    index: area_index.Index.new(spans.map(span => span.area(inner_reach(span, width)))),
     footprints: nearest.footprints(spans),
   }
 }

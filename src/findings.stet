@@ -1,9 +1,10 @@
 // What the points near one span have shown about it, and the status that follows.
 import ./coverage { Coverage, MinPoints }
+import ./flown { Flown, could_be_too_close }
 import ./line { Span }
 import ./points { Point, Position }
 import ./sites { Approach }
-import ./squares { Flown, Square, could_be_too_close }
+import ./squares { Square }
 import ./wire_check { WireCheck, is_buried, is_misplaced, witness_count }
 import ./wires { Length }
 

@@ -4,19 +4,20 @@ import ./coverage { MinPoints }
 import ./cuts { Cut }
 import ./details { Details }
 import ./findings { Findings }
+import ./flown { Flown, FlownSize }
 import ./line { Span }
 import ./outer_trees { OuterTrees }
 import ./points { Point }
-import ./sites { Approach, PlotSize, Site, Thickets }
-import ./squares { Flown, SquareSize }
+import ./sites { Approach, Site, Thickets }
+import ./squares { SquareSize }
 import ./wire_check { is_witness, witness_count }
 import ./wires { Length, Place }
 
 pub data Limits {
   corridor: Length,
-  site_gap: PlotSize,
+  site_gap: SquareSize,
   min_points: MinPoints,
-  square: SquareSize,
+  square: FlownSize,
   wire_tolerance: Length,
 }
 

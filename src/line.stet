@@ -1,7 +1,9 @@
 // Reads the tables of poles and wires, and makes the line's spans from them.
 import csv
+import ./area_index
 import ./areas { Area }
 import ./points { Coordinate, Distance, Meters, Position }
+import ./squares { SquareSize }
 import ./wires { Length, Place, Wire }
 
 // The stretch between two poles. `origin` is the foot of the first, and the first wire runs from
@@ -43,6 +45,11 @@ pub fn Span.area(self, corridor: Length) -> Area {
   }
 
   area
+}
+
+// Has an area for each span, which holds the whole of any square that's within its clearance.
+pub fn wanted_land(spans: [Span], size: SquareSize) -> area_index.Index {
+  area_index.Index.new(spans.map(span => span.area(span.clearance).widened(size)))
 }
 
 pub type BadTable { pub readonly message: Text }

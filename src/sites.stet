@@ -2,6 +2,7 @@
 import graph
 import ./areas { Area }
 import ./points { Position }
+import ./squares { Square, SquareSize, square_holding }
 
 // How near a point of vegetation comes to a wire. `span_index` is into the line's spans, and
 // `wire_index` into that span's wires.
@@ -52,9 +53,7 @@ fn Site.absorb(edit self, other: Site) {
   for span in other.span_indexes { @span_indexes.push_unique(span) }
 }
 
-// A square of the map, by its column and row.
-type Plot = (Int, Int)
-type Sites = Map<Plot, Site>
+type Sites = Map<Square, Site>
 
 spec fn total_points(sites: [Site]) -> Int { sites.sum(site => site.points) }
 
@@ -62,9 +61,9 @@ spec fn all_come_from(sites: Sites, trees: [Approach]) -> Bool {
   every _, site in sites { site.comes_from(trees) }
 }
 
-fn add_site(edit sites: Sites, plot: Plot, take site: Site) {
+fn add_site(edit sites: Sites, square: Square, take site: Site) {
   claim total_points(sites.values()) == total_points((old sites).values()) + (old site).points
-  claim sites.get(plot) is some(joined) and joined.includes(old site)
+  claim sites.get(square) is some(joined) and joined.includes(old site)
   claim every key, earlier in old sites {
     sites.get(key) is some(later) and later.includes(earlier)
   }
@@ -75,32 +74,22 @@ fn add_site(edit sites: Sites, plot: Plot, take site: Site) {
     }
   }
 
-  if edit sites.get(plot) is some(known) { known.absorb(site) } else { sites[plot] = site }
+  if edit sites.get(square) is some(known) { known.absorb(site) } else { sites[square] = site }
 }
 
-pub type PlotSize = Int where it > 0
-
-// The close vegetation so far. It keeps one summary for each plot, and not the points.
-pub type Thickets {
-  plot_size: PlotSize,
-  plots: Sites,
-  pub readonly trees: ProofOnly<List<Approach>>,
-}
+// The close vegetation so far. It keeps one summary for each square, and not the points.
+pub type Thickets { size: SquareSize, parts: Sites, pub readonly trees: ProofOnly<List<Approach>> }
   claim every tree in @trees {
-    @plots.get(plot_of(tree.position, @plot_size)) is some(part) and part.covers(tree)
+    @parts.get(square_holding(tree.position, @size)) is some(part) and part.covers(tree)
   }
-  claim all_come_from(@plots, @trees)
+  claim all_come_from(@parts, @trees)
 
-fn plot_of(position: Position, size: PlotSize) -> Plot {
-  (position.x.floor_div(size), position.y.floor_div(size))
-}
+pub spec fn Thickets.points(self) -> Int { total_points(@parts.values()) }
 
-pub spec fn Thickets.points(self) -> Int { total_points(@plots.values()) }
-
-pub fn Thickets.new(plot_size: PlotSize) -> Thickets {
+pub fn Thickets.new(size: SquareSize) -> Thickets {
   claim result.points() == 0
 
-  Thickets { plot_size, plots: Map(), trees: proof_only([]) }
+  Thickets { size, parts: Map(), trees: proof_only([]) }
 }
 
 // Adds one point, given how near it comes to each span that it's too close to, if there are any.
@@ -113,11 +102,11 @@ pub fn Thickets.add(edit self, approaches: [Approach]) {
   closest = approaches.min() else return
   span_indexes = approaches.map(approach => approach.span_index)
   site = Site { closest, points: 1, span_indexes, area: areas.around(closest.position, 0) }
-  add_site(edit @plots, plot_of(closest.position, @plot_size), site)
+  add_site(edit @parts, square_holding(closest.position, @size), site)
   @trees = proof_only(@trees + approaches)
 }
 
-// Joins the plots that touch, even at a corner, into sites.
+// Joins the squares that touch, even at a corner, into sites.
 pub fn Thickets.ranked_sites(self) -> List<Site> {
   claim total_points(result) == @points()
   claim every tree in @trees {
@@ -127,8 +116,8 @@ pub fn Thickets.ranked_sites(self) -> List<Site> {
   claim every site in result { site.comes_from(@trees) }
   claim every i in 1..result.size { result[i - 1].closest.distance <= result[i].closest.distance }
 
-  leaders = leaders_of(@plots.keys())
-  parts = @plots.values()
+  leaders = leaders_of(@parts.keys())
+  parts = @parts.values()
   var by_leader = Sites()
   for number, part in parts {
     invariant all_come_from(by_leader, @trees)
@@ -152,38 +141,39 @@ pub fn Thickets.ranked_sites(self) -> List<Site> {
 }
 
 // Finds the site that holds a tree. A site's rectangle can't, since it may hold other sites too.
-pub type SiteRanks { plot_size: PlotSize, by_plot: Map<Plot, Int> }
+pub type SiteRanks { size: SquareSize, by_square: Map<Square, Int> }
 
 pub fn Thickets.site_ranks(self) -> SiteRanks {
-  plots = @plots.keys()
-  var leaders = Map<Plot, Plot>(), by_leader = Map<Plot, Int>()
-  for number, leader in leaders_of(plots) { leaders[plots[number]] = leader }
+  squares = @parts.keys()
+  var leaders = Map<Square, Square>(), by_leader = Map<Square, Int>()
+  for number, leader in leaders_of(squares) { leaders[squares[number]] = leader }
   for i, site in @ranked_sites() {
-    by_leader[leaders[plot_of(site.closest.position, @plot_size)]] = i + 1
+    by_leader[leaders[square_holding(site.closest.position, @size)]] = i + 1
   }
 
-  by_plot = Map.of(plots, plot => (plot, by_leader[leaders[plot]]))
-  SiteRanks { plot_size: @plot_size, by_plot }
+  by_square = Map.of(squares, square => (square, by_leader[leaders[square]]))
+  SiteRanks { size: @size, by_square }
 }
 
 // The first site's rank is 1.
 pub fn SiteRanks.of(self, tree: Position) -> Int {
-  @by_plot.get(plot_of(tree, @plot_size)) else panic("each tree that's too close is in a site")
+  @by_square.get(square_holding(tree, @size)) else panic("each tree that's too close is in a site")
 }
 
-// For each plot, returns one that stands for all the plots that it's connected to.
-fn leaders_of(plots: [Plot]) -> List<Plot> {
-  var numbers = Map<Plot, Size>(), groups = graph.UnionFind.new()
-  for number, (column, row) in plots {
+// For each square, returns one that stands for all the squares that it's connected to.
+fn leaders_of(squares: [Square]) -> List<Square> {
+  var numbers = Map<Square, Size>(), groups = graph.UnionFind.new()
+  for number, square in squares {
     for east in -1..=1 {
       for north in -1..=1 {
-        neighbor = numbers.get((column + east, row + north)) else continue
+        neighbor = numbers.get(Square { column: square.column + east, row: square.row + north })
+          else continue
         _ = groups.union(number, neighbor)
       }
     }
 
-    numbers[(column, row)] = number
+    numbers[square] = number
   }
 
-  List.filled_by(plots.size, number => plots[groups.find(number)])
+  List.filled_by(squares.size, number => squares[groups.find(number)])
 }

@@ -1,13 +1,13 @@
 import ./samples { twig }
 
-fn thickets_of(twigs: [Approach], plot_size: PlotSize) -> Thickets {
-  var thickets = Thickets.new(plot_size)
+fn thickets_of(twigs: [Approach], size: SquareSize) -> Thickets {
+  var thickets = Thickets.new(size)
   for approach in twigs { thickets.add([approach]) }
   thickets
 }
 
-fn sites_of(twigs: [Approach], plot_size: PlotSize = 2000) -> List<Site> {
-  thickets_of(twigs, plot_size).ranked_sites()
+fn sites_of(twigs: [Approach], size: SquareSize = 2000) -> List<Site> {
+  thickets_of(twigs, size).ranked_sites()
 }
 
 test "separate trees are separate sites, with the closest first" {

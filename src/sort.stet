@@ -5,12 +5,12 @@ import ./coverage { MinPoints }
 import ./failures { Failure, bad_file }
 import ./filing { Filing, Sent }
 import ./findings { Status }
+import ./flown { could_be_too_close, is_seen_in }
 import ./inspection { Inspection, Kept, Limits }
 import ./line { Span }
 import ./points { Distance, Point, Position }
 import ./sheet { Sheet }
 import ./span_file { header_size, record_size }
-import ./squares { could_be_too_close, is_seen_in }
 import ./survey { Header }
 import ./survey_reader
 import ./work_list

@@ -1,5 +1,5 @@
 // The lowest ground in each square near the line, which a tree's height is measured from.
-import ./areas { Area }
+import ./area_index
 import ./line { Span }
 import ./points { Coordinate, Point, Position }
 import ./squares { Square, SquareSize, square_holding }
@@ -9,13 +9,12 @@ import ./squares { Square, SquareSize, square_holding }
 pub type Terrain {
   spans: List<Span>,
   size: SquareSize,
-  wanted: areas.Index,
+  wanted: area_index.Index,
   lowest: Map<Square, Coordinate>,
 }
 
 pub fn Terrain.new(spans: [Span], size: SquareSize) -> Terrain {
-  wanted = areas.Index.new(spans.map(span => span.area(span.clearance).widened(size)))
-  Terrain { spans, size, wanted, lowest: Map() }
+  Terrain { spans, size, wanted: line.wanted_land(spans, size), lowest: Map() }
 }
 
 pub fn Terrain.add(edit self, point: Point) {
@@ -29,9 +28,7 @@ pub fn Terrain.add(edit self, point: Point) {
 }
 
 fn Terrain.needs_square_of(self, position: Position) -> Bool {
-  square = square_holding(position, @size)
-  (west, south) = (square.column * @size, square.row * @size)
-  land = Area { west, east: west + @size, south, north: south + @size }
+  land = square_holding(position, @size).land(@size)
   @wanted.candidates(position).any(span => {
     reach = @spans[span].clearance + 2  // The distances on the map and in space are all rounded.
     @wanted.areas[span].holds(position)

@@ -1,9 +1,9 @@
 // The list that the crews work from: the sites, the spans to survey again, and the clear spans.
 import csv
 import ./findings { Doubt, Findings, Status }
+import ./flown { Flown }
 import ./points { Meters, meters }
 import ./sites { Approach, Site }
-import ./squares { Flown }
 
 pub data Row {
   rank: Int? = none,
@@ -146,8 +146,8 @@ fn note_for(doubt: Doubt, found: Findings, flown: Flown) -> Text {
       "too few points in {found.thin_patches()} of {patches} patches"
     }
     :empty_square(square) => {
-      (east, north) = (meters(square.column * flown.size), meters(square.row * flown.size))
-      "no points in the square at {east} east {north} north"
+      land = square.land(flown.size)
+      "no points in the square at {meters(land.west)} east {meters(land.south)} north"
     }
   }
 }

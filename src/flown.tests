@@ -1,3 +1,4 @@
+import ./areas { Area }
 import ./samples { at, ground, leaf, span_of, wire_between }
 
 fn span_between(from: (Int, Int), to: (Int, Int), offsets: [Int] = [0]) -> Span {
@@ -5,7 +6,12 @@ fn span_between(from: (Int, Int), to: (Int, Int), offsets: [Int] = [0]) -> Span 
   span_of(start, offsets.map(offset => wire_between(start, end, offset)))
 }
 
-fn gap_after(measured: [Point], span: Span, clearance: Length, size: SquareSize) -> (Int, Int)? {
+fn gap_after(
+  measured: [Point],
+  span: Span,
+  clearance: wires.Length,
+  size: FlownSize,
+) -> (Int, Int)? {
   judged = Span { ..span, clearance }
   var flown = Flown.new([judged], size)
   for point in measured { flown.add(point) }

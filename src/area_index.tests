@@ -1,3 +1,5 @@
+import ./areas { around }
+
 fn square(west: Int, south: Int, side: Int) -> Area {
   Area { west, east: west + side, south, north: south + side }
 }
@@ -25,13 +27,15 @@ test "on a long line, a point has few candidates" {
 test "one huge area among small ones doesn't need many cells" {
   areas = List.filled_by(99, i => square(i, 0, 1)) + [square(0, 0, 2_000_000_000)]
   grid = Index.new(areas).grid
-  expect grid.cells.size <= 121
+  expect grid.listings.size <= 121
 
-  // Each finer grid's cells are a tenth as wide.
-  expect grid.cell_count() <= 9 * 121
+  // Each finer grid's squares are a tenth as wide.
+  expect grid.square_count() <= 9 * 121
 }
 
-fn Grid.cell_count(self) -> Int { @cells.size + @finer.values().sum(grid => grid.cell_count()) }
+fn Grid.square_count(self) -> Int {
+  @listings.size + @finer.values().sum(grid => grid.square_count())
+}
 
 // An area of any shape and size up to the longest span's, which reaches into the town below.
 data Odd { corner: (u16, u16), reach: (i32, i32), shrinks: (u8, u8) }
