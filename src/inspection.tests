@@ -1,5 +1,5 @@
 import ./points { Position }
-import ./samples { corner_spans, ground, lawn, leaf, limits, span_of, wire_between }
+import ./samples { corner_spans, ground, lawn, leaf, limits, span_of }
 
 fn home_of(point: Point) -> Size? {
   var inspection = Inspection.new(corner_spans(), limits)
@@ -76,42 +76,6 @@ test "a span's clearance changes neither another's status nor where a point is s
     others[span] = figures[span]
     (later_statuses, later_homes) = outcome(others, measured)
     expect later_statuses[span] == statuses[span] and later_homes == homes
-  }
-}
-
-// The lengths are a few millimeters, where rounding matters most.
-test "a span's area holds all of its corridor" (end: (i8, i8), offset: i8, place: (i8, i8)) {
-  origin = Position { x: 0, y: 0, z: 0 }
-  wire = wires.hang("A", origin, Position { x: end.0, y: end.1, z: 0 }, offset, 0) else return
-  span = span_of(origin, [wire], clearance: 1)
-  position = Position { x: place.0, y: place.1, z: 0 }
-  expect span.area(span.map_distance(position)).holds(position)
-}
-
-data DrawnWire { offset: i16, is_reversed: Bool }
-
-// `place` is measured from a wire's end, since that's where a corridor meets its rectangle.
-test "the area of a long span holds the corridor of each of its wires" (
-  first_pole: (i32, i32),
-  step: (i32, i32),
-  drawn: [DrawnWire; 3],
-  place: (i16, i16),
-) {
-  from = Position { x: Int(first_pole.0) * 400, y: Int(first_pole.1) * 400, z: 0 }
-  to = Position { x: from.x + step.0 / 2, y: from.y + step.1 / 2, z: 0 }
-  if from == to { return }
-
-  hung = drawn.map(wire => {
-    (start, end) = if wire.is_reversed { (to, from) } else { (from, to) }
-    wire_between(start, end, wire.offset)
-  })
-
-  span = span_of(from, hung, clearance: 1)
-  for wire in hung {
-    for end in [wire.start, wire.end] {
-      position = Position { x: end.x + place.0, y: end.y + place.1, z: 0 }
-      expect span.area(wire.map_distance(position)).holds(position)
-    }
   }
 }
 

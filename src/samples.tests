@@ -3,6 +3,7 @@ import ./inspection { Limits }
 import ./line { Span }
 import ./points { Point, Position }
 import ./sites { Approach }
+import ./tables
 import ./wires { Length, Wire }
 
 pub fn at(x: Int, y: Int, z: Int = 0) -> Position { Position { x, y, z } }
@@ -48,8 +49,13 @@ pub fn wires_table(rows: [Str], more_columns: [Str] = []) -> Text {
 
 // The spans that two tables make, with the default clearance.
 pub fn spans_from(poles: Str, wires_text: Str) -> List<Span> {
-  line.read_spans(wires_text, line.read_poles(poles), 3000)
+  tables.read_spans(wires_text, tables.read_poles(poles), 3000)
 }
+
+pub const three_poles = "pole,x,y,z\nP1,100,200,5\nP2, 140, 200, 6.25\nP3,140,230,7\n"
+
+// The spans of some rows of wires between those poles.
+pub fn three_pole_spans(rows: Str) -> List<Span> { spans_from(three_poles, wires_table([rows])) }
 
 // A line that runs 20 m east and then 20 m north. The first span has a wire 1 m to each side, and
 // the second has one down its middle. All hang from a height of 10 m, and sag by 1 m.

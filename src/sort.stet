@@ -13,6 +13,7 @@ import ./sheet { Sheet }
 import ./span_file { header_size, record_size }
 import ./survey { Header }
 import ./survey_reader
+import ./tables
 import ./work_list
 
 type Surveys = List<cli.File> where it.size > 0
@@ -161,12 +162,12 @@ fn check_files(options: Options) {
 }
 
 fn read_line(options: Options) -> List<Span> {
-  poles = line.read_poles(io.read_text(options.poles.path())) catch line.BadTable(e) {
+  poles = tables.read_poles(io.read_text(options.poles.path())) catch tables.BadTable(e) {
     fail bad_file(options.poles, e.message)
   }
 
   table = io.read_text(options.wires.path())
-  line.read_spans(table, poles, options.clearance.units) catch line.BadTable(e) {
+  tables.read_spans(table, poles, options.clearance.units) catch tables.BadTable(e) {
     fail bad_file(options.wires, e.message)
   }
 }
