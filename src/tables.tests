@@ -1,7 +1,9 @@
 import ./samples { spans_from, three_pole_spans, three_poles, wires_heading, wires_table }
 
-fn wire_problem(rows: Str) -> Text {
-  _ = three_pole_spans(rows) catch e { return e.message }
+fn wire_problem(rows: Str) -> Text { table_problem(wires_table([rows])) }
+
+fn table_problem(text: Str) -> Text {
+  _ = read_spans(text, read_poles(three_poles), 3000) catch e { return e.message }
   "accepted"
 }
 
@@ -158,6 +160,27 @@ test "a line break is named by the line where its row starts, whichever cell hol
 
   table = "{wires_heading},\"Clearance{ending}(m)\""
   expect read_spans(table, Map(), 3000) fails BadTable { message: "{problem} 1" }
+}
+
+test "of several mistakes, a line break comes first, then a heading, and then the earliest" {
+  (bad_cell, broken, invalid) =
+    ("P1,P2,A,9,9,0,x,1", "P1,P2,B,9,9,0,1,\"\n\"", `P1,P2,C,9,9,0,1,6"`)
+  expect table_problem(wires_table([bad_cell, broken, invalid], ["Clearance"]))
+    == "a cell has a line break or a stray quote, on line 3"
+
+  // Nothing after invalid CSV can be read, so a line break there isn't seen.
+  expect table_problem(wires_table([bad_cell, invalid, broken], ["Clearance"]))
+    == "the heading \"Clearance\" must be `clearance`"
+  expect table_problem(wires_table([bad_cell, invalid, broken], ["clearance"]))
+    == "sag: must be a number with at most 3 decimal places, on line 2"
+  expect table_problem(wires_table([invalid, bad_cell, broken], ["clearance"]))
+    .starts_with("an unquoted cell contains a quote, on line 2")
+}
+
+test "headings that aren't valid CSV are named as that, in either table" {
+  table = "Clearance,\"pole\nP1,0,0,0"
+  expect table_problem(table) == "a quote isn't closed, on line 1"
+  expect pole_problem(table) == "a quote isn't closed, on line 1"
 }
 
 test "a mistake in the wires is named" {
