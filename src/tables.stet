@@ -31,8 +31,7 @@ const padding = ascii_set(" \t")
 
 fn read_rows<T: csv.Csv + Owned>(text: Str, optional_columns: [Str] = []) -> List<T>
     fails BadTable {
-  check_line_breaks(text)
-  for column in optional_columns { check_spelling(text, column) }
+  check_for_lost_cells(text, optional_columns)
   csv.decode<T>(text, ',', csv.RecordOptions {
     allow_missing: optional_columns,
     trim_cells: true,
@@ -41,22 +40,26 @@ fn read_rows<T: csv.Csv + Owned>(text: Str, optional_columns: [Str] = []) -> Lis
   }
 }
 
-// CSV takes all that's between two ditto marks as one cell, so the rows in it would be lost.
-// Invalid CSV is left to `decode`, which names the table's first mistake.
-fn check_line_breaks(text: Str) fails BadTable {
-  var reader = csv.reader(text, ',')
+// Refuses the two mistakes that `decode` would take without a word, a line break first. It reads
+// only as far as the CSV is valid, and leaves it to `decode` to name every other mistake.
+fn check_for_lost_cells(text: Str, optional_columns: [Str]) fails BadTable {
+  var reader = csv.reader(text, ','), headings = List<Text>()
   while (reader.next() catch csv.ParseError(_) { false }) {
+    // CSV takes all that's between two ditto marks as one cell, so the rows in it would be lost.
     if reader.row.any(cell => cell.has('\n') or cell.has('\r')) {
       fail BadTable { message: "a cell has a line break or a stray quote, on line {reader.line}" }
     }
+
+    if headings.is_empty() {
+      headings = reader.row.map(cell => "{cell.trim_chars(padding)}")
+    }
   }
+
+  for column in optional_columns { check_spelling(headings, column) }
 }
 
 // Other columns are ignored, so an optional one whose heading is nearly right would be lost.
-fn check_spelling(text: Str, column: Str) fails BadTable {
-  var reader = csv.reader(text, ',')
-  _ = reader.next() catch e { fail BadTable { message: "{e}" } }
-  headings = reader.row.map(heading => heading.trim_chars(padding))
+fn check_spelling(headings: [Text], column: Str) fails BadTable {
   if headings.has(column) { return }
   if headings.first_where(heading => heading.lower_ascii().contains(column)) is some(heading) {
     fail BadTable { message: "the heading \"{heading}\" must be `{column}`" }
