@@ -2,7 +2,7 @@
 import ./corridor { Corridor, Neighbor }
 import ./coverage { MinPoints }
 import ./cuts { Cut }
-import ./details { Details }
+import ./sheet_details { SheetDetails }
 import ./findings { Findings }
 import ./flown { Flown, FlownSize }
 import ./line { Span }
@@ -25,16 +25,16 @@ pub data Limits {
 pub data Kept { point: Point, home: Size }
 
 // `findings` has an item for each span, in order. `seen` has every point that was added, and `kept`
-// has those that were given a span. `details` are only gathered for a crew's sheet.
+// has those that were given a span. `sheet` is none unless the run is for a crew's sheet.
 pub type Inspection {
   pub readonly findings: List<Findings>,
   pub readonly thickets: Thickets,
   pub readonly flown: Flown,
-  pub readonly details: Details?,
   pub readonly seen: ProofOnly<List<Point>>,
   pub readonly kept: ProofOnly<List<Kept>>,
   corridor: Corridor,
   outer_trees: OuterTrees,
+  sheet: SheetDetails?,
 }
   claim @corridor.goes_with(@findings) and every i, found in @findings { found.span_index == i }
   // Each span was checked against all the points in its inner reach, and against none that's made
@@ -68,7 +68,7 @@ pub type Inspection {
   claim has_every_tree(@thickets.trees, @findings)
   claim every tree in @thickets.trees { was_found(tree, @findings) }
   // The sheet has the same trees and spans as the list.
-  claim if @details is some(details) {
+  claim if @sheet is some(details) {
     details.trees == @thickets.trees
       and details.hedges.size == @findings.size
       and every i, hedge in details.hedges { identical(hedge.span, @findings[i].span) }
@@ -107,7 +107,7 @@ pub fn Inspection.new(spans: [Span], limits: Limits, for_sheet: Bool = false) ->
     ),
     thickets: Thickets.new(limits.site_gap),
     flown: Flown.new(spans, limits.square),
-    details: if for_sheet { Details.new(spans, limits.site_gap, limits.square) } else { none },
+    sheet: if for_sheet { SheetDetails.new(spans, limits.site_gap, limits.square) } else { none },
     seen: proof_only([]),
     kept: proof_only([]),
     corridor: Corridor.new(spans, limits.corridor),
@@ -145,7 +145,7 @@ pub fn Inspection.add(edit self, point: Point) -> Size? {
 
   @thickets.add(too_close)
   @flown.add(point)
-  if edit @details is some(details) { details.add(point, too_close) }
+  if edit @sheet is some(details) { details.add(point, too_close) }
   @seen = proof_only(@seen + [point])
 
   home = try nearest_span
@@ -200,6 +200,10 @@ pub fn Inspection.work_sites(self) -> List<Site> {
   @thickets.ranked_sites()
 }
 
+pub fn Inspection.sheet_details(self) -> read SheetDetails {
+  @sheet else panic("the inspection was made for a sheet")
+}
+
 // One span's cuts, in order. The inspection has to have been made for a sheet.
 pub fn Inspection.cuts(self, span: Size) -> List<Cut> {
   proved require span < @findings.size
@@ -229,8 +233,7 @@ pub fn Inspection.cuts(self, span: Size) -> List<Cut> {
 
   claim result.is_empty() == not found.has_close_tree()
 
-  details = @details else panic("the inspection was made for a sheet")
-  hedge = details.hedges[span]
+  hedge = @sheet_details().hedges[span]
   prove every tree in hedge.trees { tree.span_index == span and was_found(tree, @findings) }
   prove every point in @seen {
     if found.is_too_close(point) { found.checked.has(point) }

@@ -1,11 +1,11 @@
 // The crew's sheet: the cuts span by span, the spans to survey again, and the clear spans.
 import csv
 import ./cuts { Cut }
-import ./details { Details }
 import ./findings { Findings, Status }
 import ./inspection { Inspection }
 import ./points { Meters, Point, meters }
 import ./sites { SiteRanks }
+import ./terrain { Terrain }
 import ./wires { Place, Side }
 import ./work_list
 
@@ -135,8 +135,8 @@ fn cut_rows(checked: Inspection, span: Size, rank: Int, sites: SiteRanks) -> Lis
   claim every place: Place { result.count(row => row.holds(span, place)) <= 1 }
   claim result.is_empty() == not checked.findings[span].has_close_tree()
 
-  details = checked.details else panic("the inspection was made for a sheet")
-  checked.cuts(span).map(cut => cut_row(cut, rank, checked.findings[span], details, sites))
+  terrain = checked.sheet_details().terrain
+  checked.cuts(span).map(cut => cut_row(cut, rank, checked.findings[span], terrain, sites))
 }
 
 pub fn Sheet.to_csv(self) -> Text { work_list.csv_of(@rows) }
@@ -170,7 +170,7 @@ fn urgency(found: Findings) -> Int {
   }
 }
 
-fn cut_row(cut: Cut, rank: Int, found: Findings, details: Details, sites: SiteRanks) -> Row {
+fn cut_row(cut: Cut, rank: Int, found: Findings, terrain: Terrain, sites: SiteRanks) -> Row {
   claim result.status == :trim and result.span == found.span_index + 1
   claim result.side == cut.side and result.from?.units == cut.from and result.to?.units == cut.to
   claim result.clearance?.units == cut.closest.distance
@@ -181,7 +181,7 @@ fn cut_row(cut: Cut, rank: Int, found: Findings, details: Details, sites: SiteRa
     side: cut.side,
     from: meters(cut.from),
     to: meters(cut.to),
-    height: details.terrain.height(cut.closest.position).map(height => meters(height)),
+    height: terrain.height(cut.closest.position).map(height => meters(height)),
     points: cut.points,
     site: sites.of(cut.closest.position),
     other_spans: work_list.span_numbers(work_list.other_spans(cut.span_indexes, cut.closest)),

@@ -7,7 +7,7 @@ import ./squares { SquareSize }
 import ./terrain { Terrain }
 
 // `hedges` has an item for each span, in order.
-pub type Details {
+pub type SheetDetails {
   pub readonly hedges: List<Hedge>,
   pub readonly terrain: Terrain,
   pub readonly trees: ProofOnly<List<Approach>>,
@@ -24,8 +24,8 @@ spec fn are_shared_out(trees: [Approach], hedges: [Hedge]) -> Bool {
     }
 }
 
-pub fn Details.new(spans: [Span], gap: Gap, square: SquareSize) -> Details {
-  Details {
+pub fn SheetDetails.new(spans: [Span], gap: Gap, square: SquareSize) -> SheetDetails {
+  SheetDetails {
     hedges: spans.map(span => Hedge.new(span, gap)),
     terrain: Terrain.new(spans, square),
     trees: proof_only([]),
@@ -33,7 +33,7 @@ pub fn Details.new(spans: [Span], gap: Gap, square: SquareSize) -> Details {
 }
 
 // Adds one point, given how near it comes to each span that it's too close to, if there are any.
-pub fn Details.add(edit self, point: Point, too_close: [Approach]) {
+pub fn SheetDetails.add(edit self, point: Point, too_close: [Approach]) {
   claim @trees == old @trees + too_close
   claim @hedges.size == (old @hedges).size
     and every i, hedge in @hedges { identical(hedge.span, (old @hedges)[i].span) }
