@@ -2,12 +2,13 @@
 import csv
 import ./cuts { Cut }
 import ./findings { Findings, Status }
+import ./flown { Flown }
 import ./inspection { Inspection }
 import ./points { Meters, Point, meters }
-import ./sites { SiteRanks }
+import ./reporting { clear_spans, csv_of, note_for, other_spans, span_numbers }
+import ./sites { Approach, SiteRanks }
 import ./terrain { Terrain }
 import ./wires { Place, Side }
-import ./work_list
 
 data Row {
   rank: Int? = none,
@@ -17,16 +18,16 @@ data Row {
   side: Side? = none,
   from: Meters? = none,
   to: Meters? = none,
-  clearance: Meters?,
-  wire: Text,
-  x: Meters?,
-  y: Meters?,
-  z: Meters?,
+  clearance: Meters? = none,
+  wire: Text = "",
+  x: Meters? = none,
+  y: Meters? = none,
+  z: Meters? = none,
   height: Meters? = none,
   points: Int? = none,
   site: Int? = none,
   other_spans: Text = "",
-  note: Text,
+  note: Text = "",
 }
 
 Row is csv.Csv
@@ -79,8 +80,7 @@ pub fn Sheet.of(checked: Inspection) -> Sheet {
       and has_row(result.rows, :clear, span) == (found.status(checked.flown) == :clear)
   }
 
-  clear_rows = from_list(work_list.clear_rows(checked.findings, checked.flown))
-  Sheet { rows: work_rows(checked) + clear_rows }
+  Sheet { rows: work_rows(checked) + clear_rows(checked.findings, checked.flown) }
 }
 
 fn work_rows(checked: Inspection) -> List<Row> {
@@ -123,8 +123,9 @@ fn span_rows(checked: Inspection, span: Size, rank: Int, sites: SiteRanks) -> Li
 
   claim shows_work(result, span, checked.findings[span].status(checked.flown))
 
-  resurvey = from_list(work_list.resurvey_rows(checked.findings[span..span + 1], checked.flown))
-  cut_rows(checked, span, rank, sites) + resurvey
+  var rows = cut_rows(checked, span, rank, sites)
+  if resurvey_row(checked.findings[span], checked.flown) is some(row) { rows.push(row) }
+  rows
 }
 
 fn cut_rows(checked: Inspection, span: Size, rank: Int, sites: SiteRanks) -> List<Row> {
@@ -139,7 +140,7 @@ fn cut_rows(checked: Inspection, span: Size, rank: Int, sites: SiteRanks) -> Lis
   checked.cuts(span).map(cut => cut_row(cut, rank, checked.findings[span], terrain, sites))
 }
 
-pub fn Sheet.to_csv(self) -> Text { work_list.csv_of(@rows) }
+pub fn Sheet.to_csv(self) -> Text { csv_of(@rows) }
 
 pub fn Sheet.summary(self) -> Text {
   var count = 0, length = 0
@@ -176,7 +177,7 @@ fn cut_row(cut: Cut, rank: Int, found: Findings, terrain: Terrain, sites: SiteRa
   claim result.clearance?.units == cut.closest.distance
 
   Row {
-    ..with_cells_of(work_list.span_row(:trim, found, cut.closest)),
+    ..span_row(:trim, found, cut.closest),
     rank,
     side: cut.side,
     from: meters(cut.from),
@@ -184,13 +185,44 @@ fn cut_row(cut: Cut, rank: Int, found: Findings, terrain: Terrain, sites: SiteRa
     height: terrain.height(cut.closest.position).map(height => meters(height)),
     points: cut.points,
     site: sites.of(cut.closest.position),
-    other_spans: work_list.span_numbers(work_list.other_spans(cut.span_indexes, cut.closest)),
+    other_spans: span_numbers(other_spans(cut.span_indexes, cut.closest)),
   }
 }
 
-fn from_list(rows: [work_list.Row]) -> List<Row> { rows.map(row => with_cells_of(row)) }
+// It shows no clearance, since the closest tree may be one that the survey missed.
+fn resurvey_row(found: Findings, flown: Flown) -> Row? {
+  claim (result is none) == found.is_beyond_doubt(flown)
+  claim if result is some(row) { row.status == :resurvey and row.span == found.span_index + 1 }
 
-fn with_cells_of(row: work_list.Row) -> Row {
-  work_list.Row { status, span, poles, clearance, wire, x, y, z, note, .. } = row
-  Row { status, span, poles, clearance, wire, x, y, z, note }
+  doubt = try found.doubt(flown)
+  Row { ..span_row(:resurvey, found, none), note: note_for(doubt, found, flown) }
+}
+
+fn clear_rows(findings: [Findings], flown: Flown) -> List<Row> {
+  claim every row in result {
+    row.status == :clear and any found in findings {
+      row.span == found.span_index + 1
+        and found.status(flown) == :clear
+        and row.clearance?.units == found.closest?.distance
+    }
+  }
+
+  claim every found in findings {
+    found.status(flown) != :clear or has_row(result, :clear, found.span_index)
+  }
+
+  clear_spans(findings, flown).map(i => span_row(:clear, findings[i], findings[i].closest))
+}
+
+fn span_row(status: Status, found: Findings, closest: Approach?) -> Row {
+  row = Row { status, span: found.span_index + 1, poles: found.span.name }
+  tree = closest else return row
+  Row {
+    ..row,
+    clearance: meters(tree.distance),
+    wire: found.span.wires[tree.wire_index].name,
+    x: meters(tree.position.x),
+    y: meters(tree.position.y),
+    z: meters(tree.position.z),
+  }
 }

@@ -1,11 +1,12 @@
 // The list that the crews work from: the sites, the spans to survey again, and the clear spans.
 import csv
-import ./findings { Doubt, Findings, Status }
+import ./findings { Findings, Status }
 import ./flown { Flown }
 import ./points { Meters, meters }
+import ./reporting { clear_spans, csv_of, note_for, other_spans, span_numbers }
 import ./sites { Approach, Site }
 
-pub data Row {
+data Row {
   rank: Int? = none,
   status: Status,
   clearance: Meters? = none,
@@ -26,23 +27,6 @@ pub fn to_csv(findings: [Findings], flown: Flown, ranked_sites: [Site]) -> Text 
   proved require every i, found in findings { found.span_index == i }
 
   csv_of(list_rows(findings, flown, ranked_sites))
-}
-
-pub fn csv_of<T: csv.Csv + Equal>(rows: [T]) -> Text {
-  // Each row is written once, in order.
-  claim before csv.Writer.write_record<T>(_, row) {
-    rows.get(csv.Writer.write_record.calls.size) == row
-  }
-
-  claim csv.Writer.write_record.calls.size == rows.size
-
-  var writer = csv.Writer.for_people(',', line_ending: :lf)
-  writer.write_header<T>()
-  for row in rows {
-    writer.write_record(row) catch _ { panic("each field of a row fits in a cell") }
-  }
-
-  writer.take_text()
 }
 
 spec fn has_row(rows: [Row], status: Status, found: Findings) -> Bool {
@@ -102,20 +86,8 @@ fn site_row(findings: [Findings], site: Site, rank: Int) -> Row {
   }
 }
 
-pub fn other_spans(span_indexes: [Size], closest: Approach) -> List<Size> {
-  claim every span: Size {
-    result.has(span) == (span_indexes.has(span) and span != closest.span_index)
-  }
-
-  span_indexes.filter(span => span != closest.span_index).sorted()
-}
-
-pub fn span_numbers(span_indexes: [Size]) -> Text {
-  span_indexes.map(span => "{span + 1}").join(" and ")
-}
-
 // These show no clearance, since the closest tree may be one that the survey missed.
-pub fn resurvey_rows(findings: [Findings], flown: Flown) -> List<Row> {
+fn resurvey_rows(findings: [Findings], flown: Flown) -> List<Row> {
   claim every row in result { row.status == :resurvey }
   claim every found in findings {
     found.is_beyond_doubt(flown) or has_row(result, :resurvey, found)
@@ -136,23 +108,7 @@ pub fn resurvey_rows(findings: [Findings], flown: Flown) -> List<Row> {
   rows
 }
 
-fn note_for(doubt: Doubt, found: Findings, flown: Flown) -> Text {
-  match doubt {
-    :misplaced_wire(name, distance) =>
-      "wire {name} is {meters(distance)} m from the nearest wire point"
-    :buried_wire(name, depth) => "wire {name} is {meters(depth)} m below the ground"
-    :thin_patches => {
-      patches = found.span.wires.sum(wire => Int(wire.patch_count()))
-      "too few points in {found.thin_patches()} of {patches} patches"
-    }
-    :empty_square(square) => {
-      land = square.land(flown.size)
-      "no points in the square at {meters(land.west)} east {meters(land.south)} north"
-    }
-  }
-}
-
-pub fn clear_rows(findings: [Findings], flown: Flown) -> List<Row> {
+fn clear_rows(findings: [Findings], flown: Flown) -> List<Row> {
   claim every row in result {
     any found in findings {
       row.span == found.span_index + 1
@@ -174,15 +130,10 @@ pub fn clear_rows(findings: [Findings], flown: Flown) -> List<Row> {
     }
   }
 
-  var rows = List<Row>()
-  for found in findings {
-    if found.status(flown) is :clear { rows.push(span_row(:clear, found, found.closest)) }
-  }
-
-  rows.sorted_by(row => row.clearance?.units else Int.max_value())
+  clear_spans(findings, flown).map(i => span_row(:clear, findings[i], findings[i].closest))
 }
 
-pub fn span_row(status: Status, found: Findings, closest: Approach?) -> Row {
+fn span_row(status: Status, found: Findings, closest: Approach?) -> Row {
   row = Row { status, span: found.span_index + 1, poles: found.span.name }
   approach = closest else return row
   Row {
