@@ -3,6 +3,7 @@ import ./area_index
 import ./areas
 import ./line { Span }
 import ./points { Point, Position }
+import ./rounding
 import ./squares { Square, SquareRange, SquareSize, square_holding, squares_under }
 import ./wires { max_length }
 
@@ -67,10 +68,11 @@ pub fn Flown.add(edit self, point: Point) {
   }
 }
 
-// Whether a tree here would be too close to a wire, by more than the 2 mm that the proofs allow for
-// rounding.
+// Whether a tree here would be too close to a wire, by more than rounding could hide.
 pub spec fn could_be_too_close(place: Position, span: Span) -> Bool {
-  any wire in span.wires { wire.distance(place) < span.clearance - 2 }
+  any wire in span.wires {
+    wire.distance(place) < span.clearance - rounding.area_to_space
+  }
 }
 
 // Returns the westernmost empty square that has a part nearer than the span's clearance to one of

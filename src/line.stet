@@ -2,6 +2,7 @@
 import ./area_index
 import ./areas { Area }
 import ./points { Position }
+import ./rounding
 import ./squares { SquareSize }
 import ./wires { Length, Place, Wire }
 
@@ -25,11 +26,12 @@ pub fn Span.place(self, position: Position) -> Place { @wires[0].place_from(@ori
 
 // Whether the area reaches far enough beyond the ends of each wire to hold the whole corridor.
 pub spec fn surrounds(area: Area, span: Span, corridor: Int) -> Bool {
+  margin = corridor + rounding.around_ends
   every wire in span.wires {
-    area.west <= min(wire.start.x, wire.end.x) - corridor - 2
-      and area.east >= max(wire.start.x, wire.end.x) + corridor + 2
-      and area.south <= min(wire.start.y, wire.end.y) - corridor - 2
-      and area.north >= max(wire.start.y, wire.end.y) + corridor + 2
+    area.west <= min(wire.start.x, wire.end.x) - margin
+      and area.east >= max(wire.start.x, wire.end.x) + margin
+      and area.south <= min(wire.start.y, wire.end.y) - margin
+      and area.north >= max(wire.start.y, wire.end.y) + margin
   }
 }
 
@@ -37,7 +39,7 @@ pub spec fn surrounds(area: Area, span: Span, corridor: Int) -> Bool {
 pub fn Span.area(self, corridor: Length) -> Area {
   claim surrounds(result, self, corridor) and areas.is_near_grid(result)
 
-  margin = corridor + 2  // A wire's ends and its distances are both rounded.
+  margin = corridor + rounding.around_ends
   var area = areas.around(@wires[0].start, margin)
   for wire in @wires {
     area = area.joined(areas.around(wire.start, margin)).joined(areas.around(wire.end, margin))

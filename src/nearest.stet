@@ -6,6 +6,7 @@ import ./bundles { Block, Bundle, Placed }
 import ./findings { Findings }
 import ./line { Span, surrounds }
 import ./points { Position }
+import ./rounding { area_to_map, area_to_space }
 import ./wires
 
 // A rectangle around one span's wires. It's flat, since spans are compared as seen from above.
@@ -73,7 +74,7 @@ spec fn SpanSearch.has_beaten(self, span: Span) -> Bool {
   @limit + Int(@nearest is none) <= span.map_distance(@position)
 }
 
-// `gap` is the distance to the bundle, which rounding may make 1 mm more than that to a span in it.
+// `gap` is the distance to the bundle, which rounding may make more than that to a span in it.
 fn SpanSearch.visit(edit self, bundle: Bundle<Footprint>, gap: Int, findings: [Findings]) {
   proved require gap == bundle.block.area.distance(@position) and @is_true(findings)
   proved require every item in bundle.contents {
@@ -85,12 +86,14 @@ fn SpanSearch.visit(edit self, bundle: Bundle<Footprint>, gap: Int, findings: [F
   claim every item in bundle.contents { @has_beaten(findings[item.span_index].span) }
 
   prove every item in bundle.contents {
-    every wire in findings[item.span_index].span.wires { gap - 1 <= wire.map_distance(@position) }
+    every wire in findings[item.span_index].span.wires {
+      gap - area_to_map <= wire.map_distance(@position)
+    }
   } by {
     wires.no_area_around_is_further(wire, bundle.block.area, @position)
   }
 
-  if gap - 1 > @limit { return }
+  if gap - area_to_map > @limit { return }
   for at, item in bundle.items {
     invariant every done in bundle.items[..at] { @has_beaten(findings[done.span_index].span) }
 
@@ -166,7 +169,7 @@ fn gap_between(span: Span, block: Block) -> Int {
   least
 }
 
-// `gap` is the distance to the bundle, which rounding may make 2 mm more than that to a tree in it.
+// `gap` is the distance to the bundle, which rounding may make more than that to a tree in it.
 fn TreeSearch.visit(edit self, bundle: Bundle<Position>, gap: Int, span: Span) {
   proved require every wire in span.wires { gap <= wire.block_distance(bundle.block) }
 
@@ -174,13 +177,16 @@ fn TreeSearch.visit(edit self, bundle: Bundle<Position>, gap: Int, span: Span) {
   claim every tree in bundle.contents { @has_beaten(tree, span) }
 
   prove every tree in bundle.contents {
-    every wire in span.wires { gap - 2 <= wire.distance(tree) }
+    every wire in span.wires { gap - area_to_space <= wire.distance(tree) }
   } by {
     wires.no_block_around_is_further(wire, bundle.block, tree)
   }
 
-  if gap - 2 > @limit { return }
-  if span.wires.all(wire => wire.area_distance(bundle.block.area) - 1 > @ring.outer) { return }
+  if gap - area_to_space > @limit { return }
+  if span.wires.all(wire => wire.area_distance(bundle.block.area) - area_to_map > @ring.outer) {
+    return
+  }
+
   for at, tree in bundle.items {
     invariant @follows(old self, bundle.contents, span)
     invariant every done in bundle.items[..at] { @has_beaten(done, span) }

@@ -2,6 +2,7 @@
 import ./area_index
 import ./line { Span }
 import ./points { Coordinate, Point, Position }
+import ./rounding
 import ./squares { Square, SquareSize, square_holding }
 
 // It keeps only the squares where a tree could be too close. A slanted span's rectangle holds far
@@ -30,7 +31,7 @@ pub fn Terrain.add(edit self, point: Point) {
 fn Terrain.needs_square_of(self, position: Position) -> Bool {
   land = square_holding(position, @size).land(@size)
   @wanted.candidates(position).any(span => {
-    reach = @spans[span].clearance + 2  // The distances on the map and in space are all rounded.
+    reach = @spans[span].clearance + rounding.area_to_space
     @wanted.areas[span].holds(position)
       and @spans[span].wires.any(wire => wire.area_distance(land) < reach)
   })

@@ -4,6 +4,7 @@ part proofs/wires
 import ./areas { Area, is_near_grid, rounded_root }
 import ./bundles { Block }
 import ./points { Coordinate, Position }
+import ./rounding
 
 // 2,000 km, which is about as far as a span file's records can reach from their pole.
 pub const max_length = 2_000_000_000
@@ -99,9 +100,9 @@ pub spec fn is_between(place: Int, one: Int, other: Int, margin: Int) -> Bool {
 pub fn Wire.map_distance(self, position: Position) -> Int {
   claim never panics
 
-  // A rectangle around the ends needs 2 mm more than this, since they and it are both rounded.
-  claim is_between(position.x, @start.x, @end.x, result + 2)
-  claim is_between(position.y, @start.y, @end.y, result + 2)
+  // So a rectangle around the ends holds every position that's this near.
+  claim is_between(position.x, @start.x, @end.x, result + rounding.around_ends)
+  claim is_between(position.y, @start.y, @end.y, result + rounding.around_ends)
 
   seen = @relative(position)
   past_end = @past_end(seen)
@@ -110,10 +111,10 @@ pub fn Wire.map_distance(self, position: Position) -> Int {
 }
 
 pub spec fn Wire.is_inside(self, area: Area) -> Bool {
-  area.west <= min(@start.x, @end.x) - 2
-    and area.east >= max(@start.x, @end.x) + 2
-    and area.south <= min(@start.y, @end.y) - 2
-    and area.north >= max(@start.y, @end.y) + 2
+  area.west <= min(@start.x, @end.x) - rounding.around_ends
+    and area.east >= max(@start.x, @end.x) + rounding.around_ends
+    and area.south <= min(@start.y, @end.y) - rounding.around_ends
+    and area.north >= max(@start.y, @end.y) + rounding.around_ends
 }
 
 fn Wire.past_end(self, seen: Relative) -> F64 {
@@ -124,7 +125,9 @@ fn Wire.past_end(self, seen: Relative) -> F64 {
 pub fn Wire.area_distance(self, area: Area) -> Int {
   // No place in the area is nearer, except that the two may be rounded different ways.
   claim every position: Position {
-    if is_near_grid(area) and area.holds(position) { result <= @map_distance(position) + 1 }
+    if is_near_grid(area) and area.holds(position) {
+      result <= @map_distance(position) + rounding.area_to_map
+    }
   } by {
     no_place_in_area_is_nearer(self, area, position)
   }
@@ -138,9 +141,9 @@ pub fn Wire.block_distance(self, block: Block) -> Int {
   rounded_root(@squared_gap_to(block.area) + up * up)
 }
 
-// The whole wire is between these heights, with a millimeter to spare.
-fn Wire.bottom(self) -> Int { min(@start.z, @end.z) - @sag - 1 }
-fn Wire.top(self) -> Int { max(@start.z, @end.z) + 1 }
+// The whole wire is between these heights.
+fn Wire.bottom(self) -> Int { min(@start.z, @end.z) - @sag - rounding.around_heights }
+fn Wire.top(self) -> Int { max(@start.z, @end.z) + rounding.around_heights }
 
 fn Wire.squared_gap_to(self, area: Area) -> F64 {
   east = Extent { low: F64(area.west - @start.x), high: F64(area.east - @start.x) }
@@ -180,7 +183,7 @@ pub fn Wire.distance(self, position: Position) -> Int {
   claim terminates
 
   // So nothing that's too close to a wire can be outside a corridor that's as wide.
-  claim result >= @map_distance(position) - 1
+  claim result >= @map_distance(position) - rounding.map_to_space
 
   seen = @relative(position)
 

@@ -43,8 +43,8 @@ proof fn no_nearer_than_its_ends(wire: Wire, position: Position) {
   spec past_end = wire.past_end(seen)
   spec square = past_end * past_end + seen.right * seen.right
   spec distance = rounded_root(square)
-  claim is_between(position.x, wire.start.x, wire.end.x, distance + 2)
-  claim is_between(position.y, wire.start.y, wire.end.y, distance + 2)
+  claim is_between(position.x, wire.start.x, wire.end.x, distance + rounding.around_ends)
+  claim is_between(position.y, wire.start.y, wire.end.y, distance + rounding.around_ends)
 
   spec way = wire.heading
   spec along = seen.ahead.clamp(0.0, way.length)
@@ -104,7 +104,7 @@ proof fn on_one_axis(
   require (along + gap - F64(place - start)).abs() <= 0.1
   require 0.0 <= square <= 1e26, gap.abs() <= square.sqrt() + 0.3
 
-  claim is_between(place, start, end, rounded_root(square) + 2)
+  claim is_between(place, start, end, rounded_root(square) + rounding.around_ends)
 }
 
 spec fn is_at_least_square_of(square: F64, side: F64) -> Bool {
@@ -132,7 +132,9 @@ proof fn roots_keep_order(past_end: F64, square: F64, right: F64) {
 
   spec on_map = past_end * past_end + right * right
   spec in_space = square + right * right
-  claim if rounded_root(in_space) returns distance { rounded_root(on_map) <= distance + 1 }
+  claim if rounded_root(in_space) returns distance {
+    rounded_root(on_map) <= distance + rounding.map_to_space
+  }
 
   prove on_map.sqrt() <= in_space.sqrt() + 0.3
 }
@@ -178,7 +180,8 @@ proof fn no_place_in_area_is_nearer(wire: Wire, area: Area, position: Position) 
   spec way = wire.heading
   spec (x, y) = (F64(position.x - wire.start.x), F64(position.y - wire.start.y))
   claim is_no_farther(wire.squared_gap_to(area), way.squared_distance(x, y))
-  claim rounded_root(wire.squared_gap_to(area)) <= wire.map_distance(position) + 1
+  claim rounded_root(wire.squared_gap_to(area))
+    <= wire.map_distance(position) + rounding.area_to_map
 
   spec east = Extent { low: F64(area.west - wire.start.x), high: F64(area.east - wire.start.x) }
   spec north = Extent { low: F64(area.south - wire.start.y), high: F64(area.north - wire.start.y) }
@@ -191,7 +194,7 @@ proof fn no_place_in_area_is_nearer(wire: Wire, area: Area, position: Position) 
 proof fn rounds_no_farther(square: F64, other: F64) {
   require is_no_farther(square, other)
 
-  claim rounded_root(square) <= rounded_root(other) + 1
+  claim rounded_root(square) <= rounded_root(other) + rounding.area_to_map
 }
 
 proof fn none_beside_is_nearer(way: Heading, east: Extent, north: Extent, x: F64, y: F64) {
@@ -362,7 +365,7 @@ proof fn shadows_add_up(
 pub proof fn no_area_around_is_further(wire: Wire, area: Area, position: Position) {
   require is_near_grid(area), wire.is_inside(area)
 
-  claim area.distance(position) <= wire.map_distance(position) + 1
+  claim area.distance(position) <= wire.map_distance(position) + rounding.area_to_map
 
   spec seen = wire.relative(position)
   spec past_end = wire.past_end(seen)
@@ -397,7 +400,7 @@ proof fn roots_in_a_row(first: F64, second: F64, third: F64) {
   require 0.0 <= first <= 1e26, 0.0 <= second <= 1e27, 0.0 <= third <= 1e26
   require first.sqrt() <= second.sqrt() + 0.3, second.sqrt() <= third.sqrt() + 0.3
 
-  claim rounded_root(first) <= rounded_root(third) + 1
+  claim rounded_root(first) <= rounded_root(third) + rounding.area_to_map
 }
 
 proof fn within_gap(
@@ -411,8 +414,8 @@ proof fn within_gap(
 ) {
   require min(0.0, F64(end - start)) - 1.02 <= along <= max(0.0, F64(end - start)) + 1.02
   require (along + gap - F64(place - start)).abs() <= 0.1, gap.abs() <= 1e13
-  require -1_100_000_000_000 <= low <= min(start, end) - 2
-  require max(start, end) + 2 <= high <= 1_100_000_000_000
+  require -1_100_000_000_000 <= low <= min(start, end) - rounding.around_ends
+  require max(start, end) + rounding.around_ends <= high <= 1_100_000_000_000
 
   claim 0.0 <= F64(areas.gap(low, high, place, place)) <= min(gap.abs(), 2e12)
 }
@@ -589,7 +592,7 @@ proof fn both_squares_keep_order(ahead: F64, up: F64, more_ahead: F64, more_up: 
 pub proof fn no_block_around_is_further(wire: Wire, block: Block, position: Position) {
   require block.is_near_grid(), block.holds(position)
 
-  claim wire.block_distance(block) <= wire.distance(position) + 2
+  claim wire.block_distance(block) <= wire.distance(position) + rounding.area_to_space
 
   spec seen = wire.relative(position)
   spec from_start = wire.least_squared_gap(seen, from: 0.0, inward: 1.0)
@@ -605,7 +608,7 @@ proof fn block_is_no_further(wire: Wire, block: Block, position: Position, squar
   require 0.0 <= square <= 1e58, wire.is_beyond_gaps(square, seen)
 
   claim if rounded_root(square + seen.right * seen.right) returns distance {
-    wire.block_distance(block) <= distance + 2
+    wire.block_distance(block) <= distance + rounding.area_to_space
   }
 
   spec up = F64(areas.gap(wire.bottom(), wire.top(), block.bottom, block.top))
@@ -658,5 +661,7 @@ proof fn rounds_within_two(first: F64, second: F64, third: F64) {
   require 0.0 <= first <= 2e26, 0.0 <= second <= 6e25, 0.0 <= third <= 1e59
   require first.sqrt() <= second.sqrt() + 1.2, second.sqrt() <= third.sqrt() + 0.3
 
-  claim if rounded_root(third) returns distance { rounded_root(first) <= distance + 2 }
+  claim if rounded_root(third) returns distance {
+    rounded_root(first) <= distance + rounding.area_to_space
+  }
 }
