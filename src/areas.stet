@@ -1,5 +1,5 @@
 // Rectangles on the map, in millimeters.
-import ./points { Position }
+import ./points { Position, max_coordinate }
 
 // A rectangle on the map, including its edges.
 pub data Area { west: Int, east: Int, south: Int, north: Int }
@@ -36,9 +36,12 @@ pub fn Area.holds(self, position: Position) -> Bool {
   @west <= position.x <= @east and @south <= position.y <= @north
 }
 
+// An area may reach past the grid by a corridor and a square, each at most 2,000 km. The proofs
+// about floats need some bound on that, and a tenth of the grid is ample.
+pub const max_edge = max_coordinate + max_coordinate / 10
+
 pub spec fn is_near_grid(area: Area) -> Bool {
-  -1_100_000_000_000 <= min(area.west, area.south)
-    and max(area.east, area.north) <= 1_100_000_000_000
+  -max_edge <= min(area.west, area.south) and max(area.east, area.north) <= max_edge
 }
 
 // The distance to the nearest part, to the nearest millimeter.
@@ -48,9 +51,20 @@ pub fn Area.distance(self, position: Position) -> Int {
   rounded_root(east * east + north * north)
 }
 
+// The square of 1e13 mm, which is several times any distance within `max_edge`. Up to here, a
+// float's root is off by far less than a millimeter.
+pub const max_real_square = 1e26
+
+// The most that the proofs allow for a square in `Wire.distance`. They bound its search by taking
+// the steepest slope, the sharpest bend and the longest wire together, though no wire has all
+// three.
+pub const max_searched_square = 1e59
+
 pub fn rounded_root(square: F64) -> Int {
-  claim if 0.0 <= square <= 1e26 { (F64(result) - square.sqrt()).abs() <= 0.51 }
-  claim if 1e26 <= square <= 1e59 { result >= 9_000_000_000_000 }
+  claim if 0.0 <= square <= max_real_square { (F64(result) - square.sqrt()).abs() <= 0.51 }
+
+  // A larger square needs no exact root, only one that's still beyond any real distance.
+  claim if max_real_square <= square <= max_searched_square { result >= 9_000_000_000_000 }
 
   (square.sqrt() + 0.5).to_int() else panic("a distance on the grid fits in an Int")
 }

@@ -1,6 +1,6 @@
 // Sorts things into bundles of bundles by where they are, so that a search for the nearest can pass
 // over a far bundle whole.
-import ./areas { Area }
+import ./areas { Area, max_edge }
 import ./points { Position }
 
 // A box in space, including its faces.
@@ -19,7 +19,7 @@ pub spec fn Block.holds(self, position: Position) -> Bool {
 }
 
 pub spec fn Block.is_near_grid(self) -> Bool {
-  areas.is_near_grid(@area) and -1_100_000_000_000 <= @bottom and @top <= 1_100_000_000_000
+  areas.is_near_grid(@area) and -max_edge <= @bottom and @top <= max_edge
 }
 
 pub spec fn Block.encloses(self, other: Block) -> Bool {

@@ -1,7 +1,7 @@
 // The shape of a hanging wire, and distances from it. It works in floats, and answers in Ints.
 part proofs/wires
 
-import ./areas { Area, is_near_grid, rounded_root }
+import ./areas { Area, is_near_grid, max_edge, max_real_square, max_searched_square, rounded_root }
 import ./bundles { Block }
 import ./points { Coordinate, Position }
 import ./rounding

@@ -81,7 +81,9 @@ proof fn no_side_is_longer(way: Heading, ahead: F64, right: F64) {
 }
 
 proof fn root_of_square(side: F64, square: F64) {
-  require side.abs() <= 2e13, 0.0 <= square <= 1e26, side * side <= square * (1.0 + 4e-14) + 1e-6
+  require side.abs() <= 2e13,
+    0.0 <= square <= max_real_square,
+    side * side <= square * (1.0 + 4e-14) + 1e-6
 
   claim side.abs() <= square.sqrt() + 0.3
 }
@@ -102,7 +104,7 @@ proof fn on_one_axis(
 ) {
   require min(0.0, F64(end - start)) - 1.02 <= along <= max(0.0, F64(end - start)) + 1.02
   require (along + gap - F64(place - start)).abs() <= 0.1
-  require 0.0 <= square <= 1e26, gap.abs() <= square.sqrt() + 0.3
+  require 0.0 <= square <= max_real_square, gap.abs() <= square.sqrt() + 0.3
 
   claim is_between(place, start, end, rounded_root(square) + rounding.around_ends)
 }
@@ -170,7 +172,9 @@ spec fn Heading.squared_distance(self, x: F64, y: F64) -> F64 {
 }
 
 spec fn is_no_farther(square: F64, other: F64) -> Bool {
-  0.0 <= square <= 1e26 and 0.0 <= other <= 1e26 and square.sqrt() <= other.sqrt() + 0.96
+  0.0 <= square <= max_real_square
+    and 0.0 <= other <= max_real_square
+    and square.sqrt() <= other.sqrt() + 0.96
 }
 
 // Each way of measuring to an area gives a lower bound, so it doesn't matter which one is used.
@@ -250,8 +254,8 @@ proof fn none_beyond_is_nearer(
   spec ahead = x * way.east + y * way.north
   spec along = ahead.clamp(0.0, way.length)
   prove gap_x.abs() <= 2.3e12 and gap_y.abs() <= 2.3e12
-  prove 0.0 <= gap_x * gap_x + gap_y * gap_y <= 1e26
-  prove 0.0 <= way.squared_distance(x, y) <= 1e26
+  prove 0.0 <= gap_x * gap_x + gap_y * gap_y <= max_real_square
+  prove 0.0 <= way.squared_distance(x, y) <= max_real_square
   if shortest >= 0.9 and (gap_x * way.east + gap_y * way.north) * outward >= 0.0 {
     points_outward(way, gap_x, gap_y, outward)
     spec toward = Heading { east: gap_x / shortest, north: gap_y / shortest, length: 1.0 }
@@ -391,13 +395,13 @@ pub proof fn no_area_around_is_further(wire: Wire, area: Area, position: Positio
   )
   shorter_sides(east, north, gap_east, gap_north)
   turning_keeps_length(way, past_end, seen.right)
-  prove 0.0 <= square <= 1e26
+  prove 0.0 <= square <= max_real_square
   prove 0.0 <= gap_east * gap_east + gap_north * gap_north <= 1e27
   roots_in_a_row(east * east + north * north, gap_east * gap_east + gap_north * gap_north, square)
 }
 
 proof fn roots_in_a_row(first: F64, second: F64, third: F64) {
-  require 0.0 <= first <= 1e26, 0.0 <= second <= 1e27, 0.0 <= third <= 1e26
+  require 0.0 <= first <= max_real_square, 0.0 <= second <= 1e27, 0.0 <= third <= max_real_square
   require first.sqrt() <= second.sqrt() + 0.3, second.sqrt() <= third.sqrt() + 0.3
 
   claim rounded_root(first) <= rounded_root(third) + rounding.area_to_map
@@ -414,8 +418,8 @@ proof fn within_gap(
 ) {
   require min(0.0, F64(end - start)) - 1.02 <= along <= max(0.0, F64(end - start)) + 1.02
   require (along + gap - F64(place - start)).abs() <= 0.1, gap.abs() <= 1e13
-  require -1_100_000_000_000 <= low <= min(start, end) - rounding.around_ends
-  require max(start, end) + rounding.around_ends <= high <= 1_100_000_000_000
+  require -max_edge <= low <= min(start, end) - rounding.around_ends
+  require max(start, end) + rounding.around_ends <= high <= max_edge
 
   claim 0.0 <= F64(areas.gap(low, high, place, place)) <= min(gap.abs(), 2e12)
 }
@@ -426,7 +430,7 @@ proof fn shorter_sides(east: F64, north: F64, long_east: F64, long_north: F64) {
 
   spec (square, long) =
     (east * east + north * north, long_east * long_east + long_north * long_north)
-  claim 0.0 <= square <= 1e26 and square.sqrt() <= long.sqrt() + 0.3
+  claim 0.0 <= square <= max_real_square and square.sqrt() <= long.sqrt() + 0.3
 
   prove square <= long * (1.0 + 1e-14) + 1e-6
 }
@@ -627,7 +631,7 @@ proof fn block_is_no_further(wire: Wire, block: Block, position: Position, squar
 }
 
 proof fn block_is_nearer_in_height(wire: Wire, block: Block, position: Position) {
-  require -1_100_000_000_000 <= block.bottom <= position.z <= block.top <= 1_100_000_000_000
+  require -max_edge <= block.bottom <= position.z <= block.top <= max_edge
 
   spec up = F64(areas.gap(wire.bottom(), wire.top(), block.bottom, block.top))
   claim 0.0 <= up <= wire.past_heights(wire.relative(position)) <= 3e12
@@ -652,13 +656,15 @@ proof fn sides_add_up(ahead: F64, right: F64, up: F64, more_up: F64, square: F64
   require (ahead * ahead + more_up * more_up) * (1.0 - 1e-14) - 1e-6 <= square
 
   spec (least, in_space) = (ahead * ahead + right * right + up * up, square + right * right)
-  claim 0.0 <= least <= 6e25 and 0.0 <= in_space <= 1e59 and least.sqrt() <= in_space.sqrt() + 0.3
+  claim 0.0 <= least <= 6e25
+    and 0.0 <= in_space <= max_searched_square
+    and least.sqrt() <= in_space.sqrt() + 0.3
 
   prove least * (1.0 - 2e-14) - 2e-6 <= in_space
 }
 
 proof fn rounds_within_two(first: F64, second: F64, third: F64) {
-  require 0.0 <= first <= 2e26, 0.0 <= second <= 6e25, 0.0 <= third <= 1e59
+  require 0.0 <= first <= 2e26, 0.0 <= second <= 6e25, 0.0 <= third <= max_searched_square
   require first.sqrt() <= second.sqrt() + 1.2, second.sqrt() <= third.sqrt() + 0.3
 
   claim if rounded_root(third) returns distance {
