@@ -55,9 +55,8 @@ pub fn Area.distance(self, position: Position) -> Int {
 // float's root is off by far less than a millimeter.
 pub const max_real_square = 1e26
 
-// The most that the proofs allow for a square in `Wire.distance`. They bound its search by taking
-// the steepest slope, the sharpest bend and the longest wire together, though no wire has all
-// three.
+// The proofs' bound on the square in `Wire.distance`. It takes the steepest slope, the sharpest
+// bend and the longest wire together, though no wire has all three.
 pub const max_searched_square = 1e59
 
 pub fn rounded_root(square: F64) -> Int {

@@ -2,12 +2,12 @@
 import ./corridor { Corridor, Neighbor }
 import ./coverage { MinPoints }
 import ./cuts { Cut }
-import ./sheet_details { SheetDetails }
 import ./findings { Findings }
 import ./flown { Flown, FlownSize }
 import ./line { Span }
 import ./outer_trees { OuterTrees }
 import ./points { Point }
+import ./sheet_details { SheetDetails }
 import ./sites { Approach, Site, Thickets }
 import ./squares { SquareSize }
 import ./wire_check { is_witness, witness_count }
@@ -151,6 +151,12 @@ pub fn Inspection.add(edit self, point: Point) -> Size? {
   home = try nearest_span
   @kept = proof_only(@kept + [Kept { point, home }])
   @outer_trees.add(point, @corridor)
+  prove every found in @findings {
+    if @corridor.holds(found.span, point.position) {
+      found.accounts_for(point) or @outer_trees.waiting.has(point.position)
+    }
+  }
+
   if @outer_trees.is_full() { @catch_up() }
   home
 }
@@ -204,7 +210,7 @@ pub fn Inspection.sheet_details(self) -> read SheetDetails {
   @sheet else panic("the inspection was made for a sheet")
 }
 
-// One span's cuts, in order. The inspection has to have been made for a sheet.
+// One span's cuts, in order. Like the details, they need an inspection that was made for a sheet.
 pub fn Inspection.cuts(self, span: Size) -> List<Cut> {
   proved require span < @findings.size
 

@@ -53,7 +53,10 @@ pub fn note_for(doubt: Doubt, found: Findings, flown: Flown) -> Text {
 
 // Returns the indexes of the clear spans.
 pub fn clear_spans(findings: [Findings], flown: Flown) -> List<Size> {
-  claim every i in result { i < findings.size and findings[i].status(flown) == :clear }
+  claim every i in result {
+    i < findings.size and findings[i].status(flown) == :clear and findings[i].is_beyond_doubt(flown)
+  }
+
   claim every i, found in findings { found.status(flown) != :clear or result.has(i) }
 
   // The closest come first, and those with no vegetation last.
