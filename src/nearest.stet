@@ -105,6 +105,8 @@ fn SpanSearch.visit(edit self, bundle: Bundle<Footprint>, gap: Int, findings: [F
   }
 
   [one, other] = bundle.halves else return
+
+  // So the two visits below reach all that's left.
   prove every item in bundle.contents {
     bundle.items.has(item) or one.contents.has(item) or other.contents.has(item)
   }

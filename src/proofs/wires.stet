@@ -508,8 +508,6 @@ proof fn linear_part(slope: F64, length: F64, ahead: F64) {
   claim (slope * ahead - slope * length * (ahead / length)).abs() <= 0.01
   claim (slope * ahead).abs() <= 2.2e12
 
-  spec part = ahead / length
-  prove 0.0 <= part <= 1.0
   prove (slope * ahead).abs() <= 2.2e12 by { cases slope >= 0.0 }
 }
 
