@@ -115,11 +115,55 @@ A span has at most one resurvey row, whose note is the first of these that appli
   vegetation point, which counts whichever span stores it, and even outside the corridor. The note gives
   the south-west corner of the westernmost empty square, and the southernmost of those.
 
-**The default square needs about 3 ground or vegetation points per square meter,** if they fall at
-random. Chance alone then leaves a square empty on about one 50 m span in 1,000. At 2 points it's one
-span in 20, and at 1 point it's most of them. Points in even rows can be up to 1.4 m apart. For a thinner
-survey, raise `--square`. **Open water may return no points,** so a span over it can need a resurvey
-however often it's flown.
+## How a span can be wrongly clear
+The tables may be wrong in a way that the checks miss:
+- **A wire that's left out of the table isn't noticed,** however well it was measured.
+- **Swapped heights pass the wire check,** since it covers only the middle third, where the listed wire
+  crosses the real one. One height that's nearly 3 m too high can pass too.
+- **A wire is confirmed by any one nearby wire point, even a neighbor's.** So a wrong row can pass if it
+  puts its wire near another.
+- **With fewer than five wire points, the table is trusted.** That happens when the real wire is more than
+  the clearance to one side, so a small clearance weakens the check. An offset with the wrong sign passes
+  once it's over half the clearance.
+- **Poles that are listed too high, or only a little too low, still pass without wire points.** The ground
+  only shows up a wire whose midpoint is under all of it, so one stray low ground point hides that too.
+- **A misspelled heading like `clearence` is ignored,** as any other column is. Every span then gets
+  `--clearance`.
+- **A table that's cut short in its last cell is accepted,** so a sag of `1.8` can be read as `1`.
+
+So may the surveys:
+- **A hole can pass if it empties no whole square.** With the default, that's a strip just under 4 m
+  wide along the grid, a little more at a slant, or a round hole up to 5.6 m across. Those grow in
+  proportion to `--square`.
+- **An overhang is judged only by its measured points.** A scanner sees mostly the top of a crown, so
+  its underside may be nearer than any point shows.
+- **A missing vegetation file can't be detected.** Well-measured bare ground is clear, so if the trees
+  come in a file of their own and it's left out, the line looks as if it had none. Nor is a survey named
+  if it's empty or far from the line, since the summary counts all the surveys together.
+- **A survey whose heights are on another datum passes beside a good one.** Its trees are measured at the
+  wrong height, even if the two disagree on the ground by 30 m.
+- **A thin survey can pass if it's delivered again at a coarse scale.** At a scale such as 0.25 m, the
+  copy's points move far enough to count as new ones.
+- **No file has a checksum,** so a damaged byte that turns a tree into ground isn't noticed.
+
+## What can cost a flight or mislead a crew
+These can send a span for a resurvey that it doesn't need:
+- **The default square needs about 3 ground or vegetation points per square meter,** if they fall at
+  random. Chance alone then leaves a square empty on about one 50 m span in 1,000. At 2 points it's one
+  span in 20, and at 1 point it's most of them. Points in even rows can be up to 1.4 m apart. For a thinner
+  survey, raise `--square`.
+- **A small clearance needs a denser survey,** since its patches are narrower. Rows 1.4 m apart are enough
+  at 3 m, but not at 1.5 m, and raising `--square` doesn't help.
+- **A very short span seldom passes.** At 3 random points per square meter, a span of 0.5 m needed a
+  resurvey 86 times in 100, and one of 1 m needed it 9 times.
+- **Open water may return no points,** so a span over it can need a resurvey however often it's flown.
+- **A line that crosses overhead fails the wire check,** if the span's own wire gave no points.
+
+These can mislead a crew:
+- **The sheet's total isn't the length of the work.** A 10 m hedge under the line counts on both sides, as
+  20 m, and a crown just past the last pole counts as 0 m.
+- **One stray low ground point sets a cut's `height`.** A point 40 m down makes an 8 m tree 48 m tall.
+- **A tree can be on the list and not in the span file,** if its span's clearance is above `--corridor`.
 
 ## Speed
 25 million points over 400 spans took 4 s and 25 MB. Memory grows with the line and the land to trim:
@@ -129,29 +173,16 @@ for each in `$TMPDIR`.
 
 A few very long spans cost little: a town of 19,800 spans and 16 million points took under 3 s, with or
 without a pole that's 460 km out of place. So does a wide `--corridor`: a town of 1,740 spans and 5.76
-million points took 1.6 s at 30 m, and 1.8 s at 2,000 km. A span's clearance is different, since every
-point within it is checked against that span.
+million points took 1.6 s at 30 m, and 1.8 s at 2,000 km.
 
 `--sheet` keeps a little more for each square near a wire and each `--site-gap` of close vegetation, and
 nothing for each point. With a hedge all along 400 spans, 25 million points took about 10% longer, and
 46 MB in place of 37 MB. On 20,000 such spans it added 40% to both.
 
-## What a clear span can still hide
-- **A hole can pass if it empties no whole square.** With the default, that's a strip just under 4 m
-  wide along the grid, a little more at a slant, or a round hole up to 5.6 m across. Those grow in
-  proportion to `--square`.
-- **A wire is confirmed by any one nearby wire point, even a neighbor's.** So a wrong row can pass if it
-  puts its wire near another. With fewer than five wire points the table is trusted, as it is when the
-  real wire is more than the clearance to one side. Only the middle third is checked.
-- **Poles that are listed too high, or only a little too low, still pass without wire points.** The ground
-  only shows up a wire whose midpoint is under all of it, so one stray low ground point hides that too.
-- **An overhang is judged only by its measured points.** A scanner sees mostly the top of a crown, so
-  its underside may be nearer than any point shows.
-- **A misspelled heading like `clearence` is still ignored,** as any other column is. Every span then
-  gets `--clearance`.
-- **No file has a checksum,** so a damaged byte that turns a tree into ground isn't noticed.
-- **A missing vegetation file can't be detected.** Well-measured bare ground is clear, so if the trees
-  come in a file of their own and it's left out, the line looks as if it had none.
+Two unlikely inputs are still slow:
+- **A huge clearance on every span,** since every point within it is checked against that span. A
+  `clearance` column that was typed in millimeters took 49 s in place of 1 s on 400 spans.
+- **One unbroken hedge along very many spans.** It took 8 s along 50,000 spans, and 94 s along 200,000.
 
 ## What's proved
 Here a *tree* is any one point that's labeled vegetation. Two jobs that these rules rely on are only tested:
