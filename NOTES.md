@@ -29,7 +29,7 @@ None.
 ### The command line
 - An option that's given twice is refused, except for `--sheet`, which has no value to lose. So is a
   survey that's named twice.
-- `--out` can't be a file that can't be read to find out whether it's a survey.
+- `--out` is refused if it can't be read to find out whether it's a survey.
 
 ### The tables
 - A `clearance` cell is at most 2,000 km, as `--clearance` is. Spaces and tabs around a heading don't
@@ -39,7 +39,8 @@ None.
 - A pole that no wire names is ignored. A pole, or a span's wire, that's listed twice is refused.
 
 ### The surveys
-- A survey that's replaced by a rename during a run is read as it was.
+- Even `touch` on a survey while it's read refuses the run, but one that's replaced by a rename is read as
+  it was.
 - Equal records from overlapping surveys are all stored. They all count in a site's points, and toward
   the five that it takes to doubt a wire.
 - The extra bytes of a longer record aren't kept.

@@ -1,15 +1,28 @@
 # spansort
-Merges laser surveys that have different scales, origins and record lengths, and files the points
-near a power line by span. It saves one indexed file, and prints a work list that starts where trees
-come closest. [FORMATS.md](FORMATS.md) describes both binary formats.
+spansort finds the trees that have grown too close to a power line. It's a command for a tree trimming
+contractor, whose office uses it to plan the work and to tell each crew where to cut.
 
-## Try it
+The contractor has the line flown with a laser scanner, and receives *surveys*: files of millions of
+measured points, each labeled as ground, wire or vegetation. spansort reads those with two tables that
+say where the poles stand and how the wires hang. It works by *span*, which is the stretch of line
+between two poles. Each span has a *clearance*, which is the room that its wires need, and any vegetation
+nearer than that has to be trimmed.
+
+A run prints a work list, which starts where the trees come closest. The list also says which spans are
+clear, and which weren't measured well enough to tell. The run saves the points near the line in one
+*span file*, sorted by span, even if the surveys used different scales and origins.
+[FORMATS.md](FORMATS.md) describes the surveys and the span file.
+
+## Make a work list
+You need Stet to build the program, and Python 3 for this example. Run these commands in the project's
+top folder. They build the program, make up two surveys of the four spans in example/, and sort them.
+
     stet build -o tmp/spansort
     python3 example/make_surveys.py tmp
     tmp/spansort sort --poles example/poles.csv --wires example/wires.csv \
       --out tmp/line.spans tmp/west.survey tmp/east.survey
 
-The list is CSV on standard output, and a summary goes to standard error.
+The list is printed as CSV on standard output:
 
     rank,status,clearance,span,poles,wire,x,y,z,points,other_spans,note
     1,trim,0.946,1,P1 to P2,right,512018.410,4179998.340,108.490,269,,5.250 m east-west by 3.560 m north-south
@@ -17,14 +30,24 @@ The list is CSV on standard output, and a summary goes to standard error.
     ,resurvey,,4,P4 to P5,,,,,,,too few points in 16 of 36 patches
     ,clear,5.492,3,P3 to P4,left,512090.697,4180035.388,108.207,,,
 
-- **trim** is a work site, with its closest point. `other_spans` are the other spans that it's too close to.
-- **resurvey** is a span that the surveys can't vouch for, and the note says why. It may have work sites as well.
-- **clear** is a span that was measured well and has no close tree, with its closest vegetation.
+Each row has one of three statuses:
+- A **trim** row is a *work site*, which is a group of vegetation that's too close. The row gives the site's
+  closest point, and its `clearance` is how far that point is from the wire, in meters. `other_spans` are
+  the other spans that the site is too close to.
+- A **resurvey** row is a span that the surveys can't vouch for, and the note says why. The span may have
+  work sites as well.
+- A **clear** row is a span that was measured well and has no close tree. The row gives its closest
+  vegetation. Read [how a span can be wrongly clear](#how-a-span-can-be-wrongly-clear) before you rely on it.
+
+A summary goes to standard error:
+
+    Points: 63178 read, 31167 kept. Work sites: 2.
+    Spans: 1 clear, 2 trim, 1 resurvey, 0 trim and resurvey.
 
 `--out` can't be an input, or any other file that starts as a survey does. Any other file is replaced.
 Don't send the list to the span file's own name. `--out x > x` loses the list, and still exits with 0.
 
-To read the file's index, or one span's points:
+The `show` command prints the span file's index, or one span's points:
 
     tmp/spansort show tmp/line.spans
     tmp/spansort show tmp/line.spans --span 2
@@ -34,7 +57,7 @@ line and 3 if output couldn't be written.
 
 ## A crew's sheet
 With `--sheet`, `sort` prints the work span by span, in place of the list. The span file is the same.
-For the example above:
+For the example above, it prints this:
 
     rank,status,span,poles,side,from,to,clearance,wire,x,y,z,height,points,site,other_spans,note
     1,trim,1,P1 to P2,right,15.470,20.720,0.946,right,512018.410,4179998.340,108.490,8.040,269,1,,
@@ -61,7 +84,7 @@ Spans with cuts come first, by their least clearance and then by number, and `ra
 span's cuts go by `from`, with left before right. If a **resurvey** row follows them for the same span,
 there may be more to cut. Then come the list's other resurvey rows, and its clear rows.
 
-## The line
+## The tables and the options
 Lengths are in meters, with at most three decimals, on the same grid as the surveys. Each row is one line.
 A table is refused if any cell has a line break, even a note in a column that's ignored, since that's
 what two ditto marks (`"`) make of the rows between them.
@@ -85,14 +108,16 @@ what two ditto marks (`"`) make of the rows between them.
   A table without the column is refused if another heading has that word in it, in any capitals, as
   `Clearance` and `clearance (m)` do. A table that has the column may have any others.
 
+These options change the checks.
+
 | Option | Default | Meaning |
 |-|-|-|
 | `--clearance` | 3 | Vegetation nearer than this to a wire, in any direction, needs trimming, unless the wires table gives its span another figure. |
 | `--corridor` | 15 | Points within this of a wire, as seen from above, are kept. It can't be under `--clearance`. A span with a larger figure is still checked that far out, but the points beyond the corridor aren't kept. |
 | `--site-gap` | 2 | The map is cut into squares of this size. Touching squares with close vegetation are one site. On the sheet, a longer step starts a new cut. |
-| `--min-points` | 5 | The points that each patch needs. |
+| `--min-points` | 5 | Each patch of land beside a wire needs this many points. |
 | `--square` | 2 | The map is cut into squares of this size. Each one near a wire needs a point. |
-| `--wire-tolerance` | 1 | How far a wire may be from the nearest of its wire points. |
+| `--wire-tolerance` | 1 | A wire may be this far from the nearest of its wire points. |
 
 ## When a span needs a resurvey
 A span has at most one resurvey row, whose note is the first of these that applies.
@@ -185,71 +210,82 @@ Two unlikely inputs are still slow:
 - **One unbroken hedge along very many spans.** It took 8 s along 50,000 spans, and 94 s along 200,000.
 
 ## What's proved
-Here a *tree* is any one point that's labeled vegetation. Two jobs that these rules rely on are only tested:
-- **The geometry.** The proofs take the program's word for where a wire hangs, how far a point is from it,
-  how it's cut into patches and thirds, and where a point lies along a span and on which side.
-- **The last step of the output.** The proofs cover the index and the rows as the program builds them.
-  Turning those into bytes and CSV text is only tested, and so are the names and notes in a row.
+The compiler proves these rules for every input. They rely on the jobs that the next section lists, and
+above all on the program's geometry. Here a *tree* is any one point that's labeled vegetation.
 
-The rules:
 - **Coordinates never overflow.** A survey's point lands on the nearest millimeter for any scale and
   origin in its header, and a stored record decodes to the same point. A point is refused only if it's
   out of range or has an unknown label.
 - **A span's clearance is the largest in its own rows of the table,** with the default for a blank. The
-  rules below hold for each span's own figure, even one above the corridor. Reading the cells, and putting
-  each wire in the right span whichever end it's listed from, are only tested. So is the rule that changing
-  one span's figure never changes another's status.
+  rules below hold for each span's own figure, even one above the corridor.
 - **A span with too few measurements is never clear,** and it always has a resurvey row. A patch's
   measurements are ground or vegetation points that were read, and are at least 10 cm apart.
 - **A span with unflown land is never clear.** On a clear span, every place where a tree would be too
-  close by more than 2 mm shares its square with a ground or vegetation point that was read. Those last
-  2 mm are only tested. So is the rule that only a needed, empty square can cause such a resurvey.
+  close by more than 2 mm shares its square with a ground or vegetation point that was read.
 - **A span is never clear if one of its wires fails the check** against all the wire points that were
-  read, and it always has a resurvey row. That a good wire never causes a resurvey is only tested.
+  read, and it always has a resurvey row.
 - **A span is never clear if one of its wires is below the ground,** by all the ground points that were read,
-  and it always has a resurvey row. That no other wire gets that note is only tested.
+  and it always has a resurvey row.
 - **A span with a tree too close is never clear,** wherever the tree is stored. A point is checked against
   every span that it could be too close to, and a narrow corridor can't hide a tree that's too close.
 - **Every tree that's too close is in a work site.** The site names each span that the tree is too close
   to, and its `clearance` is no more than the tree's. The sites' `points` add up to the number of such
-  trees, and each site's closest point is one of them. Which trees share a site is only tested, and so is
-  the size in its note.
+  trees, and each site's closest point is one of them.
 - **The list is complete.** It starts with a row for each site, in order of clearance, and each clear
   span has a clear row. A finished run has printed the list, or with `--sheet`, the sheet.
-- **Every tree that's too close to a span is in exactly one of that span's cuts:** on its side, between
-  `from` and `to`, and no closer than its `clearance`. Where one cut ends and the next starts, a cut's other
-  cells and the order of the rows are only tested. So is the rule that the order of the surveys never
-  changes a cut.
-- **Every span is on the sheet, with the same statuses as in the index.** It has a trim, resurvey or
-  clear row if its status calls for one, and not otherwise.
+- **Every tree that's too close to a span is in exactly one of that span's cuts.** It's on the cut's side,
+  between `from` and `to`, and no closer than the cut's `clearance`.
+- **Every span is on the sheet, with the same statuses as in the span file's index.** It has a trim,
+  resurvey or clear row if its status calls for one, and not otherwise.
 - **A point in the corridor is filed once,** under the nearest span, however wide the corridor is, and no
-  other point is filed. That a tie goes to the first span is only tested.
+  other point is filed.
 - **The counts agree.** A survey is accepted only if it has exactly the records that its header counts,
   provided that it doesn't change while it's read. The index and the list take in the points of every
   survey. The index counts each span's kept points, and is followed by as many records as its header
   says. Each span's records are where its entry says, provided that the scratch file gives back what was
-  written to it. Getting those bytes onto the disk is only tested.
+  written to it.
 - **The span file isn't saved if a survey is refused,** or before all have been read, and no list is
   printed unless it was saved. No file is written but the scratch file and `--out`, which was first
   checked to be none of the inputs.
 
 ## What's only tested
-Besides the parts named above, reading the tables and the options, passing them on to the inspection,
-accepting a good survey's header, refusing an `--out` that's some other survey, and `show` are only
-tested.
+The proofs rely on these jobs, which are only tested:
+- **The geometry.** The proofs take the program's word for where a wire hangs, how far a point is from it,
+  how it's cut into patches and thirds, and where a point lies along a span and on which side.
+- **Reading the inputs.** That covers the options and the tables' cells, putting each wire in the right span
+  whichever end it's listed from, passing all that on to the checks, and accepting a good survey's header.
+- **The last step of the output.** The proofs cover the index and the rows as the program builds them. They
+  don't cover the names and notes in a row, turning it all into bytes and CSV text, or getting those bytes
+  onto the disk.
+
+These rules are only tested too:
+- Land that wasn't flown can't hide a tree that's too close by 2 mm or less.
+- Only a needed, empty square causes a resurvey for unflown land. A good wire never causes a resurvey, and
+  only a buried one is said to be below the ground.
+- Changing one span's clearance never changes another's status.
+- Sites are grouped by `--site-gap`, and a site's note gives its size.
+- Cuts are split by `--site-gap`, and the order of the surveys never changes one. A cut's other cells and
+  the order of the sheet's rows are as described above.
+- A point that's equally near two spans is stored under the first.
+- An `--out` that's some other survey is refused.
+- `show` prints what's in the span file.
+- Kills, power cuts and disk failures leave the span file either old or new, and never a part of one. A run
+  that's refused leaves the old one. One that only fails to print the list leaves the whole new one, and
+  says so. A kill or a disk failure at the very end of the save leaves it too.
+
+Every run also checks for a malformed survey, table or option, and stops at one without skipping
+anything. It stops as well if a survey's size or time changes while it's read, or if the scratch file has
+been cut short. Other damage to the scratch file would go unnoticed.
+
+## Run the checks
+`stet prove --thorough` proves the rules, and `stet test --thorough --scripts` runs all the tests.
+- Each module's tests are beside it in src/. Generated tables check that each line is a row, and that a
+  heading with the word `clearance` is either used or refused.
+- The tests in src/runs/ run the whole command on a simulated machine, where its disk and power can fail.
 - test/model.py compares the whole span file, every cell of the list and the sheet, and the summary with
   a separate, slow model. Its 220 random lines have random options, sags of up to 25 m, wires listed
   from either end, and repeated surveys. They reach each of the four reasons for a resurvey. Each
   line's cuts are also checked with its surveys in reverse order. 80 have a `clearance` column, some
   all blank, and there each span's status is also compared with a run of the whole line at its figure.
 - test/towns.py times the two towns above, and test/corridors.py times wide corridors on 24 random lines.
-- Generated tables check that each line is a row, and that a heading with the word `clearance` is either
-  used or refused.
 - test/large.py checks every record of a run that needs the scratch file, and that run's sheet.
-- Simulated kills, power cuts and disk failures leave the span file either old or new, and never a part
-  of one. A run that's refused leaves the old one. One that only fails to print the list leaves the
-  whole new one, and says so. A kill or a disk failure at the very end of the save leaves it too.
-
-A malformed survey, table or option is found by checks on every run, which then stop it. So is a survey
-whose size or time changes while it's read, and a scratch file that's been cut short. Other damage to
-the scratch file would go unnoticed.
