@@ -198,17 +198,31 @@ fn resurvey_row(found: Findings, flown: Flown) -> Row? {
   Row { ..span_row(:resurvey, found, none), note: note_for(doubt, found, flown) }
 }
 
+spec fn Row.shows(self, tree: Approach) -> Bool {
+  @clearance?.units == tree.distance
+    and @x?.units == tree.position.x
+    and @y?.units == tree.position.y
+    and @z?.units == tree.position.z
+}
+
 fn clear_rows(findings: [Findings], flown: Flown) -> List<Row> {
   claim every row in result {
     row.status == :clear and any found in findings {
       row.span == found.span_index + 1
         and found.status(flown) == :clear
-        and row.clearance?.units == found.closest?.distance
+        and if found.closest is some(tree) { row.shows(tree) } else { row.clearance is none }
     }
   }
 
   claim every found in findings {
     found.status(flown) != :clear or has_row(result, :clear, found.span_index)
+  }
+
+  // The closest come first, and those with no vegetation last.
+  claim every i in 1..result.size {
+    if result[i].clearance is some(later) {
+      result[i - 1].clearance is some(earlier) and earlier <= later
+    }
   }
 
   clear_spans(findings, flown).map(i => span_row(:clear, findings[i], findings[i].closest))
