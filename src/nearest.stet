@@ -149,7 +149,12 @@ pub fn tree_to(span: Span, trees: Bundle<Position>, ring: Ring, limit: Int) -> P
 type TreeSearch { ring: Ring, limit: Int, nearest: Position? }
 
 // Whether this is the earlier search, unless it has found one of these trees since.
-spec fn TreeSearch.follows(self, earlier: TreeSearch, trees: [Position], span: Span) -> Bool {
+spec fn TreeSearch.is_or_improves_on(
+  self,
+  earlier: TreeSearch,
+  trees: [Position],
+  span: Span,
+) -> Bool {
   self == earlier
     or (@ring == earlier.ring
       and @limit <= earlier.limit
@@ -175,7 +180,7 @@ fn gap_between(span: Span, block: Block) -> Int {
 fn TreeSearch.visit(edit self, bundle: Bundle<Position>, gap: Int, span: Span) {
   proved require every wire in span.wires { gap <= wire.block_distance(bundle.block) }
 
-  claim @follows(old self, bundle.contents, span)
+  claim @is_or_improves_on(old self, bundle.contents, span)
   claim every tree in bundle.contents { @has_beaten(tree, span) }
 
   prove every tree in bundle.contents {
@@ -190,7 +195,7 @@ fn TreeSearch.visit(edit self, bundle: Bundle<Position>, gap: Int, span: Span) {
   }
 
   for at, tree in bundle.items {
-    invariant @follows(old self, bundle.contents, span)
+    invariant @is_or_improves_on(old self, bundle.contents, span)
     invariant every done in bundle.items[..at] { @has_beaten(done, span) }
 
     @consider(tree, span)
@@ -212,7 +217,7 @@ fn TreeSearch.visit(edit self, bundle: Bundle<Position>, gap: Int, span: Span) {
 }
 
 fn TreeSearch.consider(edit self, tree: Position, span: Span) {
-  claim @follows(old self, [tree], span) and @has_beaten(tree, span)
+  claim @is_or_improves_on(old self, [tree], span) and @has_beaten(tree, span)
 
   if not @ring.holds(tree, span) { return }
   for wire in span.wires {
